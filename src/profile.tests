@@ -1,0 +1,70 @@
+import random
+import ./samples { Steps, mirrored, points_along, points_at, subdivided }
+import ./units { Meters }
+
+type Noise = Int where 0 <= it <= 6
+
+test "bumps up to the noise are dropped, and larger ones are kept" {
+  bump = points_at([(0, 100), (50, 103), (100, 100)])
+  expect Profile(bump, 3).corners == points_at([(0, 100), (100, 100)])
+  expect Profile(bump, 2.999).corners == bump
+}
+
+test "a jittery flat has no climbing in it" {
+  var rng = random.new(1), points = List<Point>()
+  for i in 0..=2000 {
+    points.push(Point { distance: Meters(i * 5), elevation: Meters.units(rng.below(3001)) })
+  }
+
+  expect Profile(points, 3).corners.size == 2
+}
+
+test "a cliff between long flats keeps its height and its steepness" {
+  cliff = points_at([(0, 107), (20_000, 107), (20_002, 100), (40_000, 100)])
+  expect Profile(subdivided(cliff, 100), 3).corners == cliff
+}
+
+test "a receiver that stands still may repeat a distance" {
+  paused = points_at([(0, 0), (0, 1), (100, 20), (100, 20), (100, 21), (100, 19), (200, 0)])
+  expect Profile(paused, 3).corners == points_at([(0, 0), (100, 20), (200, 0)])
+}
+
+test "points that don't make a route are refused" {
+  expect Profile([], 3) fails :no_length
+  expect Profile(points_at([(0, 0)]), 3) fails :no_length
+  expect Profile(points_at([(0, 0), (0, 9)]), 3) fails :no_length
+  expect Profile(points_at([(5, 0), (9, 0)]), 3) fails :not_from_zero
+  expect Profile(points_at([(0, 0), (9, 0), (8, 0), (20, 0)]), 3) fails :out_of_order(8)
+  expect Profile(points_at([(0, 0), (9, 0), (9, 30), (20, 30)]), 3) fails :vertical(9)
+}
+
+test "the ranges' ends don't overflow" {
+  extremes = points_at([(0, -1000), (0.001, 10_000), (49_999_999, -1000), (50_000_000, 10_000)])
+  expect Profile(extremes, 0).corners == extremes
+  expect Profile(extremes, 11_000).corners.size == 2
+}
+
+test "every measured point is within the noise of the profile" (steps: Steps, noise: Noise) {
+  points = points_along(steps)
+  kept = Profile(points, Meters(noise)).corners
+  expect kept.all(corner => points.has(corner))
+  for point in points[1..] {
+    next =
+      kept.find_where(corner => corner.distance >= point.distance) else panic("the end is kept")
+    (from, to) = (kept[next - 1], kept[next])
+    share = F64(point.distance - from.distance) / F64(to.distance - from.distance)
+    filtered = F64(from.elevation) + share * F64(to.elevation - from.elevation)
+    expect (filtered - F64(point.elevation)).abs() <= F64(noise) + 1e-9
+  }
+}
+
+test "more points along the slopes change nothing" (steps: Steps, noise: Noise) {
+  points = points_along(steps)
+  expect Profile(subdivided(points, each(2, 5, 8)), Meters(noise)) == Profile(points, Meters(noise))
+}
+
+test "the filter has no direction" (steps: Steps, noise: Noise) {
+  points = points_along(steps)
+  expect Profile(mirrored(points), Meters(noise)).corners
+    == mirrored(Profile(points, Meters(noise)).corners)
+}

@@ -1,0 +1,46 @@
+// Builds the inputs that the tests of several modules share.
+import ./points { Point }
+import ./units { Distance, Elevation, Meters }
+
+pub fn points_at(pairs: [(Distance, Elevation)]) -> List<Point> {
+  pairs.map(((distance, elevation)) => Point { distance, elevation })
+}
+
+// One straight part of a generated route, in whole meters.
+pub data Step { run: Run, rise: Rise }
+pub type Run = Int where 1 <= it <= 40
+pub type Rise = Int where -12 <= it <= 12
+pub type Steps = List<Step> where 1 <= it.size <= 12
+
+pub fn points_along(steps: [Step]) -> List<Point> {
+  var points = points_at([(0, 500)]), distance = 0, elevation = 500
+  for step in steps {
+    distance += step.run
+    elevation += step.rise
+    points.push(Point { distance: Meters(distance), elevation: Meters(elevation) })
+  }
+
+  points
+}
+
+// Cuts each slope into `parts`, with the new points rounded to the millimeter.
+pub fn subdivided(points: [Point], parts: Int) -> List<Point> {
+  var denser: List<Point> = [points[0]]
+  for i in 1..points.size {
+    (from, to) = (points[i - 1], points[i])
+    for part in 1..=parts {
+      denser.push(Point {
+        distance: from.distance + ((to.distance - from.distance) * part).div(parts, :half_even),
+        elevation: from.elevation + ((to.elevation - from.elevation) * part).div(parts, :half_even),
+      })
+    }
+  }
+
+  denser
+}
+
+// The same ground, measured from the other end.
+pub fn mirrored(points: [Point]) -> List<Point> {
+  length = points[points.size - 1].distance
+  points.reversed().map(point => Point { ..point, distance: length - point.distance })
+}
