@@ -1,4 +1,6 @@
 // Elevation points, and the corners that give them their shape.
+part proofs/points
+
 import ./units { Distance, Elevation }
 
 // `distance` is measured along the trail, from its start.
@@ -14,8 +16,12 @@ pub fn scaled_offset(first: Point, last: Point, point: Point) -> Int {
 
 // Keeps the two ends, and each point where the slope changes.
 pub fn corners(points: [Point]) -> List<Point> {
+  claim result == corners_of(points)
+
   var kept = List<Point>()
-  for point in points {
+  for at, point in points {
+    invariant kept == corners_of(points[..at])
+
     if kept.size >= 2 and scaled_offset(kept[kept.size - 2], point, kept[kept.size - 1]) == 0 {
       _ = kept.pop()
     }
@@ -24,4 +30,31 @@ pub fn corners(points: [Point]) -> List<Point> {
   }
 
   kept
+}
+
+pub spec fn is_in_line(a: Point, b: Point, c: Point) -> Bool {
+  (b.elevation - a.elevation).units * (c.distance - a.distance).units
+    == (c.elevation - a.elevation).units * (b.distance - a.distance).units
+}
+
+// `added` lies on the straight slope from `from` to `to`.
+pub spec fn is_on_slope(from: Point, added: Point, to: Point) -> Bool {
+  from.distance < added.distance < to.distance and is_in_line(from, added, to)
+}
+
+pub spec fn corners_of(points: [Point]) -> [Point] {
+  claim if points.size > 0 {
+    result.size > 0 and result[result.size - 1] == points[points.size - 1]
+  }
+
+  last = points.last() else return []
+  with_corner(corners_of(points[..points.size - 1]), last)
+}
+
+spec fn with_corner(kept: [Point], next: Point) -> [Point] {
+  if kept.size >= 2 and is_in_line(kept[kept.size - 2], kept[kept.size - 1], next) {
+    kept[..kept.size - 1] + [next]
+  } else {
+    kept + [next]
+  }
 }

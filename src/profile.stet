@@ -1,9 +1,11 @@
 // A route's elevation profile, with small errors filtered out.
-import ./points { Point, corners, scaled_offset }
+import ./points { Point, corners, is_on_slope, same_corners, scaled_offset }
 import ./units { Distance, Height, meters_text }
 
 // The ground runs straight from each corner to the next.
 pub type Profile { pub readonly corners: List<Point> }
+  claim @corners.size >= 2 and @corners[0].distance == 0
+  claim every i in 1..@corners.size { @corners[i - 1].distance < @corners[i].distance }
 
 pub type ProfileError = no_length | not_from_zero | out_of_order(Distance) | vertical(Distance)
 
@@ -25,6 +27,22 @@ pub fn Profile.new(points: [Point], noise: Height) -> Profile fails ProfileError
   }
 
   Profile.from_corners(corners(points), noise)
+}
+
+// Adding a point along an unchanged slope gives the very same profile. Grading sees nothing of the
+// points but their profile, so it gives the same grades too.
+pub proof fn added_point_changes_nothing(
+  points: [Point],
+  at: Int,
+  added: Point,
+  denser: [Point],
+  noise: Height,
+) {
+  require 0 < at < points.size, is_on_slope(points[at - 1], added, points[at])
+  require denser == points[..at] + [added] + points[at..]
+  claim if Profile.new(points, noise) returns profile { Profile.new(denser, noise) == profile }
+
+  same_corners(points, at, added)
 }
 
 // The filter sees only corners, so more points along a slope can't sway it.
