@@ -1,6 +1,8 @@
 // Lengths are exact to the millimeter, so that they add up without rounding.
 
 pub type Meters = Decimal(3)
+pub type Percent = Decimal(3)
+pub type Ratio = Decimal(3)
 
 // The longest route is longer than the equator, and the elevations cover all dry land. That leaves
 // out -9999 and -32768, which maps use for a missing reading.
