@@ -1,0 +1,17 @@
+// Places on a route. They're always measured from its start, whichever way it's being walked.
+import ./units { Distance, Meters }
+
+pub type Direction = forward | backward
+
+pub data Stretch { from: Distance, to: Distance } where from <= to
+
+pub fn Stretch.length(self) -> Distance { @to - @from }
+
+// Stretches that only touch share no ground.
+pub fn Stretch.overlaps(self, other: Stretch) -> Bool {
+  max(@from, other.from) < min(@to, other.to)
+}
+
+expect Stretch { from: 0, to: 10 }.overlaps(Stretch { from: 9.999, to: 20 })
+expect not Stretch { from: 0, to: 10 }.overlaps(Stretch { from: 10, to: 20 })
+expect not Stretch { from: 0, to: 10 }.overlaps(Stretch { from: 5, to: 5 })
