@@ -4,6 +4,8 @@ import ./units { Meters }
 
 type Noise = Int where 0 <= it <= 6
 
+const gradients: List<Percent> = [20, 50, 100]
+
 test "bumps up to the noise are dropped, and larger ones are kept" {
   bump = points_at([(0, 100), (50, 103), (100, 100)])
   expect Profile(bump, 3).corners == points_at([(0, 100), (100, 100)])
@@ -16,7 +18,7 @@ test "a jittery flat has no climbing in it" {
     points.push(Point { distance: Meters(i * 5), elevation: Meters.units(rng.below(3001)) })
   }
 
-  expect Profile(points, 3).corners.size == 2
+  expect Profile(points, 3, gradients).corners.size == 2
 }
 
 test "a cliff between long flats keeps its height and its steepness" {
@@ -24,9 +26,38 @@ test "a cliff between long flats keeps its height and its steepness" {
   expect Profile(subdivided(cliff, 100), 3).corners == cliff
 }
 
+test "a cliff that's barely taller than the noise isn't blended into the flats" {
+  cliff = points_at([(0, 104), (1000, 104), (1001, 100), (2000, 100)])
+  expect Profile(cliff, 3, gradients).corners == cliff
+  expect Profile(mirrored(cliff), 3, gradients).corners == mirrored(cliff)
+}
+
+type Jitter = Int where -1500 <= it <= 1500
+
+test "jitter while standing still is never taken for a cliff" (
+  steps: Steps,
+  jitters: List<(Jitter, Jitter)>,
+) {
+  var points = List<Point>()
+  for i, point in points_along(steps) {
+    points.push(point)
+    (first, second) = jitters.get(i) else continue
+    for jitter in [first, second] {
+      points.push(Point { ..point, elevation: point.elevation + Meters.units(jitter) })
+    }
+  }
+
+  expect Profile(points, 3, gradients).length() == points[points.size - 1].distance
+}
+
 test "a receiver that stands still may repeat a distance" {
   paused = points_at([(0, 0), (0, 1), (100, 20), (100, 20), (100, 21), (100, 19), (200, 0)])
-  expect Profile(paused, 3).corners == points_at([(0, 0), (100, 20), (200, 0)])
+  expect Profile(paused, 3, gradients).corners == points_at([(0, 0.5), (100, 19.5), (200, 0)])
+}
+
+test "a pause at the foot of a cliff isn't refused" {
+  paused = points_at([(0, 500), (0, 499.999), (1, 504)])
+  expect Profile(paused, 3, gradients).corners == points_at([(0, 500), (1, 504)])
 }
 
 test "points that don't make a route are refused" {
@@ -40,13 +71,13 @@ test "points that don't make a route are refused" {
 
 test "the ranges' ends don't overflow" {
   extremes = points_at([(0, -1000), (0.001, 10_000), (49_999_999, -1000), (50_000_000, 10_000)])
-  expect Profile(extremes, 0).corners == extremes
+  expect Profile(extremes, 0, [0.001, Percent.units(Int.max_value())]).corners == extremes
   expect Profile(extremes, 11_000).corners.size == 2
 }
 
 test "every measured point is within the noise of the profile" (steps: Steps, noise: Noise) {
   points = points_along(steps)
-  kept = Profile(points, Meters(noise)).corners
+  kept = Profile(points, Meters(noise), gradients).corners
   expect kept.all(corner => points.has(corner))
   for point in points[1..] {
     next =
@@ -60,11 +91,12 @@ test "every measured point is within the noise of the profile" (steps: Steps, no
 
 test "more points along the slopes change nothing" (steps: Steps, noise: Noise) {
   points = points_along(steps)
-  expect Profile(subdivided(points, each(2, 5, 8)), Meters(noise)) == Profile(points, Meters(noise))
+  expect Profile(subdivided(points, each(2, 5, 8)), Meters(noise), gradients)
+    == Profile(points, Meters(noise), gradients)
 }
 
 test "the filter has no direction" (steps: Steps, noise: Noise) {
   points = points_along(steps)
-  expect Profile(mirrored(points), Meters(noise)).corners
-    == mirrored(Profile(points, Meters(noise)).corners)
+  expect Profile(mirrored(points), Meters(noise), gradients).corners
+    == mirrored(Profile(points, Meters(noise), gradients).corners)
 }

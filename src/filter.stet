@@ -1,0 +1,87 @@
+// Chooses which measured points to keep. No point is ever moved, so unlike a moving average, this
+// leaves a cliff as tall and as steep as it was measured.
+import ./points { Point, scaled_offset }
+import ./units { Height, Percent }
+
+// The Douglas-Peucker method, with offsets measured vertically: join two kept points with a line,
+// and split it at the farthest point until every point is within `noise` of its line. By itself
+// that could blend a low cliff into the flats around it, so the ends of steep ground are kept
+// first.
+pub fn without_noise(points: [Point], noise: Height, gradients: [Percent]) -> List<Point> {
+  require points.size >= 2
+
+  var ends: List<Int> = [0, points.size - 1]
+  for gradient in gradients {
+    for sign in [1, -1] {
+      ends.append(ends_of_steep_ground(points, noise, gradient, sign))
+    }
+  }
+
+  ends.sort()
+  ends.dedup()
+
+  var kept: List<Point> = [points[0]], first = 0
+  var pending = ends[1..].reversed()  // Where the remaining lines end, the nearest last.
+  while pending.last() is some(last) {
+    splits = farthest_beyond(points[first..=last], noise)
+    if splits.is_empty() {
+      kept.push(points[last])
+      first = last
+      _ = pending.pop()
+    } else {
+      for split in reverse splits { pending.push(first + split) }
+    }
+  }
+
+  kept
+}
+
+// The positions of both ends of each climb that outruns `gradient` by more than `noise`, or with a
+// `sign` of -1, of each such descent. A tie goes to the shorter stretch, in either direction.
+fn ends_of_steep_ground(points: [Point], noise: Height, gradient: Percent, sign: Int) -> List<Int> {
+  // Tilted by the gradient, the profile rises only where it's steeper than that.
+  scale = 100 * Percent(1).units
+  tilted = points.map(point => {
+    i128(sign * point.elevation.units * scale) - i128(gradient.units) * point.distance.units
+  })
+
+  margin = noise.units * scale
+  var ends = List<Int>(), bottom = 0, top: Int? = none
+  for i, height in tilted {
+    if top is some(highest) {
+      if height > tilted[highest] {
+        top = i
+      } else if tilted[highest] - height > margin {
+        ends.extend([bottom, highest])
+        bottom = i
+        top = none
+      }
+    } else if height <= tilted[bottom] {
+      bottom = i
+    } else if height - tilted[bottom] > margin {
+      top = i
+    }
+  }
+
+  if top is some(highest) { ends.extend([bottom, highest]) }
+  ends
+}
+
+// The positions of the points that are farthest from the line between the ends, if that's more than
+// `noise`. Choosing just one of a tie would make the answer depend on the route's direction.
+fn farthest_beyond(points: [Point], noise: Height) -> List<Int> {
+  first = points[0]
+  last = points[points.size - 1]
+  var farthest = List<Int>(), largest = noise.units * (last.distance - first.distance).units + 1
+  for i in 1..points.size - 1 {
+    offset = scaled_offset(first, last, points[i]).abs()
+    if offset > largest {
+      largest = offset
+      farthest.clear()
+    }
+
+    if offset == largest { farthest.push(i) }
+  }
+
+  farthest
+}
