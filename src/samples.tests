@@ -1,6 +1,13 @@
 // Builds the inputs that the tests of several modules share.
 import ./points { Point }
+import ./rubric { Rubric }
 import ./units { Distance, Elevation, Meters }
+
+const rubric_json: [u8] = embed "../examples/rubric.json"
+
+pub fn example_rubric() -> Rubric {
+  Rubric.from_json(rubric_json) catch e { panic("{e}") }
+}
 
 pub fn points_at(pairs: [(Distance, Elevation)]) -> List<Point> {
   pairs.map(((distance, elevation)) => Point { distance, elevation })

@@ -1,7 +1,11 @@
 // Places on a route. They're always measured from its start, whichever way it's being walked.
-import ./units { Distance, Meters }
+import ./units { Distance }
 
 pub type Direction = forward | backward
+
+pub fn Direction.opposite(self) -> Direction {
+  if self is :forward { :backward } else { :forward }
+}
 
 pub data Stretch { from: Distance, to: Distance } where from <= to
 

@@ -1,0 +1,130 @@
+// Reads a profile as legs, and finds the sustained climbs and awkward descents among them.
+import ./grades { Grade, Scale, easiest, grade_on, hardest }
+import ./points { Point }
+import ./profile { Profile, ProfileError }
+import ./rubric { ClimbRules, Rubric }
+import ./stretch { Direction, Stretch }
+import ./units { Distance, Height, Meters, Percent }
+
+// The straight ground between two corners.
+pub data Leg {
+  stretch: Stretch,
+  rise: Meters,                   // Going forward. It's negative downhill.
+  footing_up: Grade = easiest,    // What the gradient alone does to footing, for someone going up,
+  footing_down: Grade = easiest,  // and for someone going down.
+} where stretch.from < stretch.to
+
+// The height that a walker gains on this leg.
+pub fn Leg.ascent(self, direction: Direction) -> Height {
+  max(0, if direction is :forward { @rise } else { -@rise })
+}
+
+pub fn Leg.descent(self, direction: Direction) -> Height { @ascent(direction.opposite()) }
+
+// Rounding down can't move a gradient across a threshold, since those have as many places.
+pub fn gradient(height: Meters, length: Distance) -> Percent {
+  require length > 0
+
+  Percent.from_ratio(height.units * 100, length.units, :floor) else panic("heights are bounded")
+}
+
+// Filters points as the rubric says, keeping whatever is steep enough to affect footing.
+pub fn profile_of(points: [Point], rubric: Rubric) -> Profile fails ProfileError {
+  Profile(points, rubric.noise, rubric.slopes.up + rubric.slopes.down)
+}
+
+pub fn legs_of(profile: Profile, rubric: Rubric) -> List<Leg> {
+  var legs = List<Leg>()
+  for i in 1..profile.corners.size {
+    (first, last) = (profile.corners[i - 1], profile.corners[i])
+    stretch = Stretch { from: first.distance, to: last.distance }
+    legs.push(Leg { stretch, rise: last.elevation - first.elevation })
+  }
+
+  up = steepness_grades(legs, rubric.slopes.up, rubric.noise)
+  down = steepness_grades(legs, rubric.slopes.down, rubric.noise)
+  for i, edit leg in legs {
+    leg.footing_up = up[i]
+    leg.footing_down = down[i]
+  }
+
+  legs
+}
+
+// A leg earns a grade if it's steep enough, and it's part of an unbroken run of such legs that's
+// taller than the noise. Anything lower could be two bad readings that are close together.
+fn steepness_grades(legs: [Leg], scale: Scale<Percent>, noise: Height) -> List<Grade> {
+  var grades = List.filled(legs.size, Grade(easiest))
+  for grade in easiest + 1..=hardest {
+    var first = 0
+    for run in legs.chunks_by(leg => (leg.rise > 0, leg.steepness(scale) >= grade)) {
+      if run[0].steepness(scale) >= grade and run.sum(leg => leg.rise.abs()) > noise {
+        for i in first..first + run.size { grades[i] = grade }
+      }
+
+      first += run.size
+    }
+  }
+
+  grades
+}
+
+fn Leg.steepness(self, scale: Scale<Percent>) -> Grade {
+  grade_on(scale, gradient(@rise.abs(), @stretch.length()))
+}
+
+// A climb or a descent. Its gradient is the average over the whole stretch.
+pub data Slope { stretch: Stretch, height: Meters, gradient: Percent, grade: Grade }
+
+fn slope_over(legs: [Leg], grade: Grade) -> Slope {
+  stretch = Stretch { from: legs[0].stretch.from, to: legs[legs.size - 1].stretch.to }
+  height = legs.sum(leg => leg.rise.abs())
+  Slope { stretch, height, gradient: gradient(height, stretch.length()), grade }
+}
+
+pub fn Leg.is_awkward_descent(self, direction: Direction) -> Bool {
+  @descent(direction) > 0 and @footing_down > easiest
+}
+
+// Each unbroken descent that's steep enough to affect footing, graded by its steepest leg.
+pub fn awkward_descents(legs: [Leg], direction: Direction) -> List<Slope> {
+  var descents = List<Slope>()
+  for run in legs.chunks_by(leg => leg.is_awkward_descent(direction)) {
+    if not run[0].is_awkward_descent(direction) { continue }
+    steepest = run.map(leg => leg.footing_down).max() else panic("no run is empty")
+    descents.push(slope_over(run, steepest))
+  }
+
+  descents
+}
+
+// The steep legs of one climb, without the short breaks between them.
+pub data Climb { legs: List<Leg> }
+
+// Every climb, however small, since it's only the grading that tells which ones matter.
+pub fn climbs(legs: [Leg], direction: Direction, rules: ClimbRules) -> List<Climb> {
+  var found = List<Climb>(), previous_end: Distance? = none
+  for leg in legs {
+    if gradient(leg.ascent(direction), leg.stretch.length()) < rules.gradient { continue }
+    if previous_end is some(end) and not is_rest(leg.stretch.from - end, rules) {
+      found[found.size - 1].legs.push(leg)
+    } else {
+      found.push(Climb { legs: [leg] })
+    }
+
+    previous_end = leg.stretch.to
+  }
+
+  found
+}
+
+fn is_rest(gap: Meters, rules: ClimbRules) -> Bool { gap > 0 and gap >= rules.rest }
+
+// The climbs that gain enough height to affect effort.
+pub fn sustained_climbs(climbs: [Climb], rules: ClimbRules) -> List<Slope> {
+  climbs
+    .map(
+      climb => slope_over(climb.legs, grade_on(rules.grades, climb.legs.sum(leg => leg.rise.abs())))
+    )
+    .filter(slope => slope.grade > easiest)
+}

@@ -1,0 +1,86 @@
+import random
+import ./samples { Steps, example_rubric, points_along, points_at, subdivided }
+import ./units { Elevation }
+
+fn legs_through(points: [Point]) -> List<Leg> {
+  rubric = example_rubric()
+  legs_of(profile_of(points, rubric), rubric)
+}
+
+fn descents_on(pairs: [(Distance, Elevation)], direction: Direction) -> List<Slope> {
+  awkward_descents(legs_through(points_at(pairs)), direction)
+}
+
+fn climbs_on(pairs: [(Distance, Elevation)], direction: Direction) -> List<Slope> {
+  rules = example_rubric().climbs
+  sustained_climbs(climbs(legs_through(points_at(pairs)), direction, rules), rules)
+}
+
+test "a descent is awkward only for someone who's going down it" {
+  hill: List<(Distance, Elevation)> = [(0, 0), (100, 25), (120, 37), (1000, 37)]
+  expect descents_on(hill, :forward) == []
+  expect descents_on(hill, :backward)
+    == [Slope { stretch: Stretch { from: 0, to: 120 }, height: 37, gradient: 30.833, grade: 4 }]
+}
+
+test "a descent is awkward from its threshold on" {
+  expect descents_on([(0, 20), (100, 0)], :forward).map(slope => slope.grade) == [2]
+  expect descents_on([(0, 20), (100.001, 0)], :forward) == []
+}
+
+test "a drop that's no taller than the noise isn't a descent" {
+  expect descents_on([(0, 3), (1, 0)], :forward) == []
+  expect descents_on([(0, 3.001), (1, 0)], :forward).map(slope => slope.grade) == [5]
+}
+
+test "low steep legs count when they're tall enough together" {
+  legs = [
+    Leg { stretch: Stretch { from: 0, to: 2 }, rise: -2 },
+    Leg { stretch: Stretch { from: 2, to: 6 }, rise: -2 },
+    Leg { stretch: Stretch { from: 6, to: 8 }, rise: 2 },
+  ]
+
+  expect steepness_grades(legs, example_rubric().slopes.down, 3) == [4, 4, 1]
+}
+
+test "a short break doesn't end a climb, and a rest does" {
+  broken = climbs_on([(0, 0), (1000, 200), (1199, 200), (2000, 400)], :forward)
+  expect broken
+    == [Slope { stretch: Stretch { from: 0, to: 2000 }, height: 400, gradient: 20, grade: 3 }]
+
+  rested = climbs_on([(0, 0), (1000, 200), (1200, 200), (2000, 400)], :forward)
+  expect rested.map(slope => (slope.height, slope.grade)) == [(200, 2), (200, 2)]
+}
+
+test "gentle ground, small hills and descents aren't sustained climbs" {
+  expect climbs_on([(0, 0), (10_000, 799)], :forward) == []
+  expect climbs_on([(0, 0), (500, 149)], :forward) == []
+  expect climbs_on([(0, 0), (1000, 200)], :backward) == []
+  expect climbs_on([(0, 200), (1000, 0)], :backward).size == 1
+}
+
+test "in noisy miles, the one cliff is found and no other" (seed: u8) {
+  var rng = random.new(seed)
+  var points = subdivided(points_at([(0, 112), (5000, 112)]), 500)
+    + subdivided(points_at([(5010, 100), (10_010, 100)]), 500)
+  for edit point in points { point.elevation += Meters.units(rng.below(3001) - 1500) }
+
+  legs = legs_through(points)
+  [cliff] = awkward_descents(legs, :forward) else panic("expected one descent")
+  expect cliff.grade == 5 and cliff.stretch.overlaps(Stretch { from: 5000, to: 5010 })
+  expect awkward_descents(legs, :backward) == []
+}
+
+test "a drop that noise can't explain is graded, whatever is around it" (steps: Steps) {
+  points = points_along(steps)
+  descents = awkward_descents(legs_through(points), :forward)
+  for i, top in points {
+    for bottom in points[i + 1..] {
+      stretch = Stretch { from: top.distance, to: bottom.distance }
+      sure_drop = top.elevation - bottom.elevation - 3
+      earned = 1 + [20, 35, 50, 70].count(percent => sure_drop * 100 > stretch.length() * percent)
+      expect earned == 1
+        or descents.any(slope => slope.stretch.overlaps(stretch) and slope.grade >= earned)
+    }
+  }
+}
