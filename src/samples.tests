@@ -1,6 +1,8 @@
 // Builds the inputs that the tests of several modules share.
+import ./course { Trail }
 import ./points { Point }
 import ./rubric { Rubric }
+import ./sections { Length, Section }
 import ./units { Distance, Elevation, Meters }
 
 const rubric_json: [u8] = embed "../examples/rubric.json"
@@ -11,6 +13,20 @@ pub fn example_rubric() -> Rubric {
 
 pub fn points_at(pairs: [(Distance, Elevation)]) -> List<Point> {
   pairs.map(((distance, elevation)) => Point { distance, elevation })
+}
+
+// Each section is a length and its tags, as in `(20, "scree ledge")`, and is named by its number.
+pub fn trail_of(points: [(Distance, Elevation)], sections: [(Length, Str)]) -> Trail {
+  var trail = Trail { name: "Test", points: points_at(points), sections: [] }
+  for i, (length, tags) in sections {
+    trail.sections.push(Section {
+      name: "S{i + 1}",
+      length,
+      tags: tags.words().map(tag => Text(tag)),
+    })
+  }
+
+  trail
 }
 
 // One straight part of a generated route, in whole meters.

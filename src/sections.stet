@@ -9,6 +9,8 @@ pub type Length = Distance where it > 0
 
 // A section with its place on the route, and the rubric's entry for each of its tags.
 pub data Placed { name: Text, stretch: Stretch, tags: List<NamedTag> }
+  where stretch.from < stretch.to
+
 pub data NamedTag { name: Text, rules: Tag }
 
 pub type SectionError =

@@ -1,0 +1,99 @@
+// A route as it's met by someone walking it in one direction.
+import ./grades { Grade, easiest }
+import ./ground { Hazard, Rating, rate }
+import ./sections { Placed }
+import ./slopes { Leg }
+import ./stretch { Direction, Stretch }
+import ./units { Meters }
+
+// Whatever the direction, its lists run from the route's start to its end.
+pub type Way { pub readonly direction: Direction, pub readonly sections: List<RatedSection> }
+
+// A section, cut into pieces wherever its ground changes.
+pub type RatedSection { pub readonly placed: Placed, pub readonly pieces: List<Piece> }
+  // The pieces cover the section exactly, and none is easier than the section's tags.
+  claim @pieces.size > 0 and is_tiled(@pieces, @placed.stretch.from, @placed.stretch.to)
+  claim every piece in @pieces { respects_tags(piece, @placed) }
+
+pub data Piece { stretch: Stretch, footing: Rating, exposure: Rating }
+  where stretch.from < stretch.to
+
+pub fn Piece.rating(self, hazard: Hazard) -> read Rating {
+  match hazard {
+    :footing => @footing
+    :exposure => @exposure
+  }
+}
+
+// The sections and the legs have to cover the same route.
+pub fn Way.new(direction: Direction, sections: [Placed], legs: [Leg]) -> Way {
+  claim result.direction == direction and result.sections.size == sections.size
+  claim every i in 0..sections.size { result.sections[i].placed == sections[i] }
+
+  Way { direction, sections: sections.map(section => rate_section(section, legs, direction)) }
+}
+
+fn rate_section(section: Placed, legs: [Leg], direction: Direction) -> RatedSection {
+  claim result.placed == section
+
+  var pieces = List<Piece>(), from = section.stretch.from
+  while from < section.stretch.to {
+    invariant is_tiled(pieces, section.stretch.from, from) and from <= section.stretch.to
+    invariant every piece in pieces { respects_tags(piece, section) }
+
+    leg = legs[legs.partition_point(each => each.stretch.to <= from)]
+    to = min(section.stretch.to, leg.stretch.to)
+    pieces.push(Piece {
+      stretch: Stretch { from, to },
+      footing: rate(:footing, section.tags, leg, direction),
+      exposure: rate(:exposure, section.tags, leg, direction),
+    })
+
+    from = to
+  }
+
+  RatedSection { placed: section, pieces }
+}
+
+// The grade of the hardest ground in `walked`, however little of it there is.
+pub fn Way.hardest(self, hazard: Hazard, walked: Stretch) -> Grade {
+  claim every limit: Grade { (result <= limit) == @stays_within(hazard, walked, limit) }
+
+  var grade: Grade = easiest
+  for section in @sections { grade = max(grade, section.hardest(hazard, walked)) }
+  grade
+}
+
+pub fn RatedSection.hardest(self, hazard: Hazard, walked: Stretch) -> Grade {
+  claim every limit: Grade { (result <= limit) == @stays_within(hazard, walked, limit) }
+
+  var grade: Grade = easiest
+  for piece in @pieces {
+    if piece.stretch.overlaps(walked) { grade = max(grade, piece.rating(hazard).grade) }
+  }
+
+  grade
+}
+
+pub spec fn Way.stays_within(self, hazard: Hazard, walked: Stretch, limit: Int) -> Bool {
+  every section in @sections { section.stays_within(hazard, walked, limit) }
+}
+
+pub spec fn RatedSection.stays_within(self, hazard: Hazard, walked: Stretch, limit: Int) -> Bool {
+  every piece in @pieces {
+    if piece.stretch.overlaps(walked) { piece.rating(hazard).grade <= limit }
+  }
+}
+
+pub spec fn is_tiled(pieces: [Piece], from: Meters, to: Meters) -> Bool {
+  if pieces.size == 0 { return from == to }
+  pieces[0].stretch.from == from
+    and pieces[pieces.size - 1].stretch.to == to
+    and every i in 1..pieces.size { pieces[i - 1].stretch.to == pieces[i].stretch.from }
+}
+
+pub spec fn respects_tags(piece: Piece, section: Placed) -> Bool {
+  every tag in section.tags {
+    piece.footing.grade >= tag.rules.footing and piece.exposure.grade >= tag.rules.exposure
+  }
+}
