@@ -34,3 +34,37 @@ test "the hardest of several tags counts" {
   expect both_ways(trail, :footing) == (3, 3)
   expect both_ways(trail, :exposure) == (4, 4)
 }
+
+fn walk(trail: Trail, direction: Direction) -> Walk {
+  course = Course(trail, example_rubric())
+  course.one_way(course.whole(), direction)
+}
+
+test "effort counts distance, height and ground" {
+  trail = trail_of([(0, 0), (2000, 100)], [(1000, "path"), (1000, "scree scramble")])
+  expect walk(trail, :forward).flat_meters == 1400 + 2100
+  expect walk(trail, :backward).flat_meters == 1100 + 1650
+  expect (walk(trail, :forward).ascent, walk(trail, :backward).ascent) == (100, 0)
+}
+
+test "effort is graded by the total, from its threshold on" {
+  expect walk(trail_of([(0, 0), (7999.999, 0)], [(7999.999, "")]), :forward).grades.effort == 1
+  expect walk(trail_of([(0, 0), (8000, 0)], [(8000, "")]), :forward).grades.effort == 2
+}
+
+test "one sustained climb makes a short walk hard work, but only going up" {
+  trail = trail_of([(0, 0), (2500, 400)], [(2500, "")])
+  expect walk(trail, :forward).grades.effort == 3
+  expect walk(trail, :backward).grades.effort == 1
+}
+
+test "a round trip adds up the effort, and takes the harder direction's footing" {
+  course = Course(trail_of([(0, 0), (4000, 0), (4100, 25)], [(4100, "")]), example_rubric())
+  expect course.round_trip(course.whole()) == Walk {
+    grades: Grades { effort: 2, footing: 2, exposure: 1 },
+    distance: 8200,
+    ascent: 25,
+    flat_meters: 8450,
+    largest_climb: 25,
+  }
+}

@@ -1,9 +1,10 @@
-// Rates the footing and the exposure of ground that's all alike.
+// Rates the footing, the exposure and the effort of ground that's all alike.
 import ./grades { Grade, easiest }
-import ./rubric { Tag }
+import ./loads { Amount, share }
+import ./rubric { EffortRules, Tag }
 import ./sections { NamedTag }
 import ./slopes { Leg }
-import ./stretch { Direction }
+import ./stretch { Direction, Stretch }
 
 // The two grades that belong to a spot, where effort builds up over a walk.
 pub type Hazard = footing | exposure
@@ -46,6 +47,22 @@ fn tag_grade(tag: Tag, hazard: Hazard, is_descending: Bool) -> Grade {
       tag.exposure
     }
   }
+}
+
+// The length of level path that's as tiring as `stretch`, which is a part of `leg`.
+pub fn flat_meters(
+  stretch: Stretch,
+  tags: [NamedTag],
+  leg: Leg,
+  direction: Direction,
+  rules: EffortRules,
+) -> Amount {
+  up = leg.ascent(direction).mul(rules.per_meter_up, :ceiling) else panic("factors are bounded")
+  down =
+    leg.descent(direction).mul(rules.per_meter_down, :ceiling) else panic("factors are bounded")
+  on_good_path = stretch.length() + share(up + down, leg.stretch, stretch)
+  extra = tags.map(tag => tag.rules.extra_effort).max() else 0
+  (on_good_path * (100 + extra)).div(100, :ceiling)
 }
 
 // The least that a tag makes any ground, whatever its slope.

@@ -1,13 +1,21 @@
 // A route as it's met by someone walking it in one direction.
 import ./grades { Grade, easiest }
-import ./ground { Hazard, Rating, rate }
+import ./ground { Hazard, Rating, flat_meters, rate }
+import ./loads { Amount, Load, exact_total, total }
+import ./rubric { Rubric }
 import ./sections { Placed }
-import ./slopes { Leg }
+import ./slopes { Leg, climbs }
 import ./stretch { Direction, Stretch }
 import ./units { Meters }
 
 // Whatever the direction, its lists run from the route's start to its end.
-pub type Way { pub readonly direction: Direction, pub readonly sections: List<RatedSection> }
+pub type Way {
+  pub readonly direction: Direction,
+  pub readonly sections: List<RatedSection>,
+  pub readonly effort: List<Load>,  // In flat meters.
+  pub readonly ascent: List<Load>,
+  pub readonly climbs: List<List<Load>>,  // The ascent of each climb.
+}
 
 // A section, cut into pieces wherever its ground changes.
 pub type RatedSection { pub readonly placed: Placed, pub readonly pieces: List<Piece> }
@@ -15,7 +23,7 @@ pub type RatedSection { pub readonly placed: Placed, pub readonly pieces: List<P
   claim @pieces.size > 0 and is_tiled(@pieces, @placed.stretch.from, @placed.stretch.to)
   claim every piece in @pieces { respects_tags(piece, @placed) }
 
-pub data Piece { stretch: Stretch, footing: Rating, exposure: Rating }
+pub data Piece { stretch: Stretch, footing: Rating, exposure: Rating, flat_meters: Amount }
   where stretch.from < stretch.to
 
 pub fn Piece.rating(self, hazard: Hazard) -> read Rating {
@@ -26,14 +34,33 @@ pub fn Piece.rating(self, hazard: Hazard) -> read Rating {
 }
 
 // The sections and the legs have to cover the same route.
-pub fn Way.new(direction: Direction, sections: [Placed], legs: [Leg]) -> Way {
+pub fn Way.new(direction: Direction, sections: [Placed], legs: [Leg], rubric: Rubric) -> Way {
   claim result.direction == direction and result.sections.size == sections.size
   claim every i in 0..sections.size { result.sections[i].placed == sections[i] }
 
-  Way { direction, sections: sections.map(section => rate_section(section, legs, direction)) }
+  rated = sections.map(section => rate_section(section, legs, direction, rubric))
+  Way {
+    direction,
+    effort: rated.flat_map(section => section.pieces.map(piece => Load {
+      stretch: piece.stretch,
+      amount: piece.flat_meters,
+    })),
+    sections: rated,
+    ascent: ascent_of(legs, direction),
+    climbs: climbs(legs, direction, rubric.climbs).map(climb => ascent_of(climb.legs, direction)),
+  }
 }
 
-fn rate_section(section: Placed, legs: [Leg], direction: Direction) -> RatedSection {
+fn ascent_of(legs: [Leg], direction: Direction) -> List<Load> {
+  legs.map(leg => Load { stretch: leg.stretch, amount: leg.ascent(direction) })
+}
+
+fn rate_section(
+  section: Placed,
+  legs: [Leg],
+  direction: Direction,
+  rubric: Rubric,
+) -> RatedSection {
   claim result.placed == section
 
   var pieces = List<Piece>(), from = section.stretch.from
@@ -42,14 +69,15 @@ fn rate_section(section: Placed, legs: [Leg], direction: Direction) -> RatedSect
     invariant every piece in pieces { respects_tags(piece, section) }
 
     leg = legs[legs.partition_point(each => each.stretch.to <= from)]
-    to = min(section.stretch.to, leg.stretch.to)
+    stretch = Stretch { from, to: min(section.stretch.to, leg.stretch.to) }
     pieces.push(Piece {
-      stretch: Stretch { from, to },
+      stretch,
       footing: rate(:footing, section.tags, leg, direction),
       exposure: rate(:exposure, section.tags, leg, direction),
+      flat_meters: flat_meters(stretch, section.tags, leg, direction, rubric.effort),
     })
 
-    from = to
+    from = stretch.to
   }
 
   RatedSection { placed: section, pieces }
@@ -73,6 +101,16 @@ pub fn RatedSection.hardest(self, hazard: Hazard, walked: Stretch) -> Grade {
   }
 
   grade
+}
+
+// The most height that any one climb gains within `walked`.
+pub fn Way.largest_climb(self, walked: Stretch) -> Amount {
+  claim every climb in @climbs { exact_total(climb, walked) <= result.units }
+  claim result == 0 or any climb in @climbs { exact_total(climb, walked) == result.units }
+
+  var largest: Amount = 0
+  for climb in @climbs { largest = max(largest, total(climb, walked)) }
+  largest
 }
 
 pub spec fn Way.stays_within(self, hazard: Hazard, walked: Stretch, limit: Int) -> Bool {
