@@ -3,6 +3,7 @@ import ./grades { Grade, Grades, grade_on }
 import ./loads { total }
 import ./points { Point }
 import ./rubric { Rubric }
+import ./seasons { Seasons, patches_in }
 import ./sections { Section, place }
 import ./slopes { legs_of, profile_of }
 import ./stretch { Direction, Stretch }
@@ -10,7 +11,12 @@ import ./units { Distance, Meters }
 import ./way { Way }
 
 // What an editor supplies about one trail.
-pub data Trail { name: Text, points: List<Point>, sections: List<Section> }
+pub data Trail {
+  name: Text,
+  points: List<Point>,
+  sections: List<Section>,
+  seasons: Seasons = Map(),
+}
 
 // A trail that has been checked, filtered and rated in both directions.
 pub type Course {
@@ -20,15 +26,22 @@ pub type Course {
   pub readonly backward: Way,
 }
 
-pub fn Course.new(trail: Trail, rubric: Rubric) -> Course {
+// With no season, the trail is rated in fair conditions.
+pub fn Course.new(trail: Trail, rubric: Rubric, season: Str? = none) -> Course {
   profile = profile_of(trail.points, rubric)
   sections = place(trail.sections, profile.length(), rubric.tags)
+  patches = if season is some(name) {
+    patches_in(name, trail.seasons, profile.length(), rubric.conditions)
+  } else {
+    []
+  }
+
   legs = legs_of(profile, rubric)
   Course {
     length: profile.length(),
     rubric,
-    forward: Way(:forward, sections, legs, rubric),
-    backward: Way(:backward, sections, legs, rubric),
+    forward: Way(:forward, sections, legs, patches, rubric),
+    backward: Way(:backward, sections, legs, patches, rubric),
   }
 }
 

@@ -1,5 +1,6 @@
 import ./ground { Hazard }
 import ./samples { example_rubric, trail_of }
+import ./seasons { Condition }
 
 // The grade going forward, and then going backward.
 fn both_ways(trail: Trail, hazard: Hazard) -> (Int, Int) {
@@ -67,4 +68,41 @@ test "a round trip adds up the effort, and takes the harder direction's footing"
     flat_meters: 8450,
     largest_climb: 25,
   }
+}
+
+// Two flat kilometers, of which the second is a ledge.
+fn in_winter(conditions: List<Condition>) -> Course {
+  var trail = trail_of([(0, 0), (2000, 0)], [(1000, "path"), (1000, "ledge")])
+  trail.seasons["winter"] = conditions
+  Course(trail, example_rubric(), "winter")
+}
+
+fn winter_walk(conditions: List<Condition>) -> Walk {
+  course = in_winter(conditions)
+  course.one_way(course.whole(), :forward)
+}
+
+test "a condition raises the grades of just the ground that it covers" {
+  expect winter_walk([]).grades == Grades { effort: 1, footing: 2, exposure: 4 }
+  expect winter_walk([Condition { kind: "ice", to: 1000 }]).grades
+    == Grades { effort: 1, footing: 3, exposure: 4 }
+  expect winter_walk([Condition { kind: "ice", to: 1000.001 }]).grades
+    == Grades { effort: 1, footing: 4, exposure: 5 }
+  expect winter_walk([Condition { kind: "snow", from: 500, to: 600 }]).flat_meters == 2040
+}
+
+test "where conditions overlap, the worst one counts" {
+  slushy =
+    winter_walk([Condition { kind: "snow" }, Condition { kind: "mud" }, Condition { kind: "snow" }])
+  expect slushy.grades.footing == 3
+  expect slushy.flat_meters == 2800
+}
+
+test "a season or a condition that's unknown or misplaced is refused" {
+  trail = trail_of([(0, 0), (100, 0)], [(100, "")])
+  expect Course(trail, example_rubric(), "wintre") fails :unknown_season("wintre")
+  expect in_winter([Condition { kind: "sno" }]) fails :unknown_condition("sno")
+  expect in_winter([Condition { kind: "ice", to: 2000.001 }]) fails :misplaced("ice", 2000)
+  expect in_winter([Condition { kind: "ice", from: 9, to: 9 }]) fails :misplaced("ice", 2000)
+  expect in_winter([Condition { kind: "ice", from: 3000 }]) fails :misplaced("ice", 2000)
 }

@@ -1,35 +1,41 @@
 // Rates the footing, the exposure and the effort of ground that's all alike.
-import ./grades { Grade, easiest }
+import ./grades { Grade, easiest, hardest }
 import ./loads { Amount, share }
-import ./rubric { EffortRules, Tag }
+import ./rubric { Effect, EffortRules, ExtraGrades, Tag }
+import ./seasons { Patch }
 import ./sections { NamedTag }
 import ./slopes { Leg }
 import ./stretch { Direction, Stretch }
 
+// A stretch of one leg, which has the same tags and conditions from end to end.
+pub data Ground { stretch: Stretch, leg: Leg, tags: [NamedTag], patches: [Patch] }
+
 // The two grades that belong to a spot, where effort builds up over a walk.
 pub type Hazard = footing | exposure
 
-pub type Cause = tag(Text) | steep_climb | awkward_descent
+pub type Cause = tag(Text) | steep_climb | awkward_descent | condition(Text)
 
 // `causes` are what set the grade, so easy ground has none.
 pub data Rating { grade: Grade, causes: List<Cause> }
 
-// The hardest of the tags and the slope sets the grade.
-pub fn rate(hazard: Hazard, tags: [NamedTag], leg: Leg, direction: Direction) -> Rating {
-  claim every tag in tags { result.grade >= usual_grade(tag.rules, hazard) }
+// The hardest of the tags and the slope sets the grade, and the worst condition adds to it.
+pub fn Ground.rate(self, hazard: Hazard, direction: Direction) -> Rating {
+  claim every tag in @tags { result.grade >= usual_grade(tag.rules, hazard) }
 
+  is_descending = @leg.is_awkward_descent(direction)
   var rating = Rating { grade: easiest, causes: [] }
-  for at, tag in tags {
-    invariant every done in tags[..at] { rating.grade >= usual_grade(done.rules, hazard) }
+  for at, tag in @tags {
+    invariant every done in @tags[..at] { rating.grade >= usual_grade(done.rules, hazard) }
 
-    rating.consider(tag_grade(tag.rules, hazard, leg.is_awkward_descent(direction)), :tag(tag.name))
+    rating.consider(tag_grade(tag.rules, hazard, is_descending), :tag(tag.name))
   }
 
   if hazard is :footing {
-    if leg.ascent(direction) > 0 { rating.consider(leg.footing_up, :steep_climb) }
-    if leg.descent(direction) > 0 { rating.consider(leg.footing_down, :awkward_descent) }
+    if @leg.ascent(direction) > 0 { rating.consider(@leg.footing_up, :steep_climb) }
+    if is_descending { rating.consider(@leg.footing_down, :awkward_descent) }
   }
 
+  rating.worsen(@patches, hazard)
   rating
 }
 
@@ -38,34 +44,42 @@ fn Rating.consider(edit self, grade: Grade, take cause: Cause) {
   if grade == @grade and grade > easiest { @causes.push_unique(cause) }
 }
 
-fn tag_grade(tag: Tag, hazard: Hazard, is_descending: Bool) -> Grade {
-  match hazard {
-    :footing => if is_descending { max(tag.footing, tag.descending.footing) } else { tag.footing }
-    :exposure => if is_descending {
-      max(tag.exposure, tag.descending.exposure)
-    } else {
-      tag.exposure
-    }
+fn Rating.worsen(edit self, patches: [Patch], hazard: Hazard) {
+  extra = patches.map(patch => extra_grades(patch.effect, hazard)).max() else 0
+  if extra == 0 { return }
+
+  @grade = min(@grade + extra, hardest)
+  for patch in patches {
+    if extra_grades(patch.effect, hazard) == extra { @causes.push_unique(:condition(patch.kind)) }
   }
 }
 
-// The length of level path that's as tiring as `stretch`, which is a part of `leg`.
-pub fn flat_meters(
-  stretch: Stretch,
-  tags: [NamedTag],
-  leg: Leg,
-  direction: Direction,
-  rules: EffortRules,
-) -> Amount {
-  up = leg.ascent(direction).mul(rules.per_meter_up, :ceiling) else panic("factors are bounded")
-  down =
-    leg.descent(direction).mul(rules.per_meter_down, :ceiling) else panic("factors are bounded")
-  on_good_path = stretch.length() + share(up + down, leg.stretch, stretch)
-  extra = tags.map(tag => tag.rules.extra_effort).max() else 0
-  (on_good_path * (100 + extra)).div(100, :ceiling)
+fn tag_grade(tag: Tag, hazard: Hazard, is_descending: Bool) -> Grade {
+  (usual, descending) = match hazard {
+    :footing => (tag.footing, tag.descending.footing)
+    :exposure => (tag.exposure, tag.descending.exposure)
+  }
+
+  if is_descending { max(usual, descending) } else { usual }
 }
 
-// The least that a tag makes any ground, whatever its slope.
+table extra_grades(effect: Effect, hazard: Hazard) -> ExtraGrades {
+  _ | :footing  => effect.extra_footing
+  _ | :exposure => effect.extra_exposure
+}
+
+// The length of level path that's as tiring as this ground.
+pub fn Ground.flat_meters(self, direction: Direction, rules: EffortRules) -> Amount {
+  up = @leg.ascent(direction).mul(rules.per_meter_up, :ceiling) else panic("factors are bounded")
+  down =
+    @leg.descent(direction).mul(rules.per_meter_down, :ceiling) else panic("factors are bounded")
+  on_good_path = @stretch.length() + share(up + down, @leg.stretch, @stretch)
+  for_tags = @tags.map(tag => tag.rules.extra_effort).max() else 0
+  for_season = @patches.map(patch => patch.effect.extra_effort).max() else 0
+  (on_good_path * (100 + for_tags + for_season)).div(100, :ceiling)
+}
+
+// The least that a tag makes any ground, whatever its slope and the season.
 pub spec fn usual_grade(tag: Tag, hazard: Hazard) -> Int {
   match hazard {
     :footing => tag.footing

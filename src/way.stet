@@ -1,8 +1,9 @@
 // A route as it's met by someone walking it in one direction.
 import ./grades { Grade, easiest }
-import ./ground { Hazard, Rating, flat_meters, rate }
+import ./ground { Ground, Hazard, Rating }
 import ./loads { Amount, Load, exact_total, total }
 import ./rubric { Rubric }
+import ./seasons { Patch, until_change }
 import ./sections { Placed }
 import ./slopes { Leg, climbs }
 import ./stretch { Direction, Stretch }
@@ -34,11 +35,17 @@ pub fn Piece.rating(self, hazard: Hazard) -> read Rating {
 }
 
 // The sections and the legs have to cover the same route.
-pub fn Way.new(direction: Direction, sections: [Placed], legs: [Leg], rubric: Rubric) -> Way {
+pub fn Way.new(
+  direction: Direction,
+  sections: [Placed],
+  legs: [Leg],
+  patches: [Patch],
+  rubric: Rubric,
+) -> Way {
   claim result.direction == direction and result.sections.size == sections.size
   claim every i in 0..sections.size { result.sections[i].placed == sections[i] }
 
-  rated = sections.map(section => rate_section(section, legs, direction, rubric))
+  rated = sections.map(section => rate_section(section, legs, patches, direction, rubric))
   Way {
     direction,
     effort: rated.flat_map(section => section.pieces.map(piece => Load {
@@ -58,6 +65,7 @@ fn ascent_of(legs: [Leg], direction: Direction) -> List<Load> {
 fn rate_section(
   section: Placed,
   legs: [Leg],
+  patches: [Patch],
   direction: Direction,
   rubric: Rubric,
 ) -> RatedSection {
@@ -69,12 +77,14 @@ fn rate_section(
     invariant every piece in pieces { respects_tags(piece, section) }
 
     leg = legs[legs.partition_point(each => each.stretch.to <= from)]
-    stretch = Stretch { from, to: min(section.stretch.to, leg.stretch.to) }
+    stretch = until_change(Stretch { from, to: min(section.stretch.to, leg.stretch.to) }, patches)
+    covering = patches.filter(patch => patch.stretch.overlaps(stretch))
+    ground = Ground { stretch, leg, tags: section.tags, patches: covering }
     pieces.push(Piece {
       stretch,
-      footing: rate(:footing, section.tags, leg, direction),
-      exposure: rate(:exposure, section.tags, leg, direction),
-      flat_meters: flat_meters(stretch, section.tags, leg, direction, rubric.effort),
+      footing: ground.rate(:footing, direction),
+      exposure: ground.rate(:exposure, direction),
+      flat_meters: ground.flat_meters(direction, rubric.effort),
     })
 
     from = stretch.to

@@ -1,0 +1,62 @@
+// Places a season's conditions, such as snow or mud, on the route.
+import ./rubric { Effect }
+import ./stretch { Stretch }
+import ./units { Distance, meters_text }
+
+// A condition as an editor gives it. With no `to`, it reaches the end of the route.
+pub data Condition { kind: Text, from: Distance = 0, to: Distance? = none }
+
+pub type Seasons = Map<Text, List<Condition>>
+
+// A condition with its place on the route, and the rubric's entry for it.
+pub data Patch { kind: Text, stretch: Stretch, effect: Effect }
+
+pub type SeasonError =
+  | unknown_season(Text)
+  | unknown_condition(Text)
+  | misplaced(kind: Text, route: Distance)
+
+SeasonError is Shown {
+  fn text(self) -> Text {
+    match self {
+      :unknown_season(season) => "the trail has no season \"{season}\""
+      :unknown_condition(kind) => "the rubric has no condition \"{kind}\""
+      :misplaced(kind, route) =>
+        "\"{kind}\" has to end after it begins, and within the route's {meters_text(route)}"
+    }
+  }
+}
+
+pub fn patches_in(
+  season: Str,
+  seasons: Seasons,
+  route: Distance,
+  known: Map<Text, Effect>,
+) -> List<Patch> fails SeasonError {
+  claim if succeeds {
+    seasons.get(season) is some(conditions)
+      and every condition in conditions { known.has(condition.kind) }
+  }
+
+  conditions = seasons.get(season) else fail :unknown_season(season)
+  conditions.map(condition => {
+    effect = known.get(condition.kind) else fail SeasonError.unknown_condition(condition.kind)
+    to = condition.to else route
+    if not (condition.from < to <= route) { fail SeasonError.misplaced(condition.kind, route) }
+    Patch { kind: condition.kind, stretch: Stretch { from: condition.from, to }, effect }
+  })
+}
+
+// Cuts a stretch short at the first place where a patch begins or ends.
+pub fn until_change(stretch: Stretch, patches: [Patch]) -> Stretch {
+  claim result.from == stretch.from and result.to <= stretch.to
+
+  var to = stretch.to
+  for patch in patches {
+    for edge in [patch.stretch.from, patch.stretch.to] {
+      if stretch.from < edge < to { to = edge }
+    }
+  }
+
+  Stretch { ..stretch, to }
+}
