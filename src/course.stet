@@ -1,14 +1,17 @@
 // Puts a trail and a rubric together, and grades walks along it.
+part proofs/course
+
 import ./grades { Grade, Grades, grade_on }
-import ./loads { total }
+import ./loads { Load, exact_total, total }
 import ./points { Point }
+import ./profile { Profile }
 import ./rubric { Rubric }
 import ./seasons { Seasons, patches_in }
-import ./sections { Section, place }
+import ./sections { Section, end_of, is_laid_out, place }
 import ./slopes { legs_of, profile_of }
 import ./stretch { Direction, Stretch }
 import ./units { Distance, Meters }
-import ./way { Way }
+import ./way { Piece, Way, is_tiled }
 
 // What an editor supplies about one trail.
 pub data Trail {
@@ -28,20 +31,35 @@ pub type Course {
 
 // With no season, the trail is rated in fair conditions.
 pub fn Course.new(trail: Trail, rubric: Rubric, season: Str? = none) -> Course {
-  profile = profile_of(trail.points, rubric)
-  sections = place(trail.sections, profile.length(), rubric.tags)
+  Course.along(profile_of(trail.points, rubric), trail.sections, trail.seasons, rubric, season)
+}
+
+// This is given no points, so they can affect a grade only through their profile.
+fn Course.along(
+  profile: Profile,
+  sections: [Section],
+  seasons: Seasons,
+  rubric: Rubric,
+  season: Str?,
+) -> Course {
+  claim if succeeds {
+    result.length == profile.length() and result.has_sections(sections, rubric)
+  }
+
+  length = profile.length()
+  placed = place(sections, length, rubric.tags)
   patches = if season is some(name) {
-    patches_in(name, trail.seasons, profile.length(), rubric.conditions)
+    patches_in(name, seasons, length, rubric.conditions)
   } else {
     []
   }
 
   legs = legs_of(profile, rubric)
   Course {
-    length: profile.length(),
+    length,
     rubric,
-    forward: Way(:forward, sections, legs, patches, rubric),
-    backward: Way(:backward, sections, legs, patches, rubric),
+    forward: Way(:forward, placed, legs, patches, rubric),
+    backward: Way(:backward, placed, legs, patches, rubric),
   }
 }
 
@@ -107,4 +125,22 @@ pub fn Course.round_trip(self, walked: Stretch) -> Walk {
 // A walk can be hard for its total, or for one long climb.
 fn effort_grade(flat_meters: Meters, largest_climb: Meters, rubric: Rubric) -> Grade {
   max(grade_on(rubric.effort.grades, flat_meters), grade_on(rubric.climbs.grades, largest_climb))
+}
+
+pub spec fn is_no_harder(a: Walk, b: Walk) -> Bool {
+  a.grades.effort <= b.grades.effort
+    and a.grades.footing <= b.grades.footing
+    and a.grades.exposure <= b.grades.exposure
+    and a.distance <= b.distance
+    and a.ascent <= b.ascent
+    and a.flat_meters <= b.flat_meters
+    and a.largest_climb <= b.largest_climb
+}
+
+// In both directions, the course has these sections, and they cover its length exactly.
+pub spec fn Course.has_sections(self, sections: [Section], rubric: Rubric) -> Bool {
+  sections.sum(section => section.length) == @length and every direction: Direction {
+    placed = @way(direction).sections.map(section => section.placed)
+    is_laid_out(placed, sections, rubric.tags) and end_of(placed) == @length
+  }
 }

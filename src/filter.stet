@@ -9,20 +9,25 @@ import ./units { Height, Percent }
 // first.
 pub fn without_noise(points: [Point], noise: Height, gradients: [Percent]) -> List<Point> {
   require points.size >= 2
+  claim result.size > 0 and result[result.size - 1] == points[points.size - 1]
 
-  var ends: List<Int> = [0, points.size - 1]
+  var ends = List<Int>()
   for gradient in gradients {
     for sign in [1, -1] {
       ends.append(ends_of_steep_ground(points, noise, gradient, sign))
     }
   }
 
+  ends.retain(end => 0 < end < points.size - 1)
   ends.sort()
   ends.dedup()
 
   var kept: List<Point> = [points[0]], first = 0
-  var pending = ends[1..].reversed()  // Where the remaining lines end, the nearest last.
+  var pending = [points.size - 1] + ends.reversed()  // Where the lines to come end, nearest last.
   while pending.last() is some(last) {
+    invariant kept.size > 0 and kept[kept.size - 1] == points[first]
+    invariant (pending.first() else first) == points.size - 1
+
     splits = farthest_beyond(points[first..=last], noise)
     if splits.is_empty() {
       kept.push(points[last])

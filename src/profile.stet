@@ -34,9 +34,8 @@ pub fn Profile.new(points: [Point], noise: Height, gradients: [Percent] = []) ->
   Profile.from_corners(corners(points), noise, gradients)
 }
 
-// Adding a point along an unchanged slope gives the very same profile. Grading sees nothing of the
-// points but their profile, so it gives the same grades too.
-pub proof fn added_point_changes_nothing(
+// Adding a point along an unchanged slope gives the very same profile.
+pub proof fn added_point_keeps_profile(
   points: [Point],
   at: Int,
   added: Point,
@@ -56,6 +55,10 @@ pub proof fn added_point_changes_nothing(
 // The filter sees only corners, so more points along a slope can't sway it.
 fn Profile.from_corners(measured: [Point], noise: Height, gradients: [Percent]) -> Profile
     fails ProfileError {
+  claim if succeeds {
+    measured.size > 0 and result.length() == measured[measured.size - 1].distance
+  }
+
   if measured.size < 2 { fail :no_length }
   if measured[0].distance != 0 { fail :not_from_zero }
   if measured[measured.size - 1].distance == 0 { fail :no_length }
@@ -65,6 +68,10 @@ fn Profile.from_corners(measured: [Point], noise: Height, gradients: [Percent]) 
 
 // A receiver that stands still gives several readings for one distance, and they become one point.
 fn without_pauses(points: [Point], noise: Height) -> List<Point> fails ProfileError {
+  claim if succeeds and points.size > 0 {
+    result.size > 0 and result[result.size - 1].distance == points[points.size - 1].distance
+  }
+
   points.chunks_by(point => point.distance).map(readings => {
     (first, last) = (readings[0], readings[readings.size - 1])
     if (last.elevation - first.elevation).abs() > noise {

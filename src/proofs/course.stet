@@ -1,0 +1,73 @@
+part of course
+
+// A trail is graded only if its sections add up to the distance of its last point.
+pub proof fn sections_sum_to_the_route(trail: Trail, rubric: Rubric, season: Str?) {
+  claim if Course.new(trail, rubric, season) returns course {
+    course.length == trail.points[trail.points.size - 1].distance
+      and course.has_sections(trail.sections, rubric)
+  }
+}
+
+// Easy miles never lower a grade: a walk is at least as hard as any part of it.
+pub proof fn longer_is_never_easier(
+  course: Course,
+  part: Stretch,
+  whole: Stretch,
+  direction: Direction,
+) {
+  require whole.from <= part.from and part.to <= whole.to
+  claim is_no_harder(course.one_way(part, direction), course.one_way(whole, direction))
+
+  way = course.way(direction)
+  total_grows(way.effort, part, whole)
+  total_grows(way.ascent, part, whole)
+  prove every climb in way.climbs { exact_total(climb, part) <= exact_total(climb, whole) } by {
+    total_grows(climb, part, whole)
+  }
+}
+
+pub proof fn longer_trip_is_never_easier(course: Course, part: Stretch, whole: Stretch) {
+  require whole.from <= part.from and part.to <= whole.to
+  claim is_no_harder(course.round_trip(part), course.round_trip(whole))
+
+  longer_is_never_easier(course, part, whole, :forward)
+  longer_is_never_easier(course, part, whole, :backward)
+}
+
+// Setting foot in a section, even for a millimeter, makes a walk as hard as each of its tags.
+pub proof fn tags_are_never_averaged_away(
+  course: Course,
+  direction: Direction,
+  at: Int,
+  walked: Stretch,
+) {
+  require 0 <= at < course.way(direction).sections.size
+
+  spec section = course.way(direction).sections[at]
+
+  require section.placed.stretch.overlaps(walked)
+
+  claim every tag in section.placed.tags {
+    course.one_way(walked, direction).grades.footing >= tag.rules.footing
+      and course.one_way(walked, direction).grades.exposure >= tag.rules.exposure
+  }
+
+  some_piece_is_walked(section.pieces, walked)
+}
+
+proof fn some_piece_is_walked(pieces: [Piece], walked: Stretch) {
+  require pieces.size > 0
+    and is_tiled(pieces, pieces[0].stretch.from, pieces[pieces.size - 1].stretch.to)
+  require max(pieces[0].stretch.from, walked.from)
+    < min(pieces[pieces.size - 1].stretch.to, walked.to)
+  claim any piece in pieces { piece.stretch.overlaps(walked) }
+
+  if not pieces[pieces.size - 1].stretch.overlaps(walked) {
+    some_piece_is_walked(pieces[..pieces.size - 1], walked)
+  }
+}
+
+proof fn total_grows(loads: [Load], part: Stretch, whole: Stretch) {
+  require whole.from <= part.from and part.to <= whole.to
+  claim exact_total(loads, part) <= exact_total(loads, whole)
+}
