@@ -8,7 +8,7 @@ import ./profile { Profile }
 import ./rubric { Rubric }
 import ./seasons { Seasons, patches_in }
 import ./sections { Section, end_of, is_laid_out, place }
-import ./slopes { legs_of, profile_of }
+import ./slopes { Leg, legs_of, profile_of }
 import ./stretch { Direction, Stretch }
 import ./units { Distance, Meters }
 import ./way { Piece, Way, is_tiled }
@@ -25,6 +25,7 @@ pub data Trail {
 pub type Course {
   pub readonly length: Distance,
   pub readonly rubric: Rubric,
+  pub readonly legs: List<Leg>,
   pub readonly forward: Way,
   pub readonly backward: Way,
 }
@@ -60,6 +61,7 @@ fn Course.along(
     rubric,
     forward: Way(:forward, placed, legs, patches, rubric),
     backward: Way(:backward, placed, legs, patches, rubric),
+    legs,
   }
 }
 

@@ -13,7 +13,13 @@ pub data Ground { stretch: Stretch, leg: Leg, tags: [NamedTag], patches: [Patch]
 // The two grades that belong to a spot, where effort builds up over a walk.
 pub type Hazard = footing | exposure
 
-pub type Cause = tag(Text) | steep_climb | awkward_descent | condition(Text)
+pub type Cause =
+  | tag(Text)
+  | steep_climb
+  | awkward_descent
+  | condition(Text)
+  | sustained_climb
+  | total_effort
 
 // `causes` are what set the grade, so easy ground has none.
 pub data Rating { grade: Grade, causes: List<Cause> }
