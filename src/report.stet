@@ -1,0 +1,103 @@
+// Writes results for people to read.
+import printf
+import unicode
+import ./assessment { Assessment, Finding, Verdict }
+import ./course { Walk }
+import ./grades { Grade, grade_name }
+import ./ground { Cause }
+import ./slopes { Slope }
+import ./stretch { Stretch }
+import ./units { Meters, meters_text }
+
+pub fn title(name: Str, length: Meters, season: Str?) -> Text {
+  printf.replace_control_chars("{name}: {meters_text(length)}, in {season else "fair conditions"}")
+    + "\n"
+}
+
+pub fn assessment_text(assessment: Assessment) -> Text {
+  [
+    "Forward: " + verdict_text(assessment.forward),
+    "Backward: " + verdict_text(assessment.backward),
+    "There and back: " + walk_text(assessment.round_trip),
+    "Sections, forward / backward\n" + sections_text(assessment),
+  ].join("\n")
+}
+
+fn verdict_text(verdict: Verdict) -> Text {
+  grades = verdict.walk.grades
+  totals_text(verdict.walk)
+    + grade_text("effort", grades.effort, verdict.deciding.effort)
+    + grade_text("footing", grades.footing, verdict.deciding.footing)
+    + grade_text("exposure", grades.exposure, verdict.deciding.exposure)
+    + slopes_text("sustained climbs", verdict.sustained_climbs)
+    + slopes_text("awkward descents", verdict.awkward_descents)
+}
+
+fn walk_text(walk: Walk) -> Text {
+  totals_text(walk)
+    + grade_text("effort", walk.grades.effort, [])
+    + grade_text("footing", walk.grades.footing, [])
+    + grade_text("exposure", walk.grades.exposure, [])
+}
+
+fn totals_text(walk: Walk) -> Text {
+  "{whole_meters(walk.ascent)} of ascent, as tiring as {whole_meters(walk.flat_meters)} on the flat\n"
+}
+
+fn grade_text(aspect: Str, grade: Grade, findings: [Finding]) -> Text {
+  var text = "  {aspect} {grade}, {grade_name(grade)}\n"
+  for finding in findings {
+    place = if finding.section is some(name) { " ({name})" } else { "" }
+    causes = finding.causes.map(cause => cause_text(cause)).join(", ")
+    text += "    "
+      + printf.replace_control_chars("{stretch_text(finding.stretch)}{place}: {causes}")
+      + "\n"
+  }
+
+  text
+}
+
+fn cause_text(cause: Cause) -> Text {
+  match cause {
+    :tag(name) | :condition(name) => name
+    :steep_climb => "steep climb"
+    :awkward_descent => "awkward descent"
+    :sustained_climb => "sustained climb"
+    :total_effort => "total effort"
+  }
+}
+
+fn slopes_text(heading: Str, slopes: [Slope]) -> Text {
+  if slopes.is_empty() { return "" }
+
+  var text = "  {heading}\n"
+  for slope in slopes {
+    size = "{whole_meters(slope.height)} at {slope.gradient.to_int(:floor)}%"
+    text += "    {stretch_text(slope.stretch)}: {size}, grade {slope.grade}\n"
+  }
+
+  text
+}
+
+fn sections_text(assessment: Assessment) -> Text {
+  var rows: List<List<Text>> = [["  name", "from", "length", "footing", "exposure"]]
+  for i, forward in assessment.forward.sections {
+    backward = assessment.backward.sections[i]
+    rows.push([
+      "  {forward.name}",
+      meters_text(forward.stretch.from),
+      meters_text(forward.length),
+      "{forward.footing} / {backward.footing}",
+      "{forward.exposure} / {backward.exposure}",
+    ])
+  }
+
+  unicode.format_table(rows, [:left, :right, :right, :right, :right])
+}
+
+fn stretch_text(stretch: Stretch) -> Text {
+  "{meters_text(stretch.from)} to {meters_text(stretch.to)}"
+}
+
+// Rounding down keeps a number on the same side of a threshold as its grade.
+fn whole_meters(length: Meters) -> Text { "{length.to_int(:floor)} m" }

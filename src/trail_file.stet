@@ -1,0 +1,43 @@
+// Reads a trail from JSON.
+import json { Json }
+import ./course { Trail }
+import ./points { Point }
+import ./seasons { Seasons }
+import ./sections { Section }
+import ./units { Distance, Elevation, Meters }
+
+// Mapping tools write more digits than they measure, so a point is read as two floats, and rounded.
+data TrailFile {
+  name: Text,
+  points: List<(F64, F64)>,
+  sections: List<Section>,
+  seasons: Seasons = Map(),
+}
+
+TrailFile is Json
+
+pub data PointOutOfRange { index: Int }
+
+PointOutOfRange is Shown {
+  fn text(self) -> Text {
+    "points[{@index}] needs a distance of 0 to 50,000,000 m and an elevation of -1,000 to 10,000 m"
+  }
+}
+
+// A misspelled name is refused, since skipping it could make a trail look easier than it is.
+pub fn read_trail(source: [u8]) -> Trail fails json.Error | PointOutOfRange {
+  TrailFile { name, points: pairs, sections, seasons } = json.decode_strict<TrailFile>(source)
+  var points = List<Point>()
+  for index, (distance, elevation) in pairs {
+    points.push(rounded_point(distance, elevation) else fail PointOutOfRange { index })
+  }
+
+  Trail { name, points, sections, seasons }
+}
+
+fn rounded_point(distance: F64, elevation: F64) -> Point? {
+  Point {
+    distance: try Distance.of(try Meters.from_float(distance, :half_even)),
+    elevation: try Elevation.of(try Meters.from_float(elevation, :half_even)),
+  }
+}
