@@ -1,0 +1,101 @@
+// Finds how far a walker can go, and still come back within their limits.
+import json { Json }
+import ./course { Course, Walk }
+import ./grades { Grades }
+import ./stretch { Direction, Stretch }
+import ./units { Distance, Meters }
+
+// The most that a walker will take on, for the walk out and the walk back together.
+pub data Limits { grades: Grades, distance: Allowance? = none, ascent: Allowance? = none }
+pub type Allowance = Meters where it >= 0
+
+pub type Limit = effort | footing | exposure | distance | ascent
+
+pub data Turnaround {
+  distance: Distance,  // From where the walker sets out.
+  position: Distance,  // From the route's start.
+  round_trip: Walk,
+  stopped_by: List<Limit>,  // What going any farther would exceed. It's empty at the far end.
+}
+
+pub Turnaround is Json
+
+fn Limits.is_exceeded(self, limit: Limit, walk: Walk) -> Bool {
+  match limit {
+    :effort => walk.grades.effort > @grades.effort
+    :footing => walk.grades.footing > @grades.footing
+    :exposure => walk.grades.exposure > @grades.exposure
+    :distance => @distance is some(most) and walk.distance > most
+    :ascent => @ascent is some(most) and walk.ascent > most
+  }
+}
+
+fn Limits.exceeded_by(self, walk: Walk) -> List<Limit> {
+  claim result.is_empty() == is_within(walk, self)
+
+  Limit.all.filter(limit => @is_exceeded(limit, walk))
+}
+
+// The ground that's covered by going `distance` in a direction, from that direction's trailhead.
+pub fn first_part(course: Course, direction: Direction, distance: Distance) -> Stretch {
+  require distance <= course.length
+
+  match direction {
+    :forward => Stretch { from: 0, to: distance }
+    :backward => Stretch { from: course.length - distance, to: course.length }
+  }
+}
+
+const millimeter: Meters = 0.001
+
+// A walker who sets out `:backward` starts from the route's end.
+pub fn farthest_turnaround(
+  course: Course,
+  limits: Limits,
+  direction: Direction = :forward,
+) -> Turnaround {
+  claim result.distance <= course.length
+  claim result.round_trip == course.round_trip(first_part(course, direction, result.distance))
+  claim is_within(result.round_trip, limits)
+  claim result.stopped_by.is_empty() == (result.distance == course.length)
+  claim if result.distance < course.length {
+    not is_within(
+      course.round_trip(first_part(course, direction, result.distance + millimeter)),
+      limits,
+    )
+  }
+
+  // Going farther is never easier, so the answer can be found by halving.
+  var reachable: Distance = 0, too_far = course.length + millimeter
+  var round_trip = course.round_trip(first_part(course, direction, 0)), stopped_by = List<Limit>()
+  while reachable + millimeter < too_far {
+    invariant reachable < too_far <= course.length + millimeter
+    invariant round_trip == course.round_trip(first_part(course, direction, reachable))
+    invariant is_within(round_trip, limits)
+    invariant stopped_by.is_empty() == (too_far > course.length)
+    invariant too_far > course.length
+      or not is_within(course.round_trip(first_part(course, direction, too_far)), limits)
+
+    middle = (reachable + too_far).div(2, :floor)
+    walk = course.round_trip(first_part(course, direction, middle))
+    exceeded = limits.exceeded_by(walk)
+    if exceeded.is_empty() {
+      reachable = middle
+      round_trip = walk
+    } else {
+      too_far = middle
+      stopped_by = exceeded
+    }
+  }
+
+  position = if direction is :forward { reachable } else { course.length - reachable }
+  Turnaround { distance: reachable, position, round_trip, stopped_by }
+}
+
+pub spec fn is_within(walk: Walk, limits: Limits) -> Bool {
+  walk.grades.effort <= limits.grades.effort
+    and walk.grades.footing <= limits.grades.footing
+    and walk.grades.exposure <= limits.grades.exposure
+    and walk.distance <= (limits.distance else walk.distance)
+    and walk.ascent <= (limits.ascent else walk.ascent)
+}

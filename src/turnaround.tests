@@ -1,0 +1,50 @@
+import ./course { Trail }
+import ./grades { Grade }
+import ./samples { example_rubric, trail_of }
+
+fn up_to(effort: Grade, footing: Grade, exposure: Grade) -> Limits {
+  Limits { grades: Grades { effort, footing, exposure } }
+}
+
+fn turn(trail: Trail, limits: Limits, direction: Direction = :forward) -> (Distance, List<Limit>) {
+  found = farthest_turnaround(Course(trail, example_rubric()), limits, direction)
+  (found.position, found.stopped_by)
+}
+
+test "a walker who can do it all turns at the far end" {
+  flat = trail_of([(0, 0), (1000, 0)], [(1000, "path")])
+  expect turn(flat, up_to(1, 1, 1)) == (1000, [])
+  expect turn(flat, up_to(1, 1, 1), :backward) == (0, [])
+}
+
+test "a walker stops before a ledge, from either side, though it's easy beyond" {
+  trail = trail_of([(0, 0), (1000, 0)], [(600, ""), (0.001, "ledge"), (399.999, "")])
+  expect turn(trail, up_to(5, 5, 3)) == (600, [:exposure])
+  expect turn(trail, up_to(5, 1, 3), :backward) == (600.001, [:footing, :exposure])
+}
+
+test "a walker doesn't set out if the first step is too hard" {
+  expect turn(trail_of([(0, 0), (100, 0)], [(100, "scree")]), up_to(5, 2, 5)) == (0, [:footing])
+}
+
+test "a walker doesn't go up what they can't come down" {
+  trail = trail_of([(0, 0), (500, 0), (600, 25)], [(600, "")])
+  course = Course(trail, example_rubric())
+  expect course.one_way(course.whole(), :forward).grades.footing == 1
+  expect turn(trail, up_to(5, 1, 5)) == (500, [:footing])
+}
+
+test "a walker doesn't go down farther than they can climb back" {
+  canyon = trail_of([(0, 900), (6000, 0)], [(6000, "")])
+  (position, stopped_by) = turn(canyon, up_to(1, 5, 5))
+  expect 999.99 < position < 1000 and stopped_by == [:effort]  // 150 m of climbing is grade 2.
+}
+
+test "effort, distance and ascent count the walk back" {
+  flat = trail_of([(0, 0), (10_000, 0)], [(10_000, "")])
+  expect turn(flat, up_to(1, 1, 1)) == (3999.999, [:effort])
+  expect turn(flat, Limits { ..up_to(5, 5, 5), distance: 3000 }) == (1500, [:distance])
+
+  hill = trail_of([(0, 0), (1000, 50), (2000, 0)], [(2000, "")])
+  expect turn(hill, Limits { ..up_to(5, 5, 5), ascent: 60 }) == (1200, [:ascent])
+}
