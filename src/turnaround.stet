@@ -1,6 +1,8 @@
 // Finds how far a walker can go, and still come back within their limits.
+part proofs/turnaround
+
 import json { Json }
-import ./course { Course, Walk }
+import ./course { Course, Walk, longer_trip_is_never_easier, tags_are_never_averaged_away }
 import ./grades { Grades }
 import ./stretch { Direction, Stretch }
 import ./units { Distance, Meters }
@@ -55,26 +57,22 @@ pub fn farthest_turnaround(
   direction: Direction = :forward,
 ) -> Turnaround {
   claim result.distance <= course.length
-  claim result.round_trip == course.round_trip(first_part(course, direction, result.distance))
+  claim result.position
+    == if direction is :forward { result.distance } else { course.length - result.distance }
+  claim is_trip_to(course, direction, result.distance, result.round_trip)
   claim is_within(result.round_trip, limits)
+  claim result.distance == course.length
+    or is_too_far(course, limits, direction, result.distance + millimeter)
   claim result.stopped_by.is_empty() == (result.distance == course.length)
-  claim if result.distance < course.length {
-    not is_within(
-      course.round_trip(first_part(course, direction, result.distance + millimeter)),
-      limits,
-    )
-  }
 
   // Going farther is never easier, so the answer can be found by halving.
   var reachable: Distance = 0, too_far = course.length + millimeter
   var round_trip = course.round_trip(first_part(course, direction, 0)), stopped_by = List<Limit>()
   while reachable + millimeter < too_far {
     invariant reachable < too_far <= course.length + millimeter
-    invariant round_trip == course.round_trip(first_part(course, direction, reachable))
-    invariant is_within(round_trip, limits)
+    invariant is_trip_to(course, direction, reachable, round_trip) and is_within(round_trip, limits)
+    invariant too_far > course.length or is_too_far(course, limits, direction, too_far)
     invariant stopped_by.is_empty() == (too_far > course.length)
-    invariant too_far > course.length
-      or not is_within(course.round_trip(first_part(course, direction, too_far)), limits)
 
     middle = (reachable + too_far).div(2, :floor)
     walk = course.round_trip(first_part(course, direction, middle))
@@ -98,4 +96,21 @@ pub spec fn is_within(walk: Walk, limits: Limits) -> Bool {
     and walk.grades.exposure <= limits.grades.exposure
     and walk.distance <= (limits.distance else walk.distance)
     and walk.ascent <= (limits.ascent else walk.ascent)
+}
+
+pub spec fn is_trip_to(course: Course, direction: Direction, distance: Meters, walk: Walk) -> Bool {
+  if not (0 <= distance <= course.length) { return false }
+  walked = first_part(course, direction, distance)
+  course.round_trip(walked) returns _ and course.round_trip(walked) == walk
+}
+
+pub spec fn is_too_far(
+  course: Course,
+  limits: Limits,
+  direction: Direction,
+  distance: Meters,
+) -> Bool {
+  if not (0 <= distance <= course.length) { return false }
+  walked = first_part(course, direction, distance)
+  course.round_trip(walked) returns _ and not is_within(course.round_trip(walked), limits)
 }

@@ -1,0 +1,53 @@
+part of turnaround
+
+// No round trip that goes farther is within the limits.
+pub proof fn nothing_farther_is_allowed(
+  course: Course,
+  limits: Limits,
+  direction: Direction,
+  farther: Distance,
+) {
+  spec found = farthest_turnaround(course, limits, direction)
+
+  require found.distance < farther <= course.length
+
+  claim not is_within(course.round_trip(first_part(course, direction, farther)), limits)
+
+  next = first_part(course, direction, found.distance + millimeter)
+  longer_trip_is_never_easier(course, next, first_part(course, direction, farther))
+}
+
+// Nobody is stranded: the walk back is itself within the limits, and its effort is counted.
+pub proof fn the_walk_back_is_allowed(course: Course, limits: Limits, direction: Direction) {
+  spec found = farthest_turnaround(course, limits, direction)
+  spec there = course.one_way(first_part(course, direction, found.distance), direction)
+  spec back = course.one_way(first_part(course, direction, found.distance), direction.opposite())
+  claim is_within(there, limits) and is_within(back, limits)
+  claim found.round_trip.flat_meters == there.flat_meters + back.flat_meters
+  claim found.round_trip.ascent == there.ascent + back.ascent
+  claim found.round_trip.distance == found.distance * 2
+}
+
+// Nobody is sent even a millimeter into a section that's tagged as beyond them.
+pub proof fn dangerous_sections_are_never_entered(
+  course: Course,
+  limits: Limits,
+  direction: Direction,
+  at: Int,
+) {
+  require 0 <= at < course.way(direction).sections.size
+
+  spec section = course.way(direction).sections[at].placed
+
+  require any tag in section.tags {
+    tag.rules.footing > limits.grades.footing or tag.rules.exposure > limits.grades.exposure
+  }
+
+  spec walked =
+    first_part(course, direction, farthest_turnaround(course, limits, direction).distance)
+  claim not section.stretch.overlaps(walked)
+
+  if section.stretch.overlaps(walked) {
+    tags_are_never_averaged_away(course, direction, at, walked)
+  }
+}
