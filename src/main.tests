@@ -40,6 +40,44 @@ test "a season's grades are printed as JSON" with scenarios {
   })
 }
 
+fn turnaround(options: Str) -> CommandResult { run_command("turnaround rubric trail {options}") }
+
+test "a turnaround is suggested" with scenarios {
+  with_tool(() => {
+    expect turnaround("--effort 3 --footing 3 --exposure 2").stdout == """
+      Raven Ridge: 5400 m, in fair conditions
+
+      Turn back after 4000 m, at the route's 4000 m mark.
+      Going on is over your limit for footing.
+
+      There and back: 375 m of ascent, as tiring as 11750 m on the flat
+        effort 2, moderate
+        footing 2, moderate
+        exposure 1, easy
+
+      """
+
+    expect turnaround("--effort 3 --footing 3 --exposure 2 --from-end").stdout
+      .contains("Turn back after 570 m, at the route's 4830 m mark.")
+    expect turnaround("--effort 3 --footing 4 --exposure 4").stdout
+      .contains("You can walk all 5400 m")
+    expect turnaround("--effort 3 --footing 1 --exposure 1 --season winter").stdout
+      .contains("Don't set out")
+    expect turnaround("--effort 3 --footing 3 --exposure 2 --distance 2500.5 --json").stdout
+      .starts_with(`{"distance":1250.250,"position":1250.250,`)
+    expect turnaround("--effort 3 --footing 3 --exposure 2 --ascent 35").stdout
+      .contains("after 1800 m")
+  })
+}
+
+test "a walker has to state all three grades, in range" with scenarios {
+  with_tool(() => {
+    expect turnaround("--effort 3 --footing 3").exit_code == 2
+    expect turnaround("--effort 3 --footing 3 --exposure 6").exit_code == 2
+    expect turnaround("--effort 3 --footing 3 --exposure 2 --distance=-1").exit_code == 2
+  })
+}
+
 test "mistakes in the input are explained" with scenarios {
   with_tool(() => {
     expect grade_edited("760", "759.5")

@@ -7,6 +7,7 @@ import ./grades { Grade, grade_name }
 import ./ground { Cause }
 import ./slopes { Slope }
 import ./stretch { Stretch }
+import ./turnaround { Turnaround }
 import ./units { Meters, meters_text }
 
 pub fn title(name: Str, length: Meters, season: Str?) -> Text {
@@ -21,6 +22,23 @@ pub fn assessment_text(assessment: Assessment) -> Text {
     "There and back: " + walk_text(assessment.round_trip),
     "Sections, forward / backward\n" + sections_text(assessment),
   ].join("\n")
+}
+
+pub fn turnaround_text(turnaround: Turnaround) -> Text {
+  limits = turnaround.stopped_by.map(limit => limit.name).join(" and ")
+  if turnaround.distance == 0 {
+    return "Don't set out: the first step is over your limit for {limits}.\n"
+  }
+
+  out = meters_text(turnaround.distance)
+  advice = if turnaround.stopped_by.is_empty() {
+    "You can walk all {out} and come back.\n"
+  } else {
+    "Turn back after {out}, at the route's {meters_text(turnaround.position)} mark.\n"
+      + "Going on is over your limit for {limits}.\n"
+  }
+
+  advice + "\nThere and back: " + walk_text(turnaround.round_trip)
 }
 
 fn verdict_text(verdict: Verdict) -> Text {
