@@ -1,0 +1,173 @@
+// Tries the whole library on generated trails, against a plain model that walks a meter at a time.
+import ./assessment { assess }
+import ./course { Course, Trail }
+import ./grades { Grade, Grades }
+import ./points { Point }
+import ./rubric { Rubric }
+import ./samples { example_rubric, mirrored, subdivided }
+import ./seasons { Condition }
+import ./sections { Section }
+import ./stretch { Direction }
+import ./turnaround { Limits, farthest_turnaround }
+import ./units { Meters }
+
+// The model's own copy of the example rubric's tags and conditions.
+table Surface | footing: Int | exposure: Int | footing_down: Int | exposure_down: Int | extra: Int {
+  path        | 1            | 1             | 1                 | 1                  | 0
+  scree       | 3            | 1             | 4                 | 1                  | 30
+  scramble    | 3            | 2             | 4                 | 3                  | 50
+  ledge       | 2            | 4             | 2                 | 4                  | 0
+}
+
+table Weather | footing: Int | exposure: Int | extra: Int {
+  snow        | 1            | 0             | 40
+  ice         | 2            | 1             | 0
+}
+
+// Gradients are whole tens of percent, so that each meter's rise and effort are exact.
+data Span { length: SpanLength, tens: Tens, surface: Surface?, weather: Weather? }
+type SpanLength = Int where 1 <= it <= 15
+type Tens = Int where -10 <= it <= 10
+type Spans = List<Span> where 1 <= it.size <= 8
+
+// The example rubric, scaled down to trails of a few meters.
+fn small_rubric(noise: Int) -> Rubric {
+  var rubric = example_rubric()
+  rubric.noise = Meters(noise)
+  rubric.effort.grades = [50, 100, 200, 400]
+  rubric.climbs.rest = 5
+  rubric.climbs.grades = [3, 6, 12, 24]
+  rubric
+}
+
+// Neighbors with one surface share a section, so that sections, slopes and conditions cross.
+fn trail_over(spans: [Span]) -> Trail {
+  var points: List<Point> = [Point { distance: 0, elevation: 500 }], conditions = List<Condition>()
+  for span in spans {
+    from = points[points.size - 1]
+    to = from.distance + Meters(span.length)
+    points.push(Point {
+      distance: to,
+      elevation: from.elevation + Meters.units(span.length * span.tens * 100),
+    })
+
+    if span.weather is some(weather) {
+      conditions.push(Condition { kind: weather.name, from: from.distance, to })
+    }
+  }
+
+  sections = spans.chunks_by(span => span.surface).map(run => Section {
+    name: "S",
+    length: Meters(run.sum(span => span.length)),
+    tags: if run[0].surface is some(surface) { [surface.name] } else { [] },
+  })
+
+  Trail { name: "T", points, sections, seasons: Map.of_pairs([("now", conditions)]) }
+}
+
+fn course_of(trail: Trail, noise: Int) -> Course { Course(trail, small_rubric(noise), "now") }
+
+fn turned(spans: [Span]) -> List<Span> {
+  spans.reversed().map(span => Span { ..span, tens: -span.tens })
+}
+
+fn meter_by_meter(spans: [Span]) -> List<Span> {
+  spans.flat_map(span => List.filled(span.length, Span { ..span, length: 1 }))
+}
+
+fn level(value: Int, thresholds: [Int]) -> Int {
+  1 + thresholds.count(threshold => value >= threshold)
+}
+
+// Grades walks that are made one after the other. A climb doesn't carry on from one to the next.
+fn model_grades(walks: [List<Span>]) -> Grades {
+  var footing = 1, exposure = 1, flat_millimeters = 0, largest_climb = 0
+  for meters in walks {
+    var climbed = 0, rested = 0
+    for meter in meters {
+      surface = meter.surface else Surface.path
+      percent = meter.tens * 10
+      is_awkward = percent <= -20
+      slope = max(level(percent, [30, 45, 65, 90]), level(-percent, [20, 35, 50, 70]))
+      underfoot = max(slope, if is_awkward { surface.footing_down } else { surface.footing })
+      drop = if is_awkward { surface.exposure_down } else { surface.exposure }
+      footing = max(footing, min(5, underfoot + (meter.weather?.footing else 0)))
+      exposure = max(exposure, min(5, drop + (meter.weather?.exposure else 0)))
+
+      plain = 1000 + max(percent * 80, -percent * 20)
+      flat_millimeters += plain * (100 + surface.extra + (meter.weather?.extra else 0)) / 100
+
+      rested = if percent >= 8 { 0 } else { rested + 1 }
+      if rested == 0 { climbed += percent * 10 }
+      if rested >= 5 { climbed = 0 }
+      largest_climb = max(largest_climb, climbed)
+    }
+  }
+
+  effort = max(
+    level(flat_millimeters, [50_000, 100_000, 200_000, 400_000]),
+    level(largest_climb, [3000, 6000, 12_000, 24_000]),
+  )
+
+  Grades { effort, footing, exposure }
+}
+
+test "the grades match the model's" (spans: Spans) {
+  assessment = assess(course_of(trail_over(spans), 0))
+  there = meter_by_meter(spans)
+  expect assessment.forward.walk.grades == model_grades([there])
+  expect assessment.backward.walk.grades == model_grades([turned(there)])
+  expect assessment.round_trip.grades == model_grades([there, turned(there)])
+}
+
+test "the turnaround matches the model's" (spans: Spans, most: Grades, direction: Direction) {
+  meters = meter_by_meter(if direction is :forward { copy spans } else { turned(spans) })
+  var farthest = 0
+  for count in 0..=meters.size {
+    trip = model_grades([copy meters[..count], turned(meters[..count])])
+    if trip.effort <= most.effort
+        and trip.footing <= most.footing
+        and trip.exposure <= most.exposure {
+      farthest = count
+    }
+  }
+
+  found = farthest_turnaround(course_of(trail_over(spans), 0), Limits { grades: most }, direction)
+  expect found.distance.to_int(:floor) == farthest
+}
+
+type Noise = Int where 0 <= it <= 3
+
+test "more points along the slopes change nothing in the answer" (spans: Spans, noise: Noise) {
+  trail = trail_over(spans)
+  denser = Trail { ..trail, points: subdivided(trail.points, each(2, 10)) }
+  expect assess(course_of(denser, noise)) == assess(course_of(trail, noise))
+}
+
+test "a trail has the same grades when it's measured from the other end" (
+  spans: Spans,
+  noise: Noise,
+) {
+  trail = trail_over(spans)
+  usual = assess(course_of(trail, noise))
+  other =
+    assess(course_of(Trail { ..trail_over(turned(spans)), points: mirrored(trail.points) }, noise))
+  expect (other.forward.walk, other.backward.walk) == (usual.backward.walk, usual.forward.walk)
+}
+
+test "easy miles on either side leave a trail's footing and exposure as they were" (spans: Spans) {
+  easy = List.filled(200, Span { length: 15, tens: 0, surface: none, weather: none })
+  alone = assess(course_of(trail_over(spans), 0)).forward.walk.grades
+  padded = assess(course_of(trail_over(easy + spans + easy), 0)).forward.walk.grades
+  expect (padded.footing, padded.exposure) == (alone.footing, alone.exposure)
+}
+
+test "every grade above easy has a stretch that decides it" (spans: Spans, noise: Noise) {
+  assessment = assess(course_of(trail_over(spans), noise))
+  for verdict in [assessment.forward, assessment.backward] {
+    expect verdict.deciding.effort.is_empty() == (verdict.walk.grades.effort == 1)
+    expect verdict.deciding.footing.is_empty() == (verdict.walk.grades.footing == 1)
+    expect verdict.deciding.exposure.is_empty() == (verdict.walk.grades.exposure == 1)
+    expect verdict.sections.sum(section => section.length) == Meters(spans.sum(span => span.length))
+  }
+}
