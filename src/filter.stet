@@ -3,10 +3,25 @@
 import ./points { Point, scaled_offset }
 import ./units { Height, Percent }
 
-// The Douglas-Peucker method, with offsets measured vertically: join two kept points with a line,
-// and split it at the farthest point until every point is within `noise` of its line. By itself
-// that could blend a low cliff into the flats around it, so the ends of steep ground are kept
-// first.
+// Drops the points that are off their slope only because they were rounded to the millimeter.
+// Otherwise they could break a tie in `without_noise`, and sway a grade.
+pub fn without_rounding(points: [Point]) -> List<Point> {
+  require points.size >= 2
+  claim result.size > 0 and result[result.size - 1] == points[points.size - 1]
+
+  var bends = List<Int>()
+  for i in 1..points.size - 1 {
+    (before, after) = (points[i - 1], points[i + 1])
+    if scaled_offset(before, after, points[i]).abs() > scaled_tolerance(before, after, 0) {
+      bends.push(i)
+    }
+  }
+
+  simplified(points, bends, 0)
+}
+
+// Simplifying alone could blend a low cliff into the flats around it, so the ends of steep ground
+// are always kept.
 pub fn without_noise(points: [Point], noise: Height, gradients: [Percent]) -> List<Point> {
   require points.size >= 2
   claim result.size > 0 and result[result.size - 1] == points[points.size - 1]
@@ -21,9 +36,18 @@ pub fn without_noise(points: [Point], noise: Height, gradients: [Percent]) -> Li
   ends.retain(end => 0 < end < points.size - 1)
   ends.sort()
   ends.dedup()
+  simplified(points, ends, noise)
+}
+
+// The Douglas-Peucker method, with offsets measured vertically: join two kept points with a line,
+// and split it at the farthest point until every point is within `noise` of its line. `pinned` has
+// the positions of inner points to keep in any case, in order.
+fn simplified(points: [Point], pinned: [Int], noise: Height) -> List<Point> {
+  require points.size >= 2
+  claim result.size > 0 and result[result.size - 1] == points[points.size - 1]
 
   var kept: List<Point> = [points[0]], first = 0
-  var pending = [points.size - 1] + ends.reversed()  // Where the lines to come end, nearest last.
+  var pending = [points.size - 1] + pinned.reversed()  // Where the lines to come end, nearest last.
   while pending.last() is some(last) {
     invariant kept.size > 0 and kept[kept.size - 1] == points[first]
     invariant (pending.first() else first) == points.size - 1
@@ -77,7 +101,7 @@ fn ends_of_steep_ground(points: [Point], noise: Height, gradient: Percent, sign:
 fn farthest_beyond(points: [Point], noise: Height) -> List<Int> {
   first = points[0]
   last = points[points.size - 1]
-  var farthest = List<Int>(), largest = noise.units * (last.distance - first.distance).units + 1
+  var farthest = List<Int>(), largest = scaled_tolerance(first, last, noise) + 1
   for i in 1..points.size - 1 {
     offset = scaled_offset(first, last, points[i]).abs()
     if offset > largest {
@@ -89,4 +113,11 @@ fn farthest_beyond(points: [Point], noise: Height) -> List<Int> {
   }
 
   farthest
+}
+
+// The largest `scaled_offset` that's ignored. Even with no noise, rounding can put a point off its
+// line by a millimeter of elevation and a millimeter of distance.
+fn scaled_tolerance(first: Point, last: Point, noise: Height) -> Int {
+  run = (last.distance - first.distance).units
+  max(noise.units * run, run + (last.elevation - first.elevation).abs().units)
 }

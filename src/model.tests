@@ -140,7 +140,7 @@ type Noise = Int where 0 <= it <= 3
 
 test "more points along the slopes change nothing in the answer" (spans: Spans, noise: Noise) {
   trail = trail_over(spans)
-  denser = Trail { ..trail, points: subdivided(trail.points, each(2, 10)) }
+  denser = Trail { ..trail, points: subdivided(trail.points, each(2, 3, 7, 10)) }
   expect assess(course_of(denser, noise)) == assess(course_of(trail, noise))
 }
 

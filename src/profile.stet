@@ -1,5 +1,5 @@
 // A route's elevation profile, with small errors filtered out.
-import ./filter { without_noise }
+import ./filter { without_noise, without_rounding }
 import ./points { Point, corners, is_on_slope, same_corners }
 import ./units { Distance, Height, Percent, meters_text }
 
@@ -63,7 +63,8 @@ fn Profile.from_corners(measured: [Point], noise: Height, gradients: [Percent]) 
   if measured[0].distance != 0 { fail :not_from_zero }
   if measured[measured.size - 1].distance == 0 { fail :no_length }
 
-  Profile { corners: corners(without_noise(without_pauses(measured, noise), noise, gradients)) }
+  shape = without_rounding(without_pauses(measured, noise))
+  Profile { corners: corners(without_noise(shape, noise, gradients)) }
 }
 
 // A receiver that stands still gives several readings for one distance, and they become one point.

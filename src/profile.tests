@@ -91,8 +91,22 @@ test "every measured point is within the noise of the profile" (steps: Steps, no
 
 test "more points along the slopes change nothing" (steps: Steps, noise: Noise) {
   points = points_along(steps)
-  expect Profile(subdivided(points, each(2, 5, 8)), Meters(noise), gradients)
+  expect Profile(subdivided(points, each(2, 3, 5, 7, 8)), Meters(noise), gradients)
     == Profile(points, Meters(noise), gradients)
+}
+
+test "rounded points on a slope that's exactly at a threshold change nothing" {
+  points = points_at([(0, 500), (2, 500.4), (4, 502)])
+  expect Profile(subdivided(points, 3), 1, gradients) == Profile(points, 1, gradients)
+}
+
+test "a curve isn't lost because each point is nearly in line with its neighbors" {
+  var bowl = List<Point>()
+  for i in 0..=1000 {
+    bowl.push(Point { distance: Meters(i), elevation: Meters.units((i - 500) * (i - 500) / 4) })
+  }
+
+  expect Profile(bowl, 3).corners.any(corner => corner.elevation < 0.01)
 }
 
 test "the filter has no direction" (steps: Steps, noise: Noise) {
