@@ -1,7 +1,8 @@
 // Chooses which measured points to keep. No point is ever moved, so unlike a moving average, this
 // leaves a cliff as tall and as steep as it was measured.
 import ./points { Point, scaled_offset }
-import ./units { Height, Percent }
+import ./steep { Steep }
+import ./units { Height, Meters }
 
 // Drops the points that are off their slope only because they were rounded to the millimeter.
 // Otherwise they could break a tie in `without_noise`, and sway a grade.
@@ -22,21 +23,19 @@ pub fn without_rounding(points: [Point]) -> List<Point> {
 
 // Simplifying alone could blend a low cliff into the flats around it, so the ends of steep ground
 // are always kept.
-pub fn without_noise(points: [Point], noise: Height, gradients: [Percent]) -> List<Point> {
+pub fn without_noise(points: [Point], noise: Height, steep: [Steep]) -> List<Point> {
   require points.size >= 2
   claim result.size > 0 and result[result.size - 1] == points[points.size - 1]
 
-  var ends = List<Int>()
-  for gradient in gradients {
-    for sign in [1, -1] {
-      ends.append(ends_of_steep_ground(points, noise, gradient, sign))
-    }
+  var ends = Set<Meters>()
+  for ground in steep { ends.extend([ground.stretch.from, ground.stretch.to]) }
+
+  var pinned = List<Int>()
+  for i in 1..points.size - 1 {
+    if ends.has(points[i].distance) { pinned.push(i) }
   }
 
-  ends.retain(end => 0 < end < points.size - 1)
-  ends.sort()
-  ends.dedup()
-  simplified(points, ends, noise)
+  simplified(points, pinned, noise)
 }
 
 // The Douglas-Peucker method, with offsets measured vertically: join two kept points with a line,
@@ -63,37 +62,6 @@ fn simplified(points: [Point], pinned: [Int], noise: Height) -> List<Point> {
   }
 
   kept
-}
-
-// The positions of both ends of each climb that outruns `gradient` by more than `noise`, or with a
-// `sign` of -1, of each such descent. A tie goes to the shorter stretch, in either direction.
-fn ends_of_steep_ground(points: [Point], noise: Height, gradient: Percent, sign: Int) -> List<Int> {
-  // Tilted by the gradient, the profile rises only where it's steeper than that.
-  scale = 100 * Percent(1).units
-  tilted = points.map(point => {
-    i128(sign * point.elevation.units * scale) - i128(gradient.units) * point.distance.units
-  })
-
-  margin = noise.units * scale
-  var ends = List<Int>(), bottom = 0, top: Int? = none
-  for i, height in tilted {
-    if top is some(highest) {
-      if height > tilted[highest] {
-        top = i
-      } else if tilted[highest] - height > margin {
-        ends.extend([bottom, highest])
-        bottom = i
-        top = none
-      }
-    } else if height <= tilted[bottom] {
-      bottom = i
-    } else if height - tilted[bottom] > margin {
-      top = i
-    }
-  }
-
-  if top is some(highest) { ends.extend([bottom, highest]) }
-  ends
 }
 
 // The positions of the points that are farthest from the line between the ends, if that's more than

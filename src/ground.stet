@@ -37,7 +37,7 @@ pub fn Ground.rate(self, hazard: Hazard, direction: Direction) -> Rating {
   }
 
   if hazard is :footing {
-    if @leg.ascent(direction) > 0 { rating.consider(@leg.footing_up, :steep_climb) }
+    if direction == @leg.uphill { rating.consider(@leg.footing_up, :steep_climb) }
     if is_descending { rating.consider(@leg.footing_down, :awkward_descent) }
   }
 

@@ -1,10 +1,11 @@
 // A route's elevation profile, with small errors filtered out.
 import ./filter { without_noise, without_rounding }
 import ./points { Point, corners, is_on_slope, same_corners }
+import ./steep { Steep, steep_ground }
 import ./units { Distance, Height, Percent, meters_text }
 
 // The ground runs straight from each corner to the next.
-pub type Profile { pub readonly corners: List<Point> }
+pub type Profile { pub readonly corners: List<Point>, pub readonly steep: List<Steep> }
   where corners.size >= 2
     and corners[0].distance == 0
     and every i in 1..corners.size { corners[i - 1].distance < corners[i].distance }
@@ -64,7 +65,8 @@ fn Profile.from_corners(measured: [Point], noise: Height, gradients: [Percent]) 
   if measured[measured.size - 1].distance == 0 { fail :no_length }
 
   shape = without_rounding(without_pauses(measured, noise))
-  Profile { corners: corners(without_noise(shape, noise, gradients)) }
+  steep = steep_ground(shape, noise, gradients)
+  Profile { corners: corners(without_noise(shape, noise, steep)), steep }
 }
 
 // A receiver that stands still gives several readings for one distance, and they become one point.

@@ -1,8 +1,8 @@
 // Reads a profile as legs, and finds the sustained climbs and awkward descents among them.
-import ./grades { Grade, Scale, easiest, grade_on, hardest }
+import ./grades { Grade, easiest, grade_on }
 import ./points { Point }
 import ./profile { Profile, ProfileError }
-import ./rubric { ClimbRules, Rubric }
+import ./rubric { ClimbRules, Rubric, SlopeRules }
 import ./stretch { Direction, Stretch }
 import ./units { Distance, Height, Meters, Percent }
 
@@ -10,6 +10,7 @@ import ./units { Distance, Height, Meters, Percent }
 pub data Leg {
   stretch: Stretch,
   rise: Meters,                   // Going forward. It's negative downhill.
+  uphill: Direction,              // A short bench in steep ground counts as part of that slope.
   footing_up: Grade = easiest,    // What the gradient alone does to footing, for someone going up,
   footing_down: Grade = easiest,  // and for someone going down.
 } where stretch.from < stretch.to
@@ -33,44 +34,38 @@ pub fn profile_of(points: [Point], rubric: Rubric) -> Profile fails ProfileError
   Profile(points, rubric.noise, rubric.slopes.up + rubric.slopes.down)
 }
 
+// A leg is as hard as its own gradient, or as the steep ground that it's part of.
 pub fn legs_of(profile: Profile, rubric: Rubric) -> List<Leg> {
   var legs = List<Leg>()
   for i in 1..profile.corners.size {
     (first, last) = (profile.corners[i - 1], profile.corners[i])
     stretch = Stretch { from: first.distance, to: last.distance }
-    legs.push(Leg { stretch, rise: last.elevation - first.elevation })
+    rise = last.elevation - first.elevation
+    var leg = Leg { stretch, rise, uphill: if rise > 0 { :forward } else { :backward } }
+
+    // Anything lower could be two bad readings that are close together.
+    if rise.abs() > rubric.noise {
+      leg.steepen(gradient(rise.abs(), stretch.length()), rubric.slopes)
+    }
+
+    legs.push(leg)
   }
 
-  up = steepness_grades(legs, rubric.slopes.up, rubric.noise)
-  down = steepness_grades(legs, rubric.slopes.down, rubric.noise)
-  for i, edit leg in legs {
-    leg.footing_up = up[i]
-    leg.footing_down = down[i]
+  for steep in profile.steep {
+    first = legs.partition_point(leg => leg.stretch.to <= steep.stretch.from)
+    end = legs.partition_point(leg => leg.stretch.from < steep.stretch.to)
+    for edit leg in legs[first..end] {
+      leg.uphill = steep.uphill
+      leg.steepen(steep.gradient, rubric.slopes)
+    }
   }
 
   legs
 }
 
-// A leg earns a grade if it's steep enough, and it's part of an unbroken run of such legs that's
-// taller than the noise. Anything lower could be two bad readings that are close together.
-fn steepness_grades(legs: [Leg], scale: Scale<Percent>, noise: Height) -> List<Grade> {
-  var grades = List.filled(legs.size, Grade(easiest))
-  for grade in easiest + 1..=hardest {
-    var first = 0
-    for run in legs.chunks_by(leg => (leg.rise > 0, leg.steepness(scale) >= grade)) {
-      if run[0].steepness(scale) >= grade and run.sum(leg => leg.rise.abs()) > noise {
-        for i in first..first + run.size { grades[i] = grade }
-      }
-
-      first += run.size
-    }
-  }
-
-  grades
-}
-
-fn Leg.steepness(self, scale: Scale<Percent>) -> Grade {
-  grade_on(scale, gradient(@rise.abs(), @stretch.length()))
+fn Leg.steepen(edit self, percent: Percent, rules: SlopeRules) {
+  @footing_up = max(@footing_up, grade_on(rules.up, percent))
+  @footing_down = max(@footing_down, grade_on(rules.down, percent))
 }
 
 // A climb or a descent. Its gradient is the average over the whole stretch.
@@ -78,12 +73,12 @@ pub data Slope { stretch: Stretch, height: Meters, gradient: Percent, grade: Gra
 
 fn slope_over(legs: [Leg], grade: Grade) -> Slope {
   stretch = Stretch { from: legs[0].stretch.from, to: legs[legs.size - 1].stretch.to }
-  height = legs.sum(leg => leg.rise.abs())
+  height = legs.sum(leg => leg.rise).abs()
   Slope { stretch, height, gradient: gradient(height, stretch.length()), grade }
 }
 
 pub fn Leg.is_awkward_descent(self, direction: Direction) -> Bool {
-  @descent(direction) > 0 and @footing_down > easiest
+  direction != @uphill and @footing_down > easiest
 }
 
 // Each unbroken descent that's steep enough to affect footing, graded by its steepest leg.

@@ -33,14 +33,16 @@ test "a drop that's no taller than the noise isn't a descent" {
   expect descents_on([(0, 3.001), (1, 0)], :forward).map(slope => slope.grade) == [5]
 }
 
-test "low steep legs count when they're tall enough together" {
-  legs = [
-    Leg { stretch: Stretch { from: 0, to: 2 }, rise: -2 },
-    Leg { stretch: Stretch { from: 2, to: 6 }, rise: -2 },
-    Leg { stretch: Stretch { from: 6, to: 8 }, rise: 2 },
-  ]
+test "low steep steps count when they're tall enough together" {
+  stairs: List<(Distance, Elevation)> = [(0, 6), (1, 4), (2, 4), (3, 2), (4, 2), (5, 0), (100, 0)]
+  expect descents_on(stairs, :forward)
+    == [Slope { stretch: Stretch { from: 0, to: 5 }, height: 6, gradient: 120, grade: 5 }]
+}
 
-  expect steepness_grades(legs, example_rubric().slopes.down, 3) == [4, 4, 1]
+test "steep ground between two cliffs isn't blended into the flats beside it" {
+  terraces: List<(Distance, Elevation)> = [(0, 19), (2, 15), (8, 15), (43, 4), (58, 4), (59, 0)]
+  expect descents_on(terraces, :forward).map(slope => slope.stretch)
+    == [Stretch { from: 0, to: 59 }]
 }
 
 test "a short break doesn't end a climb, and a rest does" {
