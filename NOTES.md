@@ -17,3 +17,28 @@ SPEC.md is a short brief, so these were decided without the editors.
 5. A suggested turnaround is the farthest that I can go.
 6. A trail gets the same grades whichever end the editor measured it from.
 7. A misspelled tag, condition or season is refused, and never makes a trail look easy.
+
+## Other rules
+- A route is at most 50,000 km long, with elevations from -1,000 to 10,000 m. That refuses the
+  -9999 that maps use for a missing reading. A rubric's effort factors are at most 1,000, and its
+  extra effort at most 10,000%.
+- A file's points are rounded to the millimeter. Any other number with more than three decimal
+  places is refused.
+- An added point that's off its slope by more than a millimeter's rounding is a new measurement. It's
+  filtered as noise, but can tip a grade that's close to a threshold.
+- Several readings at one distance become the mean of the first and the last. If those two differ by
+  more than `noise`, the trail is refused, so a ladder has to be given a little length.
+- A measurement that's exactly on a threshold gets the harder grade. Effort and ascent are rounded
+  up to the millimeter, and the text report shows them in whole meters, rounded down.
+- A slope that's no taller than `noise` doesn't affect footing by itself. A short bench within steep
+  ground is graded with that ground.
+- A sustained climb is one that reaches grade 2. Its height leaves out the breaks in it, and a
+  walker who turns back partway is graded on just the part that they cover.
+- Where tags overlap, the largest `extra_effort` counts. The same goes for conditions, and those two
+  percentages are added.
+- A condition raises even easy ground, and no grade goes above 5. Only the chosen season's conditions
+  are checked against the rubric and the route.
+- A section has to list its `tags`, even if there are none. Unknown names in a file are refused.
+- A grade of 1 has no deciding stretch. Any other lists every stretch that reaches it.
+- A walker has to state all three grades. A turnaround may be right at the edge of ground that's too
+  hard, or at distance 0, and it isn't moved to a landmark.
