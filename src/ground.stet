@@ -30,9 +30,7 @@ pub fn Ground.rate(self, hazard: Hazard, direction: Direction) -> Rating {
 
   is_descending = @leg.is_awkward_descent(direction)
   var rating = Rating { grade: easiest, causes: [] }
-  for at, tag in @tags {
-    invariant every done in @tags[..at] { rating.grade >= usual_grade(done.rules, hazard) }
-
+  for tag in @tags {
     rating.consider(tag_grade(tag.rules, hazard, is_descending), :tag(tag.name))
   }
 

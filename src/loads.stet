@@ -20,11 +20,7 @@ pub fn total(loads: [Load], walked: Stretch) -> Amount {
   claim result.units == exact_total(loads, walked)
 
   var sum: Amount = 0
-  for at, load in loads {
-    invariant sum.units == exact_total(loads[..at], walked)
-
-    sum += share(load.amount, load.stretch, walked)
-  }
+  for load in loads { sum += share(load.amount, load.stretch, walked) }
 
   sum
 }

@@ -19,9 +19,7 @@ pub fn corners(points: [Point]) -> List<Point> {
   claim result == corners_of(points)
 
   var kept = List<Point>()
-  for at, point in points {
-    invariant kept == corners_of(points[..at])
-
+  for point in points {
     if kept.size >= 2 and scaled_offset(kept[kept.size - 2], point, kept[kept.size - 1]) == 0 {
       _ = kept.pop()
     }

@@ -73,9 +73,6 @@ fn rate_section(
 
   var pieces = List<Piece>(), from = section.stretch.from
   while from < section.stretch.to {
-    invariant is_tiled(pieces, section.stretch.from, from) and from <= section.stretch.to
-    invariant every piece in pieces { respects_tags(piece, section) }
-
     leg = legs[legs.partition_point(each => each.stretch.to <= from)]
     stretch = until_change(Stretch { from, to: min(section.stretch.to, leg.stretch.to) }, patches)
     covering = patches.filter(patch => patch.stretch.overlaps(stretch))

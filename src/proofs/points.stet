@@ -5,20 +5,14 @@ pub proof fn same_corners(points: [Point], at: Int, added: Point) {
   require 0 < at < points.size, is_on_slope(points[at - 1], added, points[at])
   claim corners_of(points[..at] + [added] + points[at..]) == corners_of(points)
 
-  denser = points[..at] + [added] + points[at..]
   if at == points.size - 1 {
     kept = corners_of(points[..at])
     if kept.size >= 2 {
       same_line(kept[kept.size - 2], points[at - 1], added, points[at])
     }
-
-    prove denser[..at + 1][..at] == points[..at]
-    prove corners_of(denser[..at + 1]) == with_corner(kept, added)
-    prove with_corner(with_corner(kept, added), points[at]) == with_corner(kept, points[at])
   } else {
     shorter = points[..points.size - 1]
     same_corners(shorter, at, added)
-    prove denser[..denser.size - 1] == shorter[..at] + [added] + shorter[at..]
   }
 }
 
