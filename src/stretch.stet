@@ -13,6 +13,8 @@ pub fn Stretch.length(self) -> Distance { @to - @from }
 
 // Stretches that only touch share no ground.
 pub fn Stretch.overlaps(self, other: Stretch) -> Bool {
+  claim result == (@from < other.to and other.from < @to and @from < @to and other.from < other.to)
+
   max(@from, other.from) < min(@to, other.to)
 }
 

@@ -2,7 +2,9 @@
 part proofs/turnaround
 
 import json { Json }
-import ./course { Course, Walk, longer_trip_is_never_easier, tags_are_never_averaged_away }
+import ./course {
+  Course, Walk, is_no_harder, longer_trip_is_never_easier, tags_are_never_averaged_away,
+}
 import ./grades { Grades }
 import ./stretch { Direction, Stretch }
 import ./units { Distance, Meters }
@@ -41,6 +43,8 @@ fn Limits.exceeded_by(self, walk: Walk) -> List<Limit> {
 // The ground that's covered by going `distance` in a direction, from that direction's trailhead.
 pub fn first_part(course: Course, direction: Direction, distance: Distance) -> Stretch {
   require distance <= course.length
+  claim result.to - result.from == distance
+  claim if direction is :forward { result.from == 0 } else { result.to == course.length }
 
   match direction {
     :forward => Stretch { from: 0, to: distance }

@@ -26,6 +26,14 @@ pub proof fn the_walk_back_is_allowed(course: Course, limits: Limits, direction:
   claim found.round_trip.flat_meters == there.flat_meters + back.flat_meters
   claim found.round_trip.ascent == there.ascent + back.ascent
   claim found.round_trip.distance == found.distance * 2
+
+  // This step keeps the search short.
+  round_trip_is_no_easier(course, first_part(course, direction, found.distance))
+}
+
+proof fn round_trip_is_no_easier(course: Course, walked: Stretch) {
+  claim is_no_harder(course.one_way(walked, :forward), course.round_trip(walked))
+  claim is_no_harder(course.one_way(walked, :backward), course.round_trip(walked))
 }
 
 // Nobody is sent even a millimeter into a section that's tagged as beyond them.
