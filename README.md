@@ -52,7 +52,7 @@ all trails. Each list of four numbers says where grades 2, 3, 4 and 5 begin.
 
 | Entry | Meaning |
 |-|-|
-| `noise` | How far apart two readings of one elevation can be. Bumps up to this tall are filtered out. |
+| `noise` | How far apart two readings of one elevation can be. See [Which bumps are filtered out](#which-bumps-are-filtered-out). |
 | `effort` | A walk's effort in flat meters is its length, plus `per_meter_up` for each meter gained and `per_meter_down` for each meter lost. `grades` goes by that total. |
 | `climbs` | A climb is ground of at least `gradient`, and `rest` meters of gentler ground end it. `grades` goes by the height gained. |
 | `slopes` | The footing grade of a gradient, going `up` and going `down`. A descent of grade 2 or more is *awkward*. |
@@ -62,6 +62,16 @@ all trails. Each list of four numbers says where grades 2, 3, 4 and 5 begin.
 Effort is graded by the total or the largest climb, whichever is harder. Footing and exposure are
 those of the hardest spot. At each spot, the hardest of the tags and the slope sets the grade, and
 the worst condition adds to it. Only footing goes by the slope.
+
+## Which bumps are filtered out
+
+The filter only leaves points out, so the ascent is never more than that of the points.
+- **A hill or a hollow that's taller than `noise` is kept,** with its highest and lowest readings,
+  and all of its height counts toward the ascent.
+- **A bump of up to `noise` is filtered out** of level ground or a steady slope. One can survive
+  near a bend in the ground or an end of the route, or as the top of a real hill. So errors of up to
+  half of `noise`, either way, can change the ascent by about `noise` for each bend and end, however
+  many points there are.
 
 ## What's proved
 
@@ -80,7 +90,9 @@ These hold for every input on which the library returns an answer.
 
 ## What's only tested
 
-- Filtering noise, and finding climbs and descents. On generated profiles, any drop that's still
+- Which bumps are filtered out. The ascent is compared with a plain way of finding the hills, and
+  with the true ascent of ground that's measured with random errors.
+- Finding climbs and descents. On generated profiles, any drop that's still
   steep with `noise` taken off its height is graded as at least that steep, whatever is around it.
 - What slopes and seasons add to a grade, and the sums for effort. The grades and turnarounds are
   compared with a plain model that walks a meter at a time.

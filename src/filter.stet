@@ -21,8 +21,8 @@ pub fn without_rounding(points: [Point]) -> List<Point> {
   simplified(points, bends, 0)
 }
 
-// Simplifying alone could blend a low cliff into the flats around it, so the ends of steep ground
-// are always kept.
+// Simplifying alone could blend a low cliff into the flats around it, or draw a line through hills
+// that are twice as tall as the noise. So the ends of steep ground are always kept.
 pub fn without_noise(points: [Point], noise: Height, steep: [Steep]) -> List<Point> {
   require points.size >= 2
   claim result.size > 0 and result[result.size - 1] == points[points.size - 1]

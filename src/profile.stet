@@ -23,9 +23,9 @@ ProfileError is Shown {
   }
 }
 
-// Filters measured points. A bump or a dip of up to `noise` is taken as an error of measurement.
-// Ground that's steeper than one of `gradients`, by more than noise could explain, stays that
-// steep.
+// Filters measured points. A bump or a dip of up to `noise` may be an error of measurement, and a
+// taller one is kept. Ground that's steeper than one of `gradients`, by more than noise could
+// explain, stays that steep.
 pub fn Profile.new(points: [Point], noise: Height, gradients: [Percent] = []) -> Profile
     fails ProfileError {
   for i in 1..points.size {
@@ -53,6 +53,9 @@ pub proof fn added_point_keeps_profile(
   same_corners(points, at, added)
 }
 
+// Ground that's surely steeper than this is the side of a hill that's taller than the noise.
+const level: Percent = 0
+
 // The filter sees only corners, so more points along a slope can't sway it.
 fn Profile.from_corners(measured: [Point], noise: Height, gradients: [Percent]) -> Profile
     fails ProfileError {
@@ -65,7 +68,7 @@ fn Profile.from_corners(measured: [Point], noise: Height, gradients: [Percent]) 
   if measured[measured.size - 1].distance == 0 { fail :no_length }
 
   shape = without_rounding(without_pauses(measured, noise))
-  steep = steep_ground(shape, noise, gradients)
+  steep = steep_ground(shape, noise, [level] + gradients)
   Profile { corners: corners(without_noise(shape, noise, steep)), steep }
 }
 
