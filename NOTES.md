@@ -25,7 +25,8 @@ SPEC.md is a short brief, so these were decided without the editors.
 - A file's points are rounded to the millimeter. Any other number with more than three decimal
   places is refused.
 - An added point that's off its slope by more than a millimeter's rounding is a new measurement. It's
-  filtered as noise, but can tip a grade that's close to a threshold.
+  filtered as noise, but can tip a grade that's close to a threshold. So can a rounded point where
+  the ground itself bends by only a millimeter or two, since the two can't be told apart.
 - Several readings at one distance become the mean of the first and the last. If those two differ by
   more than `noise`, the trail is refused, so a ladder has to be given a little length.
 - A measurement that's exactly on a threshold gets the harder grade. Effort and ascent are rounded

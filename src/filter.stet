@@ -5,15 +5,17 @@ import ./steep { Steep }
 import ./units { Height, Meters }
 
 // Drops the points that are off their slope only because they were rounded to the millimeter.
-// Otherwise they could break a tie in `without_noise`, and sway a grade.
+// Otherwise they could break a tie in `without_noise`, and sway a grade. Readings that share a
+// distance are all kept.
 pub fn without_rounding(points: [Point]) -> List<Point> {
   require points.size >= 2
   claim result.size > 0 and result[result.size - 1] == points[points.size - 1]
 
   var bends = List<Int>()
   for i in 1..points.size - 1 {
-    (before, after) = (points[i - 1], points[i + 1])
-    if scaled_offset(before, after, points[i]).abs() > scaled_tolerance(before, after, 0) {
+    (before, point, after) = (points[i - 1], points[i], points[i + 1])
+    is_pause = point.distance == before.distance or point.distance == after.distance
+    if is_pause or scaled_offset(before, after, point).abs() > scaled_tolerance(before, after, 0) {
       bends.push(i)
     }
   }

@@ -1,19 +1,14 @@
 // Holds the filter to what README.md says about bumps, by the ascent that a walker is told of.
 import random
-import ./course { Course, Trail }
 import ./points { Point }
-import ./samples { Steps, example_rubric, points_along, points_at, subdivided }
-import ./sections { Section }
+import ./samples { Steps, course_over, points_along, points_at, subdivided }
 import ./stretch { Direction }
 import ./units { Height, Meters }
 
 type Noise = Int where 0 <= it <= 6
 
 fn ascent_over(points: [Point], noise: Height, direction: Direction = :forward) -> Meters {
-  var rubric = example_rubric()
-  rubric.noise = noise
-  section = Section { name: "S", length: points[points.size - 1].distance, tags: [] }
-  course = Course(Trail { name: "T", points, sections: [section] }, rubric)
+  course = course_over(points, noise)
   course.one_way(course.whole(), direction).ascent
 }
 

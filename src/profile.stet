@@ -67,7 +67,9 @@ fn Profile.from_corners(measured: [Point], noise: Height, gradients: [Percent]) 
   if measured[0].distance != 0 { fail :not_from_zero }
   if measured[measured.size - 1].distance == 0 { fail :no_length }
 
-  shape = without_rounding(without_pauses(measured, noise))
+  // Merging a pause moves the end of a slope, so that slope's rounded points have to go first.
+  // What's merged may then be off its own slope only by rounding.
+  shape = without_rounding(without_pauses(without_rounding(measured), noise))
   steep = steep_ground(shape, noise, [level] + gradients)
   Profile { corners: corners(without_noise(shape, noise, steep)), steep }
 }

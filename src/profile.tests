@@ -34,10 +34,8 @@ test "a cliff that's barely taller than the noise isn't blended into the flats" 
 
 type Jitter = Int where -1500 <= it <= 1500
 
-test "jitter while standing still is never taken for a cliff" (
-  steps: Steps,
-  jitters: List<(Jitter, Jitter)>,
-) {
+// Takes two more readings at each of the first few points.
+fn with_pauses(steps: Steps, jitters: [(Jitter, Jitter)]) -> List<Point> {
   var points = List<Point>()
   for i, point in points_along(steps) {
     points.push(point)
@@ -47,7 +45,44 @@ test "jitter while standing still is never taken for a cliff" (
     }
   }
 
+  points
+}
+
+test "jitter while standing still is never taken for a cliff" (
+  steps: Steps,
+  jitters: List<(Jitter, Jitter)>,
+) {
+  points = with_pauses(steps, jitters)
   expect Profile(points, 3, gradients).length() == points[points.size - 1].distance
+}
+
+test "rounded points on the slope before a pause don't make it steeper" {
+  points = points_at([(0, 500), (24.737, 503.744), (44.357, 513.231), (44.357, 511.86)])
+  expect Profile(subdivided(points, 50), 3, gradients) == Profile(points, 3, gradients)
+}
+
+test "a pause of a few millimeters is merged, however close its neighbors are" {
+  points = points_at([(0, 500), (0, 500.007), (2, 488)])
+  expect Profile(subdivided(points, each(1, 3)), 3).corners == points_at([(0, 500.004), (2, 488)])
+}
+
+// These pauses are in whole meters, like the steps. Where the ground itself bends by a millimeter,
+// no filter could tell that from rounding.
+test "more points along the slopes change nothing on a route with pauses" (
+  steps: Steps,
+  jitters: List<(Jitter, Jitter)>,
+) {
+  points = with_pauses(steps, jitters.map(((a, b)) => (a.sign() * 1000, b.sign() * 1000)))
+  expect Profile(subdivided(points, each(3, 7)), 3, gradients) == Profile(points, 3, gradients)
+}
+
+test "a route with pauses is filtered alike from the other end" (
+  steps: Steps,
+  jitters: List<(Jitter, Jitter)>,
+) {
+  points = with_pauses(steps, jitters)
+  expect Profile(mirrored(points), 3, gradients).corners
+    == mirrored(Profile(points, 3, gradients).corners)
 }
 
 test "a receiver that stands still may repeat a distance" {
@@ -67,6 +102,8 @@ test "points that don't make a route are refused" {
   expect Profile(points_at([(5, 0), (9, 0)]), 3) fails :not_from_zero
   expect Profile(points_at([(0, 0), (9, 0), (8, 0), (20, 0)]), 3) fails :out_of_order(8)
   expect Profile(points_at([(0, 0), (9, 0), (9, 30), (20, 30)]), 3) fails :vertical(9)
+  expect Profile(points_at([(0, 0), (9, 0), (9, 0.001), (20, 0)]), 0) fails :vertical(9)
+  expect Profile(points_at([(0, 0), (9, 0), (9, 2), (9, 4), (20, 0)]), 3) fails :vertical(9)
 }
 
 test "the ranges' ends don't overflow" {

@@ -1,9 +1,9 @@
 // Builds the inputs that the tests of several modules share.
-import ./course { Trail }
+import ./course { Course, Trail }
 import ./points { Point }
 import ./rubric { Rubric }
 import ./sections { Length, Section }
-import ./units { Distance, Elevation, Meters }
+import ./units { Distance, Elevation, Height, Meters }
 
 const rubric_json: [u8] = embed "../examples/rubric.json"
 
@@ -27,6 +27,12 @@ pub fn trail_of(points: [(Distance, Elevation)], sections: [(Length, Str)]) -> T
   }
 
   trail
+}
+
+// An untagged route, under the example rubric with another `noise`.
+pub fn course_over(points: [Point], noise: Height) -> Course {
+  section = Section { name: "S", length: points[points.size - 1].distance, tags: [] }
+  Course(Trail { name: "Test", points, sections: [section] }, Rubric { ..example_rubric(), noise })
 }
 
 // One straight part of a generated route, in whole meters.
