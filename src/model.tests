@@ -112,15 +112,15 @@ fn model_grades(walks: [List<Span>]) -> Grades {
   Grades { effort, footing, exposure }
 }
 
-test "the grades match the model's" (spans: Spans) {
-  assessment = assess(course_of(trail_over(spans), 0))
+fn expect_model_grades(spans: [Span], noise: Int) {
+  assessment = assess(course_of(trail_over(spans), noise))
   there = meter_by_meter(spans)
   expect assessment.forward.walk.grades == model_grades([there])
   expect assessment.backward.walk.grades == model_grades([turned(there)])
   expect assessment.round_trip.grades == model_grades([there, turned(there)])
 }
 
-test "the turnaround matches the model's" (spans: Spans, most: Grades, direction: Direction) {
+fn expect_model_turnaround(spans: [Span], noise: Int, most: Grades, direction: Direction) {
   meters = meter_by_meter(if direction is :forward { copy spans } else { turned(spans) })
   var farthest = 0
   for count in 0..=meters.size {
@@ -132,11 +132,39 @@ test "the turnaround matches the model's" (spans: Spans, most: Grades, direction
     }
   }
 
-  found = farthest_turnaround(course_of(trail_over(spans), 0), Limits { grades: most }, direction)
+  course = course_of(trail_over(spans), noise)
+  found = farthest_turnaround(course, Limits { grades: most }, direction)
   expect found.distance.to_int(:floor) == farthest
 }
 
+test "the grades match the model's" (spans: Spans) { expect_model_grades(spans, 0) }
+
+test "the turnaround matches the model's" (spans: Spans, most: Grades, direction: Direction) {
+  expect_model_turnaround(spans, 0, most, direction)
+}
+
 type Noise = Int where 0 <= it <= 3
+
+// Makes the spans go up and down in turn, each by more than the noise, so nothing is to be
+// filtered.
+fn hilly(spans: [Span], noise: Int) -> List<Span> {
+  first_sign = if spans[0].tens < 0 { -1 } else { 1 }
+  List.filled_by(spans.size, i => {
+    tens = max(spans[i].tens.abs(), noise * 10 / 15 + 1)
+    length = max(spans[i].length, noise * 10 / tens + 1)
+    Span { ..spans[i], length, tens: tens * if i % 2 == 0 { first_sign } else { -first_sign } }
+  })
+}
+
+test "on hills that are taller than the noise, the answers match the model's" (
+  spans: Spans,
+  noise: Noise,
+  most: Grades,
+  direction: Direction,
+) {
+  expect_model_grades(hilly(spans, noise), noise)
+  expect_model_turnaround(hilly(spans, noise), noise, most, direction)
+}
 
 test "more points along the slopes change nothing in the answer" (spans: Spans, noise: Noise) {
   trail = trail_over(spans)
