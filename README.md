@@ -79,8 +79,9 @@ These hold for every input on which the library returns an answer.
 - **Easy miles never lower a grade.** On a given route, a walk is at least as hard as any part of
   it. A walk that enters a section, even by a millimeter, has at least the footing and exposure of
   each of its tags.
-- **A point that's added exactly on a slope leaves the filtered profile the same.** Grading is given
-  only that profile, and none of the points.
+- **A point that's added exactly on a slope changes nothing.** The trail is still accepted, its
+  `Course` is the same, and so is every byte that either command prints. The proof starts from the
+  points as they've been read from the file, in millimeters.
 - **Section lengths sum exactly to the last point's distance,** and the sections are laid end to end
   with no gap. Any other total, or an unknown tag, is refused.
 - **A turnaround accounts for the walk back.** The walk out, the walk back and the two together are

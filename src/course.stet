@@ -3,8 +3,8 @@ part proofs/course
 
 import ./grades { Grade, Grades, grade_on }
 import ./loads { Load, exact_total, total }
-import ./points { Point }
-import ./profile { Profile }
+import ./points { Point, is_on_slope }
+import ./profile { Profile, added_point_keeps_profile }
 import ./rubric { Rubric }
 import ./seasons { Seasons, patches_in }
 import ./sections { Section, end_of, is_laid_out, place }
@@ -145,4 +145,14 @@ pub spec fn Course.has_sections(self, sections: [Section], rubric: Rubric) -> Bo
     placed = @way(direction).sections.map(section => section.placed)
     is_laid_out(placed, sections, rubric.tags) and end_of(placed) == @length
   }
+}
+
+// `denser` is the same trail with one more point, at position `at`, which is exactly on its slope.
+pub spec fn has_added_point(trail: Trail, denser: Trail, at: Int) -> Bool {
+  points = trail.points
+  0 < at < points.size
+    and at < denser.points.size
+    and denser.points == points[..at] + [denser.points[at]] + points[at..]
+    and is_on_slope(points[at - 1], denser.points[at], points[at])
+    and identical(denser, Trail { ..trail, points: denser.points })
 }

@@ -4,7 +4,7 @@ import io
 import json
 import system
 import ./assessment { assess }
-import ./course { Course }
+import ./course { Course, Trail, added_point_keeps_course, has_added_point }
 import ./grades { Grade, Grades }
 import ./report
 import ./rubric { Rubric }
@@ -51,33 +51,36 @@ fn read_file(file: cli.File) -> List<u8> {
   io.read(file.path()) catch e { fail Failure { exit_code: unreadable_input, message: "{e}" } }
 }
 
-// Returns the report's title too.
-fn load(rubric_file: cli.File, trail_file: cli.File, season: Str?) -> (Course, Text) {
+fn output_of(options: Options) -> Text {
+  (rubric_file, trail_file) = match options.command {
+    :grade(rubric, trail) | :turnaround(rubric, trail, _) => (rubric, trail)
+  }
+
   rubric_json = read_file(rubric_file)
   rubric = Rubric.from_json(rubric_json) catch e {
     fail Failure { exit_code: invalid_input, message: "in the rubric: {e}" }
   }
 
   trail_json = read_file(trail_file)
-  {
-    trail = read_trail(trail_json)
-    course = Course(trail, rubric, season)
-    (course, report.title(trail.name, course.length, season))
-  } catch e {
+  answer(read_trail(trail_json), rubric, options) catch e {
     fail Failure { exit_code: invalid_input, message: "in the trail: {e}" }
   }
 }
 
-fn output_of(options: Options) -> Text {
+// All that the command prints, once its files have been read.
+fn answer(trail: Trail, rubric: Rubric, options: Options) -> Text {
+  answer_for(trail.name, Course(trail, rubric, options.season), options)
+}
+
+fn answer_for(name: Str, course: Course, options: Options) -> Text {
+  title = report.title(name, course.length, options.season)
   match options.command {
-    :grade(rubric, trail) => {
-      (course, title) = load(rubric, trail, options.season)
+    :grade(_, _) => {
       assessment = assess(course)
       if options.json { return json.encode(assessment) + "\n" }
       title + "\n" + report.assessment_text(assessment)
     }
-    :turnaround(rubric, trail, walker) => {
-      (course, title) = load(rubric, trail, options.season)
+    :turnaround(_, _, walker) => {
       direction: Direction = if walker.from_end { :backward } else { :forward }
       turnaround = farthest_turnaround(course, walker.limits(), direction)
       if options.json { return json.encode(turnaround) + "\n" }
@@ -86,7 +89,29 @@ fn output_of(options: Options) -> Text {
   }
 }
 
+// A point that's added along an unchanged slope changes nothing that either command prints.
+pub proof fn added_point_keeps_the_answer(
+  trail: Trail,
+  denser: Trail,
+  at: Int,
+  rubric: Rubric,
+  options: Options,
+) {
+  require has_added_point(trail, denser, at)
+  claim if answer(trail, rubric, options) returns text {
+    if answer(denser, rubric, options) returns other { other == text }
+  }
+
+  claim if answer(trail, rubric, options) returns _ { not (answer(denser, rubric, options) fails) }
+
+  added_point_keeps_course(trail, denser, at, rubric, options.season)
+}
+
 fn main() -> u8 {
+  claim if result == 0 {
+    any answer(_, _, _) returned text { io.printed() == text }
+  }
+
   options = cli.read<Options>("trailgrade") catch e { return cli.report(e) }
   output = output_of(options) catch failure {
     return io.report(failure.exit_code, "trailgrade: {system.unquoted_line(failure.message)}")

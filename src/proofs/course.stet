@@ -8,6 +8,34 @@ pub proof fn sections_sum_to_the_route(trail: Trail, rubric: Rubric, season: Str
   }
 }
 
+// A point that's added along an unchanged slope gives the very same course, and so the same grades.
+pub proof fn added_point_keeps_course(
+  trail: Trail,
+  denser: Trail,
+  at: Int,
+  rubric: Rubric,
+  season: Str?,
+) {
+  require has_added_point(trail, denser, at)
+  claim if Course.new(trail, rubric, season) returns course {
+    if Course.new(denser, rubric, season) returns other { identical(other, course) }
+  }
+
+  claim if Course.new(trail, rubric, season) returns _ {
+    not (Course.new(denser, rubric, season) fails)
+  }
+
+  gradients = rubric.slopes.up + rubric.slopes.down
+  added_point_keeps_profile(
+    trail.points,
+    at,
+    denser.points[at],
+    denser.points,
+    rubric.noise,
+    gradients,
+  )
+}
+
 // Easy miles never lower a grade: a walk is at least as hard as any part of it.
 pub proof fn longer_is_never_easier(
   course: Course,
