@@ -27,6 +27,7 @@ pub data Rating { grade: Grade, causes: List<Cause> }
 // The hardest of the tags and the slope sets the grade, and the worst condition adds to it.
 pub fn Ground.rate(self, hazard: Hazard, direction: Direction) -> Rating {
   claim every tag in @tags { result.grade >= usual_grade(tag.rules, hazard) }
+  claim result.grade == earned_grade(@tags, @leg, @patches, hazard, direction)
 
   is_descending = @leg.is_awkward_descent(direction)
   var rating = Rating { grade: easiest, causes: [] }
@@ -35,8 +36,8 @@ pub fn Ground.rate(self, hazard: Hazard, direction: Direction) -> Rating {
   }
 
   if hazard is :footing {
-    if direction == @leg.uphill { rating.consider(@leg.footing_up, :steep_climb) }
-    if is_descending { rating.consider(@leg.footing_down, :awkward_descent) }
+    rating.consider(@leg.footing(direction).up, :steep_climb)
+    rating.consider(@leg.footing(direction).down, :awkward_descent)
   }
 
   rating.worsen(@patches, hazard)
@@ -89,4 +90,46 @@ pub spec fn usual_grade(tag: Tag, hazard: Hazard) -> Int {
     :footing => tag.footing
     :exposure => tag.exposure
   }
+}
+
+// The rule for footing and exposure, as README.md gives it.
+pub spec fn earned_grade(
+  tags: [NamedTag],
+  leg: Leg,
+  patches: [Patch],
+  hazard: Hazard,
+  direction: Direction,
+) -> Int {
+  slope = if direction is :forward { leg.forward } else { leg.backward }
+  for_slope = if hazard is :footing { max(slope.up, slope.down) } else { 1 }
+  for_tags = hardest_tag(tags, hazard, slope.down >= 2)
+  min(5, max(for_slope, for_tags) + worst_condition(patches, hazard))
+}
+
+pub spec fn hardest_tag(tags: [NamedTag], hazard: Hazard, is_descending: Bool) -> Int {
+  claim 1 <= result <= 5
+  claim every tag in tags { tagged_grade(tag.rules, hazard, is_descending) <= result }
+  claim result == 1 or any tag in tags { tagged_grade(tag.rules, hazard, is_descending) == result }
+
+  last = tags.last() else return 1
+  others = hardest_tag(tags[..tags.size - 1], hazard, is_descending)
+  max(others, tagged_grade(last.rules, hazard, is_descending))
+}
+
+pub spec fn tagged_grade(tag: Tag, hazard: Hazard, is_descending: Bool) -> Int {
+  going_down = if hazard is :footing { tag.descending.footing } else { tag.descending.exposure }
+  max(usual_grade(tag, hazard), if is_descending { going_down } else { 1 })
+}
+
+pub spec fn worst_condition(patches: [Patch], hazard: Hazard) -> Int {
+  claim result >= 0
+  claim every patch in patches { added_grades(patch.effect, hazard) <= result }
+  claim result == 0 or any patch in patches { added_grades(patch.effect, hazard) == result }
+
+  last = patches.last() else return 0
+  max(worst_condition(patches[..patches.size - 1], hazard), added_grades(last.effect, hazard))
+}
+
+pub spec fn added_grades(effect: Effect, hazard: Hazard) -> Int {
+  if hazard is :footing { effect.extra_footing } else { effect.extra_exposure }
 }

@@ -9,11 +9,18 @@ import ./units { Distance, Height, Meters, Percent }
 // The straight ground between two corners.
 pub data Leg {
   stretch: Stretch,
-  rise: Meters,                   // Going forward. It's negative downhill.
-  uphill: Direction,              // A short bench in steep ground counts as part of that slope.
-  footing_up: Grade = easiest,    // What the gradient alone does to footing, for someone going up,
-  footing_down: Grade = easiest,  // and for someone going down.
+  rise: Meters,  // Going forward. It's negative downhill.
+  forward: Footing = Footing {},
+  backward: Footing = Footing {},
 } where stretch.from < stretch.to
+
+// What the gradient alone does to a walker's footing, as a climb and as a descent. A short bench in
+// steep ground counts as part of that slope.
+pub data Footing { up: Grade = easiest, down: Grade = easiest }
+
+pub fn Leg.footing(self, direction: Direction) -> Footing {
+  if direction is :forward { @forward } else { @backward }
+}
 
 // The height that a walker gains on this leg.
 pub fn Leg.ascent(self, direction: Direction) -> Height {
@@ -41,11 +48,12 @@ pub fn legs_of(profile: Profile, rubric: Rubric) -> List<Leg> {
     (first, last) = (profile.corners[i - 1], profile.corners[i])
     stretch = Stretch { from: first.distance, to: last.distance }
     rise = last.elevation - first.elevation
-    var leg = Leg { stretch, rise, uphill: if rise > 0 { :forward } else { :backward } }
+    var leg = Leg { stretch, rise }
 
     // Anything lower could be two bad readings that are close together.
     if rise.abs() > rubric.noise {
-      leg.steepen(gradient(rise.abs(), stretch.length()), rubric.slopes)
+      uphill: Direction = if rise > 0 { :forward } else { :backward }
+      leg.steepen(uphill, gradient(rise.abs(), stretch.length()), rubric.slopes)
     }
 
     legs.push(leg)
@@ -54,18 +62,24 @@ pub fn legs_of(profile: Profile, rubric: Rubric) -> List<Leg> {
   for steep in profile.steep {
     first = legs.partition_point(leg => leg.stretch.to <= steep.stretch.from)
     end = legs.partition_point(leg => leg.stretch.from < steep.stretch.to)
-    for edit leg in legs[first..end] {
-      leg.uphill = steep.uphill
-      leg.steepen(steep.gradient, rubric.slopes)
-    }
+    for edit leg in legs[first..end] { leg.steepen(steep.uphill, steep.gradient, rubric.slopes) }
   }
 
   legs
 }
 
-fn Leg.steepen(edit self, percent: Percent, rules: SlopeRules) {
-  @footing_up = max(@footing_up, grade_on(rules.up, percent))
-  @footing_down = max(@footing_down, grade_on(rules.down, percent))
+fn Leg.steepen(edit self, uphill: Direction, percent: Percent, rules: SlopeRules) {
+  (up, down) = (grade_on(rules.up, percent), grade_on(rules.down, percent))
+  match uphill {
+    :forward => {
+      @forward.up = max(@forward.up, up)
+      @backward.down = max(@backward.down, down)
+    }
+    :backward => {
+      @backward.up = max(@backward.up, up)
+      @forward.down = max(@forward.down, down)
+    }
+  }
 }
 
 // A climb or a descent. Its gradient is the average over the whole stretch.
@@ -78,7 +92,7 @@ fn slope_over(legs: [Leg], grade: Grade) -> Slope {
 }
 
 pub fn Leg.is_awkward_descent(self, direction: Direction) -> Bool {
-  direction != @uphill and @footing_down > easiest
+  @footing(direction).down > easiest
 }
 
 // Each unbroken descent that's steep enough to affect footing, graded by its steepest leg.
@@ -86,7 +100,7 @@ pub fn awkward_descents(legs: [Leg], direction: Direction) -> List<Slope> {
   var descents = List<Slope>()
   for run in legs.chunks_by(leg => leg.is_awkward_descent(direction)) {
     if not run[0].is_awkward_descent(direction) { continue }
-    steepest = run.map(leg => leg.footing_down).max() else panic("no run is empty")
+    steepest = run.map(leg => leg.footing(direction).down).max() else panic("no run is empty")
     descents.push(slope_over(run, steepest))
   }
 
