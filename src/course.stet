@@ -1,17 +1,18 @@
 // Puts a trail and a rubric together, and grades walks along it.
-part proofs/course
+part proofs/course, proofs/hazards
 
 import ./grades { Grade, Grades, grade_on }
+import ./ground { Hazard, earned_grade }
 import ./loads { Load, exact_total, total }
 import ./points { Point, is_on_slope }
 import ./profile { Profile, added_point_keeps_profile }
 import ./rubric { Rubric }
-import ./seasons { Seasons, patches_in }
-import ./sections { Section, end_of, is_laid_out, place }
+import ./seasons { Patch, Seasons, patches_at, patches_in }
+import ./sections { Placed, Section, end_of, is_laid_out, place }
 import ./slopes { Leg, legs_of, profile_of }
-import ./stretch { Direction, Stretch }
+import ./stretch { Direction, Stretch, is_tiled, some_tile_covers, tiles_are_in_order }
 import ./units { Distance, Meters }
-import ./way { Piece, Way, is_tiled }
+import ./way { Piece, Way }
 
 // What an editor supplies about one trail.
 pub data Trail {
@@ -25,10 +26,16 @@ pub data Trail {
 pub type Course {
   pub readonly length: Distance,
   pub readonly rubric: Rubric,
+  pub readonly sections: List<Placed>,
   pub readonly legs: List<Leg>,
+  pub readonly patches: List<Patch>,
   pub readonly forward: Way,
   pub readonly backward: Way,
 }
+  claim is_tiled(@sections.map(section => section.stretch), 0, @length)
+  claim is_tiled(@legs.map(leg => leg.stretch), 0, @length)
+  claim @forward.is_rated(:forward, @sections, @legs, @patches)
+  claim @backward.is_rated(:backward, @sections, @legs, @patches)
 
 // With no season, the trail is rated in fair conditions.
 pub fn Course.new(trail: Trail, rubric: Rubric, season: Str? = none) -> Course {
@@ -56,12 +63,15 @@ fn Course.along(
   }
 
   legs = legs_of(profile, rubric)
+  proof tiles_are_in_order(legs.map(leg => leg.stretch), 0, length)
   Course {
     length,
     rubric,
     forward: Way(:forward, placed, legs, patches, rubric),
     backward: Way(:backward, placed, legs, patches, rubric),
+    sections: placed,
     legs,
+    patches,
   }
 }
 
@@ -127,6 +137,17 @@ pub fn Course.round_trip(self, walked: Stretch) -> Walk {
 // A walk can be hard for its total, or for one long climb.
 fn effort_grade(flat_meters: Meters, largest_climb: Meters, rubric: Rubric) -> Grade {
   max(grade_on(rubric.effort.grades, flat_meters), grade_on(rubric.climbs.grades, largest_climb))
+}
+
+// The footing or exposure that the rubric gives to one spot of the route.
+pub spec fn Course.grade_at(self, spot: Meters, hazard: Hazard, direction: Direction) -> Int {
+  section = @sections.first_where(each => each.stretch.covers(spot)) else return 1
+  leg = @legs.first_where(each => each.stretch.covers(spot)) else return 1
+  earned_grade(section.tags, leg, patches_at(@patches, spot), hazard, direction)
+}
+
+pub spec fn grade_of(grades: Grades, hazard: Hazard) -> Int {
+  if hazard is :footing { grades.footing } else { grades.exposure }
 }
 
 pub spec fn is_no_harder(a: Walk, b: Walk) -> Bool {

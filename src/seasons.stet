@@ -1,7 +1,7 @@
 // Places a season's conditions, such as snow or mud, on the route.
 import ./rubric { Effect }
 import ./stretch { Stretch }
-import ./units { Distance, meters_text }
+import ./units { Distance, Meters, meters_text }
 
 // A condition as an editor gives it. With no `to`, it reaches the end of the route.
 pub data Condition { kind: Text, from: Distance = 0, to: Distance? = none }
@@ -50,6 +50,9 @@ pub fn patches_in(
 // Cuts a stretch short at the first place where a patch begins or ends.
 pub fn until_change(stretch: Stretch, patches: [Patch]) -> Stretch {
   claim result.from == stretch.from and result.to <= stretch.to
+  claim every patch in patches {
+    not (result.from < patch.stretch.from < result.to or result.from < patch.stretch.to < result.to)
+  }
 
   var to = stretch.to
   for patch in patches {
@@ -59,4 +62,8 @@ pub fn until_change(stretch: Stretch, patches: [Patch]) -> Stretch {
   }
 
   Stretch { ..stretch, to }
+}
+
+pub spec fn patches_at(patches: [Patch], spot: Meters) -> [Patch] {
+  patches.filter(patch => patch.stretch.covers(spot))
 }

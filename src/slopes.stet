@@ -3,7 +3,7 @@ import ./grades { Grade, easiest, grade_on }
 import ./points { Point }
 import ./profile { Profile, ProfileError }
 import ./rubric { ClimbRules, Rubric, SlopeRules }
-import ./stretch { Direction, Stretch }
+import ./stretch { Direction, Stretch, is_tiled }
 import ./units { Distance, Height, Meters, Percent }
 
 // The straight ground between two corners.
@@ -43,6 +43,8 @@ pub fn profile_of(points: [Point], rubric: Rubric) -> Profile fails ProfileError
 
 // A leg is as hard as its own gradient, or as the steep ground that it's part of.
 pub fn legs_of(profile: Profile, rubric: Rubric) -> List<Leg> {
+  claim is_tiled(result.map(leg => leg.stretch), 0, profile.length())
+
   var legs = List<Leg>()
   for i in 1..profile.corners.size {
     (first, last) = (profile.corners[i - 1], profile.corners[i])

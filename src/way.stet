@@ -1,12 +1,12 @@
 // A route as it's met by someone walking it in one direction.
 import ./grades { Grade, easiest }
-import ./ground { Ground, Hazard, Rating }
+import ./ground { Ground, Hazard, Rating, earned_grade }
 import ./loads { Amount, Load, exact_total, total }
 import ./rubric { Rubric }
-import ./seasons { Patch, until_change }
+import ./seasons { Patch, patches_at, until_change }
 import ./sections { Placed }
 import ./slopes { Leg, climbs }
-import ./stretch { Direction, Stretch }
+import ./stretch { Direction, Stretch, is_tiled }
 import ./units { Meters }
 
 // Whatever the direction, its lists run from the route's start to its end.
@@ -21,7 +21,8 @@ pub type Way {
 // A section, cut into pieces wherever its ground changes.
 pub type RatedSection { pub readonly placed: Placed, pub readonly pieces: List<Piece> }
   // The pieces cover the section exactly, and none is easier than the section's tags.
-  claim @pieces.size > 0 and is_tiled(@pieces, @placed.stretch.from, @placed.stretch.to)
+  claim @pieces.size > 0
+    and is_tiled(@pieces.map(piece => piece.stretch), @placed.stretch.from, @placed.stretch.to)
   claim every piece in @pieces { respects_tags(piece, @placed) }
 
 pub data Piece { stretch: Stretch, footing: Rating, exposure: Rating, flat_meters: Amount }
@@ -44,6 +45,7 @@ pub fn Way.new(
 ) -> Way {
   claim result.direction == direction and result.sections.size == sections.size
   claim every i in 0..sections.size { result.sections[i].placed == sections[i] }
+  claim if are_in_order(legs) { result.is_rated(direction, sections, legs, patches) }
 
   rated = sections.map(section => rate_section(section, legs, patches, direction, rubric))
   Way {
@@ -69,7 +71,8 @@ fn rate_section(
   direction: Direction,
   rubric: Rubric,
 ) -> RatedSection {
-  claim result.placed == section
+  claim identical(result.placed, section)
+  claim if are_in_order(legs) { result.is_rated(legs, patches, direction) }
 
   var pieces = List<Piece>(), from = section.stretch.from
   while from < section.stretch.to {
@@ -130,11 +133,45 @@ pub spec fn RatedSection.stays_within(self, hazard: Hazard, walked: Stretch, lim
   }
 }
 
-pub spec fn is_tiled(pieces: [Piece], from: Meters, to: Meters) -> Bool {
-  if pieces.size == 0 { return from == to }
-  pieces[0].stretch.from == from
-    and pieces[pieces.size - 1].stretch.to == to
-    and every i in 1..pieces.size { pieces[i - 1].stretch.to == pieces[i].stretch.from }
+pub spec fn Way.is_rated(
+  self,
+  direction: Direction,
+  sections: [Placed],
+  legs: [Leg],
+  patches: [Patch],
+) -> Bool {
+  @direction == direction and @sections.size == sections.size and every i in 0..sections.size {
+    identical(@sections[i].placed, sections[i]) and @sections[i].is_rated(legs, patches, direction)
+  }
+}
+
+// Each spot has the grades that are earned by the section's tags, and the leg and conditions there.
+pub spec fn RatedSection.is_rated(
+  self,
+  legs: [Leg],
+  patches: [Patch],
+  direction: Direction,
+) -> Bool {
+  every piece in @pieces { piece.is_rated(@placed, legs, patches, direction) }
+}
+
+pub spec fn Piece.is_rated(
+  self,
+  section: Placed,
+  legs: [Leg],
+  patches: [Patch],
+  direction: Direction,
+) -> Bool {
+  every leg in legs, hazard: Hazard, spot: Meters {
+    if @stretch.covers(spot) and leg.stretch.covers(spot) {
+      @rating(hazard).grade
+        == earned_grade(section.tags, leg, patches_at(patches, spot), hazard, direction)
+    }
+  }
+}
+
+pub spec fn are_in_order(legs: [Leg]) -> Bool {
+  every i in 0..legs.size, j in 0..i { legs[j].stretch.to <= legs[i].stretch.from }
 }
 
 pub spec fn respects_tags(piece: Piece, section: Placed) -> Bool {

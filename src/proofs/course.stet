@@ -80,19 +80,13 @@ pub proof fn tags_are_never_averaged_away(
       and course.one_way(walked, direction).grades.exposure >= tag.rules.exposure
   }
 
-  some_piece_is_walked(section.pieces, walked)
-}
-
-proof fn some_piece_is_walked(pieces: [Piece], walked: Stretch) {
-  require pieces.size > 0
-    and is_tiled(pieces, pieces[0].stretch.from, pieces[pieces.size - 1].stretch.to)
-  require max(pieces[0].stretch.from, walked.from)
-    < min(pieces[pieces.size - 1].stretch.to, walked.to)
-  claim any piece in pieces { piece.stretch.overlaps(walked) }
-
-  if not pieces[pieces.size - 1].stretch.overlaps(walked) {
-    some_piece_is_walked(pieces[..pieces.size - 1], walked)
-  }
+  stretch = section.placed.stretch
+  some_tile_covers(
+    section.pieces.map(piece => piece.stretch),
+    stretch.from,
+    stretch.to,
+    max(stretch.from, walked.from),
+  )
 }
 
 proof fn total_grows(loads: [Load], part: Stretch, whole: Stretch) {

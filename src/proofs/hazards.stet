@@ -1,0 +1,94 @@
+part of course
+
+// A walk is as hard as every millimeter of it.
+pub proof fn no_spot_is_averaged_away(
+  course: Course,
+  walked: Stretch,
+  direction: Direction,
+  hazard: Hazard,
+  spot: Meters,
+) {
+  require walked.covers(spot)
+  claim grade_of(course.one_way(walked, direction).grades, hazard)
+    >= course.grade_at(spot, hazard, direction)
+
+  if course.whole().covers(spot) {
+    spot_has_a_piece(course, direction, hazard, spot)
+  } else {
+    tiles_are_in_order(course.sections.map(section => section.stretch), 0, course.length)
+  }
+}
+
+// It's no harder than that, either.
+pub proof fn some_spot_earns_the_grade(
+  course: Course,
+  walked: Stretch,
+  direction: Direction,
+  hazard: Hazard,
+) {
+  spec grade = grade_of(course.one_way(walked, direction).grades, hazard)
+  claim grade == 1 or any spot: Meters {
+    walked.covers(spot) and course.grade_at(spot, hazard, direction) == grade
+  }
+
+  way = course.way(direction)
+  if grade > 1 {
+    prove not way.stays_within(hazard, walked, grade - 1)
+    prove way.stays_within(hazard, walked, grade)
+    prove every i in 0..way.sections.size, piece in way.sections[i].pieces {
+      if piece.stretch.overlaps(walked) {
+        spot = max(piece.stretch.from, walked.from)
+        walked.covers(spot)
+          and course.grade_at(spot, hazard, direction) == piece.rating(hazard).grade
+      }
+    } by {
+      piece_has_its_spots_grade(
+        course,
+        direction,
+        hazard,
+        i,
+        piece,
+        max(piece.stretch.from, walked.from),
+      )
+    }
+  }
+}
+
+pub proof fn piece_has_its_spots_grade(
+  course: Course,
+  direction: Direction,
+  hazard: Hazard,
+  at: Int,
+  piece: Piece,
+  spot: Meters,
+) {
+  spec sections = course.way(direction).sections
+
+  require 0 <= at < sections.size, sections[at].pieces.has(piece), piece.stretch.covers(spot)
+
+  claim course.sections[at].stretch.covers(spot) and course.whole().covers(spot)
+  claim piece.rating(hazard).grade == course.grade_at(spot, hazard, direction)
+
+  stretch = sections[at].placed.stretch
+  tiles_are_in_order(sections[at].pieces.map(each => each.stretch), stretch.from, stretch.to)
+  tiles_are_in_order(course.sections.map(section => section.stretch), 0, course.length)
+  some_tile_covers(course.legs.map(leg => leg.stretch), 0, course.length, spot)
+}
+
+pub proof fn spot_has_a_piece(course: Course, direction: Direction, hazard: Hazard, spot: Meters) {
+  require course.whole().covers(spot)
+  claim any section in course.way(direction).sections, piece in section.pieces {
+    piece.stretch.covers(spot)
+      and piece.rating(hazard).grade == course.grade_at(spot, hazard, direction)
+  }
+
+  some_tile_covers(course.sections.map(section => section.stretch), 0, course.length, spot)
+  if course.sections.find_where(section => section.stretch.covers(spot)) is some(at) {
+    section = course.way(direction).sections[at]
+    stretch = section.placed.stretch
+    some_tile_covers(section.pieces.map(piece => piece.stretch), stretch.from, stretch.to, spot)
+    if section.pieces.first_where(piece => piece.stretch.covers(spot)) is some(piece) {
+      piece_has_its_spots_grade(course, direction, hazard, at, piece, spot)
+    }
+  }
+}
