@@ -2,12 +2,12 @@
 part proofs/course, proofs/hazards
 
 import ./grades { Grade, Grades, grade_on }
-import ./ground { Hazard, earned_grade }
+import ./ground { Hazard, added_grades, earned_grade }
 import ./loads { Load, exact_total, total }
 import ./points { Point, is_on_slope }
 import ./profile { Profile, added_point_keeps_profile }
 import ./rubric { Rubric }
-import ./seasons { Patch, Seasons, patches_at, patches_in }
+import ./seasons { Condition, Patch, Seasons, are_placed, patches_at, patches_in }
 import ./sections { Placed, Section, end_of, is_laid_out, place }
 import ./slopes { Leg, legs_of, profile_of }
 import ./stretch { Direction, Stretch, is_tiled, some_tile_covers, tiles_are_in_order }
@@ -53,6 +53,8 @@ fn Course.along(
   claim if succeeds {
     result.length == profile.length() and result.has_sections(sections, rubric)
   }
+
+  claim if succeeds { result.has_conditions(seasons, season, rubric) }
 
   length = profile.length()
   placed = place(sections, length, rubric.tags)
@@ -162,10 +164,19 @@ pub spec fn is_no_harder(a: Walk, b: Walk) -> Bool {
 
 // In both directions, the course has these sections, and they cover its length exactly.
 pub spec fn Course.has_sections(self, sections: [Section], rubric: Rubric) -> Bool {
-  sections.sum(section => section.length) == @length and every direction: Direction {
-    placed = @way(direction).sections.map(section => section.placed)
-    is_laid_out(placed, sections, rubric.tags) and end_of(placed) == @length
-  }
+  sections.sum(section => section.length) == @length
+    and is_laid_out(@sections, sections, rubric.tags)
+    and every direction: Direction {
+      placed = @way(direction).sections.map(section => section.placed)
+      is_laid_out(placed, sections, rubric.tags) and end_of(placed) == @length
+    }
+}
+
+// The course has the season's conditions, and no others.
+pub spec fn Course.has_conditions(self, seasons: Seasons, season: Str?, rubric: Rubric) -> Bool {
+  name = season else return @patches.size == 0
+  seasons.get(name) is some(conditions)
+    and are_placed(@patches, conditions, @length, rubric.conditions)
 }
 
 // `denser` is the same trail with one more point, at position `at`, which is exactly on its slope.

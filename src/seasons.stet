@@ -33,9 +33,13 @@ pub fn patches_in(
   route: Distance,
   known: Map<Text, Effect>,
 ) -> List<Patch> fails SeasonError {
+  claim succeeds
+    == (seasons.get(season) is some(conditions) and every condition in conditions {
+      known.has(condition.kind) and condition.from < (condition.to else route) <= route
+    })
+
   claim if succeeds {
-    seasons.get(season) is some(conditions)
-      and every condition in conditions { known.has(condition.kind) }
+    seasons.get(season) is some(conditions) and are_placed(result, conditions, route, known)
   }
 
   conditions = seasons.get(season) else fail :unknown_season(season)
@@ -66,4 +70,19 @@ pub fn until_change(stretch: Stretch, patches: [Patch]) -> Stretch {
 
 pub spec fn patches_at(patches: [Patch], spot: Meters) -> [Patch] {
   patches.filter(patch => patch.stretch.covers(spot))
+}
+
+// Each condition has a patch, over its own ground and with the rubric's effect for it.
+pub spec fn are_placed(
+  patches: [Patch],
+  conditions: [Condition],
+  route: Meters,
+  known: Map<Text, Effect>,
+) -> Bool {
+  patches.size == conditions.size and every i in 0..patches.size {
+    patches[i].kind == conditions[i].kind
+      and patches[i].stretch.from == conditions[i].from
+      and patches[i].stretch.to == (conditions[i].to else route)
+      and known.get(conditions[i].kind) == patches[i].effect
+  }
 }

@@ -3,9 +3,11 @@ part proofs/turnaround
 
 import json { Json }
 import ./course {
-  Course, Walk, is_no_harder, longer_trip_is_never_easier, tags_are_never_averaged_away,
+  Course, Walk, grade_of, is_no_harder, no_spot_is_averaged_away, longer_trip_is_never_easier,
+  tags_are_never_averaged_away,
 }
 import ./grades { Grades }
+import ./ground { Hazard }
 import ./stretch { Direction, Stretch }
 import ./units { Distance, Meters }
 

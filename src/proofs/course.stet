@@ -8,6 +8,13 @@ pub proof fn sections_sum_to_the_route(trail: Trail, rubric: Rubric, season: Str
   }
 }
 
+// A trail is graded only if its season, and each condition in it, is known.
+pub proof fn no_condition_is_skipped(trail: Trail, rubric: Rubric, season: Str?) {
+  claim if Course.new(trail, rubric, season) returns course {
+    course.has_conditions(trail.seasons, season, rubric)
+  }
+}
+
 // A point that's added along an unchanged slope gives the very same course, and so the same grades.
 pub proof fn added_point_keeps_course(
   trail: Trail,

@@ -54,6 +54,66 @@ pub proof fn some_spot_earns_the_grade(
   }
 }
 
+// A millimeter of awkward descent gives a walk the `descending` grades of each tag there.
+pub proof fn descending_tags_are_never_averaged_away(
+  course: Course,
+  walked: Stretch,
+  direction: Direction,
+  section: Placed,
+  leg: Leg,
+  spot: Meters,
+) {
+  require course.sections.has(section), course.legs.has(leg), leg.is_awkward_descent(direction)
+  require section.stretch.covers(spot), leg.stretch.covers(spot), walked.covers(spot)
+  claim every tag in section.tags {
+    course.one_way(walked, direction).grades.footing >= tag.rules.descending.footing
+      and course.one_way(walked, direction).grades.exposure >= tag.rules.descending.exposure
+  }
+
+  tiles_are_in_order(course.sections.map(each => each.stretch), 0, course.length)
+  tiles_are_in_order(course.legs.map(each => each.stretch), 0, course.length)
+  no_spot_is_averaged_away(course, walked, direction, :footing, spot)
+  no_spot_is_averaged_away(course, walked, direction, :exposure, spot)
+}
+
+// A millimeter of ice, or of any condition, adds its grades to what that spot has in fair weather.
+pub proof fn conditions_are_never_averaged_away(
+  trail: Trail,
+  rubric: Rubric,
+  season: Str,
+  condition: Condition,
+  walked: Stretch,
+  direction: Direction,
+  hazard: Hazard,
+  spot: Meters,
+) {
+  require trail.seasons.get(season) is some(conditions) and conditions.has(condition)
+  claim if Course.new(trail, rubric, none) returns fair
+      and Course.new(trail, rubric, season) returns course {
+    if walked.covers(spot) and condition.from <= spot < (condition.to else course.length) {
+      rubric.conditions.get(condition.kind) is some(effect)
+        and grade_of(course.one_way(walked, direction).grades, hazard)
+          >= min(5, fair.grade_at(spot, hazard, direction) + added_grades(effect, hazard))
+    }
+  }
+
+  if Course.new(trail, rubric, none) returns fair
+      and Course.new(trail, rubric, season) returns course {
+    if walked.covers(spot) and condition.from <= spot < (condition.to else course.length) {
+      prove identical(fair.sections, course.sections) and identical(fair.legs, course.legs)
+      prove fair.patches.size == 0
+      prove any patch in course.patches {
+        patch.stretch.covers(spot) and rubric.conditions.get(condition.kind) == patch.effect
+      }
+
+      prove spot < course.length
+      some_tile_covers(course.sections.map(each => each.stretch), 0, course.length, spot)
+      some_tile_covers(course.legs.map(each => each.stretch), 0, course.length, spot)
+      no_spot_is_averaged_away(course, walked, direction, hazard, spot)
+    }
+  }
+}
+
 pub proof fn piece_has_its_spots_grade(
   course: Course,
   direction: Direction,

@@ -59,3 +59,25 @@ pub proof fn dangerous_sections_are_never_entered(
     tags_are_never_averaged_away(course, direction, at, walked)
   }
 }
+
+// Nor onto a millimeter that's beyond them, for its tags, its slope or the season, on the way out
+// or on the way back.
+pub proof fn dangerous_spots_are_never_entered(
+  course: Course,
+  limits: Limits,
+  direction: Direction,
+  hazard: Hazard,
+  spot: Meters,
+) {
+  spec walked =
+    first_part(course, direction, farthest_turnaround(course, limits, direction).distance)
+  claim if walked.covers(spot) {
+    course.grade_at(spot, hazard, :forward) <= grade_of(limits.grades, hazard)
+      and course.grade_at(spot, hazard, :backward) <= grade_of(limits.grades, hazard)
+  }
+
+  if walked.covers(spot) {
+    no_spot_is_averaged_away(course, walked, :forward, hazard, spot)
+    no_spot_is_averaged_away(course, walked, :backward, hazard, spot)
+  }
+}
