@@ -4,12 +4,13 @@ part proofs/course, proofs/hazards
 import ./grades { Grade, Grades, grade_on }
 import ./ground { Hazard, added_grades, earned_grade }
 import ./loads { Load, exact_total, total }
-import ./points { Point, is_on_slope }
-import ./profile { Profile, added_point_keeps_profile }
+import ./points { Point, farther_along, is_on_slope }
+import ./profile { Profile, added_point_keeps_profile, shape_of }
 import ./rubric { Rubric }
 import ./seasons { Condition, Patch, Seasons, are_placed, patches_at, patches_in }
 import ./sections { Placed, Section, end_of, is_laid_out, place }
-import ./slopes { Leg, legs_of, profile_of }
+import ./slopes { Leg, is_graded, legs_of, profile_of }
+import ./steep { is_surely_steep, misses_nothing }
 import ./stretch { Direction, Stretch, is_tiled, some_tile_covers, tiles_are_in_order }
 import ./units { Distance, Meters }
 import ./way { Piece, Way }
@@ -34,6 +35,7 @@ pub type Course {
 }
   claim is_tiled(@sections.map(section => section.stretch), 0, @length)
   claim is_tiled(@legs.map(leg => leg.stretch), 0, @length)
+  claim every leg in @legs { leg.has_its_own_gradient(@rubric) }
   claim @forward.is_rated(:forward, @sections, @legs, @patches)
   claim @backward.is_rated(:backward, @sections, @legs, @patches)
 
@@ -55,6 +57,9 @@ fn Course.along(
   }
 
   claim if succeeds { result.has_conditions(seasons, season, rubric) }
+  claim if succeeds {
+    every steep in profile.steep { is_graded(steep, result.legs, rubric.slopes) }
+  }
 
   length = profile.length()
   placed = place(sections, length, rubric.tags)
@@ -146,6 +151,25 @@ pub spec fn Course.grade_at(self, spot: Meters, hazard: Hazard, direction: Direc
   section = @sections.first_where(each => each.stretch.covers(spot)) else return 1
   leg = @legs.first_where(each => each.stretch.covers(spot)) else return 1
   earned_grade(section.tags, leg, patches_at(@patches, spot), hazard, direction)
+}
+
+// Noise can't explain how steep it is between these two of the trail's points: going in
+// `direction`, the rubric gives that gradient a footing of at least `grade`.
+pub spec fn is_steep_between(
+  trail: Trail,
+  rubric: Rubric,
+  first: Point,
+  last: Point,
+  direction: Direction,
+  grade: Int,
+) -> Bool {
+  if not (2 <= grade <= 5) { return false }
+  (up, down) = (rubric.slopes.up[grade - 2], rubric.slopes.down[grade - 2])
+  shape_of(trail.points, rubric.noise) returns shape
+    and shape.has(first)
+    and shape.has(last)
+    and (is_surely_steep(first, last, rubric.noise, up, direction)
+      or is_surely_steep(first, last, rubric.noise, down, direction.opposite()))
 }
 
 pub spec fn grade_of(grades: Grades, hazard: Hazard) -> Int {

@@ -26,6 +26,10 @@ fn is_scale<D: Decimal>(thresholds: [D]) -> Bool {
 
 // A measurement that's exactly on a threshold gets the harder grade.
 pub fn grade_on<D: Decimal>(scale: Scale<D>, measured: D) -> Grade {
+  claim every grade in 2..=5 {
+    (result >= grade) == (measured.units >= scale[grade - 2].units)
+  }
+
   easiest + scale.count(threshold => threshold.units <= measured.units)
 }
 

@@ -1,7 +1,8 @@
 // A route's elevation profile, with small errors filtered out.
 import ./filter { without_noise, without_rounding }
-import ./points { Point, corners, is_on_slope, same_corners }
-import ./steep { Steep, steep_ground }
+import ./points { Point, Shape, corners, is_on_slope, same_corners }
+import ./steep { Steep, misses_nothing, steep_ground }
+import ./stretch { Direction }
 import ./units { Distance, Height, Percent, meters_text }
 
 // The ground runs straight from each corner to the next.
@@ -28,11 +29,11 @@ ProfileError is Shown {
 // explain, stays that steep.
 pub fn Profile.new(points: [Point], noise: Height, gradients: [Percent] = []) -> Profile
     fails ProfileError {
-  for i in 1..points.size {
-    if points[i].distance < points[i - 1].distance { fail :out_of_order(points[i].distance) }
+  claim if succeeds {
+    points.size > 0 and result.length() == points[points.size - 1].distance
   }
 
-  Profile.from_corners(corners(points), noise, gradients)
+  Profile.from_shape(shape_of(points, noise), noise, gradients)
 }
 
 // Adding a point along an unchanged slope gives the very same profile.
@@ -53,14 +54,21 @@ pub proof fn added_point_keeps_profile(
   same_corners(points, at, added)
 }
 
-// Ground that's surely steeper than this is the side of a hill that's taller than the noise.
-const level: Percent = 0
+// The measured points, with each pause merged, and without those that add nothing to a slope.
+pub fn shape_of(points: [Point], noise: Height) -> Shape fails ProfileError {
+  for i in 1..points.size {
+    if points[i].distance < points[i - 1].distance { fail :out_of_order(points[i].distance) }
+  }
+
+  shape_of_corners(corners(points), noise)
+}
 
 // The filter sees only corners, so more points along a slope can't sway it.
-fn Profile.from_corners(measured: [Point], noise: Height, gradients: [Percent]) -> Profile
-    fails ProfileError {
+fn shape_of_corners(measured: [Point], noise: Height) -> Shape fails ProfileError {
   claim if succeeds {
-    measured.size > 0 and result.length() == measured[measured.size - 1].distance
+    measured.size > 0
+      and result.size > 0
+      and result[result.size - 1].distance == measured[measured.size - 1].distance
   }
 
   if measured.size < 2 { fail :no_length }
@@ -69,7 +77,18 @@ fn Profile.from_corners(measured: [Point], noise: Height, gradients: [Percent]) 
 
   // Merging a pause moves the end of a slope, so that slope's rounded points have to go first.
   // What's merged may then be off its own slope only by rounding.
-  shape = without_rounding(without_pauses(without_rounding(measured), noise))
+  without_rounding(without_pauses(without_rounding(measured), noise))
+}
+
+// Ground that's surely steeper than this is the side of a hill that's taller than the noise.
+const level: Percent = 0
+
+fn Profile.from_shape(shape: Shape, noise: Height, gradients: [Percent]) -> Profile {
+  claim shape.size > 0 and result.length() == shape[shape.size - 1].distance
+  claim every gradient in gradients, uphill: Direction {
+    misses_nothing(result.steep, shape, noise, gradient, uphill)
+  }
+
   steep = steep_ground(shape, noise, [level] + gradients)
   Profile { corners: corners(without_noise(shape, noise, steep)), steep }
 }

@@ -3,7 +3,8 @@ import ./grades { Grade, easiest, grade_on }
 import ./points { Point }
 import ./profile { Profile, ProfileError }
 import ./rubric { ClimbRules, Rubric, SlopeRules }
-import ./stretch { Direction, Stretch, is_tiled }
+import ./steep { Steep }
+import ./stretch { Direction, Stretch, is_tiled, tiles_are_in_order }
 import ./units { Distance, Height, Meters, Percent }
 
 // The straight ground between two corners.
@@ -32,6 +33,7 @@ pub fn Leg.descent(self, direction: Direction) -> Height { @ascent(direction.opp
 // Rounding down can't move a gradient across a threshold, since those have as many places.
 pub fn gradient(height: Meters, length: Distance) -> Percent {
   require length > 0
+  claim result.units == (height.units * 100_000).floor_div(length.units)
 
   Percent.from_ratio(height.units * 100, length.units, :floor) else panic("heights are bounded")
 }
@@ -44,30 +46,49 @@ pub fn profile_of(points: [Point], rubric: Rubric) -> Profile fails ProfileError
 // A leg is as hard as its own gradient, or as the steep ground that it's part of.
 pub fn legs_of(profile: Profile, rubric: Rubric) -> List<Leg> {
   claim is_tiled(result.map(leg => leg.stretch), 0, profile.length())
+  claim every steep in profile.steep { is_graded(steep, result, rubric.slopes) }
+  claim every leg in result { leg.has_its_own_gradient(rubric) }
 
   var legs = List<Leg>()
   for i in 1..profile.corners.size {
-    (first, last) = (profile.corners[i - 1], profile.corners[i])
-    stretch = Stretch { from: first.distance, to: last.distance }
-    rise = last.elevation - first.elevation
-    var leg = Leg { stretch, rise }
-
-    // Anything lower could be two bad readings that are close together.
-    if rise.abs() > rubric.noise {
-      uphill: Direction = if rise > 0 { :forward } else { :backward }
-      leg.steepen(uphill, gradient(rise.abs(), stretch.length()), rubric.slopes)
-    }
-
-    legs.push(leg)
+    legs.push(leg_between(profile.corners[i - 1], profile.corners[i], rubric))
   }
 
-  for steep in profile.steep {
-    first = legs.partition_point(leg => leg.stretch.to <= steep.stretch.from)
-    end = legs.partition_point(leg => leg.stretch.from < steep.stretch.to)
-    for edit leg in legs[first..end] { leg.steepen(steep.uphill, steep.gradient, rubric.slopes) }
+  proof tiles_are_in_order(legs.map(leg => leg.stretch), 0, profile.length())
+  spec plain = legs
+  for at, steep in profile.steep {
+    invariant are_no_easier(legs, plain)
+    invariant every done in profile.steep[..at] { is_graded(done, legs, rubric.slopes) }
+
+    steepen_all(edit legs, steep, rubric.slopes)
   }
 
   legs
+}
+
+fn leg_between(first: Point, last: Point, rubric: Rubric) -> Leg {
+  claim result.has_its_own_gradient(rubric)
+
+  stretch = Stretch { from: first.distance, to: last.distance }
+  rise = last.elevation - first.elevation
+  var leg = Leg { stretch, rise }
+
+  // Anything lower could be two bad readings that are close together.
+  if rise.abs() > rubric.noise {
+    uphill: Direction = if rise > 0 { :forward } else { :backward }
+    leg.steepen(uphill, gradient(rise.abs(), stretch.length()), rubric.slopes)
+  }
+
+  leg
+}
+
+fn steepen_all(edit legs: [Leg], steep: Steep, rules: SlopeRules) {
+  claim are_no_easier(legs, old legs)
+  claim if are_in_order(old legs) { is_graded(steep, legs, rules) }
+
+  first = legs.partition_point(leg => leg.stretch.to <= steep.stretch.from)
+  end = legs.partition_point(leg => leg.stretch.from < steep.stretch.to)
+  for edit leg in legs[first..end] { leg.steepen(steep.uphill, steep.gradient, rules) }
 }
 
 fn Leg.steepen(edit self, uphill: Direction, percent: Percent, rules: SlopeRules) {
@@ -138,4 +159,49 @@ pub fn sustained_climbs(climbs: [Climb], rules: ClimbRules) -> List<Slope> {
       climb => slope_over(climb.legs, grade_on(rules.grades, climb.legs.sum(leg => leg.rise.abs())))
     )
     .filter(slope => slope.grade > easiest)
+}
+
+// Going up and going down, the leg has at least the footing of a slope with this gradient.
+pub spec fn Leg.is_as_hard_as(
+  self,
+  uphill: Direction,
+  percent: Percent,
+  rules: SlopeRules,
+) -> Bool {
+  @footing(uphill).up >= grade_on(rules.up, percent)
+    and @footing(uphill.opposite()).down >= grade_on(rules.down, percent)
+}
+
+// A leg that's taller than the noise has each footing whose threshold its gradient reaches.
+pub spec fn Leg.has_its_own_gradient(self, rubric: Rubric) -> Bool {
+  height = @rise.units.abs()
+  run = @stretch.to.units - @stretch.from.units
+  (climbing, descending) = if @rise > 0 { (@forward, @backward) } else { (@backward, @forward) }
+  height <= rubric.noise.units or every grade in 2..=5 {
+    (climbing.up >= grade or height * 100_000 < rubric.slopes.up[grade - 2].units * run)
+      and (descending.down >= grade or height * 100_000 < rubric.slopes.down[grade - 2].units * run)
+  }
+}
+
+pub spec fn is_graded(steep: Steep, legs: [Leg], rules: SlopeRules) -> Bool {
+  every leg in legs {
+    if leg.stretch.overlaps(steep.stretch) {
+      leg.is_as_hard_as(steep.uphill, steep.gradient, rules)
+    }
+  }
+}
+
+pub spec fn are_in_order(legs: [Leg]) -> Bool {
+  every i in 0..legs.size, j in 0..i { legs[j].stretch.to <= legs[i].stretch.from }
+}
+
+spec fn are_no_easier(legs: [Leg], before: [Leg]) -> Bool {
+  legs.size == before.size and every i in 0..legs.size {
+    legs[i].stretch == before[i].stretch
+      and legs[i].rise == before[i].rise
+      and legs[i].forward.up >= before[i].forward.up
+      and legs[i].forward.down >= before[i].forward.down
+      and legs[i].backward.up >= before[i].backward.up
+      and legs[i].backward.down >= before[i].backward.down
+  }
 }

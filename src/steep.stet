@@ -1,37 +1,80 @@
 // Finds ground that's surely steep, even if the readings at both of its ends are off.
-import ./points { Point }
+import ./points { Point, Shape, farther_along }
 import ./stretch { Direction, Stretch }
 import ./units { Height, Percent }
 
 // With the noise taken off its height, this stretch is still steeper than `gradient`.
 pub data Steep { stretch: Stretch, gradient: Percent, uphill: Direction }
 
-pub fn steep_ground(points: [Point], noise: Height, gradients: [Percent]) -> List<Steep> {
+pub fn steep_ground(points: Shape, noise: Height, gradients: [Percent]) -> List<Steep> {
+  claim every gradient in gradients, uphill: Direction {
+    misses_nothing(result, points, noise, gradient, uphill)
+  }
+
   var found = List<Steep>()
-  for gradient in gradients {
-    for uphill in Direction.all {
-      // Tilted by the gradient, the profile rises only where it's steeper than that.
-      scale = 100 * Percent(1).units
-      sign = if uphill is :forward { 1 } else { -1 }
-      tilted = points.map(
-        point => i128(sign * point.elevation.units * scale)
-          - i128(gradient.units) * point.distance.units
-      )
-      for (first, last) in rises(tilted, noise.units * scale) {
-        stretch = Stretch { from: points[first].distance, to: points[last].distance }
-        found.push(Steep { stretch, gradient, uphill })
-      }
+  for at, gradient in gradients {
+    invariant every done in gradients[..at], uphill: Direction {
+      misses_nothing(found, points, noise, done, uphill)
     }
+
+    found.append(steeper_than(gradient, :forward, points, noise))
+    found.append(steeper_than(gradient, :backward, points, noise))
   }
 
   found
 }
 
+fn steeper_than(gradient: Percent, uphill: Direction, points: Shape, noise: Height) -> List<Steep> {
+  claim misses_nothing(result, points, noise, gradient, uphill)
+
+  proof farther_along(points)
+
+  // Tilted by the gradient, the profile rises only where it's steeper than that.
+  scale = 100 * Percent(1).units
+  sign = if uphill is :forward { 1 } else { -1 }
+  tilted = points.map(
+    point => i128(sign * point.elevation.units * scale)
+      - i128(gradient.units) * point.distance.units
+  )
+
+  rises(tilted, noise.units * scale).map(((first, last)) => Steep {
+    stretch: Stretch { from: points[first].distance, to: points[last].distance },
+    gradient,
+    uphill,
+  })
+}
+
 // Where each rise of more than `margin` begins and ends. A dip of up to `margin` doesn't end one. A
 // tie goes to the shorter rise at both ends, so the answer doesn't depend on the route's direction.
 fn rises(heights: [i128], margin: Int) -> List<(Int, Int)> {
+  require margin >= 0
+  claim every (first, last) in result { 0 <= first < last < heights.size }
+  claim every end in 0..heights.size, start in 0..end {
+    if heights[end] - heights[start] > margin {
+      any (first, last) in result { first < end and start < last }
+    }
+  }
+
   var found = List<(Int, Int)>(), bottom = 0, top: Int? = none
   for i, height in heights {
+    invariant every (first, last) in found { 0 <= first < last < i }
+    invariant if top is some(highest) { 0 <= bottom < highest < i } else { 0 <= bottom <= i }
+
+    spec settled = top else if found.size > 0 { found[found.size - 1].1 } else { 0 }
+
+    invariant every end in 0..i, start in 0..end {
+      if heights[end] - heights[start] > margin {
+        (any (first, last) in found { first < end and start < last })
+          or (top is some(highest) and bottom < end and start < highest)
+      }
+    }
+
+    invariant if top is some(highest) {
+      every k in highest..i { 0 <= heights[highest] - heights[k] <= margin }
+    } else {
+      every k in settled..i { heights[bottom] <= heights[k] }
+    }
+
     if top is some(highest) {
       if height > heights[highest] {
         top = i
@@ -53,3 +96,37 @@ fn rises(heights: [i128], margin: Int) -> List<(Int, Int)> {
 
 expect rises([0, 0, 5, 2, 9, 9, 5, 9], 3) == [(1, 4), (6, 7)]
 expect rises([0, 3, 0, 3], 3) == []
+
+// With the noise taken off the height between them, `first` and `last` are still on ground that's
+// steeper than `gradient`. Heights and lengths are in millimeters, and 100% is 100,000 units.
+pub spec fn is_surely_steep(
+  first: Point,
+  last: Point,
+  noise: Height,
+  gradient: Percent,
+  uphill: Direction,
+) -> Bool {
+  rise = last.elevation.units - first.elevation.units
+  height = if uphill is :forward { rise } else { -rise }
+  run = last.distance.units - first.distance.units
+  run > 0 and (height - noise.units) * 100_000 > gradient.units * run
+}
+
+// Between any two points that are surely steep, some of the ground has been found.
+pub spec fn misses_nothing(
+  found: [Steep],
+  points: [Point],
+  noise: Height,
+  gradient: Percent,
+  uphill: Direction,
+) -> Bool {
+  every first in points, last in points {
+    if is_surely_steep(first, last, noise, gradient, uphill) {
+      any steep in found {
+        steep.gradient == gradient
+          and steep.uphill == uphill
+          and max(steep.stretch.from, first.distance) < min(steep.stretch.to, last.distance)
+      }
+    }
+  }
+}

@@ -3,11 +3,14 @@ part proofs/turnaround
 
 import json { Json }
 import ./course {
-  Course, Walk, grade_of, is_no_harder, no_spot_is_averaged_away, longer_trip_is_never_easier,
-  tags_are_never_averaged_away,
+  Course, Trail, Walk, grade_of, is_steep_between, steep_ground_is_never_averaged_away,
+  is_no_harder, no_spot_is_averaged_away, longer_trip_is_never_easier, tags_are_never_averaged_away,
 }
 import ./grades { Grades }
 import ./ground { Hazard }
+import ./points { Point, farther_along }
+import ./profile { shape_of }
+import ./rubric { Rubric }
 import ./stretch { Direction, Stretch }
 import ./units { Distance, Meters }
 

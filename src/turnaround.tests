@@ -1,6 +1,6 @@
 import ./course { Trail }
 import ./grades { Grade }
-import ./samples { example_rubric, trail_of }
+import ./samples { Steps, course_over, example_rubric, points_along, subdivided, trail_of }
 
 fn up_to(effort: Grade, footing: Grade, exposure: Grade) -> Limits {
   Limits { grades: Grades { effort, footing, exposure } }
@@ -47,4 +47,27 @@ test "effort, distance and ascent count the walk back" {
 
   hill = trail_of([(0, 0), (1000, 50), (2000, 0)], [(2000, "")])
   expect turn(hill, Limits { ..up_to(5, 5, 5), ascent: 60 }) == (1200, [:ascent])
+}
+
+// The proof of this starts after rounded points have been dropped, and this test starts before.
+test "nobody is sent across a drop that's beyond them, however finely it was measured" (
+  steps: Steps,
+  footing: Grade,
+  direction: Direction,
+) {
+  points = points_along(steps)
+  course = course_over(subdivided(points, each(1, 7)), 3)
+  walked = first_part(
+    course,
+    direction,
+    farthest_turnaround(course, up_to(5, footing, 5), direction).distance,
+  )
+  passed = points.filter(point => walked.from <= point.distance <= walked.to)
+  for i, first in passed {
+    for last in passed[i + 1..] {
+      sure_drop = (first.elevation - last.elevation).abs() - 3
+      run = last.distance - first.distance
+      expect 1 + [20, 35, 50, 70].count(percent => sure_drop * 100 > run * percent) <= footing
+    }
+  }
 }

@@ -5,7 +5,7 @@ import ./loads { Amount, Load, exact_total, total }
 import ./rubric { Rubric }
 import ./seasons { Patch, patches_at, until_change }
 import ./sections { Placed }
-import ./slopes { Leg, climbs }
+import ./slopes { Leg, are_in_order, climbs }
 import ./stretch { Direction, Stretch, is_tiled }
 import ./units { Meters }
 
@@ -168,10 +168,6 @@ pub spec fn Piece.is_rated(
         == earned_grade(section.tags, leg, patches_at(patches, spot), hazard, direction)
     }
   }
-}
-
-pub spec fn are_in_order(legs: [Leg]) -> Bool {
-  every i in 0..legs.size, j in 0..i { legs[j].stretch.to <= legs[i].stretch.from }
 }
 
 pub spec fn respects_tags(piece: Piece, section: Placed) -> Bool {

@@ -54,6 +54,51 @@ pub proof fn some_spot_earns_the_grade(
   }
 }
 
+// A steep drop or a steep climb sets a walk's footing, however short it is and whatever is around
+// it.
+pub proof fn steep_ground_is_never_averaged_away(
+  trail: Trail,
+  rubric: Rubric,
+  season: Str?,
+  first: Point,
+  last: Point,
+  direction: Direction,
+  grade: Grade,
+  walked: Stretch,
+) {
+  require is_steep_between(trail, rubric, first, last, direction, grade)
+  require walked.from <= first.distance and last.distance <= walked.to
+  claim if Course.new(trail, rubric, season) returns course {
+    course.one_way(walked, direction).grades.footing >= grade
+  }
+
+  if Course.new(trail, rubric, season) returns course {
+    profile = profile_of(trail.points, rubric)
+    shape = shape_of(trail.points, rubric.noise)
+    (up, down) = (rubric.slopes.up[grade - 2], rubric.slopes.down[grade - 2])
+    is_climb = is_surely_steep(first, last, rubric.noise, up, direction)
+    gradient = if is_climb { up } else { down }
+    uphill = if is_climb { direction } else { direction.opposite() }
+    prove (rubric.slopes.up + rubric.slopes.down)[if is_climb { grade - 2 } else { grade + 2 }]
+      == gradient
+    prove misses_nothing(profile.steep, shape, rubric.noise, gradient, uphill)
+    farther_along(shape)
+    prove last.distance <= course.length
+    if profile.steep.first_where(
+      each => each.gradient == gradient
+        and each.uphill == uphill
+        and max(each.stretch.from, first.distance) < min(each.stretch.to, last.distance)
+    ) is some(steep) {
+      spot = max(steep.stretch.from, first.distance)
+      prove is_graded(steep, course.legs, rubric.slopes)
+      some_tile_covers(course.sections.map(each => each.stretch), 0, course.length, spot)
+      some_tile_covers(course.legs.map(each => each.stretch), 0, course.length, spot)
+      prove course.grade_at(spot, :footing, direction) >= grade
+      no_spot_is_averaged_away(course, walked, direction, :footing, spot)
+    }
+  }
+}
+
 // A millimeter of awkward descent gives a walk the `descending` grades of each tag there.
 pub proof fn descending_tags_are_never_averaged_away(
   course: Course,

@@ -21,3 +21,10 @@ proof fn same_line(earlier: Point, from: Point, added: Point, to: Point) {
   claim is_in_line(earlier, from, added) == is_in_line(earlier, from, to)
   claim if is_in_line(earlier, from, added) { is_in_line(earlier, added, to) }
 }
+
+pub proof fn farther_along(points: [Point]) {
+  require every i in 1..points.size { points[i - 1].distance < points[i].distance }
+  claim every j in 0..points.size, i in 0..j { points[i].distance < points[j].distance }
+
+  if points.size > 1 { farther_along(points[..points.size - 1]) }
+}

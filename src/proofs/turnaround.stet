@@ -81,3 +81,30 @@ pub proof fn dangerous_spots_are_never_entered(
     no_spot_is_averaged_away(course, walked, :backward, hazard, spot)
   }
 }
+
+// Nor across a steep drop or climb that's beyond them in either direction.
+pub proof fn steep_ground_is_never_crossed(
+  trail: Trail,
+  rubric: Rubric,
+  season: Str?,
+  limits: Limits,
+  direction: Direction,
+  first: Point,
+  last: Point,
+  either: Direction,
+) {
+  require is_steep_between(trail, rubric, first, last, either, limits.grades.footing + 1)
+  claim if Course.new(trail, rubric, season) returns course {
+    position = farthest_turnaround(course, limits, direction).position
+    if direction is :forward { position < last.distance } else { position > first.distance }
+  }
+
+  if Course.new(trail, rubric, season) returns course {
+    walked = first_part(course, direction, farthest_turnaround(course, limits, direction).distance)
+    farther_along(shape_of(trail.points, rubric.noise))
+    if walked.from <= first.distance and last.distance <= walked.to {
+      grade = limits.grades.footing + 1
+      steep_ground_is_never_averaged_away(trail, rubric, season, first, last, either, grade, walked)
+    }
+  }
+}
