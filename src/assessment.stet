@@ -1,10 +1,10 @@
 // A whole route's grades in each direction, and the stretches that decide them.
 import json { Json }
-import ./course { Course, Walk }
+import ./course { Course, Walk, is_hardest_in, section_is_its_hardest_spot }
 import ./grades { Grade, easiest, grade_on }
 import ./ground { Cause, Hazard }
 import ./slopes { Slope, awkward_descents, climbs, sustained_climbs }
-import ./stretch { Direction, Stretch }
+import ./stretch { Direction, Stretch, tiles_add_up }
 import ./units { Distance }
 import ./way { RatedSection, Way }
 
@@ -36,6 +36,14 @@ pub data SectionGrades {
 }
 
 pub fn assess(course: Course) -> Assessment {
+  claim result.length == course.length and result.round_trip == course.round_trip(course.whole())
+  claim result.forward.walk == course.one_way(course.whole(), :forward)
+  claim result.backward.walk == course.one_way(course.whole(), :backward)
+  claim result.forward.sections.sum(section => section.length) == result.length
+  claim result.backward.sections.sum(section => section.length) == result.length
+  claim lists_sections(result.forward.sections, course, :forward)
+  claim lists_sections(result.backward.sections, course, :backward)
+
   Assessment {
     length: course.length,
     forward: verdict(course, :forward),
@@ -46,6 +54,8 @@ pub fn assess(course: Course) -> Assessment {
 
 fn verdict(course: Course, direction: Direction) -> Verdict {
   claim result.walk == course.one_way(course.whole(), direction)
+  claim result.sections.sum(section => section.length) == course.length
+  claim lists_sections(result.sections, course, direction)
 
   way = course.way(direction)
   walk = course.one_way(course.whole(), direction)
@@ -60,7 +70,7 @@ fn verdict(course: Course, direction: Direction) -> Verdict {
     },
     sustained_climbs: sustained,
     awkward_descents: awkward_descents(course.legs, direction),
-    sections: way.sections.map(section => section_grades(section)),
+    sections: sections_of(course, direction),
   }
 }
 
@@ -97,6 +107,21 @@ fn hazard_findings(way: Way, hazard: Hazard, grade: Grade) -> List<Finding> {
   findings
 }
 
+fn sections_of(course: Course, direction: Direction) -> List<SectionGrades> {
+  claim result.sum(section => section.length) == course.length
+  claim lists_sections(result, course, direction)
+
+  listed = course.way(direction).sections.map(section => section_grades(section))
+  proof tiles_add_up(course.sections.map(section => section.stretch), 0, course.length)
+  prove every i in 0..listed.size, hazard: Hazard {
+    is_hardest_in(listed[i].stretch, listed[i].grade(hazard), course, hazard, direction)
+  } by {
+    section_is_its_hardest_spot(course, direction, hazard, i, listed[i].grade(hazard))
+  }
+
+  listed
+}
+
 fn section_grades(section: RatedSection) -> SectionGrades {
   stretch = section.placed.stretch
   SectionGrades {
@@ -105,5 +130,22 @@ fn section_grades(section: RatedSection) -> SectionGrades {
     length: stretch.length(),
     footing: section.hardest(:footing, stretch),
     exposure: section.hardest(:exposure, stretch),
+  }
+}
+
+pub spec fn SectionGrades.grade(self, hazard: Hazard) -> Int {
+  if hazard is :footing { @footing } else { @exposure }
+}
+
+// Each of the course's sections is listed in order, with its length and the grades of its hardest
+// spots.
+pub spec fn lists_sections(listed: [SectionGrades], course: Course, direction: Direction) -> Bool {
+  listed.size == course.sections.size and every i in 0..listed.size {
+    listed[i].name == course.sections[i].name
+      and listed[i].stretch == course.sections[i].stretch
+      and listed[i].length == listed[i].stretch.to - listed[i].stretch.from
+      and every hazard: Hazard {
+        is_hardest_in(listed[i].stretch, listed[i].grade(hazard), course, hazard, direction)
+      }
   }
 }

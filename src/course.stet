@@ -153,6 +153,22 @@ pub spec fn Course.grade_at(self, spot: Meters, hazard: Hazard, direction: Direc
   earned_grade(section.tags, leg, patches_at(@patches, spot), hazard, direction)
 }
 
+// `grade` is that of the hardest spot in a stretch.
+pub spec fn is_hardest_in(
+  stretch: Stretch,
+  grade: Int,
+  course: Course,
+  hazard: Hazard,
+  direction: Direction,
+) -> Bool {
+  (every spot: Meters {
+    if stretch.covers(spot) { course.grade_at(spot, hazard, direction) <= grade }
+  })
+    and any spot: Meters {
+      stretch.covers(spot) and course.grade_at(spot, hazard, direction) == grade
+    }
+}
+
 // Noise can't explain how steep it is between these two of the trail's points: going in
 // `direction`, the rubric gives that gradient a footing of at least `grade`.
 pub spec fn is_steep_between(

@@ -40,6 +40,15 @@ pub proof fn tiles_are_in_order(stretches: [Stretch], from: Meters, to: Meters) 
   }
 }
 
+pub proof fn tiles_add_up(stretches: [Stretch], from: Meters, to: Meters) {
+  require is_tiled(stretches, from, to)
+  claim stretches.sum(stretch => stretch.to - stretch.from) == to - from
+
+  if stretches.size > 1 {
+    tiles_add_up(stretches[..stretches.size - 1], from, stretches[stretches.size - 1].from)
+  }
+}
+
 pub proof fn some_tile_covers(stretches: [Stretch], from: Meters, to: Meters, spot: Meters) {
   require is_tiled(stretches, from, to), from <= spot < to
   claim any i in 0..stretches.size { stretches[i].covers(spot) }

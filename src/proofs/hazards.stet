@@ -159,6 +159,39 @@ pub proof fn conditions_are_never_averaged_away(
   }
 }
 
+pub proof fn section_is_its_hardest_spot(
+  course: Course,
+  direction: Direction,
+  hazard: Hazard,
+  at: Int,
+  grade: Grade,
+) {
+  require 0 <= at < course.sections.size
+
+  spec section = course.way(direction).sections[at]
+  spec stretch = section.placed.stretch
+
+  require section.stays_within(hazard, stretch, grade)
+  require grade == 1 or not section.stays_within(hazard, stretch, grade - 1)
+
+  claim is_hardest_in(stretch, grade, course, hazard, direction)
+
+  tiles = section.pieces.map(piece => piece.stretch)
+  tiles_are_in_order(tiles, stretch.from, stretch.to)
+  prove every spot: Meters {
+    if stretch.covers(spot) { course.grade_at(spot, hazard, direction) <= grade }
+  } by {
+    some_tile_covers(tiles, stretch.from, stretch.to, spot)
+    if section.pieces.first_where(piece => piece.stretch.covers(spot)) is some(piece) {
+      piece_has_its_spots_grade(course, direction, hazard, at, piece, spot)
+    }
+  }
+
+  if section.pieces.first_where(piece => piece.rating(hazard).grade >= grade) is some(piece) {
+    piece_has_its_spots_grade(course, direction, hazard, at, piece, piece.stretch.from)
+  }
+}
+
 pub proof fn piece_has_its_spots_grade(
   course: Course,
   direction: Direction,
