@@ -1,12 +1,18 @@
 // A whole route's grades in each direction, and the stretches that decide them.
+part proofs/assessment
+
 import json { Json }
-import ./course { Course, Walk, is_hardest_in, section_is_its_hardest_spot }
+import ./course {
+  Course, Walk, is_hardest_in, piece_has_its_spots_grade, section_is_its_hardest_spot,
+  spot_has_a_piece,
+}
 import ./grades { Grade, easiest, grade_on }
 import ./ground { Cause, Hazard }
+import ./sections { Placed }
 import ./slopes { Slope, awkward_descents, climbs, sustained_climbs }
-import ./stretch { Direction, Stretch, tiles_add_up }
-import ./units { Distance }
-import ./way { RatedSection, Way }
+import ./stretch { Direction, Stretch, tiles_add_up, tiles_are_in_order }
+import ./units { Distance, Meters }
+import ./way { Piece, RatedSection }
 
 pub data Assessment { length: Distance, forward: Verdict, backward: Verdict, round_trip: Walk }
 
@@ -43,6 +49,8 @@ pub fn assess(course: Course) -> Assessment {
   claim result.backward.sections.sum(section => section.length) == result.length
   claim lists_sections(result.forward.sections, course, :forward)
   claim lists_sections(result.backward.sections, course, :backward)
+  claim result.forward.is_explained(course, :forward)
+  claim result.backward.is_explained(course, :backward)
 
   Assessment {
     length: course.length,
@@ -56,8 +64,8 @@ fn verdict(course: Course, direction: Direction) -> Verdict {
   claim result.walk == course.one_way(course.whole(), direction)
   claim result.sections.sum(section => section.length) == course.length
   claim lists_sections(result.sections, course, direction)
+  claim result.is_explained(course, direction)
 
-  way = course.way(direction)
   walk = course.one_way(course.whole(), direction)
   rules = course.rubric.climbs
   sustained = sustained_climbs(climbs(course.legs, direction, rules), rules)
@@ -65,8 +73,8 @@ fn verdict(course: Course, direction: Direction) -> Verdict {
     walk,
     deciding: Deciding {
       effort: effort_findings(course, walk, sustained),
-      footing: hazard_findings(way, :footing, walk.grades.footing),
-      exposure: hazard_findings(way, :exposure, walk.grades.exposure),
+      footing: hazard_findings(course, direction, :footing, walk.grades.footing),
+      exposure: hazard_findings(course, direction, :exposure, walk.grades.exposure),
     },
     sustained_climbs: sustained,
     awkward_descents: awkward_descents(course.legs, direction),
@@ -90,17 +98,67 @@ fn effort_findings(course: Course, walk: Walk, sustained: [Slope]) -> List<Findi
   findings
 }
 
-// Neighboring pieces of a section are reported as one stretch if they have the same causes.
-fn hazard_findings(way: Way, hazard: Hazard, grade: Grade) -> List<Finding> {
+fn hazard_findings(
+  course: Course,
+  direction: Direction,
+  hazard: Hazard,
+  grade: Grade,
+) -> List<Finding> {
+  claim decides_hazard(result, grade, course, hazard, direction)
+
   var findings = List<Finding>()
   if grade == easiest { return findings }
 
-  for section in way.sections {
-    for run in section.pieces.chunks_by(piece => piece.rating(hazard)) {
-      rating = run[0].rating(hazard)
-      if rating.grade != grade { continue }
-      stretch = Stretch { from: run[0].stretch.from, to: run[run.size - 1].stretch.to }
-      findings.push(Finding { stretch, section: section.placed.name, causes: rating.causes })
+  sections = course.way(direction).sections
+  for at, section in sections {
+    invariant every finding in findings { is_graded(finding, grade, course, hazard, direction) }
+    invariant every done in sections[..at] { has_found(findings, done.pieces, hazard, grade) }
+
+    found = findings_in(section, hazard, grade)
+    prove every finding in found { is_graded(finding, grade, course, hazard, direction) } by {
+      finding_is_graded(course, direction, hazard, grade, at, finding)
+    }
+
+    findings.append(found)
+  }
+
+  prove every spot: Meters {
+    if course.grade_at(spot, hazard, direction) == grade { is_found(findings, spot) }
+  } by {
+    tiles_are_in_order(course.sections.map(each => each.stretch), 0, course.length)
+    spot_has_a_piece(course, direction, hazard, spot)
+  }
+
+  findings
+}
+
+// Neighboring pieces are reported as one stretch if they have the same causes.
+fn findings_in(section: RatedSection, hazard: Hazard, grade: Grade) -> List<Finding> {
+  claim every finding in result { is_made_of_pieces(finding, section, hazard, grade) }
+  claim has_found(result, section.pieces, hazard, grade)
+
+  proof tiles_are_in_order(
+    section.pieces.map(piece => piece.stretch),
+    section.placed.stretch.from,
+    section.placed.stretch.to,
+  )
+  var findings = List<Finding>()
+  for at, piece in section.pieces {
+    invariant every finding in findings { is_made_of_pieces(finding, section, hazard, grade) }
+    invariant has_found(findings, section.pieces[..at], hazard, grade)
+
+    rating = piece.rating(hazard)
+    if rating.grade != grade { continue }
+    if edit findings.last() is some(last)
+        and last.stretch.to == piece.stretch.from
+        and last.causes == rating.causes {
+      last.stretch.to = piece.stretch.to
+    } else {
+      findings.push(Finding {
+        stretch: piece.stretch,
+        section: section.placed.name,
+        causes: rating.causes,
+      })
     }
   }
 
@@ -148,4 +206,46 @@ pub spec fn lists_sections(listed: [SectionGrades], course: Course, direction: D
         is_hardest_in(listed[i].stretch, listed[i].grade(hazard), course, hazard, direction)
       }
   }
+}
+
+pub spec fn Verdict.is_explained(self, course: Course, direction: Direction) -> Bool {
+  decides_hazard(@deciding.footing, @walk.grades.footing, course, :footing, direction)
+    and decides_hazard(@deciding.exposure, @walk.grades.exposure, course, :exposure, direction)
+}
+
+// The findings cover each spot that has the grade, and no other.
+pub spec fn decides_hazard(
+  findings: [Finding],
+  grade: Int,
+  course: Course,
+  hazard: Hazard,
+  direction: Direction,
+) -> Bool {
+  if grade == 1 { return findings.size == 0 }
+  (every finding in findings { is_graded(finding, grade, course, hazard, direction) })
+    and every spot: Meters {
+      if course.grade_at(spot, hazard, direction) == grade { is_found(findings, spot) }
+    }
+}
+
+// The finding names the section that it's in, and all of its ground has this grade.
+pub spec fn is_graded(
+  finding: Finding,
+  grade: Int,
+  course: Course,
+  hazard: Hazard,
+  direction: Direction,
+) -> Bool {
+  (any section in course.sections { is_in(finding, section) }) and every spot: Meters {
+    if finding.stretch.covers(spot) { course.grade_at(spot, hazard, direction) == grade }
+  }
+}
+
+pub spec fn is_in(finding: Finding, section: Placed) -> Bool {
+  finding.section == section.name
+    and section.stretch.from <= finding.stretch.from < finding.stretch.to <= section.stretch.to
+}
+
+pub spec fn is_found(findings: [Finding], spot: Meters) -> Bool {
+  any finding in findings { finding.stretch.covers(spot) }
 }
