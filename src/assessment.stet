@@ -3,11 +3,12 @@ part proofs/assessment
 
 import json { Json }
 import ./course {
-  Course, Walk, is_hardest_in, piece_has_its_spots_grade, section_is_its_hardest_spot,
-  spot_has_a_piece,
+  Course, Walk, is_hardest_in, longer_is_never_easier, piece_has_its_spots_grade,
+  section_is_its_hardest_spot, spot_has_a_piece,
 }
-import ./grades { Grade, easiest, grade_on }
+import ./grades { Grade, Scale, easiest, grade_on }
 import ./ground { Cause, Hazard }
+import ./loads { Load, exact_total, is_span_of, total }
 import ./sections { Placed }
 import ./slopes { Slope, awkward_descents, climbs, sustained_climbs }
 import ./stretch { Direction, Stretch, tiles_add_up, tiles_are_in_order }
@@ -68,30 +69,41 @@ fn verdict(course: Course, direction: Direction) -> Verdict {
 
   walk = course.one_way(course.whole(), direction)
   rules = course.rubric.climbs
-  sustained = sustained_climbs(climbs(course.legs, direction, rules), rules)
   Verdict {
     walk,
     deciding: Deciding {
-      effort: effort_findings(course, walk, sustained),
+      effort: effort_findings(course, direction, walk),
       footing: hazard_findings(course, direction, :footing, walk.grades.footing),
       exposure: hazard_findings(course, direction, :exposure, walk.grades.exposure),
     },
-    sustained_climbs: sustained,
+    sustained_climbs: sustained_climbs(climbs(course.legs, direction, rules), rules),
     awkward_descents: awkward_descents(course.legs, direction),
     sections: sections_of(course, direction),
   }
 }
 
-fn effort_findings(course: Course, walk: Walk, sustained: [Slope]) -> List<Finding> {
+fn effort_findings(course: Course, direction: Direction, walk: Walk) -> List<Finding> {
+  proved require course.one_way(course.whole(), direction) returns _,
+    course.one_way(course.whole(), direction) == walk
+  claim decides_effort(result, walk, course, direction)
+
   grade = walk.grades.effort
   var findings = List<Finding>()
-  if grade > easiest and grade_on(course.rubric.effort.grades, walk.flat_meters) == grade {
+  if grade == easiest { return findings }
+
+  if grade_on(course.rubric.effort.grades, walk.flat_meters) == grade {
     findings.push(Finding { stretch: course.whole(), section: none, causes: [:total_effort] })
   }
 
-  for climb in sustained {
-    if climb.grade == grade {
-      findings.push(Finding { stretch: climb.stretch, section: none, causes: [:sustained_climb] })
+  for at, climb in course.way(direction).climbs {
+    invariant every finding in findings { earns_effort(finding.stretch, grade, course, direction) }
+    invariant lists_total(findings, walk, course)
+    invariant lists_climbs(findings, course.way(direction).climbs[..at], grade, course)
+
+    if grade_on(course.rubric.climbs.grades, total(climb, course.whole())) == grade {
+      stretch = Stretch { from: climb[0].stretch.from, to: climb[climb.size - 1].stretch.to }
+      proof climb_earns_effort(course, direction, at, stretch, walk)
+      findings.push(Finding { stretch, section: none, causes: [:sustained_climb] })
     }
   }
 
@@ -209,8 +221,59 @@ pub spec fn lists_sections(listed: [SectionGrades], course: Course, direction: D
 }
 
 pub spec fn Verdict.is_explained(self, course: Course, direction: Direction) -> Bool {
-  decides_hazard(@deciding.footing, @walk.grades.footing, course, :footing, direction)
+  decides_effort(@deciding.effort, @walk, course, direction)
+    and decides_hazard(@deciding.footing, @walk.grades.footing, course, :footing, direction)
     and decides_hazard(@deciding.exposure, @walk.grades.exposure, course, :exposure, direction)
+}
+
+// Each finding is as hard by itself as the whole walk, and whatever reaches that grade is listed.
+pub spec fn decides_effort(
+  findings: [Finding],
+  walk: Walk,
+  course: Course,
+  direction: Direction,
+) -> Bool {
+  grade = walk.grades.effort
+  if grade == 1 { return findings.size == 0 }
+  findings.size > 0
+    and (every finding in findings { earns_effort(finding.stretch, grade, course, direction) })
+    and lists_total(findings, walk, course)
+    and lists_climbs(findings, course.way(direction).climbs, grade, course)
+}
+
+pub spec fn earns_effort(
+  stretch: Stretch,
+  grade: Int,
+  course: Course,
+  direction: Direction,
+) -> Bool {
+  if course.one_way(stretch, direction) returns walk { walk.grades.effort == grade }
+}
+
+pub spec fn lists_total(findings: [Finding], walk: Walk, course: Course) -> Bool {
+  reaches(walk.flat_meters.units, course.rubric.effort.grades, walk.grades.effort)
+    == any finding in findings {
+      finding.stretch == course.whole() and finding.causes.has(:total_effort)
+    }
+}
+
+pub spec fn lists_climbs(
+  findings: [Finding],
+  climbs: [List<Load>],
+  grade: Int,
+  course: Course,
+) -> Bool {
+  every climb in climbs {
+    if reaches(exact_total(climb, course.whole()), course.rubric.climbs.grades, grade) {
+      any finding in findings {
+        is_span_of(climb, finding.stretch) and finding.causes.has(:sustained_climb)
+      }
+    }
+  }
+}
+
+pub spec fn reaches(millimeters: Int, scale: Scale<Meters>, grade: Int) -> Bool {
+  2 <= grade <= 5 and millimeters >= scale[grade - 2].units
 }
 
 // The findings cover each spot that has the grade, and no other.

@@ -199,3 +199,15 @@ test "every grade above easy has a stretch that decides it" (spans: Spans, noise
     expect verdict.sections.sum(section => section.length) == Meters(spans.sum(span => span.length))
   }
 }
+
+test "the climbs that decide effort are the sustained climbs of that grade" (
+  spans: Spans,
+  noise: Noise,
+) {
+  assessment = assess(course_of(trail_over(spans), noise))
+  for verdict in [assessment.forward, assessment.backward] {
+    deciding = verdict.deciding.effort.filter(finding => finding.causes == [:sustained_climb])
+    hardest = verdict.sustained_climbs.filter(climb => climb.grade >= verdict.walk.grades.effort)
+    expect deciding.map(finding => finding.stretch) == hardest.map(climb => climb.stretch)
+  }
+}

@@ -135,8 +135,18 @@ pub data Climb { legs: List<Leg> }
 
 // Every climb, however small, since it's only the grading that tells which ones matter.
 pub fn climbs(legs: [Leg], direction: Direction, rules: ClimbRules) -> List<Climb> {
+  claim if are_in_order(legs) and legs.size > 0 {
+    every climb in result { climb.has_ends(legs[legs.size - 1].stretch.to) }
+  }
+
   var found = List<Climb>(), previous_end: Distance? = none
-  for leg in legs {
+  for at, leg in legs {
+    invariant if at == 0 {
+      found.size == 0
+    } else if are_in_order(legs) {
+      every climb in found { climb.has_ends(legs[at - 1].stretch.to) }
+    }
+
     if gradient(leg.ascent(direction), leg.stretch.length()) < rules.gradient { continue }
     if previous_end is some(end) and not is_rest(leg.stretch.from - end, rules) {
       found[found.size - 1].legs.push(leg)
@@ -188,6 +198,13 @@ pub spec fn is_graded(steep: Steep, legs: [Leg], rules: SlopeRules) -> Bool {
     if leg.stretch.overlaps(steep.stretch) {
       leg.is_as_hard_as(steep.uphill, steep.gradient, rules)
     }
+  }
+}
+
+pub spec fn Climb.has_ends(self, length: Meters) -> Bool {
+  @legs.size > 0 and every leg in @legs {
+    @legs[0].stretch.from <= leg.stretch.from
+      and leg.stretch.to <= @legs[@legs.size - 1].stretch.to <= length
   }
 }
 

@@ -1,7 +1,7 @@
 // A route as it's met by someone walking it in one direction.
 import ./grades { Grade, easiest }
 import ./ground { Ground, Hazard, Rating, earned_grade }
-import ./loads { Amount, Load, exact_total, total }
+import ./loads { Amount, Load, exact_total, has_ends, total }
 import ./rubric { Rubric }
 import ./seasons { Patch, patches_at, until_change }
 import ./sections { Placed }
@@ -45,6 +45,10 @@ pub fn Way.new(
 ) -> Way {
   claim result.direction == direction and result.sections.size == sections.size
   claim every i in 0..sections.size { result.sections[i].placed == sections[i] }
+  claim if are_in_order(legs) and legs.size > 0 {
+    every climb in result.climbs { has_ends(climb, legs[legs.size - 1].stretch.to) }
+  }
+
   claim if are_in_order(legs) { result.is_rated(direction, sections, legs, patches) }
 
   rated = sections.map(section => rate_section(section, legs, patches, direction, rubric))
