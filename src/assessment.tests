@@ -40,6 +40,23 @@ test "a finding runs on over corners, and names the condition that worsened it" 
     == [finding(50, 150, "S1", [:tag("ledge"), :condition("wind")])]
 }
 
+test "a finding names just the causes that earn its grade" {
+  steep = assessed(trail_of([(0, 0), (100, 50)], [(100, "roots")]))
+  expect steep.forward.deciding.footing == [finding(0, 100, "S1", [:steep_climb])]
+
+  var icy = trail_of([(0, 0), (100, 0)], [(100, "path")])
+  icy.seasons["winter"] = [Condition { kind: "ice" }]
+  expect assessed(icy, "winter").forward.deciding.footing
+    == [finding(0, 100, "S1", [:condition("ice")])]
+}
+
+test "a finding ends where its causes change" {
+  var trail = trail_of([(0, 0), (100, 0)], [(100, "")])
+  trail.seasons["thaw"] = [Condition { kind: "mud", to: 40 }, Condition { kind: "snow", from: 40 }]
+  expect assessed(trail, "thaw").forward.deciding.footing
+    == [finding(0, 40, "S1", [:condition("mud")]), finding(40, 100, "S1", [:condition("snow")])]
+}
+
 test "each section has its own grades" {
   walk =
     assessed(trail_of([(0, 0), (100, 0)], [(33.333, "roots"), (33.333, ""), (33.334, "ledge")]))

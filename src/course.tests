@@ -48,6 +48,16 @@ test "effort counts distance, height and ground" {
   expect (walk(trail, :forward).ascent, walk(trail, :backward).ascent) == (100, 0)
 }
 
+test "effort is rounded up" {
+  expect walk(trail_of([(0, 0), (0.001, 0)], [(0.001, "scree")]), :forward).flat_meters == 0.002
+
+  var rubric = example_rubric()
+  rubric.effort.per_meter_up = 0.1
+  rubric.effort.per_meter_down = 0.1
+  course = Course(trail_of([(0, 0), (1, 0.001)], [(1, "")]), rubric)
+  expect course.one_way(course.whole(), each(Direction.all)).flat_meters == 1.001
+}
+
 test "effort is graded by the total, from its threshold on" {
   expect walk(trail_of([(0, 0), (7999.999, 0)], [(7999.999, "")]), :forward).grades.effort == 1
   expect walk(trail_of([(0, 0), (8000, 0)], [(8000, "")]), :forward).grades.effort == 2

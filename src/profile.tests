@@ -102,6 +102,7 @@ test "points that don't make a route are refused" {
   expect Profile(points_at([(5, 0), (9, 0)]), 3) fails :not_from_zero
   expect Profile(points_at([(0, 0), (9, 0), (8, 0), (20, 0)]), 3) fails :out_of_order(8)
   expect Profile(points_at([(0, 0), (9, 0), (9, 30), (20, 30)]), 3) fails :vertical(9)
+  expect Profile(points_at([(0, 30), (9, 30), (9, 0), (20, 0)]), 3) fails :vertical(9)
   expect Profile(points_at([(0, 0), (9, 0), (9, 0.001), (20, 0)]), 0) fails :vertical(9)
   expect Profile(points_at([(0, 0), (9, 0), (9, 2), (9, 4), (20, 0)]), 3) fails :vertical(9)
 }
@@ -135,6 +136,17 @@ test "more points along the slopes change nothing" (steps: Steps, noise: Noise) 
 test "rounded points on a slope that's exactly at a threshold change nothing" {
   points = points_at([(0, 500), (2, 500.4), (4, 502)])
   expect Profile(subdivided(points, 3), 1, gradients) == Profile(points, 1, gradients)
+}
+
+test "rounding explains a millimeter of elevation and a millimeter of distance, and no more" {
+  expect shape_of(points_at([(0, 0), (10, 0.001), (20, 0)]), 0).size == 2
+  expect shape_of(points_at([(0, 0), (10, 0.002), (20, 0)]), 0).size == 3
+  expect shape_of(points_at([(0, 0), (10, 10.002), (20, 20)]), 0).size == 2
+  expect shape_of(points_at([(0, 0), (10, 10.003), (20, 20)]), 0).size == 3
+}
+
+test "two added points that round to one distance are dropped like any others" {
+  expect shape_of(points_at([(0, 0), (10, 1), (10, 1.001), (20, 2.001)]), 3).size == 2
 }
 
 test "a curve isn't lost because each point is nearly in line with its neighbors" {

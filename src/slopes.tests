@@ -61,6 +61,15 @@ test "gentle ground, small hills and descents aren't sustained climbs" {
   expect climbs_on([(0, 200), (1000, 0)], :backward).size == 1
 }
 
+test "ground that's exactly at the rubric's gradient is a climb" {
+  expect climbs_on([(0, 0), (10_000, 800)], :forward).map(slope => slope.grade) == [4]
+}
+
+test "a bend doesn't end a climb, even if the shortest rest does" {
+  legs = legs_through(points_at([(0, 0), (1000, 100), (1500, 300)]))
+  expect climbs(legs, :forward, ClimbRules { ..example_rubric().climbs, rest: 0 }).size == 1
+}
+
 test "in noisy miles, the one cliff is found and no other" (seed: u8) {
   var rng = random.new(seed)
   var points = subdivided(points_at([(0, 112), (5000, 112)]), 500)

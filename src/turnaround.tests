@@ -23,6 +23,11 @@ test "a walker stops before a ledge, from either side, though it's easy beyond" 
   expect turn(trail, up_to(5, 1, 3), :backward) == (600.001, [:footing, :exposure])
 }
 
+test "a walker is told what stops them first, and not what lies beyond it" {
+  trail = trail_of([(0, 0), (1000, 0)], [(100, ""), (100, "scree"), (800, "ledge")])
+  expect turn(trail, up_to(5, 2, 1)) == (100, [:footing])
+}
+
 test "a walker doesn't set out if the first step is too hard" {
   expect turn(trail_of([(0, 0), (100, 0)], [(100, "scree")]), up_to(5, 2, 5)) == (0, [:footing])
 }
