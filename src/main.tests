@@ -70,6 +70,64 @@ test "a turnaround is suggested" with scenarios {
   })
 }
 
+test "each of a walker's limits stops them by itself" with scenarios {
+  with_tool(() => {
+    expect turnaround("--effort 2 --footing 5 --exposure 5").stdout
+      .contains("mark.\nGoing on is over your limit for effort.")
+    expect turnaround("--effort 5 --footing 1 --exposure 5").stdout
+      .contains("1800 m mark.\nGoing on is over your limit for footing.")
+    expect turnaround("--effort 5 --footing 5 --exposure 3").stdout
+      .contains("4600 m mark.\nGoing on is over your limit for exposure.")
+    expect turnaround("--effort 5 --footing 5 --exposure 5 --from-end").stdout
+      .contains("You can walk all 5400 m")
+  })
+}
+
+test "a report keeps each grade and each direction apart" with scenarios {
+  with_tool(() => {
+    write_file(
+      "gully",
+      """
+        \{"name": "Gully", "points": [[0, 0], [8000, 0], [8100, 70]], "sections": [
+          \{"name": "Road", "length": 8000, "tags": []},
+          \{"name": "Rocks", "length": 100, "tags": ["scramble"]}]}
+        """,
+    )
+    expect run_command("grade rubric gully").stdout == """
+      Gully: 8100 m, in fair conditions
+
+      Forward: 70 m of ascent, as tiring as 8990 m on the flat
+        effort 2, moderate
+          0 m to 8100 m: total effort
+        footing 4, hard
+          8000 m to 8100 m (Rocks): steep climb
+        exposure 2, moderate
+          8000 m to 8100 m (Rocks): scramble
+
+      Backward: 0 m of ascent, as tiring as 8360 m on the flat
+        effort 2, moderate
+          0 m to 8100 m: total effort
+        footing 5, severe
+          8000 m to 8100 m (Rocks): awkward descent
+        exposure 3, demanding
+          8000 m to 8100 m (Rocks): scramble
+        awkward descents
+          8000 m to 8100 m: 70 m at 70%, grade 5
+
+      There and back: 70 m of ascent, as tiring as 17350 m on the flat
+        effort 3, demanding
+        footing 5, severe
+        exposure 3, demanding
+
+      Sections, forward / backward
+        name     from  length  footing  exposure
+        Road      0 m  8000 m    1 / 1     1 / 1
+        Rocks  8000 m   100 m    4 / 5     2 / 3
+
+      """
+  })
+}
+
 test "a walker has to state all three grades, in range" with scenarios {
   with_tool(() => {
     expect turnaround("--effort 3 --footing 3").exit_code == 2
