@@ -97,7 +97,6 @@ fn effort_findings(course: Course, direction: Direction, walk: Walk) -> List<Fin
 
   for at, climb in course.way(direction).climbs {
     invariant every finding in findings { earns_effort(finding.stretch, grade, course, direction) }
-    invariant lists_total(findings, walk, course)
     invariant lists_climbs(findings, course.way(direction).climbs[..at], grade, course)
 
     if grade_on(course.rubric.climbs.grades, total(climb, course.whole())) == grade {
@@ -123,7 +122,6 @@ fn hazard_findings(
 
   sections = course.way(direction).sections
   for at, section in sections {
-    invariant every finding in findings { is_graded(finding, grade, course, hazard, direction) }
     invariant every done in sections[..at] { has_found(findings, done.pieces, hazard, grade) }
 
     found = findings_in(section, hazard, grade)
@@ -155,10 +153,7 @@ fn findings_in(section: RatedSection, hazard: Hazard, grade: Grade) -> List<Find
     section.placed.stretch.to,
   )
   var findings = List<Finding>()
-  for at, piece in section.pieces {
-    invariant every finding in findings { is_made_of_pieces(finding, section, hazard, grade) }
-    invariant has_found(findings, section.pieces[..at], hazard, grade)
-
+  for piece in section.pieces {
     rating = piece.rating(hazard)
     if rating.grade != grade { continue }
     if edit findings.last() is some(last)

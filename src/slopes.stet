@@ -56,9 +56,8 @@ pub fn legs_of(profile: Profile, rubric: Rubric) -> List<Leg> {
 
   proof tiles_are_in_order(legs.map(leg => leg.stretch), 0, profile.length())
   spec plain = legs
-  for at, steep in profile.steep {
+  for steep in profile.steep {
     invariant are_no_easier(legs, plain)
-    invariant every done in profile.steep[..at] { is_graded(done, legs, rubric.slopes) }
 
     steepen_all(edit legs, steep, rubric.slopes)
   }

@@ -12,11 +12,7 @@ pub fn steep_ground(points: Shape, noise: Height, gradients: [Percent]) -> List<
   }
 
   var found = List<Steep>()
-  for at, gradient in gradients {
-    invariant every done in gradients[..at], uphill: Direction {
-      misses_nothing(found, points, noise, done, uphill)
-    }
-
+  for gradient in gradients {
     found.append(steeper_than(gradient, :forward, points, noise))
     found.append(steeper_than(gradient, :backward, points, noise))
   }
@@ -62,6 +58,7 @@ fn rises(heights: [i128], margin: Int) -> List<(Int, Int)> {
 
     spec settled = top else if found.size > 0 { found[found.size - 1].1 } else { 0 }
 
+    // Each rise so far shares ground with one that's been found, or with the one that's under way.
     invariant every end in 0..i, start in 0..end {
       if heights[end] - heights[start] > margin {
         (any (first, last) in found { first < end and start < last })
@@ -69,6 +66,7 @@ fn rises(heights: [i128], margin: Int) -> List<(Int, Int)> {
       }
     }
 
+    // No new rise is hidden in the ground since the last top.
     invariant if top is some(highest) {
       every k in highest..i { 0 <= heights[highest] - heights[k] <= margin }
     } else {

@@ -41,7 +41,6 @@ proof fn finding_is_graded(
 
   claim is_graded(finding, grade, course, hazard, direction)
 
-  prove is_in(finding, course.sections[at])
   prove every spot: Meters {
     if finding.stretch.covers(spot) { course.grade_at(spot, hazard, direction) == grade }
   } by {

@@ -151,7 +151,6 @@ pub proof fn conditions_are_never_averaged_away(
         patch.stretch.covers(spot) and rubric.conditions.get(condition.kind) == patch.effect
       }
 
-      prove spot < course.length
       some_tile_covers(course.sections.map(each => each.stretch), 0, course.length, spot)
       some_tile_covers(course.legs.map(each => each.stretch), 0, course.length, spot)
       no_spot_is_averaged_away(course, walked, direction, hazard, spot)

@@ -76,6 +76,7 @@ pub proof fn dangerous_spots_are_never_entered(
       and course.grade_at(spot, hazard, :backward) <= grade_of(limits.grades, hazard)
   }
 
+  // The round trip is within the limits, and is as hard as this spot in each direction.
   if walked.covers(spot) {
     no_spot_is_averaged_away(course, walked, :forward, hazard, spot)
     no_spot_is_averaged_away(course, walked, :backward, hazard, spot)
