@@ -17,6 +17,8 @@ SPEC.md is a short brief, so these were decided without the editors.
 5. A suggested turnaround is the farthest that I can go.
 6. A trail gets the same grades whichever end the editor measured it from.
 7. A misspelled tag, condition or season is refused, and never makes a trail look easy.
+8. A hill that's taller than the rubric's `noise` is never filtered out of the ascent.
+9. The stretches that are said to decide a grade are the ones that earn it.
 
 ## Other rules
 - A route is at most 50,000 km long, with elevations from -1,000 to 10,000 m. That refuses the

@@ -65,27 +65,43 @@ the worst condition adds to it. Only footing goes by the slope.
 
 ## Which bumps are filtered out
 
-The filter only leaves points out, so the ascent is never more than that of the points.
-- **A hill or a hollow that's taller than `noise` is kept,** with its highest and lowest readings,
-  and all of its height counts toward the ascent.
+The filter first merges the readings that share a distance, and drops the points that are off their
+slope by only a millimeter's rounding. Then it chooses which points to keep. It moves none, so the
+ascent is never more than that of the points.
+- **A hill or a hollow that's taller than `noise` is kept,** with its highest and lowest points, and
+  all of its height counts toward the ascent.
 - **A bump of up to `noise` is filtered out** of level ground or a steady slope. One can survive
-  near a bend in the ground or an end of the route, or as the top of a real hill. So errors of up to
-  half of `noise`, either way, can change the ascent by about `noise` for each bend and end, however
-  many points there are.
+  near a bend in the ground or an end of the route. So errors of up to half of `noise`, either way,
+  can change the ascent by about `noise` for each bend and end, however many points there are.
 
 ## What's proved
 
 These hold for every input on which the library returns an answer.
 - **Easy miles never lower a grade.** On a given route, a walk is at least as hard as any part of
-  it. A walk that enters a section, even by a millimeter, has at least the footing and exposure of
-  each of its tags.
+  it. Its footing and exposure are exactly those of its hardest millimeter, by the rule above.
+  - A walk that enters a section has at least the footing and exposure of each of its tags, and
+    their `descending` grades if any of that ground is an awkward descent.
+  - A millimeter of ice, or of any condition in the season, adds its grades to what that spot has in
+    fair conditions, up to 5.
+  - If the ground between two points is still steeper than a threshold with `noise` taken off its
+    height, a walk over it has at least that footing, up or down. This starts from the points that
+    are left once pauses are merged and rounding is dropped, and that step is only tested.
+  - A straight part of the filtered profile that's taller than `noise` has at least the footing of
+    its own gradient.
 - **A point that's added exactly on a slope changes nothing.** The trail is still accepted, its
   `Course` is the same, and so is every byte that either command prints. The proof starts from the
   points as they've been read from the file, in millimeters.
-- **Section lengths sum exactly to the last point's distance,** and the sections are laid end to end
-  with no gap. Any other total, or an unknown tag, is refused.
+- **Section lengths sum exactly to the last point's distance,** both as they're given and as
+  `assess` reports them, and the sections are laid end to end with no gap. Each is reported with the
+  footing and exposure of its hardest spot.
+- **Any other total is refused,** and so is an unknown tag, season or condition.
+- **The deciding stretches earn the grade.** For footing and exposure, they cover every spot that
+  has the walk's grade and no other, and each names its section. For effort, each is as hard by
+  itself as the whole walk, and they include the total and each climb that reaches the grade. Grade
+  1 has none, and any other has at least one.
 - **A turnaround accounts for the walk back.** The walk out, the walk back and the two together are
-  each graded within the walker's limits, and none enters a section that's tagged as beyond them.
+  each graded within the walker's limits. They enter no spot that's beyond those limits in either
+  direction, whether for its tags, its slope or the season, and cross no such steep ground as above.
 - **It's the farthest one.** No round trip from that trailhead that's even a millimeter longer is
   graded within the limits.
 
@@ -93,15 +109,17 @@ These hold for every input on which the library returns an answer.
 
 - Which bumps are filtered out. The ascent is compared with a plain way of finding the hills, and
   with the true ascent of ground that's measured with random errors.
-- Finding climbs and descents. On generated profiles, any drop that's still
-  steep with `noise` taken off its height is graded as at least that steep, whatever is around it.
-- What slopes and seasons add to a grade, and the sums for effort. The grades and turnarounds are
-  compared with a plain model that walks a meter at a time.
-- That added points change nothing when they're rounded to the millimeter, and that a trail gets the
-  same grades when it's measured from its other end.
-- The deciding stretches, reading files, refusing unknown seasons and conditions, and printing.
+- That a slope is graded no harder than it should be, where climbs begin and end, and the sums for
+  effort and ascent. The grades and turnarounds are compared with a plain model that walks a meter
+  at a time, on any ground with `noise` at 0, and otherwise on hills that are taller than `noise`.
+- That added points change nothing when they're rounded to the millimeter. That can be false where
+  the ground itself bends by only a millimeter or two, as NOTES.md says.
+- That a trail gets the same grades when it's measured from its other end.
+- The causes that a deciding stretch names, the lists of sustained climbs and awkward descents, and
+  which limits are said to stop a walker.
+- That a valid trail is accepted, reading files and options, and writing the grades as text or JSON.
 
-That the profile's corners are in order, and that no arithmetic overflows, are checked at run time.
+That the filtered points are in order, and that no arithmetic overflows, are checked at run time.
 
-A million noisy points along 5,000 km of hills take about a second. Filtering is quadratic at worst:
-a zigzag of 100,000 points with ever taller teeth takes 5 seconds.
+A million noisy points along 5,000 km of hills take under a second. Filtering is quadratic at worst
+in the number of points on one hillside.

@@ -84,7 +84,11 @@ fn Course.along(
   }
 }
 
-pub fn Course.whole(self) -> Stretch { Stretch { from: 0, to: @length } }
+pub fn Course.whole(self) -> Stretch {
+  claim result.from == 0 and result.to == @length
+
+  Stretch { from: 0, to: @length }
+}
 
 pub fn Course.way(self, direction: Direction) -> read Way {
   match direction {

@@ -1,3 +1,4 @@
+// Proves that no dangerous ground is averaged away, whatever makes it dangerous.
 part of course
 
 // A walk is as hard as every millimeter of it.
