@@ -76,3 +76,8 @@ test "nobody is sent across a drop that's beyond them, however finely it was mea
     }
   }
 }
+
+test "a walker isn't sent over a low cliff because the path beside it isn't quite level" {
+  trail = trail_of([(0, 4.9), (1000, 3.9), (1005, 0), (2005, -1)], [(2005, "path")])
+  expect turn(trail, up_to(5, 4, 5)) == (1000, [:footing])
+}
