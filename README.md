@@ -70,6 +70,8 @@ slope by only a millimeter's rounding. Then it chooses which points to keep. It 
 ascent is never more than that of the points.
 - **A hill or a hollow that's taller than `noise` is kept,** with its highest and lowest points, and
   all of its height counts toward the ascent.
+- **A steep step is kept if it stands out from the ground beside it.** It always does if it has a
+  fifth more height than `noise`, on top of what the slope on each side would gain in its length.
 - **A bump of up to `noise` is filtered out** of level ground or a steady slope. One can survive
   near a bend in the ground or an end of the route. So errors of up to half of `noise`, either way,
   can change the ascent by about `noise` for each bend and end, however many points there are.
@@ -109,6 +111,8 @@ These hold for every input on which the library returns an answer.
 
 - Which bumps are filtered out. The ascent is compared with a plain way of finding the hills, and
   with the true ascent of ground that's measured with random errors.
+- That a low steep step keeps its footing between easy miles, and that errors on a steady slope
+  don't make one.
 - That a slope is graded no harder than it should be, where climbs begin and end, and the sums for
   effort and ascent. The grades and turnarounds are compared with a plain model that walks a meter
   at a time, on any ground with `noise` at 0, and otherwise on hills that are taller than `noise`.

@@ -1,7 +1,7 @@
 // Chooses which measured points to keep. No point is ever moved, so unlike a moving average, this
 // leaves a cliff as tall and as steep as it was measured.
 import ./points { Point, scaled_offset }
-import ./steep { Steep }
+import ./stretch { Stretch }
 import ./units { Height, Meters }
 
 // Drops the points that are off their slope only because they were rounded to the millimeter.
@@ -24,13 +24,13 @@ pub fn without_rounding(points: [Point]) -> List<Point> {
 }
 
 // Simplifying alone could blend a low cliff into the flats around it, or draw a line through hills
-// that are twice as tall as the noise. So the ends of steep ground are always kept.
-pub fn without_noise(points: [Point], noise: Height, steep: [Steep]) -> List<Point> {
+// that are twice as tall as the noise. So the ends of each `protected` stretch are always kept.
+pub fn without_noise(points: [Point], noise: Height, protected: [Stretch]) -> List<Point> {
   require points.size >= 2
   claim result.size > 0 and result[result.size - 1] == points[points.size - 1]
 
   var ends = Set<Meters>()
-  for ground in steep { ends.extend([ground.stretch.from, ground.stretch.to]) }
+  for stretch in protected { ends.extend([stretch.from, stretch.to]) }
 
   var pinned = List<Int>()
   for i in 1..points.size - 1 {

@@ -2,6 +2,7 @@
 import ./filter { without_noise, without_rounding }
 import ./points { Point, Shape, corners, is_on_slope, same_corners }
 import ./steep { Steep, misses_nothing, steep_ground }
+import ./steps { steps }
 import ./stretch { Direction }
 import ./units { Distance, Height, Percent, meters_text }
 
@@ -26,7 +27,7 @@ ProfileError is Shown {
 
 // Filters measured points. A bump or a dip of up to `noise` may be an error of measurement, and a
 // taller one is kept. Ground that's steeper than one of `gradients`, by more than noise could
-// explain, stays that steep.
+// explain, stays that steep, and so does a step that stands out from the ground beside it.
 pub fn Profile.new(points: [Point], noise: Height, gradients: [Percent] = []) -> Profile
     fails ProfileError {
   claim if succeeds {
@@ -90,7 +91,8 @@ fn Profile.from_shape(shape: Shape, noise: Height, gradients: [Percent]) -> Prof
   }
 
   steep = steep_ground(shape, noise, [level] + gradients)
-  Profile { corners: corners(without_noise(shape, noise, steep)), steep }
+  protected = steep.map(ground => ground.stretch) + steps(shape, noise, gradients)
+  Profile { corners: corners(without_noise(shape, noise, protected)), steep }
 }
 
 // A receiver that stands still gives several readings for one distance, and they become one point.
