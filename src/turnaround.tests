@@ -81,3 +81,8 @@ test "a walker isn't sent over a low cliff because the path beside it isn't quit
   trail = trail_of([(0, 4.9), (1000, 3.9), (1005, 0), (2005, -1)], [(2005, "path")])
   expect turn(trail, up_to(5, 4, 5)) == (1000, [:footing])
 }
+
+test "a walker isn't sent over a cliff because the receiver paused on it" {
+  trail = trail_of([(0, 10), (100, 10), (100, 7), (101, 7), (101, 4), (200, 4)], [(200, "path")])
+  expect turn(trail, up_to(5, 4, 5)) == (100, [:footing])
+}
