@@ -1,7 +1,9 @@
 // Holds the filter to what README.md says about bumps, by the ascent that a walker is told of.
 import random
 import ./points { Point }
-import ./samples { Steps, course_over, points_along, points_at, subdivided }
+import ./samples {
+  Jitter, Steps, course_over, points_along, points_at, subdivided, with_second_readings,
+}
 import ./stretch { Direction }
 import ./units { Height, Meters }
 
@@ -81,6 +83,10 @@ test "the ascent has every hill that's taller than the noise, and no more than w
   noise: Noise,
 ) {
   expect_hills_to_count(points_along(steps), Meters(noise))
+}
+
+test "a pause on a hill takes nothing off its height" (steps: Steps, jitters: List<Jitter>) {
+  expect_hills_to_count(with_second_readings(points_along(steps), jitters), 3)
 }
 
 test "every route of six points and five heights has its hills counted" {

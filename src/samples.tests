@@ -52,6 +52,20 @@ pub fn points_along(steps: [Step]) -> List<Point> {
   points
 }
 
+pub type Jitter = Int where -30 <= it <= 30  // In tenths of a meter.
+
+// Takes a second reading at each of the first few points, which is off by up to 3 m.
+pub fn with_second_readings(points: [Point], jitters: [Jitter]) -> List<Point> {
+  var readings = List<Point>()
+  for i, point in points {
+    readings.push(point)
+    jitter = jitters.get(i) else continue
+    readings.push(Point { ..point, elevation: point.elevation + Meters.units(jitter * 100) })
+  }
+
+  readings
+}
+
 // Cuts each slope into `parts`, with the new points rounded to the millimeter.
 pub fn subdivided(points: [Point], parts: Int) -> List<Point> {
   var denser: List<Point> = [points[0]]

@@ -1,6 +1,9 @@
 import ./course { Trail }
 import ./grades { Grade }
-import ./samples { Steps, course_over, example_rubric, points_along, subdivided, trail_of }
+import ./samples {
+  Jitter, Steps, course_over, example_rubric, points_along, subdivided, trail_of,
+  with_second_readings,
+}
 
 fn up_to(effort: Grade, footing: Grade, exposure: Grade) -> Limits {
   Limits { grades: Grades { effort, footing, exposure } }
@@ -54,13 +57,15 @@ test "effort, distance and ascent count the walk back" {
   expect turn(hill, Limits { ..up_to(5, 5, 5), ascent: 60 }) == (1200, [:ascent])
 }
 
-// The proof of this starts after rounded points have been dropped, and this test starts before.
-test "nobody is sent across a drop that's beyond them, however finely it was measured" (
+// The proof of this starts after pauses are merged and rounded points dropped, and this test starts
+// before.
+test "nobody is sent across a drop that's beyond them, however it was measured" (
   steps: Steps,
+  jitters: List<Jitter>,
   footing: Grade,
   direction: Direction,
 ) {
-  points = points_along(steps)
+  points = with_second_readings(points_along(steps), jitters)
   course = course_over(subdivided(points, each(1, 7)), 3)
   walked = first_part(
     course,
