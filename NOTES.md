@@ -29,8 +29,9 @@ SPEC.md is a short brief, so these were decided without the editors.
 - An added point that's off its slope by more than a millimeter's rounding is a new measurement. It's
   filtered as noise, but can tip a grade that's close to a threshold. So can a rounded point where
   the ground itself bends by only a millimeter or two, since the two can't be told apart.
-- Several readings at one distance become the mean of the first and the last. If those two differ by
-  more than `noise`, the trail is refused, so a ladder has to be given a little length.
+- Of several readings at one distance, only the first and the last count. They become their mean,
+  unless one is the top or the foot of a hill or of steep ground, and then that one is kept. If they
+  differ by more than `noise`, the trail is refused, so a ladder has to be given a little length.
 - A measurement that's exactly on a threshold gets the harder grade. Effort and ascent are rounded
   up to the millimeter, and the text report shows them in whole meters, rounded down.
 - A slope that's no taller than `noise` doesn't affect footing by itself. A short bench within steep

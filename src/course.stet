@@ -187,7 +187,7 @@ pub spec fn is_steep_between(
 ) -> Bool {
   if not (2 <= grade <= 5) { return false }
   (up, down) = (rubric.slopes.up[grade - 2], rubric.slopes.down[grade - 2])
-  shape_of(trail.points, rubric.noise) returns shape
+  shape_of(trail.points, rubric.noise, rubric.slopes.up + rubric.slopes.down) returns shape
     and shape.has(first)
     and shape.has(last)
     and (is_surely_steep(first, last, rubric.noise, up, direction)

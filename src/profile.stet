@@ -1,7 +1,7 @@
 // A route's elevation profile, with small errors filtered out.
 import ./filter { without_noise, without_rounding }
 import ./points { Point, Shape, corners, is_on_slope, same_corners }
-import ./steep { Steep, misses_nothing, steep_ground }
+import ./steep { Steep, misses_nothing, steep_ends, steep_ground }
 import ./steps { steps }
 import ./stretch { Direction }
 import ./units { Distance, Height, Percent, meters_text }
@@ -34,7 +34,7 @@ pub fn Profile.new(points: [Point], noise: Height, gradients: [Percent] = []) ->
     points.size > 0 and result.length() == points[points.size - 1].distance
   }
 
-  Profile.from_shape(shape_of(points, noise), noise, gradients)
+  Profile.from_shape(shape_of(points, noise, gradients), noise, gradients)
 }
 
 // Adding a point along an unchanged slope gives the very same profile.
@@ -56,16 +56,17 @@ pub proof fn added_point_keeps_profile(
 }
 
 // The measured points, with each pause merged, and without those that add nothing to a slope.
-pub fn shape_of(points: [Point], noise: Height) -> Shape fails ProfileError {
+pub fn shape_of(points: [Point], noise: Height, gradients: [Percent]) -> Shape fails ProfileError {
   for i in 1..points.size {
     if points[i].distance < points[i - 1].distance { fail :out_of_order(points[i].distance) }
   }
 
-  shape_of_corners(corners(points), noise)
+  shape_of_corners(corners(points), noise, gradients)
 }
 
 // The filter sees only corners, so more points along a slope can't sway it.
-fn shape_of_corners(measured: [Point], noise: Height) -> Shape fails ProfileError {
+fn shape_of_corners(measured: [Point], noise: Height, gradients: [Percent]) -> Shape
+    fails ProfileError {
   claim if succeeds {
     measured.size > 0
       and result.size > 0
@@ -78,7 +79,7 @@ fn shape_of_corners(measured: [Point], noise: Height) -> Shape fails ProfileErro
 
   // Merging a pause moves the end of a slope, so that slope's rounded points have to go first.
   // What's merged may then be off its own slope only by rounding.
-  without_rounding(without_pauses(without_rounding(measured), noise))
+  without_rounding(without_pauses(without_rounding(measured), noise, gradients))
 }
 
 // Ground that's surely steeper than this is the side of a hill that's taller than the noise.
@@ -96,18 +97,25 @@ fn Profile.from_shape(shape: Shape, noise: Height, gradients: [Percent]) -> Prof
 }
 
 // A receiver that stands still gives several readings for one distance, and they become one point.
-fn without_pauses(points: [Point], noise: Height) -> List<Point> fails ProfileError {
+// That's their mean, unless a hill or steep ground ends at one of them, which a mean would lower.
+fn without_pauses(points: [Point], noise: Height, gradients: [Percent]) -> List<Point>
+    fails ProfileError {
   claim if succeeds and points.size > 0 {
     result.size > 0 and result[result.size - 1].distance == points[points.size - 1].distance
   }
 
+  ends = steep_ends(points, noise, [level] + gradients)
   points.chunks_by(point => point.distance).map(readings => {
     (first, last) = (readings[0], readings[readings.size - 1])
     if (last.elevation - first.elevation).abs() > noise {
       fail ProfileError.vertical(first.distance)
     }
 
-    Point { ..first, elevation: (first.elevation + last.elevation).div(2, :half_even) }
+    if ends.has(first) != ends.has(last) {
+      if ends.has(first) { first } else { last }
+    } else {
+      Point { ..first, elevation: (first.elevation + last.elevation).div(2, :half_even) }
+    }
   })
 }
 

@@ -63,7 +63,9 @@ test "rounded points on the slope before a pause don't make it steeper" {
 
 test "a pause of a few millimeters is merged, however close its neighbors are" {
   points = points_at([(0, 500), (0, 500.007), (2, 488)])
-  expect Profile(subdivided(points, each(1, 3)), 3).corners == points_at([(0, 500.004), (2, 488)])
+  denser = subdivided(points, each(1, 3))
+  expect Profile(denser, 3).corners == points_at([(0, 500.007), (2, 488)])
+  expect Profile(denser, 13).corners == points_at([(0, 500.004), (2, 488)])  // Now it's no hill.
 }
 
 // These pauses are in whole meters, like the steps. Where the ground itself bends by a millimeter,
@@ -87,12 +89,17 @@ test "a route with pauses is filtered alike from the other end" (
 
 test "a receiver that stands still may repeat a distance" {
   paused = points_at([(0, 0), (0, 1), (100, 20), (100, 20), (100, 21), (100, 19), (200, 0)])
-  expect Profile(paused, 3, gradients).corners == points_at([(0, 0.5), (100, 19.5), (200, 0)])
+  expect Profile(paused, 3, gradients).corners == points_at([(0, 0), (100, 20), (200, 0)])
+}
+
+test "a pause partway up a hill becomes its mean" {
+  paused = points_at([(0, 0), (1000, 10), (1000, 12), (2000, 100)])
+  expect Profile(paused, 3, gradients).corners == points_at([(0, 0), (1000, 11), (2000, 100)])
 }
 
 test "a pause at the foot of a cliff isn't refused" {
   paused = points_at([(0, 500), (0, 499.999), (1, 504)])
-  expect Profile(paused, 3, gradients).corners == points_at([(0, 500), (1, 504)])
+  expect Profile(paused, 3, gradients).corners == points_at([(0, 499.999), (1, 504)])
 }
 
 test "points that don't make a route are refused" {
@@ -139,14 +146,14 @@ test "rounded points on a slope that's exactly at a threshold change nothing" {
 }
 
 test "rounding explains a millimeter of elevation and a millimeter of distance, and no more" {
-  expect shape_of(points_at([(0, 0), (10, 0.001), (20, 0)]), 0).size == 2
-  expect shape_of(points_at([(0, 0), (10, 0.002), (20, 0)]), 0).size == 3
-  expect shape_of(points_at([(0, 0), (10, 10.002), (20, 20)]), 0).size == 2
-  expect shape_of(points_at([(0, 0), (10, 10.003), (20, 20)]), 0).size == 3
+  expect shape_of(points_at([(0, 0), (10, 0.001), (20, 0)]), 0, []).size == 2
+  expect shape_of(points_at([(0, 0), (10, 0.002), (20, 0)]), 0, []).size == 3
+  expect shape_of(points_at([(0, 0), (10, 10.002), (20, 20)]), 0, []).size == 2
+  expect shape_of(points_at([(0, 0), (10, 10.003), (20, 20)]), 0, []).size == 3
 }
 
 test "two added points that round to one distance are dropped like any others" {
-  expect shape_of(points_at([(0, 0), (10, 1), (10, 1.001), (20, 2.001)]), 3).size == 2
+  expect shape_of(points_at([(0, 0), (10, 1), (10, 1.001), (20, 2.001)]), 3, []).size == 2
 }
 
 test "a curve isn't lost because each point is nearly in line with its neighbors" {

@@ -25,6 +25,33 @@ fn steeper_than(gradient: Percent, uphill: Direction, points: Shape, noise: Heig
 
   proof farther_along(points)
 
+  steep_rises(gradient, uphill, points, noise).map(((first, last)) => Steep {
+    stretch: Stretch { from: points[first].distance, to: points[last].distance },
+    gradient,
+    uphill,
+  })
+}
+
+// The readings at which steep ground begins or ends. Two readings may share a distance.
+pub fn steep_ends(readings: [Point], noise: Height, gradients: [Percent]) -> Set<Point> {
+  var ends = Set<Point>()
+  for gradient in gradients {
+    for uphill in Direction.all {
+      for (first, last) in steep_rises(gradient, uphill, readings, noise) {
+        ends.extend([readings[first], readings[last]])
+      }
+    }
+  }
+
+  ends
+}
+
+fn steep_rises(
+  gradient: Percent,
+  uphill: Direction,
+  points: [Point],
+  noise: Height,
+) -> List<(Int, Int)> {
   // Tilted by the gradient, the profile rises only where it's steeper than that.
   scale = 100 * Percent(1).units
   sign = if uphill is :forward { 1 } else { -1 }
@@ -33,11 +60,7 @@ fn steeper_than(gradient: Percent, uphill: Direction, points: Shape, noise: Heig
       - i128(gradient.units) * point.distance.units
   )
 
-  rises(tilted, noise.units * scale).map(((first, last)) => Steep {
-    stretch: Stretch { from: points[first].distance, to: points[last].distance },
-    gradient,
-    uphill,
-  })
+  rises(tilted, noise.units * scale)
 }
 
 // Where each rise of more than `margin` begins and ends. A dip of up to `margin` doesn't end one. A

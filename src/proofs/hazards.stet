@@ -75,7 +75,7 @@ pub proof fn steep_ground_is_never_averaged_away(
 
   if Course.new(trail, rubric, season) returns course {
     profile = profile_of(trail.points, rubric)
-    shape = shape_of(trail.points, rubric.noise)
+    shape = shape_of(trail.points, rubric.noise, rubric.slopes.up + rubric.slopes.down)
     (up, down) = (rubric.slopes.up[grade - 2], rubric.slopes.down[grade - 2])
     is_climb = is_surely_steep(first, last, rubric.noise, up, direction)
     gradient = if is_climb { up } else { down }
