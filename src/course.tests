@@ -1,3 +1,5 @@
+import sim
+import tasks
 import ./ground { Hazard }
 import ./samples { example_rubric, trail_of }
 import ./seasons { Condition }
@@ -78,6 +80,14 @@ test "a round trip adds up the effort, and takes the harder direction's footing"
     flat_meters: 8450,
     largest_climb: 25,
   }
+}
+
+test "ground beyond the end of the route isn't graded" {
+  sim.allow_panics(2)
+  course = Course(trail_of([(0, 0), (100, 0)], [(100, "ledge")]), example_rubric())
+  beyond = Stretch { from: each(0, 100), to: each(100.001, 20_000) }
+  expect tasks.isolated(() => course.one_way(beyond, :forward)) fails tasks.StopReport { .. }
+  expect tasks.isolated(() => course.round_trip(beyond)) fails tasks.StopReport { .. }
 }
 
 // Two flat kilometers, of which the second is a ledge.
