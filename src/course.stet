@@ -108,6 +108,8 @@ pub data Walk {
 
 // Walks a stretch once.
 pub fn Course.one_way(self, walked: Stretch, direction: Direction) -> Walk {
+  claim walked.to <= @length  // Nothing is known of the ground beyond, so it can't be called easy.
+
   way = @way(direction)
   flat_meters = total(way.effort, walked)
   largest_climb = way.largest_climb(walked)
