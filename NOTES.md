@@ -43,6 +43,7 @@ SPEC.md is a short brief, so these were decided without the editors.
 - A condition raises even easy ground, and no grade goes above 5. Only the chosen season's conditions
   are checked against the rubric and the route.
 - A section has to list its `tags`, even if there are none. Unknown names in a file are refused.
+- A call that asks for the grades of ground beyond the route's end panics.
 - A grade of 1 has no deciding stretch. Any other lists every stretch that reaches it.
 - A walker has to state all three grades. A turnaround may be right at the edge of ground that's too
   hard, or at distance 0, and it isn't moved to a landmark.

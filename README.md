@@ -32,7 +32,7 @@ output was lost.
 ## The library
 
 `Course(trail, rubric, season)` checks and rates a trail. Pass the course to `assess` or
-`farthest_turnaround`, or grade any stretch with its `one_way` and `round_trip` methods.
+`farthest_turnaround`, or grade any stretch of the route with its `one_way` and `round_trip` methods.
 [examples/demo.stet](examples/demo.stet) is a whole program that does so.
 
 ## What editors supply

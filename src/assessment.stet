@@ -242,6 +242,7 @@ pub spec fn earns_effort(
   course: Course,
   direction: Direction,
 ) -> Bool {
+  if stretch.to > course.length { return false }
   if course.one_way(stretch, direction) returns walk { walk.grades.effort == grade }
 }
 

@@ -6,11 +6,11 @@ import ./ground { Hazard, added_grades, earned_grade }
 import ./loads { Load, exact_total, has_ends, total }
 import ./points { Point, farther_along, is_on_slope }
 import ./profile { Profile, added_point_keeps_profile, shape_of }
-import ./rubric { Rubric }
+import ./rubric { Rubric, SlopeRules }
 import ./seasons { Condition, Patch, Seasons, are_placed, patches_at, patches_in }
 import ./sections { Placed, Section, end_of, is_laid_out, place }
 import ./slopes { Leg, is_graded, legs_of, profile_of }
-import ./steep { is_surely_steep, misses_nothing }
+import ./steep { Steep, is_surely_steep, misses_nothing }
 import ./stretch { Direction, Stretch, is_tiled, some_tile_covers, tiles_are_in_order }
 import ./units { Distance, Meters }
 import ./way { Piece, Way }
@@ -108,7 +108,7 @@ pub data Walk {
 
 // Walks a stretch once.
 pub fn Course.one_way(self, walked: Stretch, direction: Direction) -> Walk {
-  claim walked.to <= @length  // Nothing is known of the ground beyond, so it can't be called easy.
+  require walked.to <= @length  // Nothing is known of the ground beyond, so it can't be graded.
 
   way = @way(direction)
   flat_meters = total(way.effort, walked)
@@ -130,6 +130,8 @@ pub fn Course.one_way(self, walked: Stretch, direction: Direction) -> Walk {
 
 // Walks a stretch there and back, which is the same from either end.
 pub fn Course.round_trip(self, walked: Stretch) -> Walk {
+  require walked.to <= @length
+
   there = @one_way(walked, :forward)
   back = @one_way(walked, :backward)
   flat_meters = there.flat_meters + back.flat_meters

@@ -50,7 +50,7 @@ pub proof fn longer_is_never_easier(
   whole: Stretch,
   direction: Direction,
 ) {
-  require whole.from <= part.from and part.to <= whole.to
+  require whole.from <= part.from and part.to <= whole.to <= course.length
   claim is_no_harder(course.one_way(part, direction), course.one_way(whole, direction))
 
   way = course.way(direction)
@@ -62,7 +62,7 @@ pub proof fn longer_is_never_easier(
 }
 
 pub proof fn longer_trip_is_never_easier(course: Course, part: Stretch, whole: Stretch) {
-  require whole.from <= part.from and part.to <= whole.to
+  require whole.from <= part.from and part.to <= whole.to <= course.length
   claim is_no_harder(course.round_trip(part), course.round_trip(whole))
 
   longer_is_never_easier(course, part, whole, :forward)
@@ -80,7 +80,7 @@ pub proof fn tags_are_never_averaged_away(
 
   spec section = course.way(direction).sections[at]
 
-  require section.placed.stretch.overlaps(walked)
+  require walked.to <= course.length, section.placed.stretch.overlaps(walked)
 
   claim every tag in section.placed.tags {
     course.one_way(walked, direction).grades.footing >= tag.rules.footing

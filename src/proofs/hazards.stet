@@ -9,15 +9,11 @@ pub proof fn no_spot_is_averaged_away(
   hazard: Hazard,
   spot: Meters,
 ) {
-  require walked.covers(spot)
+  require walked.to <= course.length, walked.covers(spot)
   claim grade_of(course.one_way(walked, direction).grades, hazard)
     >= course.grade_at(spot, hazard, direction)
 
-  if course.whole().covers(spot) {
-    spot_has_a_piece(course, direction, hazard, spot)
-  } else {
-    tiles_are_in_order(course.sections.map(section => section.stretch), 0, course.length)
-  }
+  spot_has_a_piece(course, direction, hazard, spot)
 }
 
 // It's no harder than that, either.
@@ -27,6 +23,8 @@ pub proof fn some_spot_earns_the_grade(
   direction: Direction,
   hazard: Hazard,
 ) {
+  require walked.to <= course.length
+
   spec grade = grade_of(course.one_way(walked, direction).grades, hazard)
   claim grade == 1 or any spot: Meters {
     walked.covers(spot) and course.grade_at(spot, hazard, direction) == grade
@@ -70,10 +68,10 @@ pub proof fn steep_ground_is_never_averaged_away(
   require is_steep_between(trail, rubric, first, last, direction, grade)
   require walked.from <= first.distance and last.distance <= walked.to
   claim if Course.new(trail, rubric, season) returns course {
-    course.one_way(walked, direction).grades.footing >= grade
+    if walked.to <= course.length { course.one_way(walked, direction).grades.footing >= grade }
   }
 
-  if Course.new(trail, rubric, season) returns course {
+  if Course.new(trail, rubric, season) returns course and walked.to <= course.length {
     profile = profile_of(trail.points, rubric)
     shape = shape_of(trail.points, rubric.noise, rubric.slopes.up + rubric.slopes.down)
     (up, down) = (rubric.slopes.up[grade - 2], rubric.slopes.down[grade - 2])
@@ -92,12 +90,20 @@ pub proof fn steep_ground_is_never_averaged_away(
     ) is some(steep) {
       spot = max(steep.stretch.from, first.distance)
       prove is_graded(steep, course.legs, rubric.slopes)
-      some_tile_covers(course.sections.map(each => each.stretch), 0, course.length, spot)
-      some_tile_covers(course.legs.map(each => each.stretch), 0, course.length, spot)
-      prove course.grade_at(spot, :footing, direction) >= grade
+      steep_spot_is_graded(course, steep, rubric.slopes, spot)
       no_spot_is_averaged_away(course, walked, direction, :footing, spot)
     }
   }
+}
+
+proof fn steep_spot_is_graded(course: Course, steep: Steep, rules: SlopeRules, spot: Meters) {
+  require is_graded(steep, course.legs, rules), steep.stretch.covers(spot), spot < course.length
+  claim course.grade_at(spot, :footing, steep.uphill) >= grade_on(rules.up, steep.gradient)
+  claim course.grade_at(spot, :footing, steep.uphill.opposite())
+    >= grade_on(rules.down, steep.gradient)
+
+  some_tile_covers(course.sections.map(each => each.stretch), 0, course.length, spot)
+  some_tile_covers(course.legs.map(each => each.stretch), 0, course.length, spot)
 }
 
 // A millimeter of awkward descent gives a walk the `descending` grades of each tag there.
@@ -111,6 +117,7 @@ pub proof fn descending_tags_are_never_averaged_away(
 ) {
   require course.sections.has(section), course.legs.has(leg), leg.is_awkward_descent(direction)
   require section.stretch.covers(spot), leg.stretch.covers(spot), walked.covers(spot)
+  require walked.to <= course.length
   claim every tag in section.tags {
     course.one_way(walked, direction).grades.footing >= tag.rules.descending.footing
       and course.one_way(walked, direction).grades.exposure >= tag.rules.descending.exposure
@@ -136,7 +143,9 @@ pub proof fn conditions_are_never_averaged_away(
   require trail.seasons.get(season) is some(conditions) and conditions.has(condition)
   claim if Course.new(trail, rubric, none) returns fair
       and Course.new(trail, rubric, season) returns course {
-    if walked.covers(spot) and condition.from <= spot < (condition.to else course.length) {
+    if walked.to <= course.length
+        and walked.covers(spot)
+        and condition.from <= spot < (condition.to else course.length) {
       rubric.conditions.get(condition.kind) is some(effect)
         and grade_of(course.one_way(walked, direction).grades, hazard)
           >= min(5, fair.grade_at(spot, hazard, direction) + added_grades(effect, hazard))
@@ -145,7 +154,9 @@ pub proof fn conditions_are_never_averaged_away(
 
   if Course.new(trail, rubric, none) returns fair
       and Course.new(trail, rubric, season) returns course {
-    if walked.covers(spot) and condition.from <= spot < (condition.to else course.length) {
+    if walked.to <= course.length
+        and walked.covers(spot)
+        and condition.from <= spot < (condition.to else course.length) {
       prove identical(fair.sections, course.sections) and identical(fair.legs, course.legs)
       prove fair.patches.size == 0
       prove any patch in course.patches {

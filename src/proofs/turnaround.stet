@@ -32,6 +32,7 @@ pub proof fn the_walk_back_is_allowed(course: Course, limits: Limits, direction:
 }
 
 proof fn round_trip_is_no_easier(course: Course, walked: Stretch) {
+  require walked.to <= course.length
   claim is_no_harder(course.one_way(walked, :forward), course.round_trip(walked))
   claim is_no_harder(course.one_way(walked, :backward), course.round_trip(walked))
 }
