@@ -31,6 +31,9 @@ output was lost.
 
 ## The library
 
+Add it to a project with `stet add FOLDER club/trailgrade`, under any scope in place of `club`, and
+then `import club/trailgrade`. [trailgrade.stet](trailgrade.stet) lists what it offers.
+
 `Course(trail, rubric, season)` checks and rates a trail. Pass the course to `assess` or
 `farthest_turnaround`, or grade any stretch of the route with its `one_way` and `round_trip` methods.
 [examples/demo.stet](examples/demo.stet) is a whole program that does so.

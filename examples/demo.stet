@@ -1,11 +1,7 @@
 // Calls the library without the command.
-import /src/assessment { assess }
-import /src/course { Course, Trail }
-import /src/grades { Grades }
-import /src/points { Point }
-import /src/rubric { Rubric }
-import /src/sections { Section }
-import /src/turnaround { Limits, farthest_turnaround }
+import trailgrade {
+  Course, Grades, Limits, Point, Rubric, Section, Trail, assess, farthest_turnaround,
+}
 
 const rubric_json: [u8] = embed "rubric.json"
 

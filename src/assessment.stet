@@ -198,7 +198,7 @@ fn section_grades(section: RatedSection) -> SectionGrades {
   }
 }
 
-pub spec fn SectionGrades.grade(self, hazard: Hazard) -> Int {
+internal spec fn SectionGrades.grade(self, hazard: Hazard) -> Int {
   if hazard is :footing { @footing } else { @exposure }
 }
 

@@ -5,10 +5,10 @@ import ./grades { Grade, Grades, grade_on }
 import ./ground { Hazard, added_grades, earned_grade }
 import ./loads { Load, exact_total, has_ends, total }
 import ./points { Point, farther_along, is_on_slope }
-import ./profile { Profile, added_point_keeps_profile, shape_of }
+import ./profile { Profile, ProfileError, added_point_keeps_profile, shape_of }
 import ./rubric { Rubric, SlopeRules }
-import ./seasons { Condition, Patch, Seasons, are_placed, patches_at, patches_in }
-import ./sections { Placed, Section, end_of, is_laid_out, place }
+import ./seasons { Condition, Patch, SeasonError, Seasons, are_placed, patches_at, patches_in }
+import ./sections { Placed, Section, SectionError, end_of, is_laid_out, place }
 import ./slopes { Leg, is_graded, legs_of, profile_of }
 import ./steep { Steep, is_surely_steep, misses_nothing }
 import ./stretch { Direction, Stretch, is_tiled, some_tile_covers, tiles_are_in_order }
@@ -27,11 +27,11 @@ pub data Trail {
 pub type Course {
   pub readonly length: Distance,
   pub readonly rubric: Rubric,
-  pub readonly sections: List<Placed>,
-  pub readonly legs: List<Leg>,
-  pub readonly patches: List<Patch>,
-  pub readonly forward: Way,
-  pub readonly backward: Way,
+  internal readonly sections: List<Placed>,
+  internal readonly legs: List<Leg>,
+  internal readonly patches: List<Patch>,
+  internal readonly forward: Way,
+  internal readonly backward: Way,
 }
   claim is_tiled(@sections.map(section => section.stretch), 0, @length)
   claim is_tiled(@legs.map(leg => leg.stretch), 0, @length)
@@ -42,7 +42,8 @@ pub type Course {
   claim @backward.is_rated(:backward, @sections, @legs, @patches)
 
 // With no season, the trail is rated in fair conditions.
-pub fn Course.new(trail: Trail, rubric: Rubric, season: Str? = none) -> Course {
+pub fn Course.new(trail: Trail, rubric: Rubric, season: Str? = none) -> Course
+    fails ProfileError | SectionError | SeasonError {
   Course.along(profile_of(trail.points, rubric), trail.sections, trail.seasons, rubric, season)
 }
 
@@ -90,7 +91,7 @@ pub fn Course.whole(self) -> Stretch {
   Stretch { from: 0, to: @length }
 }
 
-pub fn Course.way(self, direction: Direction) -> read Way {
+internal fn Course.way(self, direction: Direction) -> read Way {
   match direction {
     :forward => @forward
     :backward => @backward
@@ -157,7 +158,7 @@ fn effort_grade(flat_meters: Meters, largest_climb: Meters, rubric: Rubric) -> G
 }
 
 // The footing or exposure that the rubric gives to one spot of the route.
-pub spec fn Course.grade_at(self, spot: Meters, hazard: Hazard, direction: Direction) -> Int {
+internal spec fn Course.grade_at(self, spot: Meters, hazard: Hazard, direction: Direction) -> Int {
   section = @sections.first_where(each => each.stretch.covers(spot)) else return 1
   leg = @legs.first_where(each => each.stretch.covers(spot)) else return 1
   earned_grade(section.tags, leg, patches_at(@patches, spot), hazard, direction)
@@ -213,7 +214,7 @@ pub spec fn is_no_harder(a: Walk, b: Walk) -> Bool {
 }
 
 // In both directions, the course has these sections, and they cover its length exactly.
-pub spec fn Course.has_sections(self, sections: [Section], rubric: Rubric) -> Bool {
+internal spec fn Course.has_sections(self, sections: [Section], rubric: Rubric) -> Bool {
   sections.sum(section => section.length) == @length
     and is_laid_out(@sections, sections, rubric.tags)
     and every direction: Direction {
@@ -223,7 +224,12 @@ pub spec fn Course.has_sections(self, sections: [Section], rubric: Rubric) -> Bo
 }
 
 // The course has the season's conditions, and no others.
-pub spec fn Course.has_conditions(self, seasons: Seasons, season: Str?, rubric: Rubric) -> Bool {
+internal spec fn Course.has_conditions(
+  self,
+  seasons: Seasons,
+  season: Str?,
+  rubric: Rubric,
+) -> Bool {
   name = season else return @patches.size == 0
   seasons.get(name) is some(conditions)
     and are_placed(@patches, conditions, @length, rubric.conditions)

@@ -1,0 +1,94 @@
+// Grades a hike for effort, footing and exposure, and finds how far a walker can go. This is all
+// that another project sees of the library.
+pub module
+
+import json
+import ./src/assessment
+import ./src/course as courses
+import ./src/grades
+import ./src/ground
+import ./src/points
+import ./src/profile
+import ./src/rubric
+import ./src/seasons
+import ./src/sections
+import ./src/slopes
+import ./src/stretch
+import ./src/trail_file
+import ./src/turnaround
+import ./src/units
+
+// Grades a course in both directions, and names the stretches that decide each grade.
+pub fn assess(course: Course) -> Assessment { assessment.assess(course) }
+
+// Finds how far a walker can go, and still come back within their limits. One who sets out
+// `:backward` starts from the route's end.
+pub fn farthest_turnaround(
+  course: Course,
+  limits: Limits,
+  direction: Direction = :forward,
+) -> Turnaround {
+  turnaround.farthest_turnaround(course, limits, direction)
+}
+
+// Reads a trail from JSON.
+pub fn read_trail(source: [u8]) -> Trail fails json.Error | PointOutOfRange {
+  trail_file.read_trail(source)
+}
+
+// A trail.
+pub type Trail = courses.Trail
+pub type Point = points.Point
+pub type Section = sections.Section
+pub type Length = sections.Length
+pub type Seasons = seasons.Seasons
+pub type Condition = seasons.Condition
+
+// The rubric.
+pub type Rubric = rubric.Rubric
+pub type EffortRules = rubric.EffortRules
+pub type ClimbRules = rubric.ClimbRules
+pub type SlopeRules = rubric.SlopeRules
+pub type Tag = rubric.Tag
+pub type Descending = rubric.Descending
+pub type Effect = rubric.Effect
+pub type Gradient = rubric.Gradient
+pub type Factor = rubric.Factor
+pub type ExtraGrades = rubric.ExtraGrades
+pub type ExtraPercent = rubric.ExtraPercent
+pub type Scale<D: Decimal> = grades.Scale<D>
+
+// A trail that's ready to be graded, and the reasons that one can be refused.
+pub type Course = courses.Course
+pub type PointOutOfRange = trail_file.PointOutOfRange
+pub type ProfileError = profile.ProfileError
+pub type SectionError = sections.SectionError
+pub type SeasonError = seasons.SeasonError
+
+// Grades.
+pub type Grade = grades.Grade
+pub type Grades = grades.Grades
+pub type Walk = courses.Walk
+pub type Assessment = assessment.Assessment
+pub type Verdict = assessment.Verdict
+pub type Deciding = assessment.Deciding
+pub type Finding = assessment.Finding
+pub type Cause = ground.Cause
+pub type Slope = slopes.Slope
+pub type SectionGrades = assessment.SectionGrades
+
+// Turnarounds.
+pub type Limits = turnaround.Limits
+pub type Limit = turnaround.Limit
+pub type Allowance = turnaround.Allowance
+pub type Turnaround = turnaround.Turnaround
+
+// Places and units.
+pub type Direction = stretch.Direction
+pub type Stretch = stretch.Stretch
+pub type Meters = units.Meters
+pub type Distance = units.Distance
+pub type Elevation = units.Elevation
+pub type Height = units.Height
+pub type Percent = units.Percent
+pub type Ratio = units.Ratio

@@ -1,0 +1,12 @@
+const rubric_json: [u8] = embed "examples/rubric.json"
+const trail_json: [u8] = embed "examples/raven-ridge.json"
+
+test "a caller can read the files, grade a season and turn back from either end" {
+  (trail, rules) = (read_trail(trail_json), Rubric.from_json(rubric_json))
+  expect assess(Course(trail, rules, "winter")).forward.walk.grades
+    == Grades { effort: 3, footing: 5, exposure: 5 }
+
+  limits = Limits { grades: Grades { effort: 3, footing: 3, exposure: 2 } }
+  expect farthest_turnaround(Course(trail, rules), limits).position == 4000
+  expect farthest_turnaround(Course(trail, rules), limits, :backward).position == 4830
+}
