@@ -126,3 +126,30 @@ test "a season or a condition that's unknown or misplaced is refused" {
   expect in_winter([Condition { kind: "ice", from: 9, to: 9 }]) fails :misplaced("ice", 2000)
   expect in_winter([Condition { kind: "ice", from: 3000 }]) fails :misplaced("ice", 2000)
 }
+
+data Cover { kind: CoverKind, from: Hundreds, length: Hundreds }
+type Hundreds = Int where 0 <= it <= 9
+
+table CoverKind | extra_effort: Int {
+  wind          | 0
+  mud           | 10
+  snow          | 40
+}
+
+test "each meter has the effort of its worst condition, in whatever order they're listed" (
+  covers: List<Cover>,
+) {
+  conditions = covers.map(cover => Condition {
+    kind: cover.kind.name,
+    from: Meters(cover.from * 100),
+    to: Meters((cover.from + cover.length + 1) * 100),
+  })
+
+  var expected = 0
+  for hundred in 0..20 {
+    covering = covers.filter(cover => cover.from <= hundred <= cover.from + cover.length)
+    expected += 100 + (covering.map(cover => cover.kind.extra_effort).max() else 0)
+  }
+
+  expect winter_walk(conditions).flat_meters == Meters(expected)
+}
