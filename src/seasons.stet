@@ -51,23 +51,6 @@ pub fn patches_in(
   })
 }
 
-// Cuts a stretch short at the first place where a patch begins or ends.
-pub fn until_change(stretch: Stretch, patches: [Patch]) -> Stretch {
-  claim result.from == stretch.from and result.to <= stretch.to
-  claim every patch in patches {
-    not (result.from < patch.stretch.from < result.to or result.from < patch.stretch.to < result.to)
-  }
-
-  var to = stretch.to
-  for patch in patches {
-    for edge in [patch.stretch.from, patch.stretch.to] {
-      if stretch.from < edge < to { to = edge }
-    }
-  }
-
-  Stretch { ..stretch, to }
-}
-
 pub spec fn patches_at(patches: [Patch], spot: Meters) -> [Patch] {
   patches.filter(patch => patch.stretch.covers(spot))
 }

@@ -3,10 +3,11 @@ import ./grades { Grade, easiest }
 import ./ground { Ground, Hazard, Rating, earned_grade }
 import ./loads { Amount, Load, exact_total, has_ends, total }
 import ./rubric { Rubric }
-import ./seasons { Patch, patches_at, until_change }
+import ./seasons { Patch, patches_at }
 import ./sections { Placed }
 import ./slopes { Leg, are_in_order, climbs }
 import ./stretch { Direction, Stretch, is_tiled }
+import ./sweep { Sweep }
 import ./units { Meters }
 
 // Whatever the direction, its lists run from the route's start to its end.
@@ -35,7 +36,7 @@ pub fn Piece.rating(self, hazard: Hazard) -> read Rating {
   }
 }
 
-// The sections and the legs have to cover the same route.
+// The sections and the legs have to cover the same route, in order.
 pub fn Way.new(
   direction: Direction,
   sections: [Placed],
@@ -51,7 +52,11 @@ pub fn Way.new(
 
   claim if are_in_order(legs) { result.is_rated(direction, sections, legs, patches) }
 
-  rated = sections.map(section => rate_section(section, legs, patches, direction, rubric))
+  var sweep = Sweep(patches), rated = List<RatedSection>()
+  for section in sections {
+    rated.push(rate_section(section, legs, edit sweep, direction, rubric))
+  }
+
   Way {
     direction,
     effort: rated.flat_map(section => section.pieces.map(piece => Load {
@@ -71,19 +76,19 @@ fn ascent_of(legs: [Leg], direction: Direction) -> List<Load> {
 fn rate_section(
   section: Placed,
   legs: [Leg],
-  patches: [Patch],
+  edit sweep: Sweep,
   direction: Direction,
   rubric: Rubric,
 ) -> RatedSection {
   claim identical(result.placed, section)
-  claim if are_in_order(legs) { result.is_rated(legs, patches, direction) }
+  claim sweep.patches == old sweep.patches
+  claim if are_in_order(legs) { result.is_rated(legs, sweep.patches, direction) }
 
   var pieces = List<Piece>(), from = section.stretch.from
   while from < section.stretch.to {
     leg = legs[legs.partition_point(each => each.stretch.to <= from)]
-    stretch = until_change(Stretch { from, to: min(section.stretch.to, leg.stretch.to) }, patches)
-    covering = patches.filter(patch => patch.stretch.overlaps(stretch))
-    ground = Ground { stretch, leg, tags: section.tags, patches: covering }
+    stretch = sweep.enter(Stretch { from, to: min(section.stretch.to, leg.stretch.to) })
+    ground = Ground { stretch, leg, tags: section.tags, patches: sweep.underfoot }
     pieces.push(Piece {
       stretch,
       footing: ground.rate(:footing, direction),
