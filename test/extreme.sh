@@ -28,4 +28,8 @@ expect_exit() {
   fi
 }
 
+# The most tiring route that's accepted gets an answer, so no other can overflow.
+expect_exit 90909 0 grade
+expect_exit 90909 0 turnaround --effort 5 --footing 5 --exposure 5
+expect_exit 90910 1 grade
 expect_exit 2100000 1 grade
