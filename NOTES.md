@@ -22,8 +22,8 @@ SPEC.md is a short brief, so these were decided without the editors.
 
 ## Other rules
 - A route is at most 50,000 km long, with elevations from -1,000 to 10,000 m. That refuses the
-  -9999 that maps use for a missing reading. A rubric's effort factors are at most 1,000, and its
-  extra effort at most 10,000%.
+  -9999 that maps use for a missing reading. Its points rise and fall by at most a million km in
+  all. A rubric's effort factors are at most 1,000, and its extra effort at most 10,000%.
 - A file's points are rounded to the millimeter. Any other number with more than three decimal
   places is refused.
 - An added point that's off its slope by more than a millimeter's rounding is a new measurement. It's

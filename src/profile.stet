@@ -4,7 +4,7 @@ import ./points { Point, Shape, corners, is_on_slope, same_corners }
 import ./steep { Steep, misses_nothing, steep_ends, steep_ground }
 import ./steps { steps }
 import ./stretch { Direction }
-import ./units { Distance, Height, Percent, meters_text }
+import ./units { Distance, Height, Meters, Percent, meters_text }
 
 // The ground runs straight from each corner to the next.
 pub type Profile { pub readonly corners: List<Point>, pub readonly steep: List<Steep> }
@@ -12,7 +12,15 @@ pub type Profile { pub readonly corners: List<Point>, pub readonly steep: List<S
     and corners[0].distance == 0
     and every i in 1..corners.size { corners[i - 1].distance < corners[i].distance }
 
-pub type ProfileError = no_length | not_from_zero | out_of_order(Distance) | vertical(Distance)
+pub type ProfileError =
+  | no_length
+  | not_from_zero
+  | out_of_order(Distance)
+  | vertical(Distance)
+  | too_hilly
+
+// This is far beyond any real route, and keeps its effort in range under any rubric.
+const most_rise_and_fall: Meters = 1_000_000_000
 
 ProfileError is Shown {
   fn text(self) -> Text {
@@ -21,6 +29,7 @@ ProfileError is Shown {
       :not_from_zero => "the first point has to be at distance 0"
       :out_of_order(at) => "the point at {meters_text(at)} comes after a farther one"
       :vertical(at) => "the points at {meters_text(at)} differ in elevation by more than the noise"
+      :too_hilly => "the points rise and fall by more than {meters_text(most_rise_and_fall)} in all"
     }
   }
 }
@@ -76,10 +85,17 @@ fn shape_of_corners(measured: [Point], noise: Height, gradients: [Percent]) -> S
   if measured.size < 2 { fail :no_length }
   if measured[0].distance != 0 { fail :not_from_zero }
   if measured[measured.size - 1].distance == 0 { fail :no_length }
+  if rise_and_fall(measured) > most_rise_and_fall { fail :too_hilly }
 
   // Merging a pause moves the end of a slope, so that slope's rounded points have to go first.
   // What's merged may then be off its own slope only by rounding.
   without_rounding(without_pauses(without_rounding(measured), noise, gradients))
+}
+
+fn rise_and_fall(points: [Point]) -> Meters {
+  var sum: Meters = 0
+  for i in 1..points.size { sum += (points[i].elevation - points[i - 1].elevation).abs() }
+  sum
 }
 
 // Ground that's surely steeper than this is the side of a hill that's taller than the noise.
