@@ -9,7 +9,7 @@ import ./profile { Profile, ProfileError, added_point_keeps_profile, shape_of }
 import ./rubric { Rubric, SlopeRules }
 import ./seasons { Condition, Patch, SeasonError, Seasons, are_placed, patches_at, patches_in }
 import ./sections { Placed, Section, SectionError, end_of, is_laid_out, place }
-import ./slopes { Leg, is_graded, legs_of, profile_of }
+import ./slopes { Leg, is_graded, join_up, legs_of, profile_of }
 import ./steep { Steep, is_surely_steep, misses_nothing }
 import ./stretch { Direction, Stretch, is_tiled, some_tile_covers, tiles_are_in_order }
 import ./units { Distance, Meters }
@@ -60,6 +60,10 @@ fn Course.along(
   }
 
   claim if succeeds { result.has_conditions(seasons, season, rubric) }
+  claim if succeeds {
+    identical(result.rubric, rubric) and join_up(result.legs, profile.corners)
+  }
+
   claim if succeeds {
     every steep in profile.steep { is_graded(steep, result.legs, rubric.slopes) }
   }
@@ -197,6 +201,28 @@ pub spec fn is_steep_between(
     and shape.has(last)
     and (is_surely_steep(first, last, rubric.noise, up, direction)
       or is_surely_steep(first, last, rubric.noise, down, direction.opposite()))
+}
+
+// The ground between two points is taller than the noise. Going in `direction`, the rubric gives
+// its gradient a footing of at least `grade`.
+pub spec fn reaches_footing(
+  first: Point,
+  last: Point,
+  rubric: Rubric,
+  direction: Direction,
+  grade: Int,
+) -> Bool {
+  if not (2 <= grade <= 5) { return false }
+  rise = last.elevation.units - first.elevation.units
+  thresholds = if (rise > 0) == (direction is :forward) {
+    rubric.slopes.up
+  } else {
+    rubric.slopes.down
+  }
+
+  rise.abs() > rubric.noise.units
+    and rise.abs() * 100_000
+      >= thresholds[grade - 2].units * (last.distance.units - first.distance.units)
 }
 
 pub spec fn grade_of(grades: Grades, hazard: Hazard) -> Int {

@@ -48,6 +48,7 @@ pub fn legs_of(profile: Profile, rubric: Rubric) -> List<Leg> {
   claim is_tiled(result.map(leg => leg.stretch), 0, profile.length())
   claim every steep in profile.steep { is_graded(steep, result, rubric.slopes) }
   claim every leg in result { leg.has_its_own_gradient(rubric) }
+  claim join_up(result, profile.corners)
 
   var legs = List<Leg>()
   for i in 1..profile.corners.size {
@@ -168,6 +169,15 @@ pub fn sustained_climbs(climbs: [Climb], rules: ClimbRules) -> List<Slope> {
       climb => slope_over(climb.legs, grade_on(rules.grades, climb.legs.sum(leg => leg.rise.abs())))
     )
     .filter(slope => slope.grade > easiest)
+}
+
+// Each leg runs from one corner to the next.
+pub spec fn join_up(legs: [Leg], corners: [Point]) -> Bool {
+  legs.size == corners.size - 1 and every i in 0..legs.size {
+    legs[i].stretch.from == corners[i].distance
+      and legs[i].stretch.to == corners[i + 1].distance
+      and legs[i].rise == corners[i + 1].elevation - corners[i].elevation
+  }
 }
 
 // Going up and going down, the leg has at least the footing of a slope with this gradient.

@@ -106,6 +106,59 @@ proof fn steep_spot_is_graded(course: Course, steep: Steep, rules: SlopeRules, s
   some_tile_covers(course.legs.map(each => each.stretch), 0, course.length, spot)
 }
 
+// A millimeter of a straight part of the filtered profile gives a walk the footing of its gradient.
+pub proof fn straight_ground_has_its_footing(
+  trail: Trail,
+  rubric: Rubric,
+  season: Str?,
+  at: Int,
+  direction: Direction,
+  grade: Grade,
+  walked: Stretch,
+  spot: Meters,
+) {
+  require walked.covers(spot)
+  claim if profile_of(trail.points, rubric) returns profile
+      and Course.new(trail, rubric, season) returns course {
+    corners = profile.corners
+    if walked.to <= course.length
+        and 0 <= at < corners.size - 1
+        and corners[at].distance <= spot < corners[at + 1].distance
+        and reaches_footing(corners[at], corners[at + 1], rubric, direction, grade) {
+      course.one_way(walked, direction).grades.footing >= grade
+    }
+  }
+
+  if Course.new(trail, rubric, season) returns course and walked.to <= course.length {
+    corners = profile_of(trail.points, rubric).corners
+    if 0 <= at < corners.size - 1
+        and corners[at].distance <= spot < corners[at + 1].distance
+        and reaches_footing(corners[at], corners[at + 1], rubric, direction, grade) {
+      straight_spot_is_graded(course, corners, at, direction, grade, spot)
+      no_spot_is_averaged_away(course, walked, direction, :footing, spot)
+    }
+  }
+}
+
+proof fn straight_spot_is_graded(
+  course: Course,
+  corners: [Point],
+  at: Int,
+  direction: Direction,
+  grade: Grade,
+  spot: Meters,
+) {
+  require join_up(course.legs, corners), 0 <= at < corners.size - 1
+  require corners[at].distance <= spot < corners[at + 1].distance
+  require reaches_footing(corners[at], corners[at + 1], course.rubric, direction, grade)
+  claim course.grade_at(spot, :footing, direction) >= grade
+
+  footing = course.legs[at].footing(direction)
+  prove max(footing.up, footing.down) >= grade by { cases grade }
+  tiles_are_in_order(course.legs.map(each => each.stretch), 0, course.length)
+  some_tile_covers(course.sections.map(each => each.stretch), 0, course.length, spot)
+}
+
 // A millimeter of awkward descent gives a walk the `descending` grades of each tag there.
 pub proof fn descending_tags_are_never_averaged_away(
   course: Course,
