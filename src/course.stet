@@ -10,7 +10,7 @@ import ./rubric { Rubric, SlopeRules }
 import ./seasons { Condition, Patch, SeasonError, Seasons, are_placed, patches_at, patches_in }
 import ./sections { Placed, Section, SectionError, end_of, is_laid_out, place }
 import ./slopes { Leg, is_graded, join_up, legs_of, profile_of }
-import ./steep { Steep, is_surely_steep, misses_nothing }
+import ./steep { Steep, ends_at_points, is_surely_steep, misses_nothing }
 import ./stretch { Direction, Stretch, is_tiled, some_tile_covers, tiles_are_in_order }
 import ./units { Distance, Meters }
 import ./way { Piece, Way }
@@ -201,6 +201,12 @@ pub spec fn is_steep_between(
     and shape.has(last)
     and (is_surely_steep(first, last, rubric.noise, up, direction)
       or is_surely_steep(first, last, rubric.noise, down, direction.opposite()))
+}
+
+// None of the trail's points lies between these two.
+pub spec fn are_neighbors(trail: Trail, rubric: Rubric, first: Point, last: Point) -> Bool {
+  shape_of(trail.points, rubric.noise, rubric.slopes.up + rubric.slopes.down) returns shape
+    and every point in shape { not (first.distance < point.distance < last.distance) }
 }
 
 // The ground between two points is taller than the noise. Going in `direction`, the rubric gives

@@ -1,7 +1,7 @@
 // A route's elevation profile, with small errors filtered out.
 import ./filter { without_noise, without_rounding }
 import ./points { Point, Shape, corners, is_on_slope, same_corners }
-import ./steep { Steep, misses_nothing, steep_ends, steep_ground }
+import ./steep { Steep, ends_at_points, misses_nothing, steep_ends, steep_ground }
 import ./steps { steps }
 import ./stretch { Direction }
 import ./units { Distance, Height, Meters, Percent, meters_text }
@@ -106,6 +106,8 @@ fn Profile.from_shape(shape: Shape, noise: Height, gradients: [Percent]) -> Prof
   claim every gradient in gradients, uphill: Direction {
     misses_nothing(result.steep, shape, noise, gradient, uphill)
   }
+
+  claim every steep in result.steep { ends_at_points(steep.stretch, shape) }
 
   steep = steep_ground(shape, noise, [level] + gradients)
   protected = steep.map(ground => ground.stretch) + steps(shape, noise, gradients)

@@ -11,6 +11,8 @@ pub fn steep_ground(points: Shape, noise: Height, gradients: [Percent]) -> List<
     misses_nothing(result, points, noise, gradient, uphill)
   }
 
+  claim every steep in result { ends_at_points(steep.stretch, points) }
+
   var found = List<Steep>()
   for gradient in gradients {
     found.append(steeper_than(gradient, :forward, points, noise))
@@ -22,6 +24,7 @@ pub fn steep_ground(points: Shape, noise: Height, gradients: [Percent]) -> List<
 
 fn steeper_than(gradient: Percent, uphill: Direction, points: Shape, noise: Height) -> List<Steep> {
   claim misses_nothing(result, points, noise, gradient, uphill)
+  claim every steep in result { ends_at_points(steep.stretch, points) }
 
   proof farther_along(points)
 
@@ -150,4 +153,9 @@ pub spec fn misses_nothing(
       }
     }
   }
+}
+
+pub spec fn ends_at_points(stretch: Stretch, points: [Point]) -> Bool {
+  (any point in points { point.distance == stretch.from })
+    and any point in points { point.distance == stretch.to }
 }

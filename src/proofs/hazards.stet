@@ -54,7 +54,7 @@ pub proof fn some_spot_earns_the_grade(
 }
 
 // A steep drop or a steep climb sets a walk's footing, however short it is and whatever is around
-// it.
+// it. If it runs straight from one point to the next, a millimeter of it is enough.
 pub proof fn steep_ground_is_never_averaged_away(
   trail: Trail,
   rubric: Rubric,
@@ -67,6 +67,8 @@ pub proof fn steep_ground_is_never_averaged_away(
 ) {
   require is_steep_between(trail, rubric, first, last, direction, grade)
   require walked.from <= first.distance and last.distance <= walked.to
+    or are_neighbors(trail, rubric, first, last)
+      and max(walked.from, first.distance) < min(walked.to, last.distance)
   claim if Course.new(trail, rubric, season) returns course {
     if walked.to <= course.length { course.one_way(walked, direction).grades.footing >= grade }
   }
@@ -88,7 +90,9 @@ pub proof fn steep_ground_is_never_averaged_away(
         and each.uphill == uphill
         and max(each.stretch.from, first.distance) < min(each.stretch.to, last.distance)
     ) is some(steep) {
-      spot = max(steep.stretch.from, first.distance)
+      spot = max(max(steep.stretch.from, first.distance), walked.from)
+      prove ends_at_points(steep.stretch, shape)
+      prove steep.stretch.covers(spot) and walked.covers(spot)
       prove is_graded(steep, course.legs, rubric.slopes)
       steep_spot_is_graded(course, steep, rubric.slopes, spot)
       no_spot_is_averaged_away(course, walked, direction, :footing, spot)

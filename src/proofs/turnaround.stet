@@ -110,3 +110,31 @@ pub proof fn steep_ground_is_never_crossed(
     }
   }
 }
+
+// Nor even partway down or up one that runs straight from one point to the next.
+pub proof fn a_cliff_is_never_entered(
+  trail: Trail,
+  rubric: Rubric,
+  season: Str?,
+  limits: Limits,
+  direction: Direction,
+  first: Point,
+  last: Point,
+  either: Direction,
+) {
+  require is_steep_between(trail, rubric, first, last, either, limits.grades.footing + 1)
+  require are_neighbors(trail, rubric, first, last)
+  claim if Course.new(trail, rubric, season) returns course {
+    position = farthest_turnaround(course, limits, direction).position
+    if direction is :forward { position <= first.distance } else { position >= last.distance }
+  }
+
+  if Course.new(trail, rubric, season) returns course {
+    walked = first_part(course, direction, farthest_turnaround(course, limits, direction).distance)
+    farther_along(shape_of(trail.points, rubric.noise, rubric.slopes.up + rubric.slopes.down))
+    if max(walked.from, first.distance) < min(walked.to, last.distance) {
+      grade = limits.grades.footing + 1
+      steep_ground_is_never_averaged_away(trail, rubric, season, first, last, either, grade, walked)
+    }
+  }
+}
