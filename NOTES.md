@@ -8,6 +8,21 @@ SPEC.md is a short brief, so these were decided without the editors.
   says where each one begins.
 - **Is a lone spike an error or a cliff?** If it's larger than the rubric's `noise`, it's taken as
   real, since calling a cliff an error is the worse mistake.
+- **Should a descent end a sustained climb?** Only `rest` meters without climbing do, even if they
+  go downhill. So twenty 10 m hummocks, 190 m apart on a trail that loses 500 m, are one 200 m
+  climb. The alternative is to end a climb once it has lost some height, which would lower effort
+  grades.
+- **May errors in the readings make footing look harder than it is?** They can, where the ground
+  bends. With readings 5 m apart and errors that use all of `noise`, most 5 km trails on rough
+  ground of up to 16% get footing 2, and a few get 3 or more. With errors of two thirds of `noise`,
+  few do. The alternative is to take `noise` off every slope's height, which would grade real slopes
+  easier.
+- **Is a millimeter exact enough for rule 2?** A point that's exactly on its slope changes nothing.
+  But one that had to be rounded can't be told from a bend that's within a millimeter or two of the
+  same line, and can tip a measurement that's on a threshold. A drop of 5 m in 10.001 m has footing
+  3, and 4 once a point is added a millimeter from its top. A cliff that's exactly as tall as
+  `noise` can go from 1 to 5. The alternative is to accept only whole millimeters, and refuse the
+  rest.
 
 ## Rules that must always hold
 1. A short dangerous section is never averaged away by easy miles.
@@ -26,9 +41,8 @@ SPEC.md is a short brief, so these were decided without the editors.
   all. A rubric's effort factors are at most 1,000, and its extra effort at most 10,000%.
 - A file's points are rounded to the millimeter. Any other number with more than three decimal
   places is refused.
-- An added point that's off its slope by more than a millimeter's rounding is a new measurement. It's
-  filtered as noise, but can tip a grade that's close to a threshold. So can a rounded point where
-  the ground itself bends by only a millimeter or two, since the two can't be told apart.
+- An added point that's off its slope by more than a millimeter's rounding is a new measurement.
+  It's filtered as noise, but can tip a grade that's close to a threshold.
 - Of several readings at one distance, only the first and the last count. They become their mean,
   unless one is the top or the foot of a hill or of steep ground, and then that one is kept. If they
   differ by more than `noise`, the trail is refused, so a ladder has to be given a little length.
@@ -37,11 +51,12 @@ SPEC.md is a short brief, so these were decided without the editors.
 - A slope that's no taller than `noise` doesn't affect footing by itself. A short bench within steep
   ground is graded with that ground.
 - A sustained climb is one that reaches grade 2. Its height leaves out the breaks in it, and a
-  walker who turns back partway is graded on just the part that they cover.
+  walker who turns back partway is graded on just the part that they cover. A climb doesn't carry
+  on from the walk out to the walk back.
 - Where tags overlap, the largest `extra_effort` counts. The same goes for conditions, and those two
   percentages are added.
-- A condition raises even easy ground, and no grade goes above 5. Only the chosen season's conditions
-  are checked against the rubric and the route.
+- A condition raises even easy ground, and no grade goes above 5. Only the chosen season's
+  conditions are checked against the rubric and the route.
 - A section has to list its `tags`, even if there are none. Unknown names in a file are refused.
 - A call that asks for the grades of ground beyond the route's end panics.
 - A grade of 1 has no deciding stretch. Any other lists every stretch that reaches it.

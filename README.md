@@ -73,8 +73,9 @@ slope by only a millimeter's rounding. Then it chooses which points to keep. It 
 ascent is never more than that of the points.
 - **A hill or a hollow that's taller than `noise` is kept,** with its highest and lowest points, and
   all of its height counts toward the ascent.
-- **A steep step is kept if it stands out from the ground beside it.** It always does if it has a
-  fifth more height than `noise`, on top of what the slope on each side would gain in its length.
+- **A steep step is kept if it stands out from the ground beside it.** Away from the route's
+  ends, it does if it's over a fifth taller than `noise`, on top of what the slope on either side
+  would gain in its length. A lower one can be blended into that slope.
 - **A bump of up to `noise` is filtered out** of level ground or a steady slope. One can survive
   near a bend in the ground or an end of the route. So errors of up to half of `noise`, either way,
   can change the ascent by about `noise` for each bend and end, however many points there are.
@@ -82,15 +83,16 @@ ascent is never more than that of the points.
 ## What's proved
 
 These hold for every input on which the library returns an answer.
-- **Easy miles never lower a grade.** On a given route, a walk is at least as hard as any part of
+- **Walking farther along a route never lowers a grade.** A walk is at least as hard as any part of
   it. Its footing and exposure are exactly those of its hardest millimeter, by the rule above.
   - A walk that enters a section has at least the footing and exposure of each of its tags, and
     their `descending` grades if any of that ground is an awkward descent.
   - A millimeter of ice, or of any condition in the season, adds its grades to what that spot has in
     fair conditions, up to 5.
   - If the ground between two points is still steeper than a threshold with `noise` taken off its
-    height, a walk over it has at least that footing, up or down. This starts from the points that
-    are left once pauses are merged and rounding is dropped, and that step is only tested.
+    height, a walk over it has at least that footing, up or down. If no point lies between the two,
+    so does a walk on any part of it. This starts from the points that are left once pauses are
+    merged and rounding is dropped, and that step is only tested.
   - A straight part of the filtered profile that's taller than `noise` has at least the footing of
     its own gradient.
 - **A point that's added exactly on a slope changes nothing.** The trail is still accepted, its
@@ -106,7 +108,8 @@ These hold for every input on which the library returns an answer.
   1 has none, and any other has at least one.
 - **A turnaround accounts for the walk back.** The walk out, the walk back and the two together are
   each graded within the walker's limits. They enter no spot that's beyond those limits in either
-  direction, whether for its tags, its slope or the season, and cross no such steep ground as above.
+  direction, whether for its tags, its slope or the season. They cross no such steep ground as
+  above, and don't set foot on it if it runs straight from one point to the next.
 - **It's the farthest one.** No round trip from that trailhead that's even a millimeter longer is
   graded within the limits.
 
@@ -116,11 +119,12 @@ These hold for every input on which the library returns an answer.
   with the true ascent of ground that's measured with random errors.
 - That a low steep step keeps its footing between easy miles, and that errors on a steady slope
   don't make one.
-- That a slope is graded no harder than it should be, where climbs begin and end, and the sums for
-  effort and ascent. The grades and turnarounds are compared with a plain model that walks a meter
-  at a time, on any ground with `noise` at 0, and otherwise on hills that are taller than `noise`.
-- That added points change nothing when they're rounded to the millimeter. That can be false where
-  the ground itself bends by only a millimeter or two, as NOTES.md says.
+- That a slope with exact readings is graded no harder than it should be, where climbs begin and
+  end, and the sums for effort and ascent. The grades and turnarounds are compared with a plain
+  model that walks a meter at a time, on any ground with `noise` at 0, and otherwise on hills that
+  are taller than `noise`.
+- That added points change nothing when they're rounded to the millimeter. That can be false for a
+  point that's very near a bend, as NOTES.md says.
 - That a trail gets the same grades when it's measured from its other end.
 - The causes that a deciding stretch names, the lists of sustained climbs and awkward descents, and
   which limits are said to stop a walker.
@@ -129,4 +133,5 @@ These hold for every input on which the library returns an answer.
 That the filtered points are in order, and that no arithmetic overflows, are checked at run time.
 
 A million noisy points along 5,000 km of hills take under a second. Filtering is quadratic at worst
-in the number of points on one hillside.
+in the number of points on one hillside: a perfectly regular sawtooth of 320,000 points takes half a
+minute. Rating is quadratic in the number of conditions that cover one spot.

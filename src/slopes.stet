@@ -105,7 +105,8 @@ fn Leg.steepen(edit self, uphill: Direction, percent: Percent, rules: SlopeRules
   }
 }
 
-// A climb or a descent. Its gradient is the average over the whole stretch.
+// A climb or a descent. Its gradient is its height over the whole stretch, and a climb's height
+// leaves out its breaks.
 pub data Slope { stretch: Stretch, height: Meters, gradient: Percent, grade: Grade }
 
 fn slope_over(legs: [Leg], grade: Grade) -> Slope {
