@@ -147,11 +147,6 @@ fn findings_in(section: RatedSection, hazard: Hazard, grade: Grade) -> List<Find
   claim every finding in result { is_made_of_pieces(finding, section, hazard, grade) }
   claim has_found(result, section.pieces, hazard, grade)
 
-  proof tiles_are_in_order(
-    section.pieces.map(piece => piece.stretch),
-    section.placed.stretch.from,
-    section.placed.stretch.to,
-  )
   var findings = List<Finding>()
   for piece in section.pieces {
     rating = piece.rating(hazard)
