@@ -160,3 +160,92 @@ test "a name can't send control codes to the terminal" with scenarios {
     expect printed.exit_code == 0 and not printed.stdout.bytes.has(27)
   })
 }
+
+// Writes a trail that's all plain path to the file "path".
+fn write_path(name: Str, length: Int, points: Str) {
+  section = "\{\"name\": \"Path\", \"length\": {length}, \"tags\": [\"path\"]}"
+  write_file("path", "\{\"name\": \"{name}\", \"points\": [{points}], \"sections\": [{section}]}")
+}
+
+test "a drop with a ledge keeps its footing between gentle paths" with scenarios {
+  with_tool(() => {
+    write_path(
+      "Ledge",
+      2010,
+      "[0, 501], [1000, 500], [1004, 497.5], [1006, 497.5], [1010, 495], [2010, 494]",
+    )
+    expect run_command("grade rubric path").stdout == """
+      Ledge: 2010 m, in fair conditions
+
+      Forward: 0 m of ascent, as tiring as 2024 m on the flat
+        effort 1, easy
+        footing 4, hard
+          1000 m to 1010 m (Path): awkward descent
+        exposure 1, easy
+        awkward descents
+          1000 m to 1010 m: 5 m at 50%, grade 4
+
+      Backward: 7 m of ascent, as tiring as 2066 m on the flat
+        effort 1, easy
+        footing 3, demanding
+          1000 m to 1010 m (Path): steep climb
+        exposure 1, easy
+
+      There and back: 7 m of ascent, as tiring as 4090 m on the flat
+        effort 1, easy
+        footing 4, hard
+        exposure 1, easy
+
+      Sections, forward / backward
+        name  from  length  footing  exposure
+        Path   0 m  2010 m    4 / 3     1 / 1
+
+      """
+  })
+}
+
+test "a walker turns back at the top of a drop with a ledge" with scenarios {
+  with_tool(() => {
+    write_path(
+      "Ledge",
+      2010,
+      "[0, 501], [1000, 500], [1004, 497.5], [1006, 497.5], [1010, 495], [2010, 494]",
+    )
+    expect run_command("turnaround rubric path --effort 1 --footing 1 --exposure 1").stdout == """
+      Ledge: 2010 m, in fair conditions
+
+      Turn back after 1000 m, at the route's 1000 m mark.
+      Going on is over your limit for footing.
+
+      There and back: 1 m of ascent, as tiring as 2010 m on the flat
+        effort 1, easy
+        footing 1, easy
+        exposure 1, easy
+
+      """
+  })
+}
+
+test "a walker turns back at the foot of a rise with a ledge" with scenarios {
+  with_tool(() => {
+    write_path(
+      "Two steps",
+      2014,
+      "[0, 505], [1000, 500], [1006, 497.2], [1008, 497.2], [1014, 494.4], [2014, 489.4]",
+    )
+    expect run_command(
+      "turnaround rubric path --effort 1 --footing 2 --exposure 1 --from-end"
+    ).stdout == """
+      Two steps: 2014 m, in fair conditions
+
+      Turn back after 1000 m, at the route's 1014 m mark.
+      Going on is over your limit for footing.
+
+      There and back: 5 m of ascent, as tiring as 2050 m on the flat
+        effort 1, easy
+        footing 1, easy
+        exposure 1, easy
+
+      """
+  })
+}
