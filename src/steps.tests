@@ -30,6 +30,21 @@ fn add_easy(edit points: List<Point>, easy: Easy, wobble: Int, edit rng: random.
   }
 }
 
+fn between_easy(ground: [Point], before: Easy, after: Easy, wobble: Int, seed: u8) -> List<Point> {
+  var rng = random.new(seed), points = points_at([(0, 500)])
+  add_easy(edit points, before, wobble, edit rng)
+  edge = points[points.size - 1]
+  for point in ground[1..] {
+    points.push(Point {
+      distance: edge.distance + point.distance,
+      elevation: edge.elevation + (point.elevation - ground[0].elevation),
+    })
+  }
+
+  add_easy(edit points, after, wobble, edit rng)
+  points
+}
+
 test "easy miles never hide a step that's clearly taller than the noise" (
   noise: Noise,
   run: Run,
@@ -41,15 +56,55 @@ test "easy miles never hide a step that's clearly taller than the noise" (
   // It has a fifth more than the noise, and more than a 5% slope and its unevenness could add.
   height = Meters.units(noise * 1200 + run * 50 + 20 + spare * 100)
   rise = if each(true, false) { height } else { -height }
-  wobble = each(0, 50)
-
-  var rng = random.new(seed), points = points_at([(0, 500)])
-  add_easy(edit points, before, wobble, edit rng)
-  edge = points[points.size - 1]
-  points.push(Point { distance: edge.distance + Meters(run), elevation: edge.elevation + rise })
-  add_easy(edit points, after, wobble, edit rng)
-
   alone = points_at([(0, 500), (Meters(run), 500 + rise)])
+  points = between_easy(alone, before, after, each(0, 50), seed)
+  for direction in Direction.all {
+    expect footing_over(points, Meters(noise), direction)
+      >= footing_over(alone, Meters(noise), direction)
+  }
+}
+
+// One step of a drop, which is no taller than the noise, and the ledge that follows it.
+data Stair { run: StairRun, percent_of_noise: StairHeight, ledge: Ledge, tilt: Gentle }
+type StairRun = Int where 1 <= it <= 8
+type StairHeight = Int where 65 <= it <= 100
+type Ledge = Int where 1 <= it <= 12
+type Stairs = List<Stair> where 2 <= it.size <= 5
+
+// The stairs by themselves, without the last ledge. They go up if `sign` is 1, and down if it's -1.
+fn flight_of(stairs: [Stair], noise: Int, sign: Int) -> List<Point> {
+  var points = points_at([(0, 500)])
+  for stair in stairs {
+    add_slope(edit points, stair.run, sign * noise * stair.percent_of_noise * 10)
+    add_slope(edit points, stair.ledge, stair.ledge * stair.tilt * 10)
+  }
+
+  _ = points.pop()
+  points
+}
+
+fn add_slope(edit points: List<Point>, run: Int, millimeters: Int) {
+  start = points[points.size - 1]
+  points.push(Point {
+    distance: start.distance + Meters(run),
+    elevation: start.elevation + Meters.units(millimeters),
+  })
+}
+
+test "easy miles never hide a drop or a rise that ledges break" (
+  noise: Noise,
+  stairs: Stairs,
+  before: Easy,
+  after: Easy,
+  seed: u8,
+) {
+  alone = flight_of(stairs, noise, each(1, -1))
+  end = alone[alone.size - 1]
+
+  // To stand out, it has to be as tall as an unbroken step of its length.
+  if (end.elevation - 500).abs().units < noise * 1200 + end.distance.units / 20 + 20 { return }
+
+  points = between_easy(alone, before, after, each(0, 50), seed)
   for direction in Direction.all {
     expect footing_over(points, Meters(noise), direction)
       >= footing_over(alone, Meters(noise), direction)
