@@ -25,7 +25,7 @@ SPEC.md is a short brief, so these were decided without the editors.
   rest.
 
 ## Rules that must always hold
-1. A short dangerous section is never averaged away by easy miles.
+1. A short dangerous section is never averaged away by easy miles, with or without a ledge in it.
 2. Adding points along an unchanged slope never changes the grade.
 3. Section lengths sum exactly to the route's length.
 4. A suggested turnaround keeps me within my limits on the way back, as well as on the way out.
@@ -34,6 +34,7 @@ SPEC.md is a short brief, so these were decided without the editors.
 7. A misspelled tag, condition or season is refused, and never makes a trail look easy.
 8. A hill that's taller than the rubric's `noise` is never filtered out of the ascent.
 9. The stretches that are said to decide a grade are the ones that earn it.
+10. Errors within half of `noise` on a steady slope never make a step.
 
 ## Other rules
 - A route is at most 50,000 km long, with elevations from -1,000 to 10,000 m. That refuses the
@@ -49,7 +50,8 @@ SPEC.md is a short brief, so these were decided without the editors.
 - A measurement that's exactly on a threshold gets the harder grade. Effort and ascent are rounded
   up to the millimeter, and the text report shows them in whole meters, rounded down.
 - A slope that's no taller than `noise` doesn't affect footing by itself. A short bench within steep
-  ground is graded with that ground.
+  ground is graded with that ground. Gentler ground at either end of a drop is part of it only if
+  the drop wouldn't stand out without it, and never at an end of the route.
 - A sustained climb is one that reaches grade 2. Its height leaves out the breaks in it, and a
   walker who turns back partway is graded on just the part that they cover. A climb doesn't carry
   on from the walk out to the walk back.

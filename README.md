@@ -76,6 +76,11 @@ ascent is never more than that of the points.
 - **A steep step is kept if it stands out from the ground beside it.** Away from the route's
   ends, it does if it's over a fifth taller than `noise`, on top of what the slope on either side
   would gain in its length. A lower one can be blended into that slope.
+- **So is a drop or a rise that ledges break.** It's measured from its top to its foot, and all of it
+  has the footing of that gradient. The limit is where errors on one steady slope could give the
+  same readings: if the ground right beside it is, on average, as steep as the drop is with `noise`
+  taken off its height, the two can be graded as one slope. With `noise` at 3, a drop of 5 m in 10 m
+  is surely 20%. So another step of 2.5 m that ends within 12.5 m of it is averaged with it.
 - **A bump of up to `noise` is filtered out** of level ground or a steady slope. One can survive
   near a bend in the ground or an end of the route. So errors of up to half of `noise`, either way,
   can change the ascent by about `noise` for each bend and end, however many points there are.
@@ -117,8 +122,8 @@ These hold for every input on which the library returns an answer.
 
 - Which bumps are filtered out. The ascent is compared with a plain way of finding the hills, and
   with the true ascent of ground that's measured with random errors.
-- That a low steep step keeps its footing between easy miles, and that errors on a steady slope
-  don't make one.
+- That a low steep step keeps its footing between easy miles, with or without ledges in it, and that
+  errors on a steady slope don't make one.
 - That a slope with exact readings is graded no harder than it should be, where climbs begin and
   end, and the sums for effort and ascent. The grades and turnarounds are compared with a plain
   model that walks a meter at a time, on any ground with `noise` at 0, and otherwise on hills that

@@ -1,8 +1,8 @@
 // A route's elevation profile, with small errors filtered out.
 import ./filter { without_noise, without_rounding }
 import ./points { Point, Shape, corners, is_on_slope, same_corners }
-import ./steep { Steep, ends_at_points, misses_nothing, steep_ends, steep_ground }
-import ./steps { steps }
+import ./steep { Steep, ends_at_points, level, misses_nothing, steep_ends, steep_ground }
+import ./steps { broken_steps, steps }
 import ./stretch { Direction }
 import ./units { Distance, Height, Meters, Percent, meters_text }
 
@@ -36,7 +36,8 @@ ProfileError is Shown {
 
 // Filters measured points. A bump or a dip of up to `noise` may be an error of measurement, and a
 // taller one is kept. Ground that's steeper than one of `gradients`, by more than noise could
-// explain, stays that steep, and so does a step that stands out from the ground beside it.
+// explain, stays that steep, and so does a step that stands out from the ground beside it, even if
+// ledges break it.
 pub fn Profile.new(points: [Point], noise: Height, gradients: [Percent] = []) -> Profile
     fails ProfileError {
   claim if succeeds {
@@ -98,9 +99,6 @@ fn rise_and_fall(points: [Point]) -> Meters {
   sum
 }
 
-// Ground that's surely steeper than this is the side of a hill that's taller than the noise.
-const level: Percent = 0
-
 fn Profile.from_shape(shape: Shape, noise: Height, gradients: [Percent]) -> Profile {
   claim shape.size > 0 and result.length() == shape[shape.size - 1].distance
   claim every gradient in gradients, uphill: Direction {
@@ -109,7 +107,7 @@ fn Profile.from_shape(shape: Shape, noise: Height, gradients: [Percent]) -> Prof
 
   claim every steep in result.steep { ends_at_points(steep.stretch, shape) }
 
-  steep = steep_ground(shape, noise, [level] + gradients)
+  steep = steep_ground(shape, noise, [level] + gradients) + broken_steps(shape, noise, gradients)
   protected = steep.map(ground => ground.stretch) + steps(shape, noise, gradients)
   Profile { corners: corners(without_noise(shape, noise, protected)), steep }
 }

@@ -3,8 +3,11 @@ import ./points { Point, Shape, farther_along }
 import ./stretch { Direction, Stretch }
 import ./units { Height, Percent }
 
-// With the noise taken off its height, this stretch is still steeper than `gradient`.
+// All of this stretch has the footing of `gradient`, including any ledge or bench in it.
 pub data Steep { stretch: Stretch, gradient: Percent, uphill: Direction }
+
+// Ground that's surely steeper than this is the side of a hill that's taller than the noise.
+pub const level: Percent = 0
 
 pub fn steep_ground(points: Shape, noise: Height, gradients: [Percent]) -> List<Steep> {
   claim every gradient in gradients, uphill: Direction {
@@ -49,7 +52,7 @@ pub fn steep_ends(readings: [Point], noise: Height, gradients: [Percent]) -> Set
   ends
 }
 
-fn steep_rises(
+pub fn steep_rises(
   gradient: Percent,
   uphill: Direction,
   points: [Point],

@@ -1,6 +1,8 @@
 // Finds steep steps that are too low to be surely steep, but stand out from the ground beside them.
 import ./points { Point, Shape }
-import ./stretch { Stretch }
+import ./steep { Steep, ends_at_points, level, steep_rises }
+import ./stretch { Direction, Stretch }
+import ./taut { steeper_parts }
 import ./units { Height, Meters, Percent }
 
 // The slope on each side of a step is taken over this many times the step's length. Farther ground
@@ -27,6 +29,86 @@ pub fn steps(points: Shape, noise: Height, gradients: [Percent]) -> List<Stretch
   }
 
   found
+}
+
+// Finds the drops and rises that are like steps, except that ledges or gentler ground break them.
+// Trying each pair of points would be quadratic, and would pick out the worst errors on any short
+// hillside. So the ones that are tried are those that a taut string finds.
+pub fn broken_steps(points: Shape, noise: Height, gradients: [Percent]) -> List<Steep> {
+  claim every step in result { ends_at_points(step.stretch, points) }
+
+  var found = List<Steep>()
+  for uphill in Direction.all {
+    sign = if uphill is :forward { 1 } else { -1 }
+    parts = steep_rises(level, uphill, points, noise).flat_map(((start, end)) => {
+      steeper_parts(points[start..=end], sign, noise).map(((a, b)) => (start + a, start + b))
+    })
+
+    for gradient in gradients {
+      for (first, last) in steps_among(parts, points, noise, gradient, sign) {
+        // One that's unbroken is left to `steps`.
+        if steep_starts(points[first..=last], gradient, sign).size == last - first { continue }
+        stretch = Stretch { from: points[first].distance, to: points[last].distance }
+        found.push(Steep { stretch, gradient, uphill })
+      }
+    }
+  }
+
+  found
+}
+
+// The first and last points of each step that `parts` have at this gradient. Where one step has
+// others within it, it takes their place.
+fn steps_among(
+  parts: [(Int, Int)],
+  points: [Point],
+  noise: Height,
+  gradient: Percent,
+  sign: Int,
+) -> List<(Int, Int)> {
+  starts = steep_starts(points, gradient, sign)
+  var found = List<(Int, Int)>(), surely_steep_to = 0
+  for (start, end) in parts {
+    // Surely steep ground has its footing already, and the benches around it may be long.
+    if is_steep_without_noise(points[start], points[end], noise, gradient) { surely_steep_to = end }
+    if start < surely_steep_to { continue }
+
+    steep = starts[starts.partition_point(i => i < start)..starts.partition_point(i => i < end)]
+    if steep.is_empty() { continue }
+
+    // Gentler ground at a part's ends is left out, unless there's no step without it. At an end of
+    // the route it's always left out, since there's no side to show that it belongs to the step.
+    (first, last) = (steep[0], steep[steep.size - 1] + 1)
+    has_step = found.last() is some((_, inner_end)) and inner_end > start
+    has_sides = start > 0 and end < points.size - 1
+    if is_step(points, first, last, noise, gradient) {
+      while found.last() is some((_, inner_end)) and inner_end > start { _ = found.pop() }
+      found.push((first, last))
+    } else if has_sides and not has_step and is_step(points, start, end, noise, gradient) {
+      found.push((start, end))
+    }
+  }
+
+  found
+}
+
+// The position of each point from which it's steep to the next.
+fn steep_starts(points: [Point], gradient: Percent, sign: Int) -> List<Int> {
+  var starts = List<Int>()
+  for i in 0..points.size - 1 {
+    if steep_sign(points[i], points[i + 1], gradient) == sign { starts.push(i) }
+  }
+
+  starts
+}
+
+fn is_step(points: [Point], first: Int, last: Int, noise: Height, gradient: Percent) -> Bool {
+  steep_sign(points[first], points[last], gradient) != 0 and stands_out(points, first, last, noise)
+}
+
+fn is_steep_without_noise(from: Point, to: Point, noise: Height, gradient: Percent) -> Bool {
+  height = ((to.elevation - from.elevation).abs() - noise).units
+  i128(height * 100 * Percent(1).units) > i128(gradient.units) * (to.distance - from.distance).units
 }
 
 // 1 if the ground rises by at least `gradient`, -1 if it falls by that much, and otherwise 0.

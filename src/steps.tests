@@ -1,9 +1,10 @@
 // Holds the filter to both of its jobs on low steep steps: keeping real ones, and inventing none.
 import random
+import ./assessment { assess }
 import ./points { Point }
-import ./samples { course_over, points_at, subdivided }
+import ./samples { course_over, mirrored, points_at, subdivided }
 import ./stretch { Direction }
-import ./units { Height, Meters }
+import ./units { Distance, Elevation, Height, Meters }
 
 type Noise = Int where 1 <= it <= 10
 type Run = Int where 1 <= it <= 40
@@ -126,4 +127,74 @@ test "errors in the readings never make a step out of a steady slope" (
   }
 
   expect footing_over(points, Meters(noise), each(Direction.all)) == 1
+}
+
+type Spacing = Int where 1 <= it <= 10
+type Signs = List<Sign> where 1 <= it.size <= 12
+type Sign = Int where -1 <= it <= 1
+
+test "nor do the largest errors, in any pattern that repeats" (
+  spacing: Spacing,
+  percent: Steady,
+  signs: Signs,
+) {
+  ground = points_at([(0, 2000), (Meters(spacing * 300), Meters(2000 + spacing * 3 * percent))])
+  var points = subdivided(ground, 300)
+  for i in 0..points.size {
+    points[i].elevation += Meters.units(signs[i % signs.size] * 1500)
+  }
+
+  expect footing_over(points, 3, each(Direction.all)) == 1
+}
+
+// Each awkward descent's ends and grade, where some ground lies between paths that slope by 0.1%.
+fn descents_between_paths(ground: [(Distance, Elevation)]) -> List<(Meters, Meters, Int)> {
+  (first, last) = (ground[0], ground[ground.size - 1])
+  points = points_at([(0, first.1 + 1)]) + points_at(ground) + points_at([(2000, last.1 - 1)])
+  assess(course_over(points, 3)).forward.awkward_descents
+    .map(slope => (slope.stretch.from, slope.stretch.to, slope.grade))
+}
+
+test "a ledge may be much longer than the steps, so long as the whole drop is steep" {
+  expect descents_between_paths([(1000, 5), (1001, 2.5), (1024, 2.5), (1025, 0)])
+    == [(1000, 1025, 2)]
+  expect descents_between_paths([(1000, 5), (1001, 2.5), (1024.001, 2.5), (1025.001, 0)]) == []
+}
+
+test "a low cliff and the gentler slope at its foot are a drop together" {
+  expect descents_between_paths([(1000, 4.2), (1001, 1.3), (1008, 0)]) == [(1000, 1008, 4)]
+}
+
+test "the slope that leads to a drop isn't part of it" {
+  expect descents_between_paths([(990, 6), (1000, 5), (1004, 2.5), (1006, 2.5), (1010, 0)])
+    == [(1000, 1010, 4)]
+
+  from_the_start = course_over(points_at([(0, 8.6), (5, 8.4), (17, 0), (47, 11.3)]), 3)
+  expect from_the_start.one_way(Stretch { from: 0, to: 5 }, :forward).grades.footing == 1
+}
+
+test "a long bench between two cliffs isn't a ledge" {
+  expect descents_between_paths([(1000, 40), (1010, 20), (1160, 20), (1170, 0)])
+    == [(1000, 1010, 5), (1160, 1170, 5)]
+}
+
+// README.md gives this as the rule's limit.
+test "a further step is averaged with a drop only if the readings can't tell them apart" {
+  drop: List<(Distance, Elevation)> = [(1000, 7.5), (1004, 5), (1006, 5), (1010, 2.5)]
+  expect descents_between_paths(drop + [(1019, 2.5), (1023, 0)]) == [(1000, 1023, 4)]
+  expect descents_between_paths(drop + [(1014, 2.5), (1018, 0)]) == [(1000, 1018, 3)]
+}
+
+test "a drop with ledges is graded alike from the route's other end" (
+  noise: Noise,
+  stairs: Stairs,
+  before: Easy,
+  after: Easy,
+  seed: u8,
+) {
+  points = between_easy(flight_of(stairs, noise, 1), before, after, each(0, 50, 1000), seed)
+  usual = course_over(points, Meters(noise))
+  other = course_over(mirrored(points), Meters(noise))
+  expect other.legs.reversed().map(leg => (leg.stretch.length(), leg.backward, leg.forward))
+    == usual.legs.map(leg => (leg.stretch.length(), leg.forward, leg.backward))
 }
