@@ -1,5 +1,6 @@
 import ./course { Trail }
-import ./samples { example_rubric, trail_of }
+import ./points { Point }
+import ./samples { Steps, course_over, example_rubric, points_along, trail_of }
 import ./seasons { Condition }
 
 fn assessed(trail: Trail, season: Str? = none) -> Assessment {
@@ -62,4 +63,27 @@ test "each section has its own grades" {
     assessed(trail_of([(0, 0), (100, 0)], [(33.333, "roots"), (33.333, ""), (33.334, "ledge")]))
   expect walk.backward.sections.map(section => (section.length, section.footing, section.exposure))
     == [(33.333, 2, 1), (33.333, 1, 1), (33.334, 2, 4)]
+}
+
+fn elevation_at(points: [Point], distance: Distance) -> Meters {
+  (points.first_where(point => point.distance == distance)
+    else panic("no point is there")).elevation
+}
+
+test "no climb is taller than its top is above its foot" (steps: Steps) {
+  points = points_along(steps).map(point => Point { ..point, elevation: point.elevation * 10 })
+  assessment = assess(course_over(points, each(0, 3, 30)))
+  for (verdict, sign) in [(assessment.forward, 1), (assessment.backward, -1)] {
+    for climb in verdict.sustained_climbs {
+      rise = elevation_at(points, climb.stretch.to) - elevation_at(points, climb.stretch.from)
+      expect climb.height <= rise * sign
+    }
+
+    expect points.any(
+      first => points.any(
+        last => first.distance <= last.distance
+          and verdict.walk.largest_climb <= (last.elevation - first.elevation) * sign
+      )
+    )
+  }
 }

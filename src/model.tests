@@ -7,7 +7,7 @@ import ./rubric { Rubric }
 import ./samples { example_rubric, mirrored, subdivided }
 import ./seasons { Condition }
 import ./sections { Section }
-import ./stretch { Direction }
+import ./stretch { Direction, Stretch }
 import ./turnaround { Limits, farthest_turnaround }
 import ./units { Meters }
 
@@ -79,11 +79,43 @@ fn level(value: Int, thresholds: [Int]) -> Int {
   1 + thresholds.count(threshold => value >= threshold)
 }
 
+data ModelClimb { from: Int, to: Int, height: Int }  // The height is in millimeters.
+
+// Tries every climb between two places. Of those that tie, it takes the shortest.
+fn tallest_climb(meters: [Span], from: Int, to: Int) -> ModelClimb? {
+  var climbs = List<ModelClimb>()
+  for first in from..to {
+    if meters[first].tens * 10 < 8 { continue }
+
+    var height = 0, break_length = 0, break_rise = 0
+    for last in first..to {
+      if meters[last].tens * 10 >= 8 {
+        height += min(break_rise, 0) + meters[last].tens * 100
+        climbs.push(ModelClimb { from: first, to: last + 1, height })
+        break_length = 0
+        break_rise = 0
+      } else {
+        break_length += 1
+        break_rise += meters[last].tens * 100
+        if break_length >= 5 { break }
+      }
+    }
+  }
+
+  climbs.max_by(climb => (climb.height, climb.from - climb.to))
+}
+
+fn listed_climbs(meters: [Span], from: Int, to: Int) -> List<ModelClimb> {
+  climb = tallest_climb(meters, from, to) else return []
+  if climb.height < 3000 { return [] }
+  listed_climbs(meters, from, climb.from) + [climb] + listed_climbs(meters, climb.to, to)
+}
+
 // Grades walks that are made one after the other. A climb doesn't carry on from one to the next.
 fn model_grades(walks: [List<Span>]) -> Grades {
   var footing = 1, exposure = 1, flat_millimeters = 0, largest_climb = 0
   for meters in walks {
-    var climbed = 0, rested = 0
+    largest_climb = max(largest_climb, tallest_climb(meters, 0, meters.size)?.height else 0)
     for meter in meters {
       surface = meter.surface else Surface.path
       percent = meter.tens * 10
@@ -96,11 +128,6 @@ fn model_grades(walks: [List<Span>]) -> Grades {
 
       plain = 1000 + max(percent * 80, -percent * 20)
       flat_millimeters += plain * (100 + surface.extra + (meter.weather?.extra else 0)) / 100
-
-      rested = if percent >= 8 { 0 } else { rested + 1 }
-      if rested == 0 { climbed += percent * 10 }
-      if rested >= 5 { climbed = 0 }
-      largest_climb = max(largest_climb, climbed)
     }
   }
 
@@ -141,6 +168,54 @@ test "the grades match the model's" (spans: Spans) { expect_model_grades(spans, 
 
 test "the turnaround matches the model's" (spans: Spans, most: Grades, direction: Direction) {
   expect_model_turnaround(spans, 0, most, direction)
+}
+
+// Short slopes with few gradients, so that breaks are many and climbs often tie.
+data Bump { length: BumpLength, halves: Halves }
+type BumpLength = Int where 1 <= it <= 3
+type Halves = Int where -2 <= it <= 2
+type Bumps = List<Bump> where 1 <= it.size <= 30
+
+fn bumpy(bumps: [Bump]) -> List<Span> {
+  bumps.map(bump => Span {
+    length: bump.length,
+    tens: bump.halves * 5,
+    surface: none,
+    weather: none,
+  })
+}
+
+test "the sustained climbs match the model's" (bumps: Bumps) {
+  meters = meter_by_meter(bumpy(bumps))
+  expected = listed_climbs(meters, 0, meters.size).map(
+    climb => (
+      Stretch { from: Meters(climb.from), to: Meters(climb.to) },
+      Meters.units(climb.height),
+    )
+  )
+
+  forward = assess(course_of(trail_over(bumpy(bumps)), 0)).forward.sustained_climbs
+  expect forward.map(climb => (climb.stretch, climb.height)) == expected
+
+  length = Meters(meters.size)
+  backward = assess(course_of(trail_over(turned(bumpy(bumps))), 0)).backward.sustained_climbs
+  expect backward.reversed().map(
+    climb => (
+      Stretch { from: length - climb.stretch.to, to: length - climb.stretch.from },
+      climb.height,
+    )
+  ) == expected
+}
+
+test "any part of a route has the model's largest climb" (bumps: Bumps, a: u8, b: u8) {
+  meters = meter_by_meter(bumpy(bumps))
+  [from, to] = [Int(a), Int(b)].map(n => n % (meters.size + 1)).sorted() else panic("two ends")
+  course = course_of(trail_over(bumpy(bumps)), 0)
+  walked = Stretch { from: Meters(from), to: Meters(to) }
+  expect course.one_way(walked, :forward).largest_climb.units
+    == (tallest_climb(meters, from, to)?.height else 0)
+  expect course.one_way(walked, :backward).largest_climb.units
+    == (tallest_climb(turned(meters[from..to]), 0, to - from)?.height else 0)
 }
 
 type Noise = Int where 0 <= it <= 3
