@@ -8,10 +8,6 @@ SPEC.md is a short brief, so these were decided without the editors.
   says where each one begins.
 - **Is a lone spike an error or a cliff?** If it's larger than the rubric's `noise`, it's taken as
   real, since calling a cliff an error is the worse mistake.
-- **Should a descent end a sustained climb?** Only `rest` meters without climbing do, even if they
-  go downhill. So twenty 10 m hummocks, 190 m apart on a trail that loses 500 m, are one 200 m
-  climb. The alternative is to end a climb once it has lost some height, which would lower effort
-  grades.
 - **May errors in the readings make footing look harder than it is?** They can, where the ground
   bends. With readings 5 m apart and errors that use all of `noise`, most 5 km trails on rough
   ground of up to 16% get footing 2, and a few get 3 or more. With errors of two thirds of `noise`,
@@ -35,6 +31,8 @@ SPEC.md is a short brief, so these were decided without the editors.
 8. A hill that's taller than the rubric's `noise` is never filtered out of the ascent.
 9. The stretches that are said to decide a grade are the ones that earn it.
 10. Errors within half of `noise` on a steady slope never make a step.
+11. A climb is never taller than its top is above its foot.
+12. Walking farther never lowers a grade.
 
 ## Other rules
 - A route is at most 50,000 km long, with elevations from -1,000 to 10,000 m. That refuses the
@@ -52,9 +50,8 @@ SPEC.md is a short brief, so these were decided without the editors.
 - A slope that's no taller than `noise` doesn't affect footing by itself. A short bench within steep
   ground is graded with that ground. Gentler ground at either end of a drop is part of it only if
   the drop wouldn't stand out without it, and never at an end of the route.
-- A sustained climb is one that reaches grade 2. Its height leaves out the breaks in it, and a
-  walker who turns back partway is graded on just the part that they cover. A climb doesn't carry
-  on from the walk out to the walk back.
+- A climb doesn't carry on from the walk out to the walk back. Where a walk begins or ends partway up
+  a slope, its share of that slope's height is rounded up to the millimeter.
 - Where tags overlap, the largest `extra_effort` counts. The same goes for conditions, and those two
   percentages are added.
 - A condition raises even easy ground, and no grade goes above 5. Only the chosen season's

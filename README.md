@@ -57,7 +57,7 @@ all trails. Each list of four numbers says where grades 2, 3, 4 and 5 begin.
 |-|-|
 | `noise` | How far apart two readings of one elevation can be. See [Which bumps are filtered out](#which-bumps-are-filtered-out). |
 | `effort` | A walk's effort in flat meters is its length, plus `per_meter_up` for each meter gained and `per_meter_down` for each meter lost. `grades` goes by that total. |
-| `climbs` | A climb is ground of at least `gradient`, and `rest` meters of gentler ground end it. `grades` goes by the height gained. |
+| `climbs` | A climb is ground of at least `gradient`, and `rest` meters of gentler ground end it. `grades` goes by its height. See [Climbs](#climbs). |
 | `slopes` | The footing grade of a gradient, going `up` and going `down`. A descent of grade 2 or more is *awkward*. |
 | `tags` | A tag's `footing` and `exposure`, harder ones for `descending` an awkward descent, and `extra_effort` in percent. |
 | `conditions` | The grades that a condition adds, as `extra_footing` and `extra_exposure`, and its `extra_effort` in percent. |
@@ -65,6 +65,19 @@ all trails. Each list of four numbers says where grades 2, 3, 4 and 5 begin.
 Effort is graded by the total or the largest climb, whichever is harder. Footing and exposure are
 those of the hardest spot. At each spot, the hardest of the tags and the slope sets the grade, and
 the worst condition adds to it. Only footing goes by the slope.
+
+## Climbs
+
+A climb begins and ends on climbing ground, and may have breaks that are shorter than `rest`. Its
+height is what the climbing ground gains, less what each break loses: how much lower the break ends
+than it begins, on the filtered profile. A break that gains height adds nothing.
+
+A walk's largest climb is the tallest that can be made from the ground that it covers. So a walker
+who turns back in a dip is graded on all of the climb out of it.
+
+The list of sustained climbs has the tallest, or the shorter stretch if two overlap and tie, and then
+those that are found in the same way in the ground on either side. It keeps those that reach grade 2,
+in the route's order.
 
 ## Which bumps are filtered out
 

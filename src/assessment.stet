@@ -2,15 +2,15 @@
 part proofs/assessment
 
 import json { Json }
+import ./climbs { sustained_climbs }
 import ./course {
   Course, Walk, is_hardest_in, longer_is_never_easier, piece_has_its_spots_grade,
   section_is_its_hardest_spot, spot_has_a_piece,
 }
 import ./grades { Grade, Scale, easiest, grade_on }
 import ./ground { Cause, Hazard }
-import ./loads { Load, exact_total, is_span_of, total }
 import ./sections { Placed }
-import ./slopes { Slope, awkward_descents, climbs, sustained_climbs }
+import ./slopes { Slope, awkward_descents }
 import ./stretch { Direction, Stretch, tiles_add_up, tiles_are_in_order }
 import ./units { Distance, Meters }
 import ./way { Piece, RatedSection }
@@ -68,21 +68,26 @@ fn verdict(course: Course, direction: Direction) -> Verdict {
   claim result.is_explained(course, direction)
 
   walk = course.one_way(course.whole(), direction)
-  rules = course.rubric.climbs
+  climbs = sustained_climbs(course.way(direction).hillsides, course.rubric.climbs)
   Verdict {
     walk,
     deciding: Deciding {
-      effort: effort_findings(course, direction, walk),
+      effort: effort_findings(course, direction, walk, climbs),
       footing: hazard_findings(course, direction, :footing, walk.grades.footing),
       exposure: hazard_findings(course, direction, :exposure, walk.grades.exposure),
     },
-    sustained_climbs: sustained_climbs(climbs(course.legs, direction, rules), rules),
+    sustained_climbs: climbs,
     awkward_descents: awkward_descents(course.legs, direction),
     sections: sections_of(course, direction),
   }
 }
 
-fn effort_findings(course: Course, direction: Direction, walk: Walk) -> List<Finding> {
+fn effort_findings(
+  course: Course,
+  direction: Direction,
+  walk: Walk,
+  climbs: [Slope],
+) -> List<Finding> {
   proved require course.one_way(course.whole(), direction) returns _,
     course.one_way(course.whole(), direction) == walk
   claim decides_effort(result, walk, course, direction)
@@ -95,14 +100,9 @@ fn effort_findings(course: Course, direction: Direction, walk: Walk) -> List<Fin
     findings.push(Finding { stretch: course.whole(), section: none, causes: [:total_effort] })
   }
 
-  for at, climb in course.way(direction).climbs {
-    invariant every finding in findings { earns_effort(finding.stretch, grade, course, direction) }
-    invariant lists_climbs(findings, course.way(direction).climbs[..at], grade, course)
-
-    if grade_on(course.rubric.climbs.grades, total(climb, course.whole())) == grade {
-      stretch = Stretch { from: climb[0].stretch.from, to: climb[climb.size - 1].stretch.to }
-      proof climb_earns_effort(course, direction, at, stretch, walk)
-      findings.push(Finding { stretch, section: none, causes: [:sustained_climb] })
+  for climb in climbs {
+    if climb.grade == grade {
+      findings.push(Finding { stretch: climb.stretch, section: none, causes: [:sustained_climb] })
     }
   }
 
@@ -228,7 +228,6 @@ pub spec fn decides_effort(
   findings.size > 0
     and (every finding in findings { earns_effort(finding.stretch, grade, course, direction) })
     and lists_total(findings, walk, course)
-    and lists_climbs(findings, course.way(direction).climbs, grade, course)
 }
 
 pub spec fn earns_effort(
@@ -246,21 +245,6 @@ pub spec fn lists_total(findings: [Finding], walk: Walk, course: Course) -> Bool
     == any finding in findings {
       finding.stretch == course.whole() and finding.causes.has(:total_effort)
     }
-}
-
-pub spec fn lists_climbs(
-  findings: [Finding],
-  climbs: [List<Load>],
-  grade: Int,
-  course: Course,
-) -> Bool {
-  every climb in climbs {
-    if reaches(exact_total(climb, course.whole()), course.rubric.climbs.grades, grade) {
-      any finding in findings {
-        is_span_of(climb, finding.stretch) and finding.causes.has(:sustained_climb)
-      }
-    }
-  }
 }
 
 pub spec fn reaches(millimeters: Int, scale: Scale<Meters>, grade: Int) -> Bool {

@@ -3,7 +3,7 @@ part proofs/course, proofs/hazards
 
 import ./grades { Grade, Grades, grade_on }
 import ./ground { Hazard, added_grades, earned_grade }
-import ./loads { Load, exact_total, has_ends, total }
+import ./loads { Load, exact_total, total }
 import ./points { Point, farther_along, is_on_slope }
 import ./profile { Profile, ProfileError, added_point_keeps_profile, shape_of }
 import ./rubric { Rubric, SlopeRules }
@@ -36,8 +36,6 @@ pub type Course {
   claim is_tiled(@sections.map(section => section.stretch), 0, @length)
   claim is_tiled(@legs.map(leg => leg.stretch), 0, @length)
   claim every leg in @legs { leg.has_its_own_gradient(@rubric) }
-  claim every climb in @forward.climbs { has_ends(climb, @length) }
-  claim every climb in @backward.climbs { has_ends(climb, @length) }
   claim @forward.is_rated(:forward, @sections, @legs, @patches)
   claim @backward.is_rated(:backward, @sections, @legs, @patches)
 
@@ -108,7 +106,7 @@ pub data Walk {
   distance: Meters,
   ascent: Meters,
   flat_meters: Meters,
-  largest_climb: Meters,  // The height that one climb gains.
+  largest_climb: Meters,  // The height of the tallest climb that's within the walk.
 }
 
 // Walks a stretch once.

@@ -34,21 +34,6 @@ pub spec fn exact_share(amount: Int, whole: Stretch, part: Stretch) -> Int {
   if whole.from < whole.to { (amount * shared).ceil_div((whole.to - whole.from).units) } else { 0 }
 }
 
-// The stretch runs from the start of the first load to the end of the last.
-pub spec fn is_span_of(loads: [Load], stretch: Stretch) -> Bool {
-  loads.size > 0
-    and stretch.from == loads[0].stretch.from
-    and stretch.to == loads[loads.size - 1].stretch.to
-}
-
-// The first load begins before the others, and the last ends after them, within a route's `length`.
-pub spec fn has_ends(loads: [Load], length: Meters) -> Bool {
-  loads.size > 0 and every load in loads {
-    loads[0].stretch.from <= load.stretch.from
-      and load.stretch.to <= loads[loads.size - 1].stretch.to <= length
-  }
-}
-
 test "a walk takes its share of each load" {
   loads = [
     Load { stretch: Stretch { from: 0, to: 30 }, amount: 10 },

@@ -1,16 +1,17 @@
-// Reads a profile as legs, and finds the sustained climbs and awkward descents among them.
+// Reads a profile as legs, and finds the awkward descents among them.
 import ./grades { Grade, easiest, grade_on }
 import ./points { Point }
 import ./profile { Profile, ProfileError }
-import ./rubric { ClimbRules, Rubric, SlopeRules }
+import ./rubric { Rubric, SlopeRules }
 import ./steep { Steep }
 import ./stretch { Direction, Stretch, is_tiled, tiles_are_in_order }
-import ./units { Distance, Height, Meters, Percent }
+import ./units { Distance, Elevation, Height, Meters, Percent }
 
 // The straight ground between two corners.
 pub data Leg {
   stretch: Stretch,
-  rise: Meters,  // Going forward. It's negative downhill.
+  elevation: Elevation,  // At the end that's nearer the route's start.
+  rise: Meters,          // Going forward. It's negative downhill.
   forward: Footing = Footing {},
   backward: Footing = Footing {},
 } where stretch.from < stretch.to
@@ -71,7 +72,7 @@ fn leg_between(first: Point, last: Point, rubric: Rubric) -> Leg {
 
   stretch = Stretch { from: first.distance, to: last.distance }
   rise = last.elevation - first.elevation
-  var leg = Leg { stretch, rise }
+  var leg = Leg { stretch, elevation: first.elevation, rise }
 
   // Anything lower could be two bad readings that are close together.
   if rise.abs() > rubric.noise {
@@ -105,8 +106,8 @@ fn Leg.steepen(edit self, uphill: Direction, percent: Percent, rules: SlopeRules
   }
 }
 
-// A climb or a descent. Its gradient is its height over the whole stretch, and a climb's height
-// leaves out its breaks.
+// A climb or a descent. Its gradient is its height over the whole stretch. A climb's breaks add
+// nothing to its height, and what they lose comes off it.
 pub data Slope { stretch: Stretch, height: Meters, gradient: Percent, grade: Grade }
 
 fn slope_over(legs: [Leg], grade: Grade) -> Slope {
@@ -131,52 +132,12 @@ pub fn awkward_descents(legs: [Leg], direction: Direction) -> List<Slope> {
   descents
 }
 
-// The steep legs of one climb, without the short breaks between them.
-pub data Climb { legs: List<Leg> }
-
-// Every climb, however small, since it's only the grading that tells which ones matter.
-pub fn climbs(legs: [Leg], direction: Direction, rules: ClimbRules) -> List<Climb> {
-  claim if are_in_order(legs) and legs.size > 0 {
-    every climb in result { climb.has_ends(legs[legs.size - 1].stretch.to) }
-  }
-
-  var found = List<Climb>(), previous_end: Distance? = none
-  for at, leg in legs {
-    invariant if at == 0 {
-      found.size == 0
-    } else if are_in_order(legs) {
-      every climb in found { climb.has_ends(legs[at - 1].stretch.to) }
-    }
-
-    if gradient(leg.ascent(direction), leg.stretch.length()) < rules.gradient { continue }
-    if previous_end is some(end) and not is_rest(leg.stretch.from - end, rules) {
-      found[found.size - 1].legs.push(leg)
-    } else {
-      found.push(Climb { legs: [leg] })
-    }
-
-    previous_end = leg.stretch.to
-  }
-
-  found
-}
-
-fn is_rest(gap: Meters, rules: ClimbRules) -> Bool { gap > 0 and gap >= rules.rest }
-
-// The climbs that gain enough height to affect effort.
-pub fn sustained_climbs(climbs: [Climb], rules: ClimbRules) -> List<Slope> {
-  climbs
-    .map(
-      climb => slope_over(climb.legs, grade_on(rules.grades, climb.legs.sum(leg => leg.rise.abs())))
-    )
-    .filter(slope => slope.grade > easiest)
-}
-
 // Each leg runs from one corner to the next.
 pub spec fn join_up(legs: [Leg], corners: [Point]) -> Bool {
   legs.size == corners.size - 1 and every i in 0..legs.size {
     legs[i].stretch.from == corners[i].distance
       and legs[i].stretch.to == corners[i + 1].distance
+      and legs[i].elevation == corners[i].elevation
       and legs[i].rise == corners[i + 1].elevation - corners[i].elevation
   }
 }
@@ -211,13 +172,6 @@ pub spec fn is_graded(steep: Steep, legs: [Leg], rules: SlopeRules) -> Bool {
   }
 }
 
-pub spec fn Climb.has_ends(self, length: Meters) -> Bool {
-  @legs.size > 0 and every leg in @legs {
-    @legs[0].stretch.from <= leg.stretch.from
-      and leg.stretch.to <= @legs[@legs.size - 1].stretch.to <= length
-  }
-}
-
 pub spec fn are_in_order(legs: [Leg]) -> Bool {
   every i in 0..legs.size, j in 0..i { legs[j].stretch.to <= legs[i].stretch.from }
 }
@@ -225,6 +179,7 @@ pub spec fn are_in_order(legs: [Leg]) -> Bool {
 spec fn are_no_easier(legs: [Leg], before: [Leg]) -> Bool {
   legs.size == before.size and every i in 0..legs.size {
     legs[i].stretch == before[i].stretch
+      and legs[i].elevation == before[i].elevation
       and legs[i].rise == before[i].rise
       and legs[i].forward.up >= before[i].forward.up
       and legs[i].forward.down >= before[i].forward.down

@@ -11,11 +11,6 @@ fn descents_on(pairs: [(Distance, Elevation)], direction: Direction) -> List<Slo
   awkward_descents(legs_through(points_at(pairs)), direction)
 }
 
-fn climbs_on(pairs: [(Distance, Elevation)], direction: Direction) -> List<Slope> {
-  rules = example_rubric().climbs
-  sustained_climbs(climbs(legs_through(points_at(pairs)), direction, rules), rules)
-}
-
 test "a descent is awkward only for someone who's going down it" {
   hill: List<(Distance, Elevation)> = [(0, 0), (100, 25), (120, 37), (1000, 37)]
   expect descents_on(hill, :forward) == []
@@ -43,31 +38,6 @@ test "steep ground between two cliffs isn't blended into the flats beside it" {
   terraces: List<(Distance, Elevation)> = [(0, 19), (2, 15), (8, 15), (43, 4), (58, 4), (59, 0)]
   expect descents_on(terraces, :forward).map(slope => slope.stretch)
     == [Stretch { from: 0, to: 59 }]
-}
-
-test "a short break doesn't end a climb, and a rest does" {
-  broken = climbs_on([(0, 0), (1000, 200), (1199, 200), (2000, 400)], :forward)
-  expect broken
-    == [Slope { stretch: Stretch { from: 0, to: 2000 }, height: 400, gradient: 20, grade: 3 }]
-
-  rested = climbs_on([(0, 0), (1000, 200), (1200, 200), (2000, 400)], :forward)
-  expect rested.map(slope => (slope.height, slope.grade)) == [(200, 2), (200, 2)]
-}
-
-test "gentle ground, small hills and descents aren't sustained climbs" {
-  expect climbs_on([(0, 0), (10_000, 799)], :forward) == []
-  expect climbs_on([(0, 0), (500, 149)], :forward) == []
-  expect climbs_on([(0, 0), (1000, 200)], :backward) == []
-  expect climbs_on([(0, 200), (1000, 0)], :backward).size == 1
-}
-
-test "ground that's exactly at the rubric's gradient is a climb" {
-  expect climbs_on([(0, 0), (10_000, 800)], :forward).map(slope => slope.grade) == [4]
-}
-
-test "a bend doesn't end a climb, even if the shortest rest does" {
-  legs = legs_through(points_at([(0, 0), (1000, 100), (1500, 300)]))
-  expect climbs(legs, :forward, ClimbRules { ..example_rubric().climbs, rest: 0 }).size == 1
 }
 
 test "in noisy miles, the one cliff is found and no other" (seed: u8) {

@@ -1,11 +1,12 @@
 // A route as it's met by someone walking it in one direction.
+import ./climbs { Hillside, hillsides }
 import ./grades { Grade, easiest }
 import ./ground { Ground, Hazard, Rating, earned_grade }
-import ./loads { Amount, Load, exact_total, has_ends, total }
+import ./loads { Amount, Load }
 import ./rubric { Rubric }
 import ./seasons { Patch, patches_at }
 import ./sections { Placed }
-import ./slopes { Leg, are_in_order, climbs }
+import ./slopes { Leg, are_in_order }
 import ./stretch { Direction, Stretch, is_tiled }
 import ./sweep { Sweep }
 import ./units { Meters }
@@ -16,7 +17,7 @@ pub type Way {
   pub readonly sections: List<RatedSection>,
   pub readonly effort: List<Load>,  // In flat meters.
   pub readonly ascent: List<Load>,
-  pub readonly climbs: List<List<Load>>,  // The ascent of each climb.
+  pub readonly hillsides: List<Hillside>,
 }
 
 // A section, cut into pieces wherever its ground changes.
@@ -46,10 +47,6 @@ pub fn Way.new(
 ) -> Way {
   claim result.direction == direction and result.sections.size == sections.size
   claim every i in 0..sections.size { result.sections[i].placed == sections[i] }
-  claim if are_in_order(legs) and legs.size > 0 {
-    every climb in result.climbs { has_ends(climb, legs[legs.size - 1].stretch.to) }
-  }
-
   claim if are_in_order(legs) { result.is_rated(direction, sections, legs, patches) }
 
   var sweep = Sweep(patches), rated = List<RatedSection>()
@@ -64,13 +61,9 @@ pub fn Way.new(
       amount: piece.flat_meters,
     })),
     sections: rated,
-    ascent: ascent_of(legs, direction),
-    climbs: climbs(legs, direction, rubric.climbs).map(climb => ascent_of(climb.legs, direction)),
+    ascent: legs.map(leg => Load { stretch: leg.stretch, amount: leg.ascent(direction) }),
+    hillsides: hillsides(legs, direction, rubric.climbs),
   }
-}
-
-fn ascent_of(legs: [Leg], direction: Direction) -> List<Load> {
-  legs.map(leg => Load { stretch: leg.stretch, amount: leg.ascent(direction) })
 }
 
 fn rate_section(
@@ -122,13 +115,10 @@ pub fn RatedSection.hardest(self, hazard: Hazard, walked: Stretch) -> Grade {
   grade
 }
 
-// The most height that any one climb gains within `walked`.
+// The height of the tallest climb that can be made from the ground in `walked`.
 pub fn Way.largest_climb(self, walked: Stretch) -> Amount {
-  claim every climb in @climbs { exact_total(climb, walked) <= result.units }
-  claim result == 0 or any climb in @climbs { exact_total(climb, walked) == result.units }
-
   var largest: Amount = 0
-  for climb in @climbs { largest = max(largest, total(climb, walked)) }
+  for hillside in @hillsides { largest = max(largest, hillside.largest_climb(walked)) }
   largest
 }
 

@@ -51,27 +51,3 @@ proof fn finding_is_graded(
     }
   }
 }
-
-proof fn climb_earns_effort(
-  course: Course,
-  direction: Direction,
-  at: Int,
-  stretch: Stretch,
-  walk: Walk,
-) {
-  spec found = course.way(direction).climbs
-
-  require 0 <= at < found.size, is_span_of(found[at], stretch)
-  require course.one_way(course.whole(), direction) returns _,
-    course.one_way(course.whole(), direction) == walk
-  require reaches(
-    exact_total(found[at], course.whole()),
-    course.rubric.climbs.grades,
-    walk.grades.effort,
-  )
-
-  claim earns_effort(stretch, walk.grades.effort, course, direction)
-
-  prove exact_total(found[at], stretch) == exact_total(found[at], course.whole())
-  longer_is_never_easier(course, stretch, course.whole(), direction)
-}

@@ -56,9 +56,6 @@ pub proof fn longer_is_never_easier(
   way = course.way(direction)
   total_grows(way.effort, part, whole)
   total_grows(way.ascent, part, whole)
-  prove every climb in way.climbs { exact_total(climb, part) <= exact_total(climb, whole) } by {
-    total_grows(climb, part, whole)
-  }
 }
 
 pub proof fn longer_trip_is_never_easier(course: Course, part: Stretch, whole: Stretch) {

@@ -1,0 +1,55 @@
+import ./samples { example_rubric, points_at }
+import ./slopes { legs_of, profile_of }
+import ./units { Distance, Elevation }
+
+fn legs_through(pairs: [(Distance, Elevation)]) -> List<Leg> {
+  rubric = example_rubric()
+  legs_of(profile_of(points_at(pairs), rubric), rubric)
+}
+
+fn climbs_on(pairs: [(Distance, Elevation)], direction: Direction) -> List<Slope> {
+  rules = example_rubric().climbs
+  sustained_climbs(hillsides(legs_through(pairs), direction, rules), rules)
+}
+
+test "a short break doesn't end a climb, and a rest does" {
+  broken = climbs_on([(0, 0), (1000, 200), (1199, 200), (2000, 400)], :forward)
+  expect broken
+    == [Slope { stretch: Stretch { from: 0, to: 2000 }, height: 400, gradient: 20, grade: 3 }]
+
+  rested = climbs_on([(0, 0), (1000, 200), (1200, 200), (2000, 400)], :forward)
+  expect rested.map(slope => (slope.height, slope.grade)) == [(200, 2), (200, 2)]
+}
+
+test "gentle ground, small hills and descents aren't sustained climbs" {
+  expect climbs_on([(0, 0), (10_000, 799)], :forward) == []
+  expect climbs_on([(0, 0), (500, 149)], :forward) == []
+  expect climbs_on([(0, 0), (1000, 200)], :backward) == []
+  expect climbs_on([(0, 200), (1000, 0)], :backward).size == 1
+}
+
+test "ground that's exactly at the rubric's gradient is a climb" {
+  expect climbs_on([(0, 0), (10_000, 800)], :forward).map(slope => slope.grade) == [4]
+}
+
+test "a bend doesn't end a climb, even if the shortest rest does" {
+  legs = legs_through([(0, 0), (1000, 100), (1500, 300)])
+  expect hillsides(legs, :forward, ClimbRules { ..example_rubric().climbs, rest: 0 }).size == 1
+}
+
+// The ends and the height of each sustained climb, going forward.
+fn spans_on(pairs: [(Distance, Elevation)]) -> List<(Meters, Meters, Meters)> {
+  climbs_on(pairs, :forward).map(climb => (climb.stretch.from, climb.stretch.to, climb.height))
+}
+
+test "a break loses only what's between its two ends, and gains nothing" {
+  expect spans_on([(0, 0), (1000, 200), (1050, 180), (1190, 190), (2000, 400)]) == [(0, 2000, 400)]
+  expect spans_on([(0, 0), (1000, 200), (1020, 195), (1190, 205), (2000, 400)]) == [(0, 2000, 395)]
+}
+
+test "of two climbs that overlap and tie, the shorter is listed" {
+  expect spans_on([(0, 0), (100, 50), (200, 0), (1000, 200), (1100, 150), (1200, 200)])
+    == [(200, 1000, 200)]
+  expect spans_on([(0, 0), (1000, 200), (1100, 0), (2000, 200)])
+    == [(0, 1000, 200), (1100, 2000, 200)]
+}
