@@ -122,8 +122,10 @@ These hold for every input on which the library returns an answer.
 - **Any other total is refused,** and so is an unknown tag, season or condition.
 - **The deciding stretches earn the grade.** For footing and exposure, they cover every spot that
   has the walk's grade and no other, and each names its section. For effort, each is as hard by
-  itself as the whole walk, and they include the total and each climb that reaches the grade. Grade
-  1 has none, and any other has at least one.
+  itself as the whole walk. They include the total if it reaches the grade, and any climb that does
+  shares ground with one of them. Grade 1 has none, and any other has at least one.
+- **A sustained climb that's listed is never taller than its top is above its foot,** on the
+  filtered profile.
 - **A turnaround accounts for the walk back.** The walk out, the walk back and the two together are
   each graded within the walker's limits. They enter no spot that's beyond those limits in either
   direction, whether for its tags, its slope or the season. They cross no such steep ground as
@@ -138,14 +140,15 @@ These hold for every input on which the library returns an answer.
 - That a low steep step keeps its footing between easy miles, with or without ledges in it, and that
   errors on a steady slope don't make one.
 - That a slope with exact readings is graded no harder than it should be, where climbs begin and
-  end, and the sums for effort and ascent. The grades and turnarounds are compared with a plain
-  model that walks a meter at a time, on any ground with `noise` at 0, and otherwise on hills that
-  are taller than `noise`.
+  end, what their breaks take off, the climbs of a walk that covers part of the route, and the sums
+  for effort and ascent. The grades and turnarounds are compared with a plain model that walks a
+  meter at a time, on any ground with `noise` at 0, and otherwise on hills that are taller than
+  `noise`.
 - That added points change nothing when they're rounded to the millimeter. That can be false for a
   point that's very near a bend, as NOTES.md says.
 - That a trail gets the same grades when it's measured from its other end.
-- The causes that a deciding stretch names, the lists of sustained climbs and awkward descents, and
-  which limits are said to stop a walker.
+- The causes that a deciding stretch names, which sustained climbs and awkward descents are listed,
+  and which limits are said to stop a walker.
 - That a valid trail is accepted, reading files and options, and writing the grades as text or JSON.
 
 That the filtered points are in order, and that no arithmetic overflows, are checked at run time.

@@ -2,7 +2,7 @@
 part proofs/assessment
 
 import json { Json }
-import ./climbs { sustained_climbs }
+import ./climbs { Hillside, all_of_a_climb_counts, height_from, meets, rise_from, sustained_climbs }
 import ./course {
   Course, Walk, is_hardest_in, longer_is_never_easier, piece_has_its_spots_grade,
   section_is_its_hardest_spot, spot_has_a_piece,
@@ -52,6 +52,10 @@ pub fn assess(course: Course) -> Assessment {
   claim lists_sections(result.backward.sections, course, :backward)
   claim result.forward.is_explained(course, :forward)
   claim result.backward.is_explained(course, :backward)
+  claim every climb in result.forward.sustained_climbs { fits_its_ground(climb, course, :forward) }
+  claim every climb in result.backward.sustained_climbs {
+    fits_its_ground(climb, course, :backward)
+  }
 
   Assessment {
     length: course.length,
@@ -66,6 +70,7 @@ fn verdict(course: Course, direction: Direction) -> Verdict {
   claim result.sections.sum(section => section.length) == course.length
   claim lists_sections(result.sections, course, direction)
   claim result.is_explained(course, direction)
+  claim every climb in result.sustained_climbs { fits_its_ground(climb, course, direction) }
 
   walk = course.one_way(course.whole(), direction)
   climbs = sustained_climbs(course.way(direction).hillsides, course.rubric.climbs)
@@ -90,6 +95,7 @@ fn effort_findings(
 ) -> List<Finding> {
   proved require course.one_way(course.whole(), direction) returns _,
     course.one_way(course.whole(), direction) == walk
+  proved require are_sustained(climbs, course, direction)
   claim decides_effort(result, walk, course, direction)
 
   grade = walk.grades.effort
@@ -100,12 +106,24 @@ fn effort_findings(
     findings.push(Finding { stretch: course.whole(), section: none, causes: [:total_effort] })
   }
 
-  for climb in climbs {
+  for at, climb in climbs {
+    invariant every finding in findings { earns_effort(finding.stretch, grade, course, direction) }
+    invariant lists_total(findings, walk, course)
+    invariant every done in climbs[..at] {
+      if done.grade >= grade {
+        any finding in findings {
+          finding.stretch == done.stretch and finding.causes.has(:sustained_climb)
+        }
+      }
+    }
+
+    proof climb_earns_effort(course, direction, climb, walk)
     if climb.grade == grade {
       findings.push(Finding { stretch: climb.stretch, section: none, causes: [:sustained_climb] })
     }
   }
 
+  proof largest_climb_is_listed(course, direction, climbs, walk)
   findings
 }
 
@@ -210,6 +228,15 @@ pub spec fn lists_sections(listed: [SectionGrades], course: Course, direction: D
   }
 }
 
+// The climb is no taller than its top is above its foot.
+pub spec fn fits_its_ground(climb: Slope, course: Course, direction: Direction) -> Bool {
+  any first in course.legs, last in course.legs {
+    climb.stretch.from == first.stretch.from
+      and climb.stretch.to == last.stretch.to
+      and climb.height.units <= rise_from(first, last, direction)
+  }
+}
+
 pub spec fn Verdict.is_explained(self, course: Course, direction: Direction) -> Bool {
   decides_effort(@deciding.effort, @walk, course, direction)
     and decides_hazard(@deciding.footing, @walk.grades.footing, course, :footing, direction)
@@ -228,6 +255,9 @@ pub spec fn decides_effort(
   findings.size > 0
     and (every finding in findings { earns_effort(finding.stretch, grade, course, direction) })
     and lists_total(findings, walk, course)
+    and every hillside in course.way(direction).hillsides {
+      lists_climbs(findings, hillside, grade, course)
+    }
 }
 
 pub spec fn earns_effort(
@@ -245,6 +275,23 @@ pub spec fn lists_total(findings: [Finding], walk: Walk, course: Course) -> Bool
     == any finding in findings {
       finding.stretch == course.whole() and finding.causes.has(:total_effort)
     }
+}
+
+// Each climb that reaches the grade shares ground with a finding.
+pub spec fn lists_climbs(
+  findings: [Finding],
+  hillside: Hillside,
+  grade: Int,
+  course: Course,
+) -> Bool {
+  every last in 0..hillside.pitches.size, first in 0..=last {
+    (foot, top) = (hillside.pitches[first], hillside.pitches[last])
+    if reaches(height_from(foot, top), course.rubric.climbs.grades, grade) {
+      any finding in findings {
+        meets(finding.stretch, foot, top) and finding.causes.has(:sustained_climb)
+      }
+    }
+  }
 }
 
 pub spec fn reaches(millimeters: Int, scale: Scale<Meters>, grade: Int) -> Bool {

@@ -36,6 +36,8 @@ pub type Course {
   claim is_tiled(@sections.map(section => section.stretch), 0, @length)
   claim is_tiled(@legs.map(leg => leg.stretch), 0, @length)
   claim every leg in @legs { leg.has_its_own_gradient(@rubric) }
+  claim every hillside in @forward.hillsides { hillside.lies_on(@legs, :forward) }
+  claim every hillside in @backward.hillsides { hillside.lies_on(@legs, :backward) }
   claim @forward.is_rated(:forward, @sections, @legs, @patches)
   claim @backward.is_rated(:backward, @sections, @legs, @patches)
 

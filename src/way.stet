@@ -47,6 +47,10 @@ pub fn Way.new(
 ) -> Way {
   claim result.direction == direction and result.sections.size == sections.size
   claim every i in 0..sections.size { result.sections[i].placed == sections[i] }
+  claim if are_in_order(legs) {
+    every hillside in result.hillsides { hillside.lies_on(legs, direction) }
+  }
+
   claim if are_in_order(legs) { result.is_rated(direction, sections, legs, patches) }
 
   var sweep = Sweep(patches), rated = List<RatedSection>()
@@ -117,6 +121,10 @@ pub fn RatedSection.hardest(self, hazard: Hazard, walked: Stretch) -> Grade {
 
 // The height of the tallest climb that can be made from the ground in `walked`.
 pub fn Way.largest_climb(self, walked: Stretch) -> Amount {
+  claim every hillside in @hillsides { hillside.climbs_at_most(walked, result.units) }
+  claim result == 0
+    or any hillside in @hillsides { not hillside.climbs_at_most(walked, result.units - 1) }
+
   var largest: Amount = 0
   for hillside in @hillsides { largest = max(largest, hillside.largest_climb(walked)) }
   largest

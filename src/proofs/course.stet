@@ -56,6 +56,9 @@ pub proof fn longer_is_never_easier(
   way = course.way(direction)
   total_grows(way.effort, part, whole)
   total_grows(way.ascent, part, whole)
+  prove every hillside in way.hillsides, last in 0..hillside.pitches.size, first in 0..=last {
+    hillside.height_within(first, last, part) <= max(0, hillside.height_within(first, last, whole))
+  }
 }
 
 pub proof fn longer_trip_is_never_easier(course: Course, part: Stretch, whole: Stretch) {
