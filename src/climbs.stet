@@ -28,10 +28,6 @@ pub fn hillsides(legs: [Leg], direction: Direction, rules: ClimbRules) -> List<H
 
   var found = List<Hillside>(), pitches = List<Pitch>()
   for at, leg in legs {
-    invariant if are_in_order(legs) {
-      every hillside in found { hillside.lies_on(legs, direction) }
-    }
-
     invariant if are_in_order(legs) { are_on(pitches, legs[..at], direction) }
 
     if gradient(leg.ascent(direction), leg.stretch.length()) < rules.gradient { continue }
@@ -67,10 +63,6 @@ pub fn Hillside.largest_climb(self, walked: Stretch) -> Amount {
 
   var largest: Amount = 0, lowest_start: Meters? = none
   for at, pitch in @pitches {
-    invariant every last in 0..at, first in 0..=last {
-      @height_within(first, last, walked) <= largest.units
-    }
-
     invariant largest == 0 or any last in 0..at, first in 0..=last {
       @height_within(first, last, walked) == largest.units
     }
@@ -112,13 +104,7 @@ pub fn sustained_climbs(hillsides: [Hillside], rules: ClimbRules) -> List<Slope>
   }
 
   var sustained = List<Slope>()
-  for at, hillside in hillsides {
-    invariant every done in hillsides[..at] {
-      if done.is_in_order() { done.is_listed_in(sustained, rules) }
-    }
-
-    sustained.append(hillside.sustained_climbs(rules))
-  }
+  for hillside in hillsides { sustained.append(hillside.sustained_climbs(rules)) }
 
   sustained
 }
@@ -155,9 +141,6 @@ fn tallest_climbs(pitches: [Pitch]) -> List<(Int, Int)> {
   approaches = approaches_to(pitches)
   var climbs = List<(Int, Int)>(), end = pitches.size
   while end > 0 {
-    invariant 0 <= end <= pitches.size
-    invariant every (first, last) in climbs { 0 <= first <= last < pitches.size }
-
     // A climb that isn't matched yet has a top that's as high in the pitches that are left.
     invariant every last in 0..pitches.size, first in 0..=last {
       is_matched(first, last, climbs, pitches) or any top in first..min(end, last + 1) {

@@ -10,8 +10,9 @@ pub proof fn all_of_a_climb_counts(hillside: Hillside, first: Int, last: Int, wa
 
   claim hillside.height_within(first, last, walked) == height_from(foot, top)
 
+  // Both end pitches are walked in full.
   prove foot.gain_within(walked) == foot.leg.rise.units.abs()
-  prove top.gain_within(walked) == top.leg.rise.units.abs()
+    and top.gain_within(walked) == top.leg.rise.units.abs()
 }
 
 // One of `climbs` shares a pitch with the climb from `first` to `last`, and is at least as tall.

@@ -157,8 +157,6 @@ proof fn straight_spot_is_graded(
   require reaches_footing(corners[at], corners[at + 1], course.rubric, direction, grade)
   claim course.grade_at(spot, :footing, direction) >= grade
 
-  footing = course.legs[at].footing(direction)
-  prove max(footing.up, footing.down) >= grade by { cases grade }
   tiles_are_in_order(course.legs.map(each => each.stretch), 0, course.length)
   some_tile_covers(course.sections.map(each => each.stretch), 0, course.length, spot)
 }
