@@ -8,17 +8,11 @@ SPEC.md is a short brief, so these were decided without the editors.
   says where each one begins.
 - **Is a lone spike an error or a cliff?** If it's larger than the rubric's `noise`, it's taken as
   real, since calling a cliff an error is the worse mistake.
-- **May errors in the readings make footing look harder than it is?** They can, where the ground
-  bends. With readings 5 m apart and errors that use all of `noise`, most 5 km trails on rough
-  ground of up to 16% get footing 2, and a few get 3 or more. With errors of two thirds of `noise`,
-  few do. The alternative is to take `noise` off every slope's height, which would grade real slopes
-  easier.
-- **Is a millimeter exact enough for rule 2?** A point that's exactly on its slope changes nothing.
-  But one that had to be rounded can't be told from a bend that's within a millimeter or two of the
-  same line, and can tip a measurement that's on a threshold. A drop of 5 m in 10.001 m has footing
-  3, and 4 once a point is added a millimeter from its top. A cliff that's exactly as tall as
-  `noise` can go from 1 to 5. The alternative is to accept only whole millimeters, and refuse the
-  rest.
+- **Should the steepest part of a longer drop be graded by itself?** It is only if the readings can
+  tell it from errors on one steady slope, as README.md says. So 5 m in 10 m with a ledge has
+  footing 4, but 3 if a further step makes it 7.5 m in 18 m. The alternative is to grade any two
+  points that stand out. In a trial with errors of two thirds of `noise`, that gave a false footing
+  of 2 or more to about 40% of trails with no slope over 16%, and this rule gave it to about 1%.
 
 ## Rules that must always hold
 1. A short dangerous section is never averaged away by easy miles, with or without a ledge in it.
@@ -50,14 +44,15 @@ SPEC.md is a short brief, so these were decided without the editors.
 - A slope that's no taller than `noise` doesn't affect footing by itself. A short bench within steep
   ground is graded with that ground. Gentler ground at either end of a drop is part of it only if
   the drop wouldn't stand out without it, and never at an end of the route.
-- A climb doesn't carry on from the walk out to the walk back. Where a walk begins or ends partway up
-  a slope, its share of that slope's height is rounded up to the millimeter.
+- A climb doesn't carry on from the walk out to the walk back. Where a walk begins or ends partway
+  up a slope, its share of that slope's height is rounded up to the millimeter.
 - Where tags overlap, the largest `extra_effort` counts. The same goes for conditions, and those two
   percentages are added.
 - A condition raises even easy ground, and no grade goes above 5. Only the chosen season's
   conditions are checked against the rubric and the route.
 - A section has to list its `tags`, even if there are none. Unknown names in a file are refused.
 - A call that asks for the grades of ground beyond the route's end panics.
-- A grade of 1 has no deciding stretch. Any other lists every stretch that reaches it.
+- A grade of 1 has no deciding stretch. Any other lists every stretch that reaches it. Of the
+  climbs, that means those in the list of sustained climbs.
 - A walker has to state all three grades. A turnaround may be right at the edge of ground that's too
   hard, or at distance 0, and it isn't moved to a landmark.

@@ -55,7 +55,7 @@ all trails. Each list of four numbers says where grades 2, 3, 4 and 5 begin.
 
 | Entry | Meaning |
 |-|-|
-| `noise` | How far apart two readings of one elevation can be. See [Which bumps are filtered out](#which-bumps-are-filtered-out). |
+| `noise` | How far apart two readings of one elevation can be. See [Which bumps are filtered out](#which-bumps-are-filtered-out) and [Choosing `noise`](#choosing-noise). |
 | `effort` | A walk's effort in flat meters is its length, plus `per_meter_up` for each meter gained and `per_meter_down` for each meter lost. `grades` goes by that total. |
 | `climbs` | A climb is ground of at least `gradient`, and `rest` meters of gentler ground end it. `grades` goes by its height. See [Climbs](#climbs). |
 | `slopes` | The footing grade of a gradient, going `up` and going `down`. A descent of grade 2 or more is *awkward*. |
@@ -75,9 +75,9 @@ than it begins, on the filtered profile. A break that gains height adds nothing.
 A walk's largest climb is the tallest that can be made from the ground that it covers. So a walker
 who turns back in a dip is graded on all of the climb out of it.
 
-The list of sustained climbs has the tallest, or the shorter stretch if two overlap and tie, and then
-those that are found in the same way in the ground on either side. It keeps those that reach grade 2,
-in the route's order.
+The list of sustained climbs has the tallest, or the shorter stretch if two overlap and tie, and
+then those that are found in the same way in the ground on either side. It keeps those that reach
+grade 2, in the route's order.
 
 ## Which bumps are filtered out
 
@@ -88,15 +88,47 @@ ascent is never more than that of the points.
   all of its height counts toward the ascent.
 - **A steep step is kept if it stands out from the ground beside it.** Away from the route's
   ends, it does if it's over a fifth taller than `noise`, on top of what the slope on either side
-  would gain in its length. A lower one can be blended into that slope.
-- **So is a drop or a rise that ledges break.** It's measured from its top to its foot, and all of it
-  has the footing of that gradient. The limit is where errors on one steady slope could give the
+  would gain in its length.
+- **So is a drop or a rise that ledges break.** It's measured from its top to its foot, and all of
+  it has the footing of that gradient. The limit is where errors on one steady slope could give the
   same readings: if the ground right beside it is, on average, as steep as the drop is with `noise`
   taken off its height, the two can be graded as one slope. With `noise` at 3, a drop of 5 m in 10 m
   is surely 20%. So another step of 2.5 m that ends within 12.5 m of it is averaged with it.
 - **A bump of up to `noise` is filtered out** of level ground or a steady slope. One can survive
   near a bend in the ground or an end of the route. So errors of up to half of `noise`, either way,
   can change the ascent by about `noise` for each bend and end, however many points there are.
+
+## Choosing `noise`
+
+Where the ground bends, errors in the readings can make footing look harder than it is. That's
+allowed, since hiding a real drop is the worse mistake. To make it rare, **set `noise` to twice the
+most that two readings of one spot differ by,** or three times on very uneven ground.
+
+In a trial, 5 km trails with no slope over 16% were read every 5 m, with errors of up to 1.5 m
+either way. All should have had footing 1, and of a thousand, this share got more:
+
+| The slope changes every | `noise` 3 | 4.5 | 6 | 9 |
+|-|-:|-:|-:|-:|
+| 50 to 400 m | 34% | 4% | 2% | 0.5% |
+| 20 to 100 m | 100% | 75% | 33% | 3% |
+
+A larger `noise` hides more real ground. Hills up to that height can be left out of the ascent and
+the effort, and steps a little taller can be left out of the footing. At 6, that's a drop of 7 m, so
+tag the sections that have such steps.
+
+## Limits
+
+- **A step under about 1.2 times `noise` may be blended away** into the slope beside it.
+- **Points are rounded to the millimeter,** and aren't refused for having more places. An added
+  point that had to be rounded can't be told from a slight bend, and can tip a measurement that's on
+  a threshold. Between level paths, a drop of 5 m in 10.001 m has footing 3, and 4 once a point is
+  added a millimeter from its top. A cliff that's exactly as tall as `noise` can go from 1 to 5.
+- **Two cases take quadratic time.** Filtering does at worst in the number of points on one
+  hillside: a perfectly regular sawtooth of 320,000 points takes half a minute. Rating does in the
+  number of conditions that cover one spot.
+
+A million noisy points along 5,000 km of hills take about half a second. If most of them are bends
+that the filter keeps, they take several seconds.
 
 ## What's proved
 
@@ -138,21 +170,18 @@ These hold for every input on which the library returns an answer.
 - Which bumps are filtered out. The ascent is compared with a plain way of finding the hills, and
   with the true ascent of ground that's measured with random errors.
 - That a low steep step keeps its footing between easy miles, with or without ledges in it, and that
-  errors on a steady slope don't make one.
+  errors on a steady slope don't make one. Nor do they often on bending ground, with `noise` at
+  twice their spread.
 - That a slope with exact readings is graded no harder than it should be, where climbs begin and
   end, what their breaks take off, the climbs of a walk that covers part of the route, and the sums
   for effort and ascent. The grades and turnarounds are compared with a plain model that walks a
   meter at a time, on any ground with `noise` at 0, and otherwise on hills that are taller than
   `noise`.
 - That added points change nothing when they're rounded to the millimeter. That can be false for a
-  point that's very near a bend, as NOTES.md says.
+  point that's very near a bend, as [Limits](#limits) says.
 - That a trail gets the same grades when it's measured from its other end.
 - The causes that a deciding stretch names, which sustained climbs and awkward descents are listed,
   and which limits are said to stop a walker.
 - That a valid trail is accepted, reading files and options, and writing the grades as text or JSON.
 
 That the filtered points are in order, and that no arithmetic overflows, are checked at run time.
-
-A million noisy points along 5,000 km of hills take under a second. Filtering is quadratic at worst
-in the number of points on one hillside: a perfectly regular sawtooth of 320,000 points takes half a
-minute. Rating is quadratic in the number of conditions that cover one spot.

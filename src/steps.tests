@@ -147,6 +147,31 @@ test "nor do the largest errors, in any pattern that repeats" (
   expect footing_over(points, 3, each(Direction.all)) == 1
 }
 
+// 5 km of slopes of up to 16% that change every 50 to 400 m, with readings that are off by up to
+// 1.5 m.
+fn bending_trail(edit rng: random.Rng) -> List<Point> {
+  var ground = points_at([(0, 1000)])
+  while ground.size <= 1000 {
+    rise = rng.below(1601) - 800
+    for _ in 0..10 + rng.below(71) { add_slope(edit ground, 5, rise) }
+  }
+
+  ground[..=1000].map(point => Point {
+    ..point,
+    elevation: point.elevation + Meters.units(rng.below(3001) - 1500),
+  })
+}
+
+test "with the noise that README.md advises, errors on bending ground seldom make a step" {
+  var rng = random.new(1), too_hard = 0
+  for _ in 0..500 {
+    course = course_over(bending_trail(edit rng), 6)
+    if course.round_trip(course.whole()).grades.footing > 1 { too_hard += 1 }
+  }
+
+  expect too_hard <= 15  // README.md says about 2%.
+}
+
 // Each awkward descent's ends and grade, where some ground lies between paths that slope by 0.1%.
 fn descents_between_paths(ground: [(Distance, Elevation)]) -> List<(Meters, Meters, Int)> {
   (first, last) = (ground[0], ground[ground.size - 1])
