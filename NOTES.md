@@ -2,8 +2,10 @@
 
 ## Open questions
 SPEC.md is a short brief, so these were decided without the editors.
-- **What's a point?** A distance along the trail and an elevation, in meters. Turning a GPS track's
-  latitudes and longitudes into distances is left to the caller.
+- **Is a waypoint that's listed twice passed twice?** Yes. Waypoints that share a name pool their
+  passes, even two at one distance, so the name is refused and the editor writes the distance.
+- **Should a walker who can go all the way, or shouldn't set out, be told a landmark?** The text has
+  that line only after "Turn back after". The JSON and the library always have it on a track.
 - **How many grades are there?** Five for each of effort, footing and exposure. The editors' rubric
   says where each one begins.
 - **Is a lone spike an error or a cliff?** If it's larger than the rubric's `noise`, it's taken as
@@ -27,13 +29,17 @@ SPEC.md is a short brief, so these were decided without the editors.
 10. Errors within half of `noise` on a steady slope never make a step.
 11. A climb is never taller than its top is above its foot.
 12. Walking farther never lowers a grade.
+13. A track gets exactly the grades and the turnaround distance of the same trail written out as
+    points and lengths.
+14. A name never places a section or a condition unless the track passes that place exactly once.
+15. A landmark is never beyond my turnaround, so I never walk past my limits to find it.
 
 ## Other rules
 - A route is at most 50,000 km long, with elevations from -1,000 to 10,000 m. That refuses the
   -9999 that maps use for a missing reading. Its points rise and fall by at most a million km in
   all. A rubric's effort factors are at most 1,000, and its extra effort at most 10,000%.
-- A file's points are rounded to the millimeter. Any other number with more than three decimal
-  places is refused.
+- A file's points, and a track's elevations, are rounded to the millimeter. Any other number in a
+  trail or a rubric is refused if it has more than three decimal places.
 - An added point that's off its slope by more than a millimeter's rounding is a new measurement.
   It's filtered as noise, but can tip a grade that's close to a threshold.
 - Of several readings at one distance, only the first and the last count. They become their mean,
@@ -56,3 +62,15 @@ SPEC.md is a short brief, so these were decided without the editors.
   climbs, that means those in the list of sustained climbs.
 - A walker has to state all three grades. A turnaround may be right at the edge of ground that's too
   hard, or at distance 0, and it isn't moved to a landmark.
+- A latitude is from -90 to 90, and a longitude from -180 to 180. Every waypoint needs both, even
+  one that has no name or isn't used. A waypoint's `ele` isn't read. A point with two `ele`s is
+  refused, and so is a waypoint with two `name`s. Messages count points and waypoints from 1.
+- A GPX element counts only in its own place and in the root's namespace, so routes and extensions
+  are skipped. A `trkpt` that's directly in the `trk` counts too.
+- A waypoint's name loses the white space around it, and a blank one names no place. Names are then
+  compared exactly.
+- Two spots of a pass tie if they're equally near the place to within a micrometer. The first is the
+  one nearer the route's start, whichever end a walker sets out from.
+- A trail that lists `points`, even none, is refused with a track.
+- On a track, text in a `from` or a `to` is always a name, since devices name waypoints "001" and so
+  on. Without one, a condition's number may be in quotes, and any other name is unknown.
