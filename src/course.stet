@@ -12,7 +12,7 @@ import ./sections { Placed, Section, SectionError, end_of, is_laid_out, place }
 import ./slopes { Leg, is_graded, join_up, legs_of, profile_of }
 import ./steep { Steep, ends_at_points, is_surely_steep, misses_nothing }
 import ./stretch { Direction, Stretch, is_tiled, some_tile_covers, tiles_are_in_order }
-import ./units { Distance, Meters }
+import ./units { Distance, Height, Meters }
 import ./way { Piece, Way }
 
 // What an editor supplies about one trail.
@@ -21,6 +21,12 @@ pub data Trail {
   points: List<Point>,
   sections: List<Section>,
   seasons: Seasons = Map(),
+  noise: Height? = none,  // Devices differ, so this replaces the rubric's.
+}
+
+// The rubric as it applies to this trail.
+pub fn Trail.rules(self, rubric: Rubric) -> Rubric {
+  Rubric { ..rubric, noise: @noise else rubric.noise }
 }
 
 // A trail that has been checked, filtered and rated in both directions.
@@ -44,7 +50,8 @@ pub type Course {
 // With no season, the trail is rated in fair conditions.
 pub fn Course.new(trail: Trail, rubric: Rubric, season: Str? = none) -> Course
     fails ProfileError | SectionError | SeasonError {
-  Course.along(profile_of(trail.points, rubric), trail.sections, trail.seasons, rubric, season)
+  rules = trail.rules(rubric)
+  Course.along(profile_of(trail.points, rules), trail.sections, trail.seasons, rules, season)
 }
 
 // This is given no points, so they can affect a grade only through their profile.
@@ -196,16 +203,18 @@ pub spec fn is_steep_between(
 ) -> Bool {
   if not (2 <= grade <= 5) { return false }
   (up, down) = (rubric.slopes.up[grade - 2], rubric.slopes.down[grade - 2])
-  shape_of(trail.points, rubric.noise, rubric.slopes.up + rubric.slopes.down) returns shape
+  noise = trail.noise else rubric.noise
+  shape_of(trail.points, noise, rubric.slopes.up + rubric.slopes.down) returns shape
     and shape.has(first)
     and shape.has(last)
-    and (is_surely_steep(first, last, rubric.noise, up, direction)
-      or is_surely_steep(first, last, rubric.noise, down, direction.opposite()))
+    and (is_surely_steep(first, last, noise, up, direction)
+      or is_surely_steep(first, last, noise, down, direction.opposite()))
 }
 
 // None of the trail's points lies between these two.
 pub spec fn are_neighbors(trail: Trail, rubric: Rubric, first: Point, last: Point) -> Bool {
-  shape_of(trail.points, rubric.noise, rubric.slopes.up + rubric.slopes.down) returns shape
+  noise = trail.noise else rubric.noise
+  shape_of(trail.points, noise, rubric.slopes.up + rubric.slopes.down) returns shape
     and every point in shape { not (first.distance < point.distance < last.distance) }
 }
 

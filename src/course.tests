@@ -153,3 +153,13 @@ test "each meter has the effort of its worst condition, in whatever order they'r
 
   expect winter_walk(conditions).flat_meters == Meters(expected)
 }
+
+test "a trail's own noise replaces the rubric's, whether it's less or more" {
+  low_step = trail_of([(0, 500), (2000, 500), (2004, 497.5), (3000, 497.5)], [(3000, "")])
+  expect both_ways(low_step, :footing) == (1, 1)
+  expect both_ways(Trail { ..low_step, noise: each(0, 1) }, :footing) == (4, 3)
+
+  pause = trail_of([(0, 500), (100, 500), (100, 510), (200, 510)], [(200, "")])
+  expect Course(pause, example_rubric()) fails :vertical(100)
+  expect both_ways(Trail { ..pause, noise: 12 }, :footing) == (1, 1)
+}

@@ -4,7 +4,7 @@ import ./course { Trail }
 import ./points { Point }
 import ./seasons { Seasons }
 import ./sections { Section }
-import ./units { Distance, Elevation, Meters }
+import ./units { Distance, Elevation, Height, Meters }
 
 // Mapping tools write more digits than they measure, so a point is read as two floats, and rounded.
 data TrailFile {
@@ -12,9 +12,10 @@ data TrailFile {
   points: List<(F64, F64)>,
   sections: List<Section>,
   seasons: Seasons = Map(),
+  noise: Height?,
 }
 
-TrailFile is Json
+TrailFile is Json { null_is_none = false }
 
 pub data PointOutOfRange { index: Int }
 
@@ -26,13 +27,14 @@ PointOutOfRange is Shown {
 
 // A misspelled name is refused, since skipping it could make a trail look easier than it is.
 pub fn read_trail(source: [u8]) -> Trail fails json.Error | PointOutOfRange {
-  TrailFile { name, points: pairs, sections, seasons } = json.decode_strict<TrailFile>(source)
+  TrailFile { name, points: pairs, sections, seasons, noise } =
+    json.decode_strict<TrailFile>(source)
   var points = List<Point>()
   for index, (distance, elevation) in pairs {
     points.push(rounded_point(distance, elevation) else fail PointOutOfRange { index })
   }
 
-  Trail { name, points, sections, seasons }
+  Trail { name, points, sections, seasons, noise }
 }
 
 fn rounded_point(distance: F64, elevation: F64) -> Point? {

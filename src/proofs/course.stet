@@ -38,7 +38,7 @@ pub proof fn added_point_keeps_course(
     at,
     denser.points[at],
     denser.points,
-    rubric.noise,
+    trail.noise else rubric.noise,
     gradients,
   )
 }

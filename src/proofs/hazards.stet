@@ -74,15 +74,16 @@ pub proof fn steep_ground_is_never_averaged_away(
   }
 
   if Course.new(trail, rubric, season) returns course and walked.to <= course.length {
-    profile = profile_of(trail.points, rubric)
-    shape = shape_of(trail.points, rubric.noise, rubric.slopes.up + rubric.slopes.down)
+    noise = trail.noise else rubric.noise
+    profile = profile_of(trail.points, trail.rules(rubric))
+    shape = shape_of(trail.points, noise, rubric.slopes.up + rubric.slopes.down)
     (up, down) = (rubric.slopes.up[grade - 2], rubric.slopes.down[grade - 2])
-    is_climb = is_surely_steep(first, last, rubric.noise, up, direction)
+    is_climb = is_surely_steep(first, last, noise, up, direction)
     gradient = if is_climb { up } else { down }
     uphill = if is_climb { direction } else { direction.opposite() }
     prove (rubric.slopes.up + rubric.slopes.down)[if is_climb { grade - 2 } else { grade + 2 }]
       == gradient
-    prove misses_nothing(profile.steep, shape, rubric.noise, gradient, uphill)
+    prove misses_nothing(profile.steep, shape, noise, gradient, uphill)
     farther_along(shape)
     prove last.distance <= course.length
     if profile.steep.first_where(
@@ -122,22 +123,22 @@ pub proof fn straight_ground_has_its_footing(
   spot: Meters,
 ) {
   require walked.covers(spot)
-  claim if profile_of(trail.points, rubric) returns profile
+  claim if profile_of(trail.points, trail.rules(rubric)) returns profile
       and Course.new(trail, rubric, season) returns course {
     corners = profile.corners
     if walked.to <= course.length
         and 0 <= at < corners.size - 1
         and corners[at].distance <= spot < corners[at + 1].distance
-        and reaches_footing(corners[at], corners[at + 1], rubric, direction, grade) {
+        and reaches_footing(corners[at], corners[at + 1], trail.rules(rubric), direction, grade) {
       course.one_way(walked, direction).grades.footing >= grade
     }
   }
 
   if Course.new(trail, rubric, season) returns course and walked.to <= course.length {
-    corners = profile_of(trail.points, rubric).corners
+    corners = profile_of(trail.points, trail.rules(rubric)).corners
     if 0 <= at < corners.size - 1
         and corners[at].distance <= spot < corners[at + 1].distance
-        and reaches_footing(corners[at], corners[at + 1], rubric, direction, grade) {
+        and reaches_footing(corners[at], corners[at + 1], trail.rules(rubric), direction, grade) {
       straight_spot_is_graded(course, corners, at, direction, grade, spot)
       no_spot_is_averaged_away(course, walked, direction, :footing, spot)
     }
