@@ -8,7 +8,7 @@ import ./points { Point, farther_along, is_on_slope }
 import ./profile { Profile, ProfileError, added_point_keeps_profile, shape_of }
 import ./rubric { Rubric, SlopeRules }
 import ./seasons { Condition, Patch, SeasonError, Seasons, are_placed, patches_at, patches_in }
-import ./sections { Placed, Section, SectionError, end_of, is_laid_out, place }
+import ./sections { Placed, Section, SectionError, end_of, is_laid_out, place, reach }
 import ./slopes { Leg, is_graded, join_up, legs_of, profile_of }
 import ./steep { Steep, ends_at_points, is_surely_steep, misses_nothing }
 import ./stretch { Direction, Stretch, is_tiled, some_tile_covers, tiles_are_in_order }
@@ -256,11 +256,11 @@ pub spec fn is_no_harder(a: Walk, b: Walk) -> Bool {
 
 // In both directions, the course has these sections, and they cover its length exactly.
 internal spec fn Course.has_sections(self, sections: [Section], rubric: Rubric) -> Bool {
-  sections.sum(section => section.length) == @length
-    and is_laid_out(@sections, sections, rubric.tags)
+  reach(sections, sections.size, @length) == @length
+    and is_laid_out(@sections, sections, @length, rubric.tags)
     and every direction: Direction {
       placed = @way(direction).sections.map(section => section.placed)
-      is_laid_out(placed, sections, rubric.tags) and end_of(placed) == @length
+      is_laid_out(placed, sections, @length, rubric.tags) and end_of(placed) == @length
     }
 }
 

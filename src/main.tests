@@ -399,3 +399,61 @@ test "a walker who turns back in a dip is graded on all of the climb out of it" 
       """
   })
 }
+
+test "a surveyed trail gives its own noise, and says where its sections end" with scenarios {
+  with_tool(() => {
+    write_file(
+      "surveyed",
+      """
+        \{"name": "Surveyed walk", "noise": 1,
+          "points": [[0, 500], [2000, 500], [2004, 497.5], [3000, 497.5]], "sections": [
+          \{"name": "Meadow", "to": 1500, "tags": ["path"]},
+          \{"name": "Bank", "length": 600, "tags": ["roots"]},
+          \{"name": "Shore", "tags": ["path"]}]}
+        """,
+    )
+    expect run_command("grade rubric surveyed").stdout == """
+      Surveyed walk: 3000 m, in fair conditions
+
+      Forward: 0 m of ascent, as tiring as 3005 m on the flat
+        effort 1, easy
+        footing 4, hard
+          2000 m to 2004 m (Bank): awkward descent
+        exposure 1, easy
+        awkward descents
+          2000 m to 2004 m: 2 m at 62%, grade 4
+
+      Backward: 2 m of ascent, as tiring as 3020 m on the flat
+        effort 1, easy
+        footing 3, demanding
+          2000 m to 2004 m (Bank): steep climb
+        exposure 1, easy
+
+      There and back: 2 m of ascent, as tiring as 6025 m on the flat
+        effort 1, easy
+        footing 4, hard
+        exposure 1, easy
+
+      Sections, forward / backward
+        name      from  length  footing  exposure
+        Meadow     0 m  1500 m    1 / 1     1 / 1
+        Bank    1500 m   600 m    4 / 3     1 / 1
+        Shore   2100 m   900 m    1 / 1     1 / 1
+
+      """
+  })
+}
+
+test "mistakes in where a section ends are explained" with scenarios {
+  with_tool(() => {
+    expect grade_edited(`"length": 40`, `"length": 40, "to": 4640`)
+      == refusal(`in the trail: section "Raven's Step" can't have both a length and a to`)
+    expect grade_edited(`"length": 40, `, "") == refusal(
+      `in the trail: section "Raven's Step" needs a length or a to, since it isn't the last`
+    )
+    expect grade_edited(`"length": 40`, `"to": 40`) == refusal(
+      `in the trail: section "Raven's Step" has to end after it begins, but runs from 4600 m to 40 m`
+    )
+    expect grade_edited("760", "null").exit_code == 1
+  })
+}
