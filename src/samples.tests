@@ -3,6 +3,8 @@ import ./course { Course, Trail }
 import ./points { Point }
 import ./rubric { Rubric }
 import ./sections { Length, Section }
+import ./sphere { Coordinates }
+import ./track { Fix }
 import ./units { Distance, Elevation, Height, Meters }
 
 const rubric_json: [u8] = embed "../examples/rubric.json"
@@ -86,4 +88,9 @@ pub fn subdivided(points: [Point], parts: Int) -> List<Point> {
 pub fn mirrored(points: [Point]) -> List<Point> {
   length = points[points.size - 1].distance
   points.reversed().map(point => Point { ..point, distance: length - point.distance })
+}
+
+// Level readings, at each latitude and longitude.
+pub fn fixes_at(spots: [(F64, F64)]) -> List<Fix> {
+  spots.map(((lat, lon)) => Fix { coordinates: Coordinates { lat, lon }, elevation: 500 })
 }
