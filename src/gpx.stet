@@ -1,0 +1,122 @@
+// Reads a track from a GPX file.
+import charset
+import scan
+import xml
+import ./sphere { Coordinates, Latitude, Longitude }
+import ./track { Fix, Track, TrackTooLong }
+import ./units { Elevation, Meters }
+
+pub type GpxError =
+  | broken(reason: Text)
+  | no_track
+  | several_tracks
+  | bad_point(number: Int, line: Int, needed: Value)  // The number counts from 1.
+
+pub table Value | description: Str {
+  lat           | "a lat of -90 to 90"
+  lon           | "a lon of -180 to 180"
+  ele           | "one ele, of -1,000 to 10,000 m"
+}
+
+GpxError is Shown {
+  fn text(self) -> Text {
+    match self {
+      :broken(reason) => "the XML is broken: {reason}"
+      :no_track => "the file has no trk"
+      :several_tracks => "the file has more than one trk"
+      :bad_point(number, line, needed) =>
+        "point {number}, on line {line}, needs {needed.description}"
+    }
+  }
+}
+
+pub fn read_track(source: [u8]) -> Track fails GpxError | TrackTooLong {
+  text = decoded(source) catch e { fail GpxError.broken("{e}") }
+  fixes = read_gpx(text) catch xml.ParseError(e) { fail GpxError.broken("{e}") }
+  Track(fixes)
+}
+
+fn decoded(source: [u8]) -> Text {
+  is_utf16 = source.starts_with([0xff, 0xfe]) or source.starts_with([0xfe, 0xff])
+  encoding: Text = if is_utf16 { "utf-16" } else { charset.xml_encoding(source) else "utf-8" }
+  charset.decode_strict(source, encoding)
+}
+
+type Gpx { text: Str, reader: xml.Reader, namespace: Text }
+
+// Moves to the next child of the element at `depth`. One in another namespace is a device's
+// extension, whatever its name.
+fn Gpx.next_child(edit self, depth: Int) -> Bool {
+  while @reader.next_child(depth) {
+    if @reader.uri == @namespace { return true }
+  }
+
+  false
+}
+
+fn read_gpx(text: Str) -> List<Fix> {
+  var reader = xml.new_reader(text, xml.Limits {})
+  if not reader.next_child(0) { fail GpxError.no_track }
+
+  namespace = Text(reader.uri)
+  var gpx = Gpx { text, reader, namespace }, fixes = List<Fix>(), tracks = 0
+  while gpx.next_child(1) {
+    if gpx.reader.local_name == "trk" {
+      tracks += 1
+      if tracks > 1 { fail GpxError.several_tracks }
+      gpx.read_points(edit fixes)
+    }
+  }
+
+  _ = gpx.next_child(0)  // This fails if anything is broken after the root.
+  if tracks == 0 { fail GpxError.no_track }
+  fixes
+}
+
+// Reads a `trk` or a `trkseg`. A point that's outside any segment is kept, since skipping it could
+// hide a drop.
+fn Gpx.read_points(edit self, edit fixes: List<Fix>) {
+  depth = @reader.depth()
+  while @next_child(depth) {
+    if @reader.local_name == "trkseg" {
+      @read_points(edit fixes)
+    } else if @reader.local_name == "trkpt" {
+      offset = @reader.tag_offset()
+      fix = @read_fix() catch Value(needed) {
+        fail GpxError.bad_point(fixes.size + 1, scan.position(@text, offset).line, needed)
+      }
+
+      fixes.push(fix)
+    }
+  }
+}
+
+fn Gpx.read_fix(edit self) -> Fix {
+  coordinates = @coordinates()
+  [ele] = @texts_of("ele") else fail Value.ele
+  Fix { coordinates, elevation: elevation_in(ele) else fail Value.ele }
+}
+
+fn elevation_in(text: Str) -> Elevation? {
+  Elevation.of(try Meters.from_float(try text.to_float(), :half_even))
+}
+
+fn Gpx.coordinates(self) -> Coordinates {
+  Coordinates {
+    lat: Latitude.of(@number("lat") else fail Value.lat) else fail Value.lat,
+    lon: Longitude.of(@number("lon") else fail Value.lon) else fail Value.lon,
+  }
+}
+
+fn Gpx.number(self, attribute: Str) -> F64? { (try @reader.attribute(attribute)).trim().to_float() }
+
+// Reads the rest of an element, and returns the text of each child that has this name.
+fn Gpx.texts_of(edit self, name: Str) -> List<Text> {
+  depth = @reader.depth()
+  var texts = List<Text>()
+  while @next_child(depth) {
+    if @reader.local_name == name { texts.push(@reader.inner_text().trim()) }
+  }
+
+  texts
+}
