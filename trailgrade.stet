@@ -5,6 +5,7 @@ pub module
 import json
 import ./src/assessment
 import ./src/course as courses
+import ./src/gpx
 import ./src/grades
 import ./src/ground
 import ./src/points
@@ -14,6 +15,7 @@ import ./src/seasons
 import ./src/sections
 import ./src/slopes
 import ./src/stretch
+import ./src/track as tracks
 import ./src/trail_file
 import ./src/turnaround
 import ./src/units
@@ -31,14 +33,19 @@ pub fn farthest_turnaround(
   turnaround.farthest_turnaround(course, limits, direction)
 }
 
-// Reads a trail from JSON.
-pub fn read_trail(source: [u8]) -> Trail fails json.Error | PointOutOfRange {
-  trail_file.read_trail(source)
+// Reads a trail from JSON. One that has no `points` needs a track.
+pub fn read_trail(source: [u8], take track: Track? = none) -> Trail
+    fails json.Error | PointOutOfRange | SourceError {
+  trail_file.read_trail(source, track)
 }
+
+// Reads a track from GPX.
+pub fn read_track(source: [u8]) -> Track fails GpxError | TrackTooLong { gpx.read_track(source) }
 
 // A trail.
 pub type Trail = courses.Trail
 pub type Point = points.Point
+pub type Track = tracks.Track
 pub type Section = sections.Section
 pub type Length = sections.Length
 pub type Seasons = seasons.Seasons
@@ -61,6 +68,10 @@ pub type Scale<D: Decimal> = grades.Scale<D>
 // A trail that's ready to be graded, and the reasons that one can be refused.
 pub type Course = courses.Course
 pub type PointOutOfRange = trail_file.PointOutOfRange
+pub type GpxError = gpx.GpxError
+pub type GpxValue = gpx.Value
+pub type TrackTooLong = tracks.TrackTooLong
+pub type SourceError = courses.SourceError
 pub type ProfileError = profile.ProfileError
 pub type SectionError = sections.SectionError
 pub type SeasonError = seasons.SeasonError

@@ -12,20 +12,38 @@ import ./sections { Placed, Section, SectionError, end_of, is_laid_out, place, r
 import ./slopes { Leg, is_graded, join_up, legs_of, profile_of }
 import ./steep { Steep, ends_at_points, is_surely_steep, misses_nothing }
 import ./stretch { Direction, Stretch, is_tiled, some_tile_covers, tiles_are_in_order }
+import ./track { Track }
 import ./units { Distance, Height, Meters }
 import ./way { Piece, Way }
 
-// What an editor supplies about one trail.
+// What an editor supplies about one trail. It has either points or a track.
 pub data Trail {
   name: Text,
-  points: List<Point>,
+  points: List<Point> = [],
+  track: Track? = none,
   sections: List<Section>,
   seasons: Seasons = Map(),
   noise: Height? = none,  // Devices differ, so this replaces the rubric's.
 }
 
+pub type SourceError = no_points | points_and_track
+
+SourceError is Shown {
+  fn text(self) -> Text {
+    match self {
+      :no_points => "a trail needs either points or a track"
+      :points_and_track => "a trail can't have both points and a track"
+    }
+  }
+}
+
+// The trail's own points, or its track's.
+internal fn Trail.measured(self) -> [Point] {
+  if @track is some(track) { track.points } else { @points }
+}
+
 // The rubric as it applies to this trail.
-pub fn Trail.rules(self, rubric: Rubric) -> Rubric {
+internal fn Trail.rules(self, rubric: Rubric) -> Rubric {
   Rubric { ..rubric, noise: @noise else rubric.noise }
 }
 
@@ -49,9 +67,11 @@ pub type Course {
 
 // With no season, the trail is rated in fair conditions.
 pub fn Course.new(trail: Trail, rubric: Rubric, season: Str? = none) -> Course
-    fails ProfileError | SectionError | SeasonError {
+    fails SourceError | ProfileError | SectionError | SeasonError {
+  if trail.track is not none and not trail.points.is_empty() { fail SourceError.points_and_track }
+
   rules = trail.rules(rubric)
-  Course.along(profile_of(trail.points, rules), trail.sections, trail.seasons, rules, season)
+  Course.along(profile_of(trail.measured(), rules), trail.sections, trail.seasons, rules, season)
 }
 
 // This is given no points, so they can affect a grade only through their profile.
@@ -204,7 +224,7 @@ pub spec fn is_steep_between(
   if not (2 <= grade <= 5) { return false }
   (up, down) = (rubric.slopes.up[grade - 2], rubric.slopes.down[grade - 2])
   noise = trail.noise else rubric.noise
-  shape_of(trail.points, noise, rubric.slopes.up + rubric.slopes.down) returns shape
+  shape_of(trail.measured(), noise, rubric.slopes.up + rubric.slopes.down) returns shape
     and shape.has(first)
     and shape.has(last)
     and (is_surely_steep(first, last, noise, up, direction)
@@ -214,7 +234,7 @@ pub spec fn is_steep_between(
 // None of the trail's points lies between these two.
 pub spec fn are_neighbors(trail: Trail, rubric: Rubric, first: Point, last: Point) -> Bool {
   noise = trail.noise else rubric.noise
-  shape_of(trail.points, noise, rubric.slopes.up + rubric.slopes.down) returns shape
+  shape_of(trail.measured(), noise, rubric.slopes.up + rubric.slopes.down) returns shape
     and every point in shape { not (first.distance < point.distance < last.distance) }
 }
 

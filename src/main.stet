@@ -5,17 +5,21 @@ import json
 import system
 import ./assessment { assess }
 import ./course { Course, Trail, added_point_keeps_course, has_added_point }
+import ./gpx { read_track }
 import ./grades { Grade, Grades }
+import ./profile { ProfileError }
 import ./report
 import ./rubric { Rubric }
 import ./stretch { Direction }
+import ./track { Track }
 import ./trail_file { read_trail }
 import ./turnaround { Allowance, Limits, farthest_turnaround }
 
 // Grades a hike for effort, footing and exposure.
 data Options {
-  season: Text?,  // apply one of the trail's seasons
-  json: Bool,     // print JSON
+  season: Text?,     // apply one of the trail's seasons
+  track: cli.File?,  // take the trail's points from a GPX file
+  json: Bool,        // print JSON
   command: Command,
 }
 
@@ -33,7 +37,10 @@ data Walker {
   from_end: Bool,        // set out from the route's end
 }
 
-Options is cli.Cli { season as "--season NAME", command as "COMMAND" }
+Options is cli.Cli {
+  season as "--season NAME", track as "--track FILE", command as "COMMAND"
+}
+
 Walker is cli.Cli
 
 fn Walker.limits(self) -> Limits {
@@ -62,8 +69,17 @@ fn output_of(options: Options) -> Text {
   }
 
   trail_json = read_file(trail_file)
-  answer(read_trail(trail_json), rubric, options) catch e {
-    fail Failure { exit_code: invalid_input, message: "in the trail: {e}" }
+  track = options.track.map(file => track_in(file))
+  answer(read_trail(trail_json, track), rubric, options) catch e {
+    source = if e is ProfileError(_) and options.track is not none { "track" } else { "trail" }
+    fail Failure { exit_code: invalid_input, message: "in the {source}: {e}" }
+  }
+}
+
+fn track_in(file: cli.File) -> Track {
+  gpx = read_file(file)
+  read_track(gpx) catch e {
+    fail Failure { exit_code: invalid_input, message: "in the track: {e}" }
   }
 }
 

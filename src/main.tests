@@ -457,3 +457,83 @@ test "mistakes in where a section ends are explained" with scenarios {
     expect grade_edited("760", "null").exit_code == 1
   })
 }
+
+const spur_gpx: Str = embed "../examples/raven-spur.gpx"
+
+// Writes the file "walk.gpx". Each waypoint is "LAT LON NAME", and each point is "LAT LON ELE".
+fn write_track(waypoints: [Str], points: [Str]) {
+  var gpx = "<gpx xmlns='http://www.topografix.com/GPX/1/1'>\n"
+  for waypoint in waypoints { gpx += element_of("wpt", "name", waypoint) }
+  gpx += "<trk><trkseg>\n"
+  for point in points { gpx += element_of("trkpt", "ele", point) }
+  write_file("walk.gpx", gpx + "</trkseg></trk></gpx>\n")
+}
+
+fn element_of(name: Str, child: Str, values: Str) -> Text {
+  words = values.words().list()
+  inner = if words.size > 2 { "<{child}>{words[2..].join(" ")}</{child}>" } else { "" }
+  "<{name} lat='{words[0]}' lon='{words[1]}'>{inner}</{name}>\n"
+}
+
+// Runs a command on the track in "walk.gpx", as one plain path.
+fn on_track(command: Str) -> CommandResult {
+  write_file("plain", `{"name": "Date line", "sections": [{"name": "Path", "tags": ["path"]}]}`)
+  run_command("{command} rubric plain --track walk.gpx")
+}
+
+test "a track is graded as the same trail written out is" with scenarios {
+  with_tool(() => {
+    write_file("walk.gpx", spur_gpx)
+    write_file(
+      "written",
+      """
+        \{"name": "Date line", "sections": [\{"name": "Path", "length": 3592.734, "tags": ["path"]}],
+          "points": [[0, 820], [889.559, 850], [1667.924, 960], [2223.899, 1050], [2545.012, 1135],
+            [3212.182, 1170], [3592.734, 1200]]}
+        """,
+    )
+    graded = on_track("grade --json")
+    expect graded.exit_code == 0 and graded == run_command("grade --json rubric written")
+  })
+}
+
+test "a trail needs either points or a track" with scenarios {
+  with_tool(() => {
+    write_file("walk.gpx", spur_gpx)
+    both = refusal("in the trail: a trail can't have both points and a track")
+    expect run_command("grade rubric trail --track walk.gpx") == both
+
+    write_file("empty", `{"name": "T", "points": [], "sections": []}`)
+    expect run_command("grade rubric empty --track walk.gpx") == both
+    expect run_command("grade rubric empty")
+      == refusal("in the trail: a route needs points at two different distances")
+
+    write_file("bare", `{"name": "T", "sections": []}`)
+    expect run_command("grade rubric bare")
+      == refusal("in the trail: a trail needs either points or a track")
+  })
+}
+
+test "mistakes in a track are explained" with scenarios {
+  with_tool(() => {
+    expect on_track("grade").exit_code == 2
+
+    write_track([], ["46.0 8.0 500", "46.005 8.0", "46.01 8.0 520"])
+    expect on_track("grade")
+      == refusal("in the track: point 2, on line 4, needs one ele, of -1,000 to 10,000 m")
+
+    write_track([], ["46 8 500", "46.01 8 500", "46.01 8 504"])
+    expect on_track("grade") == refusal(
+      "in the track: the points at 1111.949 m differ in elevation by more than the noise"
+    )
+
+    write_track([], [])
+    expect on_track("grade")
+      == refusal("in the track: a route needs points at two different distances")
+
+    write_file("walk.gpx", "<gpx><trk>")
+    expect on_track("grade") == refusal(
+      "in the track: the XML is broken: the document ends too soon, on line 1, column 11"
+    )
+  })
+}

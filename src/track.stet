@@ -15,7 +15,7 @@ TrackTooLong is Shown {
   fn text(self) -> Text { "point {@point} is more than 50,000,000 m from the start" }
 }
 
-pub fn Track.new(fixes: [Fix]) -> Track fails TrackTooLong {
+internal fn Track.new(fixes: [Fix]) -> Track fails TrackTooLong {
   // Only the running total is rounded, so that the roundings don't add up.
   var points = List<Point>(), total = 0.0
   for i, fix in fixes {

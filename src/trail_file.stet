@@ -1,15 +1,16 @@
 // Reads a trail from JSON.
 import json { Json }
-import ./course { Trail }
+import ./course { SourceError, Trail }
 import ./points { Point }
 import ./seasons { Seasons }
 import ./sections { Section }
+import ./track { Track }
 import ./units { Distance, Elevation, Height, Meters }
 
 // Mapping tools write more digits than they measure, so a point is read as two floats, and rounded.
 data TrailFile {
   name: Text,
-  points: List<(F64, F64)>,
+  points: List<(F64, F64)>?,
   sections: List<Section>,
   seasons: Seasons = Map(),
   noise: Height?,
@@ -26,15 +27,19 @@ PointOutOfRange is Shown {
 }
 
 // A misspelled name is refused, since skipping it could make a trail look easier than it is.
-pub fn read_trail(source: [u8]) -> Trail fails json.Error | PointOutOfRange {
+pub fn read_trail(source: [u8], take track: Track? = none) -> Trail
+    fails json.Error | PointOutOfRange | SourceError {
   TrailFile { name, points: pairs, sections, seasons, noise } =
     json.decode_strict<TrailFile>(source)
+  if pairs is none and track is none { fail SourceError.no_points }
+  if pairs is not none and track is not none { fail SourceError.points_and_track }
+
   var points = List<Point>()
-  for index, (distance, elevation) in pairs {
+  for index, (distance, elevation) in (pairs else []) {
     points.push(rounded_point(distance, elevation) else fail PointOutOfRange { index })
   }
 
-  Trail { name, points, sections, seasons, noise }
+  Trail { name, points, track, sections, seasons, noise }
 }
 
 fn rounded_point(distance: F64, elevation: F64) -> Point? {

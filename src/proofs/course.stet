@@ -3,7 +3,7 @@ part of course
 // A trail is graded only if its sections add up to the distance of its last point.
 pub proof fn sections_sum_to_the_route(trail: Trail, rubric: Rubric, season: Str?) {
   claim if Course.new(trail, rubric, season) returns course {
-    course.length == trail.points[trail.points.size - 1].distance
+    course.length == trail.measured()[trail.measured().size - 1].distance
       and course.has_sections(trail.sections, rubric)
   }
 }

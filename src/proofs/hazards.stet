@@ -75,8 +75,8 @@ pub proof fn steep_ground_is_never_averaged_away(
 
   if Course.new(trail, rubric, season) returns course and walked.to <= course.length {
     noise = trail.noise else rubric.noise
-    profile = profile_of(trail.points, trail.rules(rubric))
-    shape = shape_of(trail.points, noise, rubric.slopes.up + rubric.slopes.down)
+    profile = profile_of(trail.measured(), trail.rules(rubric))
+    shape = shape_of(trail.measured(), noise, rubric.slopes.up + rubric.slopes.down)
     (up, down) = (rubric.slopes.up[grade - 2], rubric.slopes.down[grade - 2])
     is_climb = is_surely_steep(first, last, noise, up, direction)
     gradient = if is_climb { up } else { down }
@@ -123,7 +123,7 @@ pub proof fn straight_ground_has_its_footing(
   spot: Meters,
 ) {
   require walked.covers(spot)
-  claim if profile_of(trail.points, trail.rules(rubric)) returns profile
+  claim if profile_of(trail.measured(), trail.rules(rubric)) returns profile
       and Course.new(trail, rubric, season) returns course {
     corners = profile.corners
     if walked.to <= course.length
@@ -135,7 +135,7 @@ pub proof fn straight_ground_has_its_footing(
   }
 
   if Course.new(trail, rubric, season) returns course and walked.to <= course.length {
-    corners = profile_of(trail.points, trail.rules(rubric)).corners
+    corners = profile_of(trail.measured(), trail.rules(rubric)).corners
     if 0 <= at < corners.size - 1
         and corners[at].distance <= spot < corners[at + 1].distance
         and reaches_footing(corners[at], corners[at + 1], trail.rules(rubric), direction, grade) {

@@ -104,7 +104,7 @@ pub proof fn steep_ground_is_never_crossed(
   if Course.new(trail, rubric, season) returns course {
     walked = first_part(course, direction, farthest_turnaround(course, limits, direction).distance)
     noise = trail.noise else rubric.noise
-    farther_along(shape_of(trail.points, noise, rubric.slopes.up + rubric.slopes.down))
+    farther_along(shape_of(trail.measured(), noise, rubric.slopes.up + rubric.slopes.down))
     if walked.from <= first.distance and last.distance <= walked.to {
       grade = limits.grades.footing + 1
       steep_ground_is_never_averaged_away(trail, rubric, season, first, last, either, grade, walked)
@@ -133,7 +133,7 @@ pub proof fn a_cliff_is_never_entered(
   if Course.new(trail, rubric, season) returns course {
     walked = first_part(course, direction, farthest_turnaround(course, limits, direction).distance)
     noise = trail.noise else rubric.noise
-    farther_along(shape_of(trail.points, noise, rubric.slopes.up + rubric.slopes.down))
+    farther_along(shape_of(trail.measured(), noise, rubric.slopes.up + rubric.slopes.down))
     if max(walked.from, first.distance) < min(walked.to, last.distance) {
       grade = limits.grades.footing + 1
       steep_ground_is_never_averaged_away(trail, rubric, season, first, last, either, grade, walked)
