@@ -46,6 +46,7 @@ pub fn read_track(source: [u8]) -> Track fails GpxError | TrackTooLong { gpx.rea
 pub type Trail = courses.Trail
 pub type Point = points.Point
 pub type Track = tracks.Track
+pub type Place = tracks.Place
 pub type Section = sections.Section
 pub type Length = sections.Length
 pub type Seasons = seasons.Seasons

@@ -32,11 +32,57 @@ fn Vector.cross(self, other: Vector) -> Vector {
 
 fn Vector.norm(self) -> F64 { @dot(self).sqrt() }
 
+fn Vector.unit(self) -> Vector? {
+  norm = @norm()
+  if norm > 0.0 { Vector { x: @x / norm, y: @y / norm, z: @z / norm } } else { none }
+}
+
+// The straight line between two spots, in meters. Up to 100 m, it's within two nanometers of the
+// way over the ground.
+fn gap_between(a: Vector, b: Vector) -> F64 { earth_radius * a.minus(b).norm() }
+
 // The shortest way from one spot to another. Its length is in meters.
-pub type Arc { pub readonly length: F64 }
+pub type Arc {
+  pub readonly length: F64,
+  from: Vector,
+  to: Vector,
+  departure: Vector,  // The direction of travel at `from`.
+  arrival: Vector,    // The same at `to`.
+  left: Vector,
+}
 
 pub fn Arc.new(from: Vector, to: Vector) -> Arc {
   // Subtracting first keeps the digits of a short arc.
   axis = from.cross(to.minus(from))
-  Arc { length: earth_radius * axis.norm().atan2(from.dot(to)) }
+
+  // Between opposite spots, any way is as short as another, so the arc heads east.
+  departure = axis.cross(from).unit()
+    else Vector { x: -from.y, y: from.x, z: 0.0 }.unit()
+    else panic("no float is exactly a right angle, so no spot is exactly on the axis")
+  left = from.cross(departure)
+  length = earth_radius * axis.norm().atan2(from.dot(to))
+  Arc { length, from, to, departure, arrival: left.cross(to), left }
 }
+
+pub type Part = start | middle | end
+
+// Which part of the arc is nearest a spot, and how many meters from it that is, if it's close by.
+pub fn Arc.nearest(self, spot: Vector) -> (Part, F64) {
+  if spot.dot(@departure) > 0.0 and spot.dot(@arrival) < 0.0 {
+    return (:middle, earth_radius * spot.dot(@left).abs())
+  }
+
+  (first, last) = (gap_between(@from, spot), gap_between(@to, spot))
+  if first <= last { (:start, first) } else { (:end, last) }
+}
+
+// How many meters along the arc it's nearest a spot.
+pub fn Arc.meters_to_nearest(self, spot: Vector) -> F64 {
+  match @nearest(spot).0 {
+    :start => 0.0
+    :middle => min(earth_radius * spot.dot(@departure).atan2(spot.dot(@from)), @length)
+    :end => @length
+  }
+}
+
+pub fn Arc.ends_within(self, meters: F64, spot: Vector) -> Bool { gap_between(@to, spot) <= meters }

@@ -1,12 +1,23 @@
-// A recorded track, measured along its length.
+// A recorded track, measured along its length, and the places that it passes.
 import ./points { Point }
-import ./sphere { Arc, Coordinates }
+import ./sphere { Arc, Coordinates, Vector }
 import ./units { Distance, Elevation, Meters }
 
 // One reading of a receiver.
 pub data Fix { coordinates: Coordinates, elevation: Elevation }
 
-pub type Track { pub readonly points: List<Point> }
+pub data Waypoint { name: Text, coordinates: Coordinates }
+
+// A waypoint, and the distance of each of the track's passes by it.
+pub data Place { name: Text, passes: List<Distance> }
+
+pub type Track {
+  pub readonly points: List<Point>,
+  pub readonly places: List<Place>,  // In the file's order. Several may share a name.
+}
+
+// The way from one point to the next, which begins `start` meters along the track, unrounded.
+data Hop { start: F64, arc: Arc }
 
 // `point` counts from 1.
 pub data TrackTooLong { point: Int }
@@ -15,19 +26,61 @@ TrackTooLong is Shown {
   fn text(self) -> Text { "point {@point} is more than 50,000,000 m from the start" }
 }
 
-internal fn Track.new(fixes: [Fix]) -> Track fails TrackTooLong {
+internal fn Track.new(fixes: [Fix], waypoints: [Waypoint] = []) -> Track fails TrackTooLong {
+  spots = fixes.map(fix => fix.coordinates.vector())
+
   // Only the running total is rounded, so that the roundings don't add up.
-  var points = List<Point>(), total = 0.0
+  var points = List<Point>(), hops = List<Hop>(), total = 0.0
   for i, fix in fixes {
-    if i > 0 {
-      total += Arc(fixes[i - 1].coordinates.vector(), fix.coordinates.vector()).length
+    if i > 0 and spots[i] != spots[i - 1] {
+      arc = Arc(spots[i - 1], spots[i])
+      hops.push(Hop { start: total, arc })
+      total += arc.length
     }
 
     distance = rounded(total) else fail TrackTooLong { point: i + 1 }
     points.push(Point { distance, elevation: fix.elevation })
   }
 
-  Track { points }
+  places = waypoints.map(waypoint => Place {
+    name: waypoint.name,
+    passes: passes_by(waypoint.coordinates.vector(), hops),
+  })
+
+  Track { points, places }
+}
+
+// The meters are worked out to a few nanometers, so those that are this close count as equal.
+const tie = 0.000_001
+
+// The track passes a place while it's within this many meters.
+const reach = 25.0 + tie
+
+fn passes_by(place: Vector, hops: [Hop]) -> List<Distance> {
+  var passes = List<Distance>(), is_passing = false
+  var nearest = 0, least_gap = F64.infinity()
+  for i, hop in hops {
+    (part, gap) = hop.arc.nearest(place)
+    if gap > reach and not is_passing { continue }
+
+    is_passing = i < hops.size - 1 and hop.arc.ends_within(reach, place)
+
+    // The next hop begins at that spot. If it goes on closing in, however little, that's no tie.
+    if is_passing and part is :end { continue }
+
+    if gap < least_gap - tie {
+      nearest = i
+      least_gap = gap
+    }
+
+    if not is_passing {
+      meters = hops[nearest].start + hops[nearest].arc.meters_to_nearest(place)
+      passes.push(rounded(meters) else panic("a pass is on the track"))
+      least_gap = F64.infinity()
+    }
+  }
+
+  passes
 }
 
 fn rounded(meters: F64) -> Distance? {
