@@ -3,19 +3,21 @@ import charset
 import scan
 import xml
 import ./sphere { Coordinates, Latitude, Longitude }
-import ./track { Fix, Track, TrackTooLong }
+import ./track { Fix, Track, TrackTooLong, Waypoint }
 import ./units { Elevation, Meters }
 
 pub type GpxError =
   | broken(reason: Text)
   | no_track
   | several_tracks
-  | bad_point(number: Int, line: Int, needed: Value)  // The number counts from 1.
+  | bad_point(number: Int, line: Int, needed: Value)  // The numbers count from 1.
+  | bad_waypoint(number: Int, line: Int, needed: Value)
 
 pub table Value | description: Str {
   lat           | "a lat of -90 to 90"
   lon           | "a lon of -180 to 180"
   ele           | "one ele, of -1,000 to 10,000 m"
+  name          | "one name at most"
 }
 
 GpxError is Shown {
@@ -26,14 +28,16 @@ GpxError is Shown {
       :several_tracks => "the file has more than one trk"
       :bad_point(number, line, needed) =>
         "point {number}, on line {line}, needs {needed.description}"
+      :bad_waypoint(number, line, needed) =>
+        "waypoint {number}, on line {line}, needs {needed.description}"
     }
   }
 }
 
 pub fn read_track(source: [u8]) -> Track fails GpxError | TrackTooLong {
   text = decoded(source) catch e { fail GpxError.broken("{e}") }
-  fixes = read_gpx(text) catch xml.ParseError(e) { fail GpxError.broken("{e}") }
-  Track(fixes)
+  (fixes, waypoints) = read_gpx(text) catch xml.ParseError(e) { fail GpxError.broken("{e}") }
+  Track(fixes, waypoints)
 }
 
 fn decoded(source: [u8]) -> Text {
@@ -54,23 +58,31 @@ fn Gpx.next_child(edit self, depth: Int) -> Bool {
   false
 }
 
-fn read_gpx(text: Str) -> List<Fix> {
+fn read_gpx(text: Str) -> (List<Fix>, List<Waypoint>) {
   var reader = xml.new_reader(text, xml.Limits {})
   if not reader.next_child(0) { fail GpxError.no_track }
 
   namespace = Text(reader.uri)
-  var gpx = Gpx { text, reader, namespace }, fixes = List<Fix>(), tracks = 0
+  var gpx = Gpx { text, reader, namespace }
+  var fixes = List<Fix>(), waypoints = List<Waypoint>(), tracks = 0
   while gpx.next_child(1) {
     if gpx.reader.local_name == "trk" {
       tracks += 1
       if tracks > 1 { fail GpxError.several_tracks }
       gpx.read_points(edit fixes)
+    } else if gpx.reader.local_name == "wpt" {
+      offset = gpx.reader.tag_offset()
+      waypoint = gpx.read_waypoint() catch Value(needed) {
+        fail GpxError.bad_waypoint(waypoints.size + 1, scan.position(text, offset).line, needed)
+      }
+
+      waypoints.push(waypoint)
     }
   }
 
   _ = gpx.next_child(0)  // This fails if anything is broken after the root.
   if tracks == 0 { fail GpxError.no_track }
-  fixes
+  (fixes, waypoints.filter(waypoint => not waypoint.name.is_empty()))
 }
 
 // Reads a `trk` or a `trkseg`. A point that's outside any segment is kept, since skipping it could
@@ -95,6 +107,14 @@ fn Gpx.read_fix(edit self) -> Fix {
   coordinates = @coordinates()
   [ele] = @texts_of("ele") else fail Value.ele
   Fix { coordinates, elevation: elevation_in(ele) else fail Value.ele }
+}
+
+// One with no name gets an empty one.
+fn Gpx.read_waypoint(edit self) -> Waypoint {
+  coordinates = @coordinates()
+  names = @texts_of("name")
+  if names.size > 1 { fail Value.name }
+  Waypoint { name: names.first() else "", coordinates }
 }
 
 fn elevation_in(text: Str) -> Elevation? {

@@ -1,4 +1,5 @@
 import ./samples { points_at }
+import ./track { Place }
 
 const start = `<trkpt lat="46" lon="8"><ele>500</ele></trkpt>`
 const end = `<trkpt lat="46.01" lon="8"><ele>520</ele></trkpt>`
@@ -88,4 +89,28 @@ test "the edges of the map and of the elevations are accepted" {
     == 2
   expect read_track(with_point(`<trkpt lat="90" lon="-180"><ele>10000</ele></trkpt>`)).points.size
     == 2
+}
+
+fn with_waypoints(waypoints: Str) -> Text { gpx_of("<trk>{start}{end}</trk>\n{waypoints}") }
+
+test "each waypoint with a name is a place" {
+  track = read_track(with_waypoints("""
+    <wpt lat="46.01" lon="8"><name> Raven&apos;s Café </name><link><name>Map</name></link></wpt>
+    <wpt lat="46" lon="8"/>
+    <wpt lat="46" lon="8"><name> </name><x:name>Hidden</x:name></wpt>
+    <wpt lat="47" lon="8"><ele>-9999</ele><name>001</name></wpt>
+    """))
+  expect track.places
+    == [Place { name: "Raven's Café", passes: [1111.949] }, Place { name: "001", passes: [] }]
+}
+
+test "a waypoint with a missing or impossible value is refused, even if it has no name" {
+  first = `<wpt lat="46" lon="8"/>`
+  expect read_track(
+    with_waypoints(first + `<wpt lon="8"><name>Hut</name></wpt>`)
+  ) fails :bad_waypoint(2, 2, :lat)
+  expect read_track(with_waypoints(first.replace("8", "181"))) fails :bad_waypoint(1, 2, :lon)
+  expect read_track(
+    with_waypoints(first.replace("/>", "><name>A</name><name>B</name></wpt>"))
+  ) fails :bad_waypoint(1, 2, :name)
 }

@@ -527,6 +527,10 @@ test "mistakes in a track are explained" with scenarios {
       "in the track: the points at 1111.949 m differ in elevation by more than the noise"
     )
 
+    write_track(["46 8 Hut", "95 8 Peak"], ["46 8 500", "46.01 8 500"])
+    expect on_track("grade")
+      == refusal("in the track: waypoint 2, on line 3, needs a lat of -90 to 90")
+
     write_track([], [])
     expect on_track("grade")
       == refusal("in the track: a route needs points at two different distances")
