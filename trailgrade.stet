@@ -8,6 +8,7 @@ import ./src/course as courses
 import ./src/gpx
 import ./src/grades
 import ./src/ground
+import ./src/marks
 import ./src/points
 import ./src/profile
 import ./src/rubric
@@ -51,6 +52,7 @@ pub type Section = sections.Section
 pub type Length = sections.Length
 pub type Seasons = seasons.Seasons
 pub type Condition = seasons.Condition
+pub type Mark = marks.Mark
 
 // The rubric.
 pub type Rubric = rubric.Rubric
@@ -76,6 +78,7 @@ pub type SourceError = courses.SourceError
 pub type ProfileError = profile.ProfileError
 pub type SectionError = sections.SectionError
 pub type SeasonError = seasons.SeasonError
+pub type PlaceError = marks.PlaceError
 
 // Grades.
 pub type Grade = grades.Grade

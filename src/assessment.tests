@@ -34,7 +34,7 @@ test "a long walk's effort is decided by all of it" {
 test "a finding runs on over corners, and names the condition that worsened it" {
   var trail = trail_of([(0, 0), (100, 10), (200, 0)], [(200, "path ledge")])
   trail.seasons["spring"] = [
-    Condition { kind: "wind", from: 50, to: 150 },
+    Condition { kind: "wind", from: :distance(50), to: :distance(150) },
     Condition { kind: "mud" },
   ]
   expect assessed(trail, "spring").forward.deciding.exposure
@@ -53,7 +53,10 @@ test "a finding names just the causes that earn its grade" {
 
 test "a finding ends where its causes change" {
   var trail = trail_of([(0, 0), (100, 0)], [(100, "")])
-  trail.seasons["thaw"] = [Condition { kind: "mud", to: 40 }, Condition { kind: "snow", from: 40 }]
+  trail.seasons["thaw"] = [
+    Condition { kind: "mud", to: :distance(40) },
+    Condition { kind: "snow", from: :distance(40) },
+  ]
   expect assessed(trail, "thaw").forward.deciding.footing
     == [finding(0, 40, "S1", [:condition("mud")]), finding(40, 100, "S1", [:condition("snow")])]
 }

@@ -4,6 +4,7 @@ part proofs/course, proofs/hazards
 import ./grades { Grade, Grades, grade_on }
 import ./ground { Hazard, added_grades, earned_grade }
 import ./loads { Load, exact_total, total }
+import ./marks { PlaceError }
 import ./points { Point, farther_along, is_on_slope }
 import ./profile { Profile, ProfileError, added_point_keeps_profile, shape_of }
 import ./rubric { Rubric, SlopeRules }
@@ -12,7 +13,7 @@ import ./sections { Placed, Section, SectionError, end_of, is_laid_out, place, r
 import ./slopes { Leg, is_graded, join_up, legs_of, profile_of }
 import ./steep { Steep, ends_at_points, is_surely_steep, misses_nothing }
 import ./stretch { Direction, Stretch, is_tiled, some_tile_covers, tiles_are_in_order }
-import ./track { Track }
+import ./track { Place, Track }
 import ./units { Distance, Height, Meters }
 import ./way { Piece, Way }
 
@@ -42,6 +43,10 @@ internal fn Trail.measured(self) -> [Point] {
   if @track is some(track) { track.points } else { @points }
 }
 
+internal fn Trail.places(self) -> [Place] {
+  if @track is some(track) { track.places } else { [] }
+}
+
 // The rubric as it applies to this trail.
 internal fn Trail.rules(self, rubric: Rubric) -> Rubric {
   Rubric { ..rubric, noise: @noise else rubric.noise }
@@ -67,26 +72,34 @@ pub type Course {
 
 // With no season, the trail is rated in fair conditions.
 pub fn Course.new(trail: Trail, rubric: Rubric, season: Str? = none) -> Course
-    fails SourceError | ProfileError | SectionError | SeasonError {
+    fails SourceError | ProfileError | SectionError | SeasonError | PlaceError {
   if trail.track is not none and not trail.points.is_empty() { fail SourceError.points_and_track }
 
   rules = trail.rules(rubric)
-  Course.along(profile_of(trail.measured(), rules), trail.sections, trail.seasons, rules, season)
+  Course.along(
+    profile_of(trail.measured(), rules),
+    trail.places(),
+    trail.sections,
+    trail.seasons,
+    rules,
+    season,
+  )
 }
 
 // This is given no points, so they can affect a grade only through their profile.
 fn Course.along(
   profile: Profile,
+  places: [Place],
   sections: [Section],
   seasons: Seasons,
   rubric: Rubric,
   season: Str?,
 ) -> Course {
   claim if succeeds {
-    result.length == profile.length() and result.has_sections(sections, rubric)
+    result.length == profile.length() and result.has_sections(sections, places, rubric)
   }
 
-  claim if succeeds { result.has_conditions(seasons, season, rubric) }
+  claim if succeeds { result.has_conditions(seasons, season, places, rubric) }
   claim if succeeds {
     identical(result.rubric, rubric) and join_up(result.legs, profile.corners)
   }
@@ -96,9 +109,9 @@ fn Course.along(
   }
 
   length = profile.length()
-  placed = place(sections, length, rubric.tags)
+  placed = place(sections, length, places, rubric.tags)
   patches = if season is some(name) {
-    patches_in(name, seasons, length, rubric.conditions)
+    patches_in(name, seasons, length, places, rubric.conditions)
   } else {
     []
   }
@@ -275,12 +288,17 @@ pub spec fn is_no_harder(a: Walk, b: Walk) -> Bool {
 }
 
 // In both directions, the course has these sections, and they cover its length exactly.
-internal spec fn Course.has_sections(self, sections: [Section], rubric: Rubric) -> Bool {
-  reach(sections, sections.size, @length) == @length
-    and is_laid_out(@sections, sections, @length, rubric.tags)
+internal spec fn Course.has_sections(
+  self,
+  sections: [Section],
+  places: [Place],
+  rubric: Rubric,
+) -> Bool {
+  reach(sections, sections.size, @length, places) == @length
+    and is_laid_out(@sections, sections, @length, places, rubric.tags)
     and every direction: Direction {
       placed = @way(direction).sections.map(section => section.placed)
-      is_laid_out(placed, sections, @length, rubric.tags) and end_of(placed) == @length
+      is_laid_out(placed, sections, @length, places, rubric.tags) and end_of(placed) == @length
     }
 }
 
@@ -289,11 +307,12 @@ internal spec fn Course.has_conditions(
   self,
   seasons: Seasons,
   season: Str?,
+  places: [Place],
   rubric: Rubric,
 ) -> Bool {
   name = season else return @patches.size == 0
   seasons.get(name) is some(conditions)
-    and are_placed(@patches, conditions, @length, rubric.conditions)
+    and are_placed(@patches, conditions, @length, places, rubric.conditions)
 }
 
 // `denser` is the same trail with one more point, at position `at`, which is exactly on its slope.

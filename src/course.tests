@@ -104,11 +104,13 @@ fn winter_walk(conditions: List<Condition>) -> Walk {
 
 test "a condition raises the grades of just the ground that it covers" {
   expect winter_walk([]).grades == Grades { effort: 1, footing: 2, exposure: 4 }
-  expect winter_walk([Condition { kind: "ice", to: 1000 }]).grades
+  expect winter_walk([Condition { kind: "ice", to: :distance(1000) }]).grades
     == Grades { effort: 1, footing: 3, exposure: 4 }
-  expect winter_walk([Condition { kind: "ice", to: 1000.001 }]).grades
+  expect winter_walk([Condition { kind: "ice", to: :distance(1000.001) }]).grades
     == Grades { effort: 1, footing: 4, exposure: 5 }
-  expect winter_walk([Condition { kind: "snow", from: 500, to: 600 }]).flat_meters == 2040
+  expect winter_walk([
+    Condition { kind: "snow", from: :distance(500), to: :distance(600) },
+  ]).flat_meters == 2040
 }
 
 test "where conditions overlap, the worst one counts" {
@@ -122,9 +124,14 @@ test "a season or a condition that's unknown or misplaced is refused" {
   trail = trail_of([(0, 0), (100, 0)], [(100, "")])
   expect Course(trail, example_rubric(), "wintre") fails :unknown_season("wintre")
   expect in_winter([Condition { kind: "sno" }]) fails :unknown_condition("sno")
-  expect in_winter([Condition { kind: "ice", to: 2000.001 }]) fails :misplaced("ice", 2000)
-  expect in_winter([Condition { kind: "ice", from: 9, to: 9 }]) fails :misplaced("ice", 2000)
-  expect in_winter([Condition { kind: "ice", from: 3000 }]) fails :misplaced("ice", 2000)
+  expect in_winter([Condition { kind: "ice", to: :distance(2000.001) }]) fails :misplaced(
+    "ice",
+    2000,
+  )
+  expect in_winter([
+    Condition { kind: "ice", from: :distance(9), to: :distance(9) },
+  ]) fails :misplaced("ice", 2000)
+  expect in_winter([Condition { kind: "ice", from: :distance(3000) }]) fails :misplaced("ice", 2000)
 }
 
 data Cover { kind: CoverKind, from: Hundreds, length: Hundreds }
@@ -141,8 +148,8 @@ test "each meter has the effort of its worst condition, in whatever order they'r
 ) {
   conditions = covers.map(cover => Condition {
     kind: cover.kind.name,
-    from: Meters(cover.from * 100),
-    to: Meters((cover.from + cover.length + 1) * 100),
+    from: :distance(Meters(cover.from * 100)),
+    to: :distance(Meters((cover.from + cover.length + 1) * 100)),
   })
 
   var expected = 0

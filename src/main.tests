@@ -458,6 +458,7 @@ test "mistakes in where a section ends are explained" with scenarios {
   })
 }
 
+const spur_json: Str = embed "../examples/raven-spur.json"
 const spur_gpx: Str = embed "../examples/raven-spur.gpx"
 
 // Writes the file "walk.gpx". Each waypoint is "LAT LON NAME", and each point is "LAT LON ELE".
@@ -539,5 +540,103 @@ test "mistakes in a track are explained" with scenarios {
     expect on_track("grade") == refusal(
       "in the track: the XML is broken: the document ends too soon, on line 1, column 11"
     )
+  })
+}
+
+// Runs a command on the example that has a track, with one change to the trail's text.
+fn on_spur(command: Str, from: Str = "Spur", to: Str = "Spur") -> CommandResult {
+  write_file("spur", spur_json.replace(from, to))
+  write_file("walk.gpx", spur_gpx)
+  run_command("{command} rubric spur --track walk.gpx")
+}
+
+test "sections and conditions are placed by name" with scenarios {
+  with_tool(() => {
+    expect on_spur("grade --season winter").stdout == """
+      Raven Spur: 3592.734 m, in winter
+
+      Forward: 380 m of ascent, as tiring as 8164 m on the flat
+        effort 2, moderate
+          0 m to 3592.734 m: total effort
+          889.559 m to 2545.012 m: sustained climb
+        footing 4, hard
+          1111.949 m to 1200 m (Larch wood): roots, ice
+          2223.899 m to 2545.012 m (Scree fan): scree, snow
+        exposure 4, hard
+          2878.597 m to 2918.597 m (The Step): ledge
+        sustained climbs
+          889.559 m to 2545.012 m: 285 m at 17%, grade 2
+
+      Backward: 0 m of ascent, as tiring as 5285 m on the flat
+        effort 1, easy
+        footing 5, severe
+          2223.899 m to 2545.012 m (Scree fan): scree, snow
+        exposure 4, hard
+          2878.597 m to 2918.597 m (The Step): ledge
+        awkward descents
+          2223.899 m to 2545.012 m: 85 m at 26%, grade 2
+
+      There and back: 380 m of ascent, as tiring as 13450 m on the flat
+        effort 2, moderate
+        footing 5, severe
+        exposure 4, hard
+
+      Sections, forward / backward
+        name                from      length  footing  exposure
+        Valley track         0 m  1111.949 m    1 / 1     1 / 1
+        Larch wood    1111.949 m   1111.95 m    4 / 4     2 / 2
+        Scree fan     2223.899 m   321.113 m    4 / 5     1 / 1
+        Shoulder      2545.012 m   333.585 m    2 / 2     1 / 1
+        The Step      2878.597 m        40 m    3 / 3     4 / 4
+        Summit ridge  2918.597 m   674.137 m    2 / 2     1 / 1
+
+      """
+
+    expect on_spur("grade --season winter", "1200", `"Spring"`).stdout
+      .contains("1111.949 m to 2001.509 m (Larch wood): roots, ice")
+  })
+}
+
+test "a name that's unknown or off the track is refused, but only where it's used" with scenarios {
+  with_tool(() => {
+    expect on_spur("grade", "Fan top", "Fan tip")
+      == refusal(`in the trail: the place "Fan tip" is unknown`)
+    expect on_spur("grade --season winter", "Spring", "Far Peak")
+      == refusal(`in the trail: the place "Far Peak" is off the track, by more than 25 m`)
+    expect on_spur("grade", "Spring", each("Far Peak", "Nowhere")).exit_code == 0
+    expect grade_edited("3500", `"Hut"`) == refusal(`in the trail: the place "Hut" is unknown`)
+  })
+}
+
+test "a name that's passed twice is refused, with the distances to choose from" with scenarios {
+  with_tool(() => {
+    write_track(
+      ["46.003 8.0001 Bridge"],
+      [
+        "46.0 8.0 500", "46.005 8.0 520", "46.008 8.004 540", "46.008 7.996 540", "46.005 8.0 520",
+        "46.0 8.0 500",
+      ],
+    )
+    write_file(
+      "loop",
+      """
+        \{"name": "Lake loop", "sections": [
+          \{"name": "Lane", "to": "Bridge", "tags": ["path"]}, \{"name": "Shore", "tags": ["roots"]}]}
+        """,
+    )
+    expect run_command("grade rubric loop --track walk.gpx") == refusal(
+      `in the trail: the track passes "Bridge" more than once, so write the distance that you mean: 333.585 m, 2305.542 m`
+    )
+    expect on_track("grade").exit_code == 0
+  })
+}
+
+test "a condition's number in quotes is a name only on a track" with scenarios {
+  with_tool(() => {
+    usual = run_command("grade rubric trail --season spring")
+    expect grade_edited("3500", `"3500"`) == usual
+    expect grade_edited(`"to": 1800`, `"to": "1800"`) == usual
+    expect on_spur("grade --season winter", "1200", `"1200"`)
+      == refusal(`in the trail: the place "1200" is unknown`)
   })
 }

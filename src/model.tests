@@ -52,7 +52,11 @@ fn trail_over(spans: [Span]) -> Trail {
     })
 
     if span.weather is some(weather) {
-      conditions.push(Condition { kind: weather.name, from: from.distance, to })
+      conditions.push(Condition {
+        kind: weather.name,
+        from: :distance(from.distance),
+        to: :distance(to),
+      })
     }
   }
 

@@ -1,12 +1,14 @@
 // Lays a trail's tagged sections end to end along its route.
 import json { Json }
+import ./marks { Mark, PlaceError, locate, position_of }
 import ./rubric { Tag }
 import ./stretch { Stretch }
+import ./track { Place }
 import ./units { Distance, Meters, meters_text }
 
 // A section as an editor gives it, with either a `length` or a `to`. The last one may have neither,
 // and then runs to the route's end.
-pub data Section { name: Text, length: Length? = none, to: Distance? = none, tags: List<Text> }
+pub data Section { name: Text, length: Length? = none, to: Mark? = none, tags: List<Text> }
 pub type Length = Distance where it > 0
 
 pub Section is Json { null_is_none = false }
@@ -38,18 +40,22 @@ SectionError is Shown {
 }
 
 // Untagged ground could be anything, so the sections have to cover the whole route.
-pub fn place(sections: [Section], route: Distance, known: Map<Text, Tag>) -> List<Placed>
-    fails SectionError {
+pub fn place(
+  sections: [Section],
+  route: Distance,
+  places: [Place],
+  known: Map<Text, Tag>,
+) -> List<Placed> fails SectionError | PlaceError {
   claim succeeds
-    == (reach(sections, sections.size, route) == route and every section in sections {
+    == (reach(sections, sections.size, route, places) == route and every section in sections {
       every tag in section.tags { known.has(tag) }
     })
 
   claim if succeeds {
-    is_laid_out(result, sections, route, known) and end_of(result) == route
+    is_laid_out(result, sections, route, places, known) and end_of(result) == route
   }
 
-  bounds = bounds_of(sections, route)
+  bounds = bounds_of(sections, route, places)
   total = bounds[sections.size]
   if total != route { fail :wrong_total(total, route) }
 
@@ -63,13 +69,14 @@ pub fn place(sections: [Section], route: Distance, known: Map<Text, Tag>) -> Lis
 }
 
 // Where each section begins, and then where the last one ends.
-fn bounds_of(sections: [Section], route: Distance) -> List<Meters> fails SectionError {
+fn bounds_of(sections: [Section], route: Distance, places: [Place]) -> List<Meters>
+    fails SectionError | PlaceError {
   var bounds: List<Meters> = [0]
   for at, section in sections {
     from = bounds[at]
     to: Meters = match (section.length, section.to) {
       (some(length), none) => from + length
-      (none, some(end)) => end
+      (none, some(mark)) => locate(mark, places)
       (none, none) if at == sections.size - 1 => route
       (none, none) => fail :no_end(section.name)
       (some(_), some(_)) => fail :two_ends(section.name)
@@ -94,11 +101,17 @@ pub spec fn end_of(placed: [Placed]) -> Meters {
 }
 
 // Where a section that begins at `from` is said to end.
-pub spec fn given_end(section: Section, from: Meters, is_last: Bool, route: Meters) -> Meters? {
+pub spec fn given_end(
+  section: Section,
+  from: Meters,
+  is_last: Bool,
+  route: Meters,
+  places: [Place],
+) -> Meters? {
   if section.length is some(length) {
     if section.to is none { from + length } else { none }
-  } else if section.to is some(end) {
-    end
+  } else if section.to is some(mark) {
+    position_of(mark, places)
   } else if is_last {
     route
   } else {
@@ -107,10 +120,10 @@ pub spec fn given_end(section: Section, from: Meters, is_last: Bool, route: Mete
 }
 
 // Where the first `count` sections end, if each one ends after it begins.
-pub spec fn reach(sections: [Section], count: Int, route: Meters) -> Meters? {
+pub spec fn reach(sections: [Section], count: Int, route: Meters, places: [Place]) -> Meters? {
   if not (0 < count <= sections.size) { return 0 }
-  from = try reach(sections, count - 1, route)
-  to = try given_end(sections[count - 1], from, count == sections.size, route)
+  from = try reach(sections, count - 1, route, places)
+  to = try given_end(sections[count - 1], from, count == sections.size, route, places)
   if from < to { to } else { none }
 }
 
@@ -120,12 +133,13 @@ pub spec fn is_laid_out(
   placed: [Placed],
   sections: [Section],
   route: Meters,
+  places: [Place],
   known: Map<Text, Tag>,
 ) -> Bool {
   placed.size == sections.size and every i in 0..placed.size {
     stretch = placed[i].stretch
     stretch.from == (if i == 0 { 0 } else { placed[i - 1].stretch.to })
-      and given_end(sections[i], stretch.from, i == sections.size - 1, route) == stretch.to
+      and given_end(sections[i], stretch.from, i == sections.size - 1, route, places) == stretch.to
       and is_same_section(placed[i], sections[i], known)
   }
 }

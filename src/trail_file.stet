@@ -1,6 +1,7 @@
 // Reads a trail from JSON.
 import json { Json }
 import ./course { SourceError, Trail }
+import ./marks { Mark }
 import ./points { Point }
 import ./seasons { Seasons }
 import ./sections { Section }
@@ -39,7 +40,29 @@ pub fn read_trail(source: [u8], take track: Track? = none) -> Trail
     points.push(rounded_point(distance, elevation) else fail PointOutOfRange { index })
   }
 
-  Trail { name, points, track, sections, seasons, noise }
+  var trail = Trail { name, points, track, sections, seasons, noise }
+  if trail.track is none { unquote_numbers(edit trail.seasons) }
+  trail
+}
+
+// Any number in a file may be in quotes. Only on a track could a condition's be a place's name.
+fn unquote_numbers(edit seasons: Seasons) {
+  for _, edit conditions in seasons {
+    for edit condition in conditions {
+      condition.from = unquoted(condition.from)
+      condition.to = condition.to.map(mark => unquoted(mark))
+    }
+  }
+}
+
+fn unquoted(mark: Mark) -> Mark {
+  if mark is :place(text)
+      and Meters.read(text) is some(meters)
+      and Distance.of(meters) is some(distance) {
+    return :distance(distance)
+  }
+
+  mark
 }
 
 fn rounded_point(distance: F64, elevation: F64) -> Point? {
