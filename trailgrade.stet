@@ -8,6 +8,7 @@ import ./src/course as courses
 import ./src/gpx
 import ./src/grades
 import ./src/ground
+import ./src/landmarks
 import ./src/marks
 import ./src/points
 import ./src/profile
@@ -97,6 +98,7 @@ pub type Limits = turnaround.Limits
 pub type Limit = turnaround.Limit
 pub type Allowance = turnaround.Allowance
 pub type Turnaround = turnaround.Turnaround
+pub type Landmark = landmarks.Landmark
 
 // Places and units.
 pub type Direction = stretch.Direction
@@ -107,3 +109,4 @@ pub type Elevation = units.Elevation
 pub type Height = units.Height
 pub type Percent = units.Percent
 pub type Ratio = units.Ratio
+pub type Degrees = units.Degrees

@@ -27,3 +27,13 @@ test "a caller can give a trail a track, but not points as well" {
     rules,
   ) fails :points_and_track
 }
+
+const spur_json: [u8] = embed "examples/raven-spur.json"
+
+test "a caller is told where a turnaround is on a track" {
+  course = Course(read_trail(spur_json, read_track(spur_gpx)), Rubric.from_json(rubric_json))
+  found =
+    farthest_turnaround(course, Limits { grades: Grades { effort: 3, footing: 3, exposure: 2 } })
+  expect found.lat == 46.02 and found.lon == 8
+  expect found.landmark == Landmark { name: "Fan foot", past: 0 }
+}

@@ -13,7 +13,7 @@ import ./sections { Placed, Section, SectionError, end_of, is_laid_out, place, r
 import ./slopes { Leg, is_graded, join_up, legs_of, profile_of }
 import ./steep { Steep, ends_at_points, is_surely_steep, misses_nothing }
 import ./stretch { Direction, Stretch, is_tiled, some_tile_covers, tiles_are_in_order }
-import ./track { Place, Track }
+import ./track { Place, Track, places_on }
 import ./units { Distance, Height, Meters }
 import ./way { Piece, Way }
 
@@ -43,10 +43,6 @@ internal fn Trail.measured(self) -> [Point] {
   if @track is some(track) { track.points } else { @points }
 }
 
-internal fn Trail.places(self) -> [Place] {
-  if @track is some(track) { track.places } else { [] }
-}
-
 // The rubric as it applies to this trail.
 internal fn Trail.rules(self, rubric: Rubric) -> Rubric {
   Rubric { ..rubric, noise: @noise else rubric.noise }
@@ -56,6 +52,7 @@ internal fn Trail.rules(self, rubric: Rubric) -> Rubric {
 pub type Course {
   pub readonly length: Distance,
   pub readonly rubric: Rubric,
+  internal readonly track: Track?,
   internal readonly sections: List<Placed>,
   internal readonly legs: List<Leg>,
   internal readonly patches: List<Patch>,
@@ -78,7 +75,7 @@ pub fn Course.new(trail: Trail, rubric: Rubric, season: Str? = none) -> Course
   rules = trail.rules(rubric)
   Course.along(
     profile_of(trail.measured(), rules),
-    trail.places(),
+    trail.track,
     trail.sections,
     trail.seasons,
     rules,
@@ -86,20 +83,23 @@ pub fn Course.new(trail: Trail, rubric: Rubric, season: Str? = none) -> Course
   )
 }
 
-// This is given no points, so they can affect a grade only through their profile.
+// This reads no points, so they can affect a grade only through their profile.
 fn Course.along(
   profile: Profile,
-  places: [Place],
+  track: Track?,
   sections: [Section],
   seasons: Seasons,
   rubric: Rubric,
   season: Str?,
 ) -> Course {
   claim if succeeds {
-    result.length == profile.length() and result.has_sections(sections, places, rubric)
+    result.length == profile.length() and result.has_sections(sections, places_on(track), rubric)
   }
 
-  claim if succeeds { result.has_conditions(seasons, season, places, rubric) }
+  claim if succeeds {
+    result.has_conditions(seasons, season, places_on(track), rubric)
+  }
+
   claim if succeeds {
     identical(result.rubric, rubric) and join_up(result.legs, profile.corners)
   }
@@ -109,6 +109,7 @@ fn Course.along(
   }
 
   length = profile.length()
+  places = places_on(track)
   placed = place(sections, length, places, rubric.tags)
   patches = if season is some(name) {
     patches_in(name, seasons, length, places, rubric.conditions)
@@ -121,6 +122,7 @@ fn Course.along(
   Course {
     length,
     rubric,
+    track,
     forward: Way(:forward, placed, legs, patches, rubric),
     backward: Way(:backward, placed, legs, patches, rubric),
     sections: placed,

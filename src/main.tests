@@ -640,3 +640,90 @@ test "a condition's number in quotes is a name only on a track" with scenarios {
       == refusal(`in the trail: the place "1200" is unknown`)
   })
 }
+
+test "a turnaround on a track is given by its landmark and its coordinates" with scenarios {
+  with_tool(() => {
+    expect on_spur("turnaround --effort 3 --footing 3 --exposure 2").stdout == """
+      Raven Spur: 3592.734 m, in fair conditions
+
+      Turn back after 2223.899 m, at the route's 2223.899 m mark.
+      That's at Fan foot, at 46.02000, 8.00000.
+      Going on is over your limit for footing.
+
+      There and back: 230 m of ascent, as tiring as 6747 m on the flat
+        effort 2, moderate
+        footing 2, moderate
+        exposure 1, easy
+
+      """
+
+    expect on_spur(
+      "turnaround --effort 3 --footing 4 --exposure 4 --from-end --distance 2000"
+    ).stdout == """
+      Raven Spur: 3592.734 m, in fair conditions
+
+      Turn back after 1000 m, at the route's 2592.734 m mark.
+      That's 285.863 m past Raven's Step, at 46.02243, 8.00300.
+      Going on is over your limit for distance.
+
+      There and back: 62 m of ascent, as tiring as 2624 m on the flat
+        effort 1, easy
+        footing 2, moderate
+        exposure 4, hard
+
+      """
+
+    expect on_spur("turnaround --effort 3 --footing 3 --exposure 2 --distance 4300 --json").stdout
+      == `{"distance":2150.000,"position":2150.000,"round_trip":{"grades":{"effort":2,"footing":2,"exposure":1},`
+        + `"distance":4300.000,"ascent":218.038,"flat_meters":6480.377,"largest_climb":188.038},`
+        + `"stopped_by":["distance"],"lat":46.01934,"lon":8.00000,"landmark":{"name":"Spring","past":148.491}}`
+        + "\n"
+  })
+}
+
+test "a turnaround with no landmark has just its coordinates, even over the date line"
+    with scenarios {
+  with_tool(() => {
+    write_track(
+      ["-16.81 -179.99 Lookout"],
+      ["-16.8 179.99 100", "-16.8 179.998 120", "-16.804 -179.996 150", "-16.81 -179.99 180"],
+    )
+    walker = "turnaround --effort 1 --footing 1 --exposure 1 --distance 3000"
+    expect on_track(walker).stdout == """
+      Date line: 2553.481 m, in fair conditions
+
+      Turn back after 1500 m, at the route's 1500 m mark.
+      That's at -16.80333, -179.99700.
+      Going on is over your limit for distance.
+
+      There and back: 42 m of ascent, as tiring as 3428 m on the flat
+        effort 1, easy
+        footing 1, easy
+        exposure 1, easy
+
+      """
+
+    expect on_track("{walker} --json").stdout
+      .ends_with(`],"lat":-16.80333,"lon":-179.99700}` + "\n")
+  })
+}
+
+test "only the JSON locates a walker who goes all the way, or doesn't set out" with scenarios {
+  with_tool(() => {
+    write_track(["46 8 Gate"], ["46 8 500", "46.01 8 500"])
+    walker = "turnaround --effort 1 --footing 1 --exposure 1"
+    expect not on_track(walker + each("", " --distance 0")).stdout.contains("That's")
+    expect on_track("{walker} --json").stdout
+      .contains(`"lat":46.01000,"lon":8.00000,"landmark":{"name":"Gate","past":1111.949}}`)
+    expect on_track("{walker} --json --distance 0").stdout
+      .contains(`"lat":46.00000,"lon":8.00000,"landmark":{"name":"Gate","past":0.000}}`)
+  })
+}
+
+test "a landmark's name can't add a line or a control code to the advice" with scenarios {
+  with_tool(() => {
+    write_track(["46 8 A&#10;B&#x9b;"], ["46 8 500", "46.01 8 500"])
+    expect on_track("turnaround --effort 1 --footing 1 --exposure 1 --distance 20").stdout
+      .contains("That's 10 m past A\u{fffd}B\u{fffd}, at 46.00009, 8.00000.\n")
+  })
+}

@@ -35,10 +35,18 @@ pub fn turnaround_text(turnaround: Turnaround) -> Text {
     "You can walk all {out} and come back.\n"
   } else {
     "Turn back after {out}, at the route's {meters_text(turnaround.position)} mark.\n"
+      + whereabouts_text(turnaround)
       + "Going on is over your limit for {limits}.\n"
   }
 
   advice + "\nThere and back: " + walk_text(turnaround.round_trip)
+}
+
+fn whereabouts_text(turnaround: Turnaround) -> Text {
+  (some(lat), some(lon)) = (turnaround.lat, turnaround.lon) else return ""
+  landmark = turnaround.landmark else return "That's at {lat}, {lon}.\n"
+  near: Text = if landmark.past == 0 { "at" } else { "{meters_text(landmark.past)} past" }
+  "That's {near} {printf.replace_control_chars(landmark.name)}, at {lat}, {lon}.\n"
 }
 
 fn verdict_text(verdict: Verdict) -> Text {

@@ -86,3 +86,12 @@ pub fn Arc.meters_to_nearest(self, spot: Vector) -> F64 {
 }
 
 pub fn Arc.ends_within(self, meters: F64, spot: Vector) -> Bool { gap_between(@to, spot) <= meters }
+
+// The spot that's so many meters along the arc.
+pub fn Arc.coordinates_at(self, meters: F64) -> Coordinates {
+  (cos, sin) = ((meters / earth_radius).cos(), (meters / earth_radius).sin())
+  x = @from.x * cos + @departure.x * sin
+  y = @from.y * cos + @departure.y * sin
+  z = @from.z * cos + @departure.z * sin
+  Coordinates { lat: z.atan2(x.hypot(y)).to_degrees(), lon: y.atan2(x).to_degrees() }
+}

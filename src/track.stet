@@ -1,7 +1,7 @@
 // A recorded track, measured along its length, and the places that it passes.
 import ./points { Point }
 import ./sphere { Arc, Coordinates, Vector }
-import ./units { Distance, Elevation, Meters }
+import ./units { Degrees, Distance, Elevation, Meters }
 
 // One reading of a receiver.
 pub data Fix { coordinates: Coordinates, elevation: Elevation }
@@ -14,6 +14,7 @@ pub data Place { name: Text, passes: List<Distance> }
 pub type Track {
   pub readonly points: List<Point>,
   pub readonly places: List<Place>,  // In the file's order. Several may share a name.
+  hops: List<Hop>,
 }
 
 // The way from one point to the next, which begins `start` meters along the track, unrounded.
@@ -47,7 +48,25 @@ internal fn Track.new(fixes: [Fix], waypoints: [Waypoint] = []) -> Track fails T
     passes: passes_by(waypoint.coordinates.vector(), hops),
   })
 
-  Track { points, places }
+  Track { points, places, hops }
+}
+
+pub fn places_on(track: Track?) -> [Place] {
+  if track is some(known) { known.places } else { [] }
+}
+
+// The latitude and longitude at a distance along a track that has some length.
+internal fn Track.degrees_at(self, distance: Distance) -> (Degrees, Degrees) {
+  meters = F64(distance.units) / 1000.0
+  hop = @hops[@hops.partition_point(each => each.start <= meters) - 1]
+
+  // The route's length may have been rounded up, to just beyond the last point.
+  spot = hop.arc.coordinates_at(min(meters - hop.start, hop.arc.length))
+  (to_degrees(spot.lat), to_degrees(spot.lon))
+}
+
+fn to_degrees(angle: F64) -> Degrees {
+  Degrees.from_float(angle, :half_even) else panic("an angle is at most 180 degrees")
 }
 
 // The meters are worked out to a few nanometers, so those that are this close count as equal.

@@ -162,3 +162,25 @@ test "a track's passes are those that a walk in short strides finds" (offsets: P
     expect walk.any(((along, gap)) => (along - meters).abs() <= 0.06 and gap <= least + 0.001)
   }
 }
+
+test "coordinates are on the great circle, and are rounded to five places" {
+  expect Track(fixes_at([(45.0, 0.0), (45.0, 90.0)])).degrees_at(3_335_847.799) == (54.73561, 45)
+  expect Track(fixes_at([(0.0, 0.0), (0.0, 180.0)])).degrees_at(10_007_543.398) == (0, 90)
+
+  (lat, lon) = Track(fixes_at([(-0.000_004, -0.000_006), (1.0, 1.0)])).degrees_at(0)
+  expect "{lat}, {lon}" == "0.00000, -0.00001"
+}
+
+test "a point's distance leads back to the point" (spots: [(Lat, Lon); 3]) {
+  degrees = spots.map(((lat, lon)) => (F64(lat) / 1000.0, F64(lon) / 1000.0))
+  track = Track(fixes_at(degrees))
+  if track.hops.is_empty() { return }  // Such a track is refused.
+
+  for i, (lat, lon) in spots {
+    found = track.degrees_at(track.points[i].distance)
+    expect found.0 == Degrees.units(lat * 100)
+
+    // Near a pole, a millimeter can be many degrees of longitude.
+    if lat.abs() < 89_000 { expect (found.1.units - lon * 100) % 36_000_000 == 0 }
+  }
+}

@@ -9,11 +9,13 @@ import ./course {
 }
 import ./grades { Grades }
 import ./ground { Hazard }
+import ./landmarks { Landmark, is_last_landmark, last_landmark }
 import ./points { Point, farther_along }
 import ./profile { shape_of }
 import ./rubric { Rubric }
 import ./stretch { Direction, Stretch }
-import ./units { Distance, Meters }
+import ./track { places_on }
+import ./units { Degrees, Distance, Meters }
 
 // The most that a walker will take on, for the walk out and the walk back together.
 pub data Limits { grades: Grades, distance: Allowance? = none, ascent: Allowance? = none }
@@ -26,6 +28,11 @@ pub data Turnaround {
   position: Distance,  // From the route's start.
   round_trip: Walk,
   stopped_by: List<Limit>,  // What going any farther would exceed. It's empty at the far end.
+
+  // Only a track has these.
+  lat: Degrees? = none,
+  lon: Degrees? = none,
+  landmark: Landmark? = none,  // The last place that's passed on the way out, if any is.
 }
 
 pub Turnaround is Json
@@ -74,6 +81,12 @@ pub fn farthest_turnaround(
   claim result.distance == course.length
     or is_too_far(course, limits, direction, result.distance + millimeter)
   claim result.stopped_by.is_empty() == (result.distance == course.length)
+  claim is_last_landmark(
+    result.landmark,
+    places_on(course.track),
+    first_part(course, direction, result.distance),
+    direction,
+  )
 
   // Going farther is never easier, so the answer can be found by halving.
   var reachable: Distance = 0, too_far = course.length + millimeter
@@ -97,7 +110,11 @@ pub fn farthest_turnaround(
   }
 
   position = if direction is :forward { reachable } else { course.length - reachable }
-  Turnaround { distance: reachable, position, round_trip, stopped_by }
+  found = Turnaround { distance: reachable, position, round_trip, stopped_by }
+  track = course.track else return found
+  (lat, lon) = track.degrees_at(position)
+  landmark = last_landmark(track.places, first_part(course, direction, reachable), direction)
+  Turnaround { ..found, lat, lon, landmark }
 }
 
 pub spec fn is_within(walk: Walk, limits: Limits) -> Bool {

@@ -3,6 +3,7 @@
 pub type Meters = Decimal(3)
 pub type Percent = Decimal(3)
 pub type Ratio = Decimal(3)
+pub type Degrees = Decimal(5)  // That's about a meter on the ground.
 
 // The longest route is longer than the equator, and the elevations cover all dry land. That leaves
 // out -9999 and -32768, which maps use for a missing reading.

@@ -4,14 +4,14 @@ part of course
 pub proof fn sections_sum_to_the_route(trail: Trail, rubric: Rubric, season: Str?) {
   claim if Course.new(trail, rubric, season) returns course {
     course.length == trail.measured()[trail.measured().size - 1].distance
-      and course.has_sections(trail.sections, trail.places(), rubric)
+      and course.has_sections(trail.sections, places_on(trail.track), rubric)
   }
 }
 
 // A trail is graded only if its season, and each condition in it, is known.
 pub proof fn no_condition_is_skipped(trail: Trail, rubric: Rubric, season: Str?) {
   claim if Course.new(trail, rubric, season) returns course {
-    course.has_conditions(trail.seasons, season, trail.places(), rubric)
+    course.has_conditions(trail.seasons, season, places_on(trail.track), rubric)
   }
 }
 

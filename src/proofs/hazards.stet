@@ -201,7 +201,7 @@ pub proof fn conditions_are_never_averaged_away(
       and Course.new(trail, rubric, season) returns course {
     if walked.to <= course.length
         and walked.covers(spot)
-        and condition.covers(spot, course.length, trail.places()) {
+        and condition.covers(spot, course.length, places_on(trail.track)) {
       rubric.conditions.get(condition.kind) is some(effect)
         and grade_of(course.one_way(walked, direction).grades, hazard)
           >= min(5, fair.grade_at(spot, hazard, direction) + added_grades(effect, hazard))
@@ -212,7 +212,7 @@ pub proof fn conditions_are_never_averaged_away(
       and Course.new(trail, rubric, season) returns course {
     if walked.to <= course.length
         and walked.covers(spot)
-        and condition.covers(spot, course.length, trail.places()) {
+        and condition.covers(spot, course.length, places_on(trail.track)) {
       prove identical(fair.sections, course.sections) and identical(fair.legs, course.legs)
       prove fair.patches.size == 0
       prove any patch in course.patches {
