@@ -100,7 +100,7 @@ test "each waypoint with a name is a place" {
     <wpt lat="46" lon="8"><name> </name><x:name>Hidden</x:name></wpt>
     <wpt lat="47" lon="8"><ele>-9999</ele><name>001</name></wpt>
     """))
-  expect track.places
+  expect track.places.value
     == [Place { name: "Raven's Café", passes: [1111.949] }, Place { name: "001", passes: [] }]
 }
 

@@ -13,7 +13,9 @@ pub data Place { name: Text, passes: List<Distance> }
 
 pub type Track {
   pub readonly points: List<Point>,
-  pub readonly places: List<Place>,  // In the file's order. Several may share a name.
+  // These are in the file's order, and several may share a name. A track that goes to and fro can
+  // have millions of passes, so each course shares them.
+  pub readonly places: Frozen<List<Place>>,
   hops: List<Hop>,
 }
 
@@ -48,7 +50,7 @@ internal fn Track.new(fixes: [Fix], waypoints: [Waypoint] = []) -> Track fails T
     passes: passes_by(waypoint.coordinates.vector(), hops),
   })
 
-  Track { points, places, hops }
+  Track { points, places: Frozen.of(places), hops }
 }
 
 pub fn places_on(track: Track?) -> [Place] {
