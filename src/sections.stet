@@ -61,6 +61,12 @@ pub fn place(
 
   var placed = List<Placed>()
   for at, section in sections {
+    invariant placed.size == at and every i in 0..at {
+      placed[i].stretch.from == bounds[i]
+        and placed[i].stretch.to == bounds[i + 1]
+        and is_same_section(placed[i], sections[i], known)
+    }
+
     stretch = Stretch { from: bounds[at], to: bounds[at + 1] }
     placed.push(Placed { name: section.name, stretch, tags: look_up_tags(section, known) })
   }
@@ -71,8 +77,20 @@ pub fn place(
 // Where each section begins, and then where the last one ends.
 fn bounds_of(sections: [Section], route: Distance, places: [Place]) -> List<Meters>
     fails SectionError | PlaceError {
+  claim if succeeds {
+    are_bounds(result, sections, route, places)
+      and result.size == sections.size + 1
+      and reach(sections, sections.size, route, places) == result[sections.size]
+  }
+
+  claim if fails { reach(sections, sections.size, route, places) is none }
+
   var bounds: List<Meters> = [0]
   for at, section in sections {
+    invariant bounds.size == at + 1 and are_bounds(bounds, sections, route, places)
+    invariant reach(sections, at, route, places) == bounds[at]
+
+    proof stays_refused(sections, at + 1, sections.size, route, places)
     from = bounds[at]
     to: Meters = match (section.length, section.to) {
       (some(length), none) => from + length
@@ -147,5 +165,23 @@ pub spec fn is_laid_out(
 pub spec fn is_same_section(placed: Placed, section: Section, known: Map<Text, Tag>) -> Bool {
   placed.name == section.name
     and placed.tags.size == section.tags.size
-    and every i in 0..section.tags.size { known.get(section.tags[i]) == placed.tags[i].rules }
+    and every i in 0..section.tags.size {
+      placed.tags[i].name == section.tags[i] and known.get(section.tags[i]) == placed.tags[i].rules
+    }
+}
+
+// The first few sections run from each of these distances to the next.
+spec fn are_bounds(bounds: [Meters], sections: [Section], route: Meters, places: [Place]) -> Bool {
+  0 < bounds.size <= sections.size + 1 and bounds[0] == 0 and every i in 0..bounds.size - 1 {
+    given_end(sections[i], bounds[i], i == sections.size - 1, route, places) == bounds[i + 1]
+  }
+}
+
+proof fn stays_refused(sections: [Section], count: Int, more: Int, route: Meters, places: [Place]) {
+  require 0 < count <= more <= sections.size
+  claim if reach(sections, count, route, places) is none {
+    reach(sections, more, route, places) is none
+  }
+
+  if count < more { stays_refused(sections, count, more - 1, route, places) }
 }

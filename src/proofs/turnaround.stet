@@ -19,16 +19,20 @@ pub proof fn nothing_farther_is_allowed(
 
 // Nobody is stranded: the walk back is itself within the limits, and its effort is counted.
 pub proof fn the_walk_back_is_allowed(course: Course, limits: Limits, direction: Direction) {
-  spec found = farthest_turnaround(course, limits, direction)
-  spec there = course.one_way(first_part(course, direction, found.distance), direction)
-  spec back = course.one_way(first_part(course, direction, found.distance), direction.opposite())
-  claim is_within(there, limits) and is_within(back, limits)
-  claim found.round_trip.flat_meters == there.flat_meters + back.flat_meters
-  claim found.round_trip.ascent == there.ascent + back.ascent
-  claim found.round_trip.distance == found.distance * 2
+  claim if farthest_turnaround(course, limits, direction) returns found {
+    there = course.one_way(first_part(course, direction, found.distance), direction)
+    back = course.one_way(first_part(course, direction, found.distance), direction.opposite())
+    is_within(there, limits)
+      and is_within(back, limits)
+      and found.round_trip.flat_meters == there.flat_meters + back.flat_meters
+      and found.round_trip.ascent == there.ascent + back.ascent
+      and found.round_trip.distance == found.distance * 2
+  }
 
   // This step keeps the search short.
-  round_trip_is_no_easier(course, first_part(course, direction, found.distance))
+  if farthest_turnaround(course, limits, direction) returns found {
+    round_trip_is_no_easier(course, first_part(course, direction, found.distance))
+  }
 }
 
 proof fn round_trip_is_no_easier(course: Course, walked: Stretch) {
@@ -52,12 +56,15 @@ pub proof fn dangerous_sections_are_never_entered(
     tag.rules.footing > limits.grades.footing or tag.rules.exposure > limits.grades.exposure
   }
 
-  spec walked =
-    first_part(course, direction, farthest_turnaround(course, limits, direction).distance)
-  claim not section.stretch.overlaps(walked)
+  claim if farthest_turnaround(course, limits, direction) returns found {
+    not section.stretch.overlaps(first_part(course, direction, found.distance))
+  }
 
-  if section.stretch.overlaps(walked) {
-    tags_are_never_averaged_away(course, direction, at, walked)
+  if farthest_turnaround(course, limits, direction) returns found {
+    walked = first_part(course, direction, found.distance)
+    if section.stretch.overlaps(walked) {
+      tags_are_never_averaged_away(course, direction, at, walked)
+    }
   }
 }
 
@@ -70,17 +77,19 @@ pub proof fn dangerous_spots_are_never_entered(
   hazard: Hazard,
   spot: Meters,
 ) {
-  spec walked =
-    first_part(course, direction, farthest_turnaround(course, limits, direction).distance)
-  claim if walked.covers(spot) {
+  claim if farthest_turnaround(course, limits, direction) returns found
+      and first_part(course, direction, found.distance).covers(spot) {
     course.grade_at(spot, hazard, :forward) <= grade_of(limits.grades, hazard)
       and course.grade_at(spot, hazard, :backward) <= grade_of(limits.grades, hazard)
   }
 
   // The round trip is within the limits, and is as hard as this spot in each direction.
-  if walked.covers(spot) {
-    no_spot_is_averaged_away(course, walked, :forward, hazard, spot)
-    no_spot_is_averaged_away(course, walked, :backward, hazard, spot)
+  if farthest_turnaround(course, limits, direction) returns found {
+    walked = first_part(course, direction, found.distance)
+    if walked.covers(spot) {
+      no_spot_is_averaged_away(course, walked, :forward, hazard, spot)
+      no_spot_is_averaged_away(course, walked, :backward, hazard, spot)
+    }
   }
 }
 
@@ -96,13 +105,15 @@ pub proof fn steep_ground_is_never_crossed(
   either: Direction,
 ) {
   require is_steep_between(trail, rubric, first, last, either, limits.grades.footing + 1)
-  claim if Course.new(trail, rubric, season) returns course {
-    position = farthest_turnaround(course, limits, direction).position
+  claim if Course.new(trail, rubric, season) returns course
+      and farthest_turnaround(course, limits, direction) returns found {
+    position = found.position
     if direction is :forward { position < last.distance } else { position > first.distance }
   }
 
-  if Course.new(trail, rubric, season) returns course {
-    walked = first_part(course, direction, farthest_turnaround(course, limits, direction).distance)
+  if Course.new(trail, rubric, season) returns course
+      and farthest_turnaround(course, limits, direction) returns found {
+    walked = first_part(course, direction, found.distance)
     noise = trail.noise else rubric.noise
     farther_along(shape_of(trail.measured(), noise, rubric.slopes.up + rubric.slopes.down))
     if walked.from <= first.distance and last.distance <= walked.to {
@@ -125,13 +136,15 @@ pub proof fn a_cliff_is_never_entered(
 ) {
   require is_steep_between(trail, rubric, first, last, either, limits.grades.footing + 1)
   require are_neighbors(trail, rubric, first, last)
-  claim if Course.new(trail, rubric, season) returns course {
-    position = farthest_turnaround(course, limits, direction).position
+  claim if Course.new(trail, rubric, season) returns course
+      and farthest_turnaround(course, limits, direction) returns found {
+    position = found.position
     if direction is :forward { position <= first.distance } else { position >= last.distance }
   }
 
-  if Course.new(trail, rubric, season) returns course {
-    walked = first_part(course, direction, farthest_turnaround(course, limits, direction).distance)
+  if Course.new(trail, rubric, season) returns course
+      and farthest_turnaround(course, limits, direction) returns found {
+    walked = first_part(course, direction, found.distance)
     noise = trail.noise else rubric.noise
     farther_along(shape_of(trail.measured(), noise, rubric.slopes.up + rubric.slopes.down))
     if max(walked.from, first.distance) < min(walked.to, last.distance) {
