@@ -1,10 +1,10 @@
 // Puts a trail and a rubric together, and grades walks along it.
-part proofs/course, proofs/hazards
+part proofs/course, proofs/hazards, proofs/tracks
 
 import ./grades { Grade, Grades, grade_on }
 import ./ground { Hazard, added_grades, earned_grade }
 import ./loads { Load, exact_total, total }
-import ./marks { PlaceError }
+import ./marks { Mark, PlaceError, pass_count }
 import ./points { Point, farther_along, is_on_slope }
 import ./profile { Profile, ProfileError, added_point_keeps_profile, shape_of }
 import ./rubric { Rubric, SlopeRules }

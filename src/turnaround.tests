@@ -1,9 +1,14 @@
+import ./assessment { assess }
 import ./course { Trail }
 import ./grades { Grade }
 import ./samples {
   Jitter, Steps, course_over, example_rubric, points_along, subdivided, trail_of,
   with_second_readings,
 }
+import ./seasons { Condition }
+import ./sections { Section }
+import ./sphere { Coordinates }
+import ./track { Fix, Track, Waypoint }
 
 fn up_to(effort: Grade, footing: Grade, exposure: Grade) -> Limits {
   Limits { grades: Grades { effort, footing, exposure } }
@@ -90,4 +95,68 @@ test "a walker isn't sent over a low cliff because the path beside it isn't quit
 test "a walker isn't sent over a cliff because the receiver paused on it" {
   trail = trail_of([(0, 10), (100, 10), (100, 7), (101, 7), (101, 4), (200, 4)], [(200, "path")])
   expect turn(trail, up_to(5, 4, 5)) == (100, [:footing])
+}
+
+// Goes south along a meridian, from a latitude of 1.
+fn coordinates_after(distance: Distance) -> Coordinates {
+  Coordinates { lat: 1.0 - F64(distance.units) / 111_194_926.644_558_73, lon: -70.0 }
+}
+
+// The same trail as a track, with a waypoint at each point that's named for its distance.
+fn as_track(written: Trail) -> Trail {
+  fixes = written.points.map(point => Fix {
+    coordinates: coordinates_after(point.distance),
+    elevation: point.elevation,
+  })
+
+  waypoints = written.points.map(point => Waypoint {
+    name: "{point.distance}",
+    coordinates: coordinates_after(point.distance),
+  })
+
+  var trail = Trail { ..written, points: [], track: Track(fixes, waypoints) }
+  for i, edit section in trail.sections {
+    section = Section { ..section, length: none, to: :place(waypoints[i + 1].name) }
+  }
+
+  trail.seasons["thaw"] = [
+    Condition { kind: "mud", from: :place(waypoints[waypoints.size / 2 - 1].name) },
+  ]
+  trail
+}
+
+test "a track has the grades and the turnaround of the same trail written out" (
+  steps: Steps,
+  has_scree: [Bool; 12],
+  footing: Grade,
+  direction: Direction,
+) {
+  var written = Trail { name: "Test", points: points_along(steps), sections: [], noise: 1 }
+  for i, step in steps {
+    tag = if has_scree[i] { "scree" } else { "path" }
+    written.sections.push(Section { name: "S{i}", length: Meters(step.run), tags: [tag] })
+  }
+
+  middle = written.points[written.points.size / 2 - 1].distance
+  written.seasons["thaw"] = [Condition { kind: "mud", from: :distance(middle) }]
+
+  plain = Course(written, example_rubric(), "thaw")
+  tracked = Course(as_track(written), example_rubric(), "thaw")
+  expect assess(tracked) == assess(plain)
+
+  limits = Limits { ..up_to(5, footing, 5), distance: 201 }
+  found = farthest_turnaround(tracked, limits, direction)
+  expect Turnaround { ..found, lat: none, lon: none, landmark: none }
+    == farthest_turnaround(plain, limits, direction)
+
+  passed = written.points.map(point => point.distance).filter(distance => if direction is :forward {
+    distance <= found.position
+  } else {
+    distance >= found.position
+  })
+
+  last = passed[if direction is :forward { passed.size - 1 } else { 0 }]
+  expect found.landmark == Landmark { name: "{last}", past: (found.position - last).abs() }
+  expect found.lat == Degrees.from_float(coordinates_after(found.position).lat, :half_even)
+  expect found.lon == -70
 }

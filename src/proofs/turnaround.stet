@@ -153,3 +153,60 @@ pub proof fn a_cliff_is_never_entered(
     }
   }
 }
+
+// So a track has the turnaround of the same trail written out.
+pub proof fn alike_courses_have_the_same_turnaround(
+  a: Course,
+  b: Course,
+  limits: Limits,
+  direction: Direction,
+) {
+  require are_rated_alike(a, b)
+  claim if farthest_turnaround(a, limits, direction) returns found
+      and farthest_turnaround(b, limits, direction) returns other {
+    found.distance == other.distance
+      and found.position == other.position
+      and found.round_trip == other.round_trip
+  }
+
+  if farthest_turnaround(a, limits, direction) returns found
+      and farthest_turnaround(b, limits, direction) returns other {
+    alike_courses_have_the_same_grades(a, b, first_part(a, direction, found.distance), direction)
+    alike_courses_have_the_same_grades(a, b, first_part(a, direction, other.distance), direction)
+    if found.distance < other.distance {
+      nothing_farther_is_allowed(a, limits, direction, other.distance)
+    }
+
+    if other.distance < found.distance {
+      nothing_farther_is_allowed(b, limits, direction, found.distance)
+    }
+  }
+}
+
+// The landmark is a place that the walker has passed, so going to it and back is within their
+// limits.
+pub proof fn a_landmark_is_never_beyond_the_turnaround(
+  course: Course,
+  limits: Limits,
+  direction: Direction,
+) {
+  claim if farthest_turnaround(course, limits, direction) returns found
+      and found.landmark is some(landmark) {
+    out = found.distance - landmark.past
+    0 <= out <= found.distance
+      and is_within(course.round_trip(first_part(course, direction, out)), limits)
+      and any place in places_on(course.track), pass in place.passes {
+        place.name == landmark.name
+          and pass == if direction is :forward { out } else { course.length - out }
+      }
+  }
+
+  if farthest_turnaround(course, limits, direction) returns found
+      and found.landmark is some(landmark) {
+    longer_trip_is_never_easier(
+      course,
+      first_part(course, direction, found.distance - landmark.past),
+      first_part(course, direction, found.distance),
+    )
+  }
+}
