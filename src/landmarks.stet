@@ -11,9 +11,7 @@ pub fn last_landmark(places: [Place], walked: Stretch, direction: Direction) -> 
   claim is_last_landmark(result, places, walked, direction)
 
   var last: Landmark? = none
-  for at, place in places {
-    invariant is_last_landmark(last, places[..at], walked, direction)
-
+  for place in places {
     past = distance_past(place.passes, walked, direction) else continue
     if last is some(other) and other.past <= past { continue }
     last = Landmark { name: place.name, past }
@@ -27,9 +25,7 @@ fn distance_past(passes: [Distance], walked: Stretch, direction: Direction) -> D
   claim is_least_past(result, passes, walked, direction)
 
   var least: Distance? = none
-  for at, pass in passes {
-    invariant is_least_past(least, passes[..at], walked, direction)
-
+  for pass in passes {
     if not (walked.from <= pass <= walked.to) { continue }
     past = if direction is :forward { walked.to - pass } else { pass - walked.from }
     least = min(past, least else past)

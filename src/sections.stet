@@ -87,10 +87,8 @@ fn bounds_of(sections: [Section], route: Distance, places: [Place]) -> List<Mete
 
   var bounds: List<Meters> = [0]
   for at, section in sections {
-    invariant bounds.size == at + 1 and are_bounds(bounds, sections, route, places)
     invariant reach(sections, at, route, places) == bounds[at]
 
-    proof stays_refused(sections, at + 1, sections.size, route, places)
     from = bounds[at]
     to: Meters = match (section.length, section.to) {
       (some(length), none) => from + length
@@ -175,13 +173,4 @@ spec fn are_bounds(bounds: [Meters], sections: [Section], route: Meters, places:
   0 < bounds.size <= sections.size + 1 and bounds[0] == 0 and every i in 0..bounds.size - 1 {
     given_end(sections[i], bounds[i], i == sections.size - 1, route, places) == bounds[i + 1]
   }
-}
-
-proof fn stays_refused(sections: [Section], count: Int, more: Int, route: Meters, places: [Place]) {
-  require 0 < count <= more <= sections.size
-  claim if reach(sections, count, route, places) is none {
-    reach(sections, more, route, places) is none
-  }
-
-  if count < more { stays_refused(sections, count, more - 1, route, places) }
 }

@@ -171,6 +171,7 @@ pub proof fn alike_courses_have_the_same_turnaround(
 
   if farthest_turnaround(a, limits, direction) returns found
       and farthest_turnaround(b, limits, direction) returns other {
+    // Each course allows the other's round trip, so neither turnaround can be short of the other.
     alike_courses_have_the_same_grades(a, b, first_part(a, direction, found.distance), direction)
     alike_courses_have_the_same_grades(a, b, first_part(a, direction, other.distance), direction)
     if found.distance < other.distance {
