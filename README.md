@@ -29,6 +29,48 @@ scree fan that they could climb, but couldn't come down:
 The exit code is 1 for a mistake in a file, 2 for a wrong option or an unreadable file, and 3 if
 output was lost.
 
+## From a GPS track
+
+Both commands take `--track FILE`, a GPX recording, in place of the trail's `points`. Its named
+waypoints can then say where sections and conditions are, as in
+[raven-spur.json](examples/raven-spur.json):
+
+    "sections": [
+      {"name": "Valley track", "to": "Larch Hut", "tags": ["path"]},
+      …
+      {"name": "The Step", "length": 40, "tags": ["ledge"]},
+      {"name": "Summit ridge", "tags": ["path"]}
+    ],
+    "seasons": {"winter": [{"kind": "snow", "from": "Spring"}, …]}
+
+A walker is told where to find their turnaround:
+
+    tmp/trailgrade turnaround examples/rubric.json examples/raven-spur.json \
+      --track examples/raven-spur.gpx --effort 3 --footing 3 --exposure 2 --distance 4300
+
+    Raven Spur: 3592.734 m, in fair conditions
+
+    Turn back after 2150 m, at the route's 2150 m mark.
+    That's 148.491 m past Spring, at 46.01934, 8.00000.
+    Going on is over your limit for distance.
+    …
+
+- **The points** are the `trkpt`s of the file's one `trk`, with its segments joined in order. Each
+  needs `lat`, `lon` and `ele`. Distances are measured along great circles, on a sphere of radius
+  6,371 km.
+- **GPS drift during a stop counts as distance,** and so does any gap between segments. Cut long
+  stops out of a recording before you grade it.
+- **Devices differ,** so give the trail its own `noise`. A simulated phone needed 12 where a
+  barometer needed 3.
+- **A place** is a `wpt` with a `name`. A *pass* is an unbroken stretch of the track within 25 m of
+  it, and lies at its spot that's nearest the place, or the first such spot. Waypoints that share a
+  name pool their passes.
+- **A name that's used must have exactly one pass.** Otherwise the trail is refused. If there are
+  several, as on a loop, the message lists their distances, so you can write the one that you mean.
+- **The landmark** is the last pass of any place on the way out, from whichever end. In a tie, it's
+  the first waypoint in the file. With `--json`, the turnaround ends with `lat` and `lon`, and then
+  `"landmark":{"name":…,"past":…}` if there is one.
+
 ## The library
 
 Add it to a project with `stet add FOLDER club/trailgrade`, under any scope in place of `club`, and
@@ -38,17 +80,26 @@ then `import club/trailgrade`. [trailgrade.stet](trailgrade.stet) lists what it 
 `farthest_turnaround`, or grade any stretch of the route with its `one_way` and `round_trip` methods.
 [examples/demo.stet](examples/demo.stet) is a whole program that does so.
 
+`read_trail(json, read_track(gpx))` reads a trail that has a track. Its turnarounds have a `lat`, a
+`lon` and perhaps a `landmark`. In code, a `from` or a `to` is `:distance(1200)` or
+`:place("Spring")`.
+
 ## What editors supply
 
-Lengths are in meters, and gradients in percent. A place is always measured from the route's start,
+Lengths are in meters, and gradients in percent. A position is always measured from the route's start,
 even in the backward direction.
 
 **A trail** ([example](examples/raven-ridge.json)) has:
-- `points`: `[distance along the trail, elevation]` pairs, in order from distance 0.
-- `sections`: each with a `name`, a `length` and `tags`. The lengths have to add up to the last
-  point's distance.
+- `points`: `[distance along the trail, elevation]` pairs, in order from distance 0. A trail needs
+  either these or a track, and never both.
+- `sections`: each with a `name`, `tags`, and either a `length` or a `to`. The last may have neither,
+  and then runs to the end. Each has to end after it begins, and the last one exactly at the last
+  point.
 - `seasons`, if any: lists of conditions, each with a `kind`, and a `from` and a `to` unless it
   reaches that end of the route.
+- `noise`, if the trail needs its own. It replaces the rubric's.
+
+A `from` or a `to` is a distance from the route's start, or on a track, a place's name.
 
 **The rubric** ([example](examples/rubric.json), whose numbers are only illustrations) is shared by
 all trails. Each list of four numbers says where grades 2, 3, 4 and 5 begin.
@@ -130,6 +181,10 @@ tag the sections that have such steps.
 A million noisy points along 5,000 km of hills take about half a second. If most of them are bends
 that the filter keeps, they take several seconds.
 
+A track of 100,000 points with 500 places takes about half a second, and the time grows with the two
+numbers multiplied. If every step passes every place, that's 50 million passes, which take about two
+and a half seconds and 550 MB.
+
 ## What's proved
 
 These hold for every input on which the library returns an answer.
@@ -148,10 +203,16 @@ These hold for every input on which the library returns an answer.
 - **A point that's added exactly on a slope changes nothing.** The trail is still accepted, its
   `Course` is the same, and so is every byte that either command prints. The proof starts from the
   points as they've been read from the file, in millimeters.
-- **Section lengths sum exactly to the last point's distance,** both as they're given and as
-  `assess` reports them, and the sections are laid end to end with no gap. Each is reported with the
-  footing and exposure of its hardest spot.
-- **Any other total is refused,** and so is an unknown tag, season or condition.
+- **Section lengths sum exactly to the last point's distance.** The sections are laid end to end
+  with no gap, each with the length or the end that it was given. `assess` reports those lengths,
+  with the footing and exposure of each section's hardest spot.
+- **Any other total is refused,** and so is a section that has two ends or doesn't end after it
+  begins, and an unknown tag, season or condition.
+- **A track gets the grades and the turnaround distance of the same trail written out** as points,
+  lengths and distances. Working out the track's points is only tested, and so is that the
+  written trail is accepted.
+- **A name places a section or a condition only if just one pass was found for it,** and puts it at
+  that pass. Finding the passes is only tested.
 - **The deciding stretches earn the grade.** For footing and exposure, they cover every spot that
   has the walk's grade and no other, and each names its section. For effort, each is as hard by
   itself as the whole walk. They include the total if it reaches the grade, and any climb that does
@@ -164,6 +225,10 @@ These hold for every input on which the library returns an answer.
   above, and don't set foot on it if it runs straight from one point to the next.
 - **It's the farthest one.** No round trip from that trailhead that's even a millimeter longer is
   graded within the limits.
+- **A landmark is never beyond the turnaround.** It's a pass on the way out, the turnaround is
+  exactly `past` meters after it, and walking to it and back is within the limits. Of the passes
+  that were found, it's the last one reached, and the first waypoint's in a tie. There's none only
+  if none is reached.
 
 ## What's only tested
 
@@ -182,6 +247,9 @@ These hold for every input on which the library returns an answer.
 - That a trail gets the same grades when it's measured from its other end.
 - The causes that a deciding stretch names, which sustained climbs and awkward descents are listed,
   and which limits are said to stop a walker.
+- A track's distances, its passes and a turnaround's coordinates. Distances are compared with the
+  haversine formula, and passes with a walk in short strides.
+- That a trail's own `noise` is the one that filters its bumps.
 - That a valid trail is accepted, reading files and options, and writing the grades as text or JSON.
 
 That the filtered points are in order, and that no arithmetic overflows, are checked at run time.
