@@ -67,6 +67,9 @@ SPEC.md is a short brief, so these were decided without the editors.
   refused, and so is a waypoint with two `name`s. Messages count points and waypoints from 1.
 - A GPX element counts only in its own place and in the root's namespace, so routes and extensions
   are skipped. A `trkpt` that's directly in the `trk` counts too.
+- A GPX file is in UTF-8, in UTF-16 with a byte-order mark, or in Latin-1 if it says so. An element
+  whose prefix isn't declared is broken XML, and so is a use of an entity from a DOCTYPE. What's
+  inside a declaration, an instruction or a DOCTYPE isn't checked, and nor is an attribute's prefix.
 - A waypoint's name loses the white space around it, and a blank one names no place. Names are then
   compared exactly.
 - Two spots of a pass tie if they're equally near the place to within a micrometer. The first is the

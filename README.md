@@ -181,9 +181,9 @@ tag the sections that have such steps.
 A million noisy points along 5,000 km of hills take about half a second. If most of them are bends
 that the filter keeps, they take several seconds.
 
-A track of 100,000 points with 500 places takes about half a second, and the time grows with the two
-numbers multiplied. If every step passes every place, that's 50 million passes, which take about two
-and a half seconds and 550 MB.
+A track of 100,000 points with 500 places takes under a second, and the time grows with the two
+numbers multiplied. If every step passes every place, that's 50 million passes, which take nearly
+three seconds and 550 MB.
 
 ## What's proved
 

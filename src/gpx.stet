@@ -1,10 +1,9 @@
 // Reads a track from a GPX file.
-import charset
 import scan
-import xml
 import ./sphere { Coordinates, Latitude, Longitude }
 import ./track { Fix, Track, TrackTooLong, Waypoint }
 import ./units { Elevation, Meters }
+import ./xml_reader { Reader, decoded }
 
 pub type GpxError =
   | broken(reason: Text)
@@ -35,45 +34,42 @@ GpxError is Shown {
 }
 
 pub fn read_track(source: [u8]) -> Track fails GpxError | TrackTooLong {
-  text = decoded(source) catch e { fail GpxError.broken("{e}") }
-  (fixes, waypoints) = read_gpx(text) catch xml.ParseError(e) { fail GpxError.broken("{e}") }
+  text = decoded(source) else fail GpxError.broken("it isn't in UTF-8, UTF-16 or Latin-1")
+  (fixes, waypoints) = read_gpx(text) catch scan.ParseError(e) {
+    fail GpxError.broken("{e.message}, on line {e.line}, column {e.column}")
+  }
+
   Track(fixes, waypoints)
 }
 
-fn decoded(source: [u8]) -> Text {
-  is_utf16 = source.starts_with([0xff, 0xfe]) or source.starts_with([0xfe, 0xff])
-  encoding: Text = if is_utf16 { "utf-16" } else { charset.xml_encoding(source) else "utf-8" }
-  charset.decode_strict(source, encoding)
-}
-
-type Gpx { text: Str, reader: xml.Reader, namespace: Text }
+type Gpx { reader: Reader, namespace: Text }
 
 // Moves to the next child of the element at `depth`. One in another namespace is a device's
 // extension, whatever its name.
 fn Gpx.next_child(edit self, depth: Int) -> Bool {
   while @reader.next_child(depth) {
-    if @reader.uri == @namespace { return true }
+    if @reader.namespace == @namespace { return true }
   }
 
   false
 }
 
 fn read_gpx(text: Str) -> (List<Fix>, List<Waypoint>) {
-  var reader = xml.new_reader(text, xml.Limits {})
+  var reader = Reader(text)
   if not reader.next_child(0) { fail GpxError.no_track }
 
-  namespace = Text(reader.uri)
-  var gpx = Gpx { text, reader, namespace }
+  namespace = copy reader.namespace
+  var gpx = Gpx { reader, namespace }
   var fixes = List<Fix>(), waypoints = List<Waypoint>(), tracks = 0
   while gpx.next_child(1) {
-    if gpx.reader.local_name == "trk" {
+    if gpx.reader.name == "trk" {
       tracks += 1
       if tracks > 1 { fail GpxError.several_tracks }
       gpx.read_points(edit fixes)
-    } else if gpx.reader.local_name == "wpt" {
-      offset = gpx.reader.tag_offset()
+    } else if gpx.reader.name == "wpt" {
+      offset = gpx.reader.offset
       waypoint = gpx.read_waypoint() catch Value(needed) {
-        fail GpxError.bad_waypoint(waypoints.size + 1, scan.position(text, offset).line, needed)
+        fail GpxError.bad_waypoint(waypoints.size + 1, gpx.reader.line_at(offset), needed)
       }
 
       waypoints.push(waypoint)
@@ -85,17 +81,19 @@ fn read_gpx(text: Str) -> (List<Fix>, List<Waypoint>) {
   (fixes, waypoints.filter(waypoint => not waypoint.name.is_empty()))
 }
 
-// Reads a `trk` or a `trkseg`. A point that's outside any segment is kept, since skipping it could
-// hide a drop.
+// Reads a `trk`. A point that's outside any segment is kept, since skipping it could hide a drop.
 fn Gpx.read_points(edit self, edit fixes: List<Fix>) {
-  depth = @reader.depth()
-  while @next_child(depth) {
-    if @reader.local_name == "trkseg" {
-      @read_points(edit fixes)
-    } else if @reader.local_name == "trkpt" {
-      offset = @reader.tag_offset()
+  top = @reader.depth()
+  var depth = top
+  while depth >= top {
+    if not @next_child(depth) {
+      depth -= 1
+    } else if @reader.name == "trkseg" {
+      depth += 1
+    } else if @reader.name == "trkpt" {
+      offset = @reader.offset
       fix = @read_fix() catch Value(needed) {
-        fail GpxError.bad_point(fixes.size + 1, scan.position(@text, offset).line, needed)
+        fail GpxError.bad_point(fixes.size + 1, @reader.line_at(offset), needed)
       }
 
       fixes.push(fix)
@@ -128,14 +126,16 @@ fn Gpx.coordinates(self) -> Coordinates {
   }
 }
 
-fn Gpx.number(self, attribute: Str) -> F64? { (try @reader.attribute(attribute)).trim().to_float() }
+fn Gpx.number(self, attribute: Str) -> F64? {
+  (try @reader.attributes.get(attribute)).trim().to_float()
+}
 
 // Reads the rest of an element, and returns the text of each child that has this name.
 fn Gpx.texts_of(edit self, name: Str) -> List<Text> {
   depth = @reader.depth()
   var texts = List<Text>()
   while @next_child(depth) {
-    if @reader.local_name == name { texts.push(@reader.inner_text().trim()) }
+    if @reader.name == name { texts.push(@reader.inner_text().trim()) }
   }
 
   texts

@@ -537,9 +537,8 @@ test "mistakes in a track are explained" with scenarios {
       == refusal("in the track: a route needs points at two different distances")
 
     write_file("walk.gpx", "<gpx><trk>")
-    expect on_track("grade") == refusal(
-      "in the track: the XML is broken: the document ends too soon, on line 1, column 11"
-    )
+    expect on_track("grade")
+      == refusal("in the track: the XML is broken: the file ends too soon, on line 1, column 11")
   })
 }
 

@@ -1,6 +1,6 @@
 #!/bin/sh
-# Grades tracks of 100,000 points with 500 places. Each run takes about half a second, and the limit
-# on CPU time stops one that takes twenty times as long.
+# Grades tracks of 100,000 points with 500 places. Each run takes under a second, and the limit on
+# CPU time stops one that takes ten times as long.
 set -eu
 rubric=$(dirname "$0")/../examples/rubric.json
 ulimit -t 10
