@@ -1,27 +1,24 @@
 # Notes
 
 ## Open questions
-SPEC.md is a short brief, so these were decided without the editors.
-- **Is a waypoint that's listed twice passed twice?** Yes. Waypoints that share a name pool their
-  passes, even two at one distance, so the name is refused and the editor writes the distance.
-- **Should a walker who can go all the way, or shouldn't set out, be told a landmark?** The text has
-  that line only after "Turn back after". The JSON and the library always have it on a track.
-- **How many grades are there?** Five for each of effort, footing and exposure. The editors' rubric
-  says where each one begins.
-- **Is a lone spike an error or a cliff?** If it's larger than the rubric's `noise`, it's taken as
-  real, since calling a cliff an error is the worse mistake.
-- **Should the steepest part of a longer drop be graded by itself?** It is only if the readings can
-  tell it from errors on one steady slope, as README.md says. So 5 m in 10 m with a ledge has
-  footing 4, but 3 if a further step makes it 7.5 m in 18 m. The alternative is to grade any two
-  points that stand out. In a trial with errors of two thirds of `noise`, that gave a false footing
-  of 2 or more to about 40% of trails with no slope over 16%, and this rule gave it to about 1%.
+The ticket for `--round` asks for "normally the nearest" multiple, so these were decided without the
+editors.
+- **Which distances aren't rounded to the nearest?** Those that would break a rule below. A
+  section's length is the gap between its rounded ends (rule 3). A turnaround's distance, its mark
+  and how far it is past its landmark are rounded toward the walker's trailhead (rule 4). A listed
+  stretch whose ends would meet is rounded outward (rules 1 and 9).
+- **May a rounded figure be 0, or lie past the route's end?** Yes. A short section can have a length
+  of 0 m, and a walker can be told to turn back after 0 m. Within N of the end, a stretch that's
+  rounded outward, or the mark of a walker who sets out from that end, can be past it. The next
+  multiple down would hide the stretch, or take the walker over their limits.
 
 ## Rules that must always hold
 1. A short dangerous section is never averaged away by easy miles, with or without a ledge in it.
 2. Adding points along an unchanged slope never changes the grade.
-3. Section lengths sum exactly to the route's length.
-4. A suggested turnaround keeps me within my limits on the way back, as well as on the way out.
-5. A suggested turnaround is the farthest that I can go.
+3. Section lengths sum exactly to the route's length. So do the rounded ones, to the rounded length.
+4. A suggested turnaround keeps me within my limits on the way back, as well as on the way out,
+   whichever of its rounded figures I go by.
+5. A suggested turnaround is the farthest that I can go. A rounded one is the farthest multiple.
 6. A trail gets the same grades whichever end the editor measured it from.
 7. A misspelled tag, condition or season is refused, and never makes a trail look easy.
 8. A hill that's taller than the rubric's `noise` is never filtered out of the ascent.
@@ -33,8 +30,15 @@ SPEC.md is a short brief, so these were decided without the editors.
     points and lengths.
 14. A name never places a section or a condition unless the track passes that place exactly once.
 15. A landmark is never beyond my turnaround, so I never walk past my limits to find it.
+16. Rounding never changes a grade.
+17. With `--round N`, no printed distance is N meters or more from the true one.
 
 ## Other rules
+- A lone spike that's larger than `noise` is taken as real, since calling a cliff an error is the
+  worse mistake.
+- The steepest part of a longer drop is graded by itself only if the readings can tell it from
+  errors on one steady slope. So 5 m in 10 m with a ledge has footing 4, but 3 if a further step
+  makes it 7.5 m in 18 m.
 - A route is at most 50,000 km long, with elevations from -1,000 to 10,000 m. That refuses the
   -9999 that maps use for a missing reading. Its points rise and fall by at most a million km in
   all. A rubric's effort factors are at most 1,000, and its extra effort at most 10,000%.
@@ -62,6 +66,10 @@ SPEC.md is a short brief, so these were decided without the editors.
   climbs, that means those in the list of sustained climbs.
 - A walker has to state all three grades. A turnaround may be right at the edge of ground that's too
   hard, or at distance 0, and it isn't moved to a landmark.
+- The text gives a landmark and coordinates only after "Turn back after". The JSON and the library
+  always locate a turnaround on a track.
+- With `--round`, the landmark and the coordinates are those of the exact turnaround, so they can be
+  a little farther on than its rounded distance. Stretches that round alike are each still listed.
 - A latitude is from -90 to 90, and a longitude from -180 to 180. Every waypoint needs both, even
   one that has no name or isn't used. A waypoint's `ele` isn't read. A point with two `ele`s is
   refused, and so is a waypoint with two `name`s. Messages count points and waypoints from 1.
@@ -72,6 +80,8 @@ SPEC.md is a short brief, so these were decided without the editors.
   inside a declaration, an instruction or a DOCTYPE isn't checked, and nor is an attribute's prefix.
 - A waypoint's name loses the white space around it, and a blank one names no place. Names are then
   compared exactly.
+- A waypoint that's listed twice is passed twice, even at one distance, so its name is refused and
+  the editor writes the distance.
 - Two spots of a pass tie if they're equally near the place to within a micrometer. The first is the
   one nearer the route's start, whichever end a walker sets out from.
 - A trail that lists `points`, even none, is refused with a track.
