@@ -9,19 +9,24 @@ import ./gpx { read_track }
 import ./grades { Grade, Grades }
 import ./profile { ProfileError }
 import ./report
+import ./rounding { Precision, exact }
 import ./rubric { Rubric }
 import ./stretch { Direction }
 import ./track { Track }
 import ./trail_file { read_trail }
 import ./turnaround { Allowance, Limits, farthest_turnaround }
+import ./units { Meters }
 
 // Grades a hike for effort, footing and exposure.
 data Options {
   season: Text?,     // apply one of the trail's seasons
   track: cli.File?,  // take the trail's points from a GPX file
   json: Bool,        // print JSON
+  round: RoundTo?,   // print distances as multiples of N meters
   command: Command,
-}
+} where round is none or not json, "--round can't be used with --json, which is always exact"
+
+type RoundTo = Int where 1 <= it <= 1000
 
 type Command =
   | grade(rubric: cli.File, trail: cli.File)               // grade the route in both directions
@@ -38,10 +43,14 @@ data Walker {
 }
 
 Options is cli.Cli {
-  season as "--season NAME", track as "--track FILE", command as "COMMAND"
+  season as "--season NAME", track as "--track FILE", round as "--round N", command as "COMMAND"
 }
 
 Walker is cli.Cli
+
+fn Options.precision(self) -> Precision {
+  if @round is some(meters) { Meters(meters) } else { exact }
+}
 
 fn Walker.limits(self) -> Limits {
   grades = Grades { effort: @effort, footing: @footing, exposure: @exposure }
@@ -89,7 +98,8 @@ fn answer(trail: Trail, rubric: Rubric, options: Options) -> Text {
 }
 
 fn answer_for(name: Str, course: Course, options: Options) -> Text {
-  title = report.title(name, course.length, options.season)
+  precision = options.precision()
+  title = report.title(name, course.length, options.season, precision)
   match options.command {
     :grade(_, _) => {
       assessment = assess(course)
@@ -100,7 +110,7 @@ fn answer_for(name: Str, course: Course, options: Options) -> Text {
       direction: Direction = if walker.from_end { :backward } else { :forward }
       turnaround = farthest_turnaround(course, walker.limits(), direction)
       if options.json { return json.encode(turnaround) + "\n" }
-      title + "\n" + report.turnaround_text(turnaround)
+      title + "\n" + report.turnaround_text(turnaround, precision)
     }
   }
 }

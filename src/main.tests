@@ -726,3 +726,44 @@ test "a landmark's name can't add a line or a control code to the advice" with s
       .contains("That's 10 m past A\u{fffd}B\u{fffd}, at 46.00009, 8.00000.\n")
   })
 }
+
+// Runs a command on a trail whose sections end between whole meters.
+fn on_mere(command: Str, last_length: Str = "199.5") -> CommandResult {
+  write_file(
+    "mere",
+    """
+      \{"name": "Mere Path", "points": [[0, 50], [1490.5, 53]], "sections": [
+        \{"name": "Shore", "length": 1200.25, "tags": ["path"]},
+        \{"name": "Alders", "length": 90.75, "tags": ["roots"]},
+        \{"name": "Boardwalk", "length": {last_length}, "tags": ["path"]}]}
+      """,
+  )
+  run_command("{command} rubric mere")
+}
+
+test "the route's length is rounded alike in the title and the advice" with scenarios {
+  with_tool(() => {
+    (round, length) = each((1, 1491), (100, 1500), (1000, 1000))
+    title = "Mere Path: {length} m, in fair conditions\n\n"
+    expect on_mere("grade --round {round}").stdout.starts_with(title)
+    expect on_mere("turnaround --effort 5 --footing 5 --exposure 5 --round {round}").stdout
+      .starts_with(title + "You can walk all {length} m and come back.\n")
+  })
+}
+
+test "--round needs a whole number in range, and is refused with --json" with scenarios {
+  with_tool(() => {
+    command = each("grade", "turnaround --effort 5 --footing 5 --exposure 5")
+    refused = on_mere("{command} --round {each("0", "1001", "-10", "2.5", "ten", "10 --json")}")
+    expect refused.exit_code == 2 and refused.stdout == ""
+    expect refused.stderr.lines()[0].contains("--round")
+  })
+}
+
+test "a mistake is explained with exact distances, even with --round" with scenarios {
+  with_tool(() => {
+    expect on_mere("grade --round 10", "199.25") == refusal(
+      "in the trail: the sections add up to 1490.25 m, but the last point is at 1490.5 m"
+    )
+  })
+}

@@ -5,14 +5,15 @@ import ./assessment { Assessment, Finding, Verdict }
 import ./course { Walk }
 import ./grades { Grade, grade_name }
 import ./ground { Cause }
+import ./rounding { Precision, nearest }
 import ./slopes { Slope }
 import ./stretch { Stretch }
 import ./turnaround { Turnaround }
-import ./units { Meters, meters_text }
+import ./units { Distance, Meters, meters_text }
 
-pub fn title(name: Str, length: Meters, season: Str?) -> Text {
-  printf.replace_control_chars("{name}: {meters_text(length)}, in {season else "fair conditions"}")
-    + "\n"
+pub fn title(name: Str, length: Distance, season: Str?, precision: Precision) -> Text {
+  rounded = meters_text(nearest(length, precision))
+  printf.replace_control_chars("{name}: {rounded}, in {season else "fair conditions"}") + "\n"
 }
 
 pub fn assessment_text(assessment: Assessment) -> Text {
@@ -24,7 +25,7 @@ pub fn assessment_text(assessment: Assessment) -> Text {
   ].join("\n")
 }
 
-pub fn turnaround_text(turnaround: Turnaround) -> Text {
+pub fn turnaround_text(turnaround: Turnaround, precision: Precision) -> Text {
   limits = turnaround.stopped_by.map(limit => limit.name).join(" and ")
   if turnaround.distance == 0 {
     return "Don't set out: the first step is over your limit for {limits}.\n"
@@ -32,7 +33,7 @@ pub fn turnaround_text(turnaround: Turnaround) -> Text {
 
   out = meters_text(turnaround.distance)
   advice = if turnaround.stopped_by.is_empty() {
-    "You can walk all {out} and come back.\n"
+    "You can walk all {meters_text(nearest(turnaround.distance, precision))} and come back.\n"
   } else {
     "Turn back after {out}, at the route's {meters_text(turnaround.position)} mark.\n"
       + whereabouts_text(turnaround)
