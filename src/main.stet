@@ -104,7 +104,7 @@ fn answer_for(name: Str, course: Course, options: Options) -> Text {
     :grade(_, _) => {
       assessment = assess(course)
       if options.json { return json.encode(assessment) + "\n" }
-      title + "\n" + report.assessment_text(assessment)
+      title + "\n" + report.assessment_text(assessment, precision)
     }
     :turnaround(_, _, walker) => {
       direction: Direction = if walker.from_end { :backward } else { :forward }

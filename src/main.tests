@@ -767,3 +767,117 @@ test "a mistake is explained with exact distances, even with --round" with scena
     )
   })
 }
+
+test "a report's stretches and sections are rounded, and nothing else in it" with scenarios {
+  with_tool(() => {
+    write_file(
+      "crag",
+      """
+        \{"name": "Beacon Crag",
+          "points": [[0, 400], [802.4, 410], [2047.3, 613], [2301.2, 617], [2348.6, 604], [3125, 610]],
+          "sections": [
+            \{"name": "Lane", "to": 802.4, "tags": ["path"]},
+            \{"name": "Fellside", "to": 2301.2, "tags": ["path"]},
+            \{"name": "Gully", "to": 2348.6, "tags": ["scramble"]},
+            \{"name": "Moor", "to": 2880, "tags": ["path"]},
+            \{"name": "Green", "tags": ["path"]}]}
+        """,
+    )
+    expect run_command("grade rubric crag --round 10").stdout == """
+      Beacon Crag: 3130 m, in fair conditions
+
+      Forward: 223 m of ascent, as tiring as 4971 m on the flat
+        effort 2, moderate
+          800 m to 2050 m: sustained climb
+        footing 4, hard
+          2300 m to 2350 m (Gully): scramble
+        exposure 3, demanding
+          2300 m to 2350 m (Gully): scramble
+        sustained climbs
+          800 m to 2050 m: 203 m at 16%, grade 2
+        awkward descents
+          2300 m to 2350 m: 13 m at 27%, grade 2
+
+      Backward: 13 m of ascent, as tiring as 3750 m on the flat
+        effort 1, easy
+        footing 3, demanding
+          2300 m to 2350 m (Gully): scramble
+        exposure 2, moderate
+          2300 m to 2350 m (Gully): scramble
+
+      There and back: 236 m of ascent, as tiring as 8722 m on the flat
+        effort 2, moderate
+        footing 4, hard
+        exposure 3, demanding
+
+      Sections, forward / backward
+        name        from  length  footing  exposure
+        Lane         0 m   800 m    1 / 1     1 / 1
+        Fellside   800 m  1500 m    1 / 1     1 / 1
+        Gully     2300 m    50 m    4 / 3     3 / 2
+        Moor      2350 m   530 m    1 / 1     1 / 1
+        Green     2880 m   250 m    1 / 1     1 / 1
+
+      """
+  })
+}
+
+test "a report can be rounded to whole meters" with scenarios {
+  with_tool(() => {
+    expect on_mere("grade --round 1").stdout == """
+      Mere Path: 1491 m, in fair conditions
+
+      Forward: 3 m of ascent, as tiring as 1514 m on the flat
+        effort 1, easy
+        footing 2, moderate
+          1200 m to 1291 m (Alders): roots
+        exposure 1, easy
+
+      Backward: 0 m of ascent, as tiring as 1496 m on the flat
+        effort 1, easy
+        footing 2, moderate
+          1200 m to 1291 m (Alders): roots
+        exposure 1, easy
+
+      There and back: 3 m of ascent, as tiring as 3011 m on the flat
+        effort 1, easy
+        footing 2, moderate
+        exposure 1, easy
+
+      Sections, forward / backward
+        name         from  length  footing  exposure
+        Shore         0 m  1200 m    1 / 1     1 / 1
+        Alders     1200 m    91 m    2 / 2     1 / 1
+        Boardwalk  1291 m   200 m    1 / 1     1 / 1
+
+      """
+  })
+}
+
+test "rounded sections add up to the rounded route" with scenarios {
+  with_tool(() => {
+    printed = on_spur("grade --round 200").stdout
+    expect printed.starts_with("Raven Spur: 3600 m,")
+
+    // By themselves, these lengths would round to 1200, 1200, 400, 400, 0 and 600.
+    expect printed.ends_with("""
+      Sections, forward / backward
+        name            from  length  footing  exposure
+        Valley track     0 m  1200 m    1 / 1     1 / 1
+        Larch wood    1200 m  1000 m    2 / 2     1 / 1
+        Scree fan     2200 m   400 m    3 / 4     1 / 1
+        Shoulder      2600 m   200 m    1 / 1     1 / 1
+        The Step      2800 m   200 m    2 / 2     4 / 4
+        Summit ridge  3000 m   600 m    1 / 1     1 / 1
+
+      """)
+  })
+}
+
+test "a ledge that's too short for the table keeps its stretch and its grades" with scenarios {
+  with_tool(() => {
+    printed = on_spur("grade --round 100").stdout
+    expect printed.contains("  exposure 4, hard\n    2800 m to 3000 m (The Step): ledge\n")
+    expect printed.contains("  The Step      2900 m     0 m    2 / 2     4 / 4\n")
+  })
+}

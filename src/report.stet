@@ -5,7 +5,7 @@ import ./assessment { Assessment, Finding, Verdict }
 import ./course { Walk }
 import ./grades { Grade, grade_name }
 import ./ground { Cause }
-import ./rounding { Precision, nearest }
+import ./rounding { Precision, nearest, rounded_ends, rounded_length }
 import ./slopes { Slope }
 import ./stretch { Stretch }
 import ./turnaround { Turnaround }
@@ -16,12 +16,12 @@ pub fn title(name: Str, length: Distance, season: Str?, precision: Precision) ->
   printf.replace_control_chars("{name}: {rounded}, in {season else "fair conditions"}") + "\n"
 }
 
-pub fn assessment_text(assessment: Assessment) -> Text {
+pub fn assessment_text(assessment: Assessment, precision: Precision) -> Text {
   [
-    "Forward: " + verdict_text(assessment.forward),
-    "Backward: " + verdict_text(assessment.backward),
+    "Forward: " + verdict_text(assessment.forward, precision),
+    "Backward: " + verdict_text(assessment.backward, precision),
     "There and back: " + walk_text(assessment.round_trip),
-    "Sections, forward / backward\n" + sections_text(assessment),
+    "Sections, forward / backward\n" + sections_text(assessment, precision),
   ].join("\n")
 }
 
@@ -50,34 +50,39 @@ fn whereabouts_text(turnaround: Turnaround) -> Text {
   "That's {near} {printf.replace_control_chars(landmark.name)}, at {lat}, {lon}.\n"
 }
 
-fn verdict_text(verdict: Verdict) -> Text {
+fn verdict_text(verdict: Verdict, precision: Precision) -> Text {
   grades = verdict.walk.grades
   totals_text(verdict.walk)
-    + grade_text("effort", grades.effort, verdict.deciding.effort)
-    + grade_text("footing", grades.footing, verdict.deciding.footing)
-    + grade_text("exposure", grades.exposure, verdict.deciding.exposure)
-    + slopes_text("sustained climbs", verdict.sustained_climbs)
-    + slopes_text("awkward descents", verdict.awkward_descents)
+    + grade_text("effort", grades.effort)
+    + findings_text(verdict.deciding.effort, precision)
+    + grade_text("footing", grades.footing)
+    + findings_text(verdict.deciding.footing, precision)
+    + grade_text("exposure", grades.exposure)
+    + findings_text(verdict.deciding.exposure, precision)
+    + slopes_text("sustained climbs", verdict.sustained_climbs, precision)
+    + slopes_text("awkward descents", verdict.awkward_descents, precision)
 }
 
 fn walk_text(walk: Walk) -> Text {
   totals_text(walk)
-    + grade_text("effort", walk.grades.effort, [])
-    + grade_text("footing", walk.grades.footing, [])
-    + grade_text("exposure", walk.grades.exposure, [])
+    + grade_text("effort", walk.grades.effort)
+    + grade_text("footing", walk.grades.footing)
+    + grade_text("exposure", walk.grades.exposure)
 }
 
 fn totals_text(walk: Walk) -> Text {
   "{whole_meters(walk.ascent)} of ascent, as tiring as {whole_meters(walk.flat_meters)} on the flat\n"
 }
 
-fn grade_text(aspect: Str, grade: Grade, findings: [Finding]) -> Text {
-  var text = "  {aspect} {grade}, {grade_name(grade)}\n"
+fn grade_text(aspect: Str, grade: Grade) -> Text { "  {aspect} {grade}, {grade_name(grade)}\n" }
+
+fn findings_text(findings: [Finding], precision: Precision) -> Text {
+  var text = ""
   for finding in findings {
     place = if finding.section is some(name) { " ({name})" } else { "" }
     causes = finding.causes.map(cause => cause_text(cause)).join(", ")
     text += "    "
-      + printf.replace_control_chars("{stretch_text(finding.stretch)}{place}: {causes}")
+      + printf.replace_control_chars("{stretch_text(finding.stretch, precision)}{place}: {causes}")
       + "\n"
   }
 
@@ -94,26 +99,26 @@ fn cause_text(cause: Cause) -> Text {
   }
 }
 
-fn slopes_text(heading: Str, slopes: [Slope]) -> Text {
+fn slopes_text(heading: Str, slopes: [Slope], precision: Precision) -> Text {
   if slopes.is_empty() { return "" }
 
   var text = "  {heading}\n"
   for slope in slopes {
     size = "{whole_meters(slope.height)} at {slope.gradient.to_int(:floor)}%"
-    text += "    {stretch_text(slope.stretch)}: {size}, grade {slope.grade}\n"
+    text += "    {stretch_text(slope.stretch, precision)}: {size}, grade {slope.grade}\n"
   }
 
   text
 }
 
-fn sections_text(assessment: Assessment) -> Text {
+fn sections_text(assessment: Assessment, precision: Precision) -> Text {
   var rows: List<List<Text>> = [["  name", "from", "length", "footing", "exposure"]]
   for i, forward in assessment.forward.sections {
     backward = assessment.backward.sections[i]
     rows.push([
       "  {forward.name}",
-      meters_text(forward.stretch.from),
-      meters_text(forward.length),
+      meters_text(nearest(forward.stretch.from, precision)),
+      meters_text(rounded_length(forward.stretch, precision)),
       "{forward.footing} / {backward.footing}",
       "{forward.exposure} / {backward.exposure}",
     ])
@@ -122,8 +127,9 @@ fn sections_text(assessment: Assessment) -> Text {
   unicode.format_table(rows, [:left, :right, :right, :right, :right])
 }
 
-fn stretch_text(stretch: Stretch) -> Text {
-  "{meters_text(stretch.from)} to {meters_text(stretch.to)}"
+fn stretch_text(stretch: Stretch, precision: Precision) -> Text {
+  (from, to) = rounded_ends(stretch, precision)
+  "{meters_text(from)} to {meters_text(to)}"
 }
 
 // Rounding down keeps a number on the same side of a threshold as its grade.

@@ -1,5 +1,6 @@
 // Rounds the distances that the text report prints. A result isn't a Distance, since the longest
 // route can round up past that type's limit.
+import ./stretch { Stretch }
 import ./units { Distance, Meters }
 
 // Distances are printed as multiples of this.
@@ -11,4 +12,24 @@ pub const exact: Precision = 0.001
 // A half goes up.
 pub fn nearest(distance: Distance, precision: Precision) -> Meters {
   precision * (distance.units * 2 + precision.units).floor_div(precision.units * 2)
+}
+
+// Lengths that were each rounded by themselves wouldn't add up to the route's, so this is the gap
+// between the section's rounded ends.
+pub fn rounded_length(section: Stretch, precision: Precision) -> Meters {
+  nearest(section.to, precision) - nearest(section.from, precision)
+}
+
+// Ends that would meet are rounded outward, so that a short dangerous stretch doesn't vanish.
+pub fn rounded_ends(stretch: Stretch, precision: Precision) -> (Meters, Meters) {
+  (from, to) = (nearest(stretch.from, precision), nearest(stretch.to, precision))
+  if from < to { (from, to) } else { (down(stretch.from, precision), up(stretch.to, precision)) }
+}
+
+fn down(distance: Distance, precision: Precision) -> Meters {
+  precision * distance.units.floor_div(precision.units)
+}
+
+fn up(distance: Distance, precision: Precision) -> Meters {
+  precision * distance.units.ceil_div(precision.units)
 }
