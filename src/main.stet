@@ -110,7 +110,7 @@ fn answer_for(name: Str, course: Course, options: Options) -> Text {
       direction: Direction = if walker.from_end { :backward } else { :forward }
       turnaround = farthest_turnaround(course, walker.limits(), direction)
       if options.json { return json.encode(turnaround) + "\n" }
-      title + "\n" + report.turnaround_text(turnaround, precision)
+      title + "\n" + report.turnaround_text(turnaround, direction, precision)
     }
   }
 }

@@ -881,3 +881,101 @@ test "a ledge that's too short for the table keeps its stretch and its grades" w
     expect printed.contains("  The Step      2900 m     0 m    2 / 2     4 / 4\n")
   })
 }
+
+test "a turnaround's distances are rounded, and nothing else about it" with scenarios {
+  with_tool(() => {
+    expect on_spur(
+      "turnaround --effort 3 --footing 3 --exposure 2 --distance 4288 --round 10"
+    ).stdout == """
+      Raven Spur: 3590 m, in fair conditions
+
+      Turn back after 2140 m, at the route's 2140 m mark.
+      That's 140 m past Spring, at 46.01928, 8.00000.
+      Going on is over your limit for distance.
+
+      There and back: 217 m of ascent, as tiring as 6458 m on the flat
+        effort 2, moderate
+        footing 2, moderate
+        exposure 1, easy
+
+      """
+
+    expect on_spur("turnaround --effort 3 --footing 4 --exposure 2 --from-end --round 10").stdout
+      == """
+        Raven Spur: 3590 m, in fair conditions
+
+        Turn back after 670 m, at the route's 2920 m mark.
+        That's at 46.02536, 8.00300.
+        Going on is over your limit for exposure.
+
+        There and back: 45 m of ascent, as tiring as 1802 m on the flat
+          effort 1, easy
+          footing 1, easy
+          exposure 1, easy
+
+        """
+
+    expect on_spur(
+      "turnaround --effort 3 --footing 3 --exposure 2 --distance 4060 --round 100"
+    ).stdout == """
+      Raven Spur: 3600 m, in fair conditions
+
+      Turn back after 2000 m, at the route's 2000 m mark.
+      That's at Spring, at 46.01826, 8.00000.
+      Going on is over your limit for distance.
+
+      There and back: 198 m of ascent, as tiring as 6046 m on the flat
+        effort 2, moderate
+        footing 2, moderate
+        exposure 1, easy
+
+      """
+  })
+}
+
+test "a turnaround is never rounded beyond the walker's limits" with scenarios {
+  with_tool(() => {
+    // The scree begins at 2223.899 m.
+    walker = "turnaround --effort 3 --footing 3 --exposure 2"
+    expect on_spur("{walker} --round 25").stdout
+      .contains("after 2200 m, at the route's 2200 m mark.\nThat's at Fan foot, at 46.02000,")
+
+    // Exactly, it's after 2159 m, and 157.491 m past Spring.
+    expect on_spur("{walker} --distance 4318 --round 10").stdout
+      .contains("after 2150 m, at the route's 2150 m mark.\nThat's 150 m past Spring,")
+
+    // The ledge ends at 2918.597 m, which is 674.137 m from the end.
+    expect on_spur("{walker} --from-end --round 100").stdout
+      .contains("after 600 m, at the route's 3000 m mark.\n")
+
+    // A turnaround that's already on a multiple stays there.
+    expect turnaround("--effort 3 --footing 3 --exposure 2 --from-end --round 10").stdout
+      .contains("after 570 m, at the route's 4830 m mark.\n")
+  })
+}
+
+test "rounding doesn't change which advice is given" with scenarios {
+  with_tool(() => {
+    walker = "turnaround --effort 5 --footing 5 --exposure 5 --round 100"
+    expect on_mere("{walker} --distance 0").stdout.contains("Don't set out")
+    expect on_mere("{walker} --distance 198").stdout
+      .contains("Turn back after 0 m, at the route's 0 m mark.\n")
+    expect on_mere("{walker} --distance 2980").stdout
+      .contains("Turn back after 1400 m, at the route's 1400 m mark.\n")
+    expect on_mere("{walker} --distance 2980 --from-end").stdout
+      .contains("Turn back after 1400 m, at the route's 100 m mark.\n")
+  })
+}
+
+test "a mark near the trailhead is kept safe, even past the route's end" with scenarios {
+  with_tool(() => {
+    expect on_spur(
+      "turnaround --effort 5 --footing 5 --exposure 5 --from-end --distance 2 --round 10"
+    ).stdout
+      .starts_with("""
+        Raven Spur: 3590 m, in fair conditions
+
+        Turn back after 0 m, at the route's 3600 m mark.
+        """)
+  })
+}

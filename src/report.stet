@@ -5,9 +5,9 @@ import ./assessment { Assessment, Finding, Verdict }
 import ./course { Walk }
 import ./grades { Grade, grade_name }
 import ./ground { Cause }
-import ./rounding { Precision, nearest, rounded_ends, rounded_length }
+import ./rounding { Precision, nearest, rounded_ends, rounded_length, rounded_turnaround }
 import ./slopes { Slope }
-import ./stretch { Stretch }
+import ./stretch { Direction, Stretch }
 import ./turnaround { Turnaround }
 import ./units { Distance, Meters, meters_text }
 
@@ -25,28 +25,30 @@ pub fn assessment_text(assessment: Assessment, precision: Precision) -> Text {
   ].join("\n")
 }
 
-pub fn turnaround_text(turnaround: Turnaround, precision: Precision) -> Text {
+pub fn turnaround_text(turnaround: Turnaround, direction: Direction, precision: Precision) -> Text {
   limits = turnaround.stopped_by.map(limit => limit.name).join(" and ")
   if turnaround.distance == 0 {
     return "Don't set out: the first step is over your limit for {limits}.\n"
   }
 
-  out = meters_text(turnaround.distance)
   advice = if turnaround.stopped_by.is_empty() {
     "You can walk all {meters_text(nearest(turnaround.distance, precision))} and come back.\n"
   } else {
-    "Turn back after {out}, at the route's {meters_text(turnaround.position)} mark.\n"
-      + whereabouts_text(turnaround)
+    rounded = rounded_turnaround(turnaround, direction, precision)
+    (out, mark) = (meters_text(rounded.distance), meters_text(rounded.mark))
+    "Turn back after {out}, at the route's {mark} mark.\n"
+      + whereabouts_text(turnaround, rounded.past_landmark)
       + "Going on is over your limit for {limits}.\n"
   }
 
   advice + "\nThere and back: " + walk_text(turnaround.round_trip)
 }
 
-fn whereabouts_text(turnaround: Turnaround) -> Text {
+fn whereabouts_text(turnaround: Turnaround, past_landmark: Meters?) -> Text {
   (some(lat), some(lon)) = (turnaround.lat, turnaround.lon) else return ""
-  landmark = turnaround.landmark else return "That's at {lat}, {lon}.\n"
-  near: Text = if landmark.past == 0 { "at" } else { "{meters_text(landmark.past)} past" }
+  (some(landmark), some(past)) =
+    (turnaround.landmark, past_landmark) else return "That's at {lat}, {lon}.\n"
+  near: Text = if past == 0 { "at" } else { "{meters_text(past)} past" }
   "That's {near} {printf.replace_control_chars(landmark.name)}, at {lat}, {lon}.\n"
 }
 

@@ -1,6 +1,7 @@
 // Rounds the distances that the text report prints. A result isn't a Distance, since the longest
 // route can round up past that type's limit.
-import ./stretch { Stretch }
+import ./stretch { Direction, Stretch }
+import ./turnaround { Turnaround }
 import ./units { Distance, Meters }
 
 // Distances are printed as multiples of this.
@@ -24,6 +25,26 @@ pub fn rounded_length(section: Stretch, precision: Precision) -> Meters {
 pub fn rounded_ends(stretch: Stretch, precision: Precision) -> (Meters, Meters) {
   (from, to) = (nearest(stretch.from, precision), nearest(stretch.to, precision))
   if from < to { (from, to) } else { (down(stretch.from, precision), up(stretch.to, precision)) }
+}
+
+// The three ways that a walker is told where to turn back.
+pub data RoundedTurnaround { distance: Meters, mark: Meters, past_landmark: Meters? }
+
+// A step beyond a turnaround is over the walker's limits, so each figure is rounded toward their
+// trailhead, and not to the nearest.
+pub fn rounded_turnaround(
+  turnaround: Turnaround,
+  direction: Direction,
+  precision: Precision,
+) -> RoundedTurnaround {
+  RoundedTurnaround {
+    distance: down(turnaround.distance, precision),
+    mark: match direction {
+      :forward => down(turnaround.position, precision)
+      :backward => up(turnaround.position, precision)
+    },
+    past_landmark: turnaround.landmark.map(landmark => down(landmark.past, precision)),
+  }
 }
 
 fn down(distance: Distance, precision: Precision) -> Meters {
