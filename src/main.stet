@@ -49,6 +49,8 @@ Options is cli.Cli {
 Walker is cli.Cli
 
 fn Options.precision(self) -> Precision {
+  claim result.units == if @round is some(meters) { meters * 1000 } else { 1 }
+
   if @round is some(meters) { Meters(meters) } else { exact }
 }
 
@@ -98,6 +100,12 @@ fn answer(trail: Trail, rubric: Rubric, options: Options) -> Text {
 }
 
 fn answer_for(name: Str, course: Course, options: Options) -> Text {
+  // The report is given the exact results, so rounding has no say in a grade or in the advice.
+  claim before report.assessment_text(shown, _) { assess(course) returned shown }
+  claim before report.turnaround_text(shown, direction, _) {
+    farthest_turnaround(course, _, direction) returned shown
+  }
+
   precision = options.precision()
   title = report.title(name, course.length, options.season, precision)
   match options.command {
