@@ -23,3 +23,11 @@ if grep -q 'awkward descents' out; then echo "noise was taken for a descent"; ex
 
 "$PROGRAM" turnaround "$rubric" long.json --effort 5 --footing 5 --exposure 3 > out
 grep -qF 'Turn back after 4999500 m' out
+
+# Rounding hides neither the ledge nor any of the route, and doesn't send a walker onto the ledge.
+"$PROGRAM" grade "$rubric" long.json --round 1000 > out
+test "$(grep -cF '4999000 m to 5000000 m (Ledge): ledge' out)" = 4
+test "$(awk '/ \/ .* \/ / { sum += $(NF - 7) } END { print sum }' out)" = 5000000
+
+"$PROGRAM" turnaround "$rubric" long.json --effort 5 --footing 5 --exposure 3 --round 1000 > out
+grep -qF 'Turn back after 4999000 m' out
