@@ -71,6 +71,32 @@ A walker is told where to find their turnaround:
   the first waypoint in the file. With `--json`, the turnaround ends with `lat` and `lon`, and then
   `"landmark":{"name":…,"past":…}` if there is one.
 
+## Round distances for a guidebook
+
+Both commands take `--round N`, a whole number of meters from 1 to 1,000, and then print each
+distance along the route as a multiple of N:
+
+    tmp/trailgrade turnaround examples/rubric.json examples/raven-spur.json \
+      --track examples/raven-spur.gpx --effort 3 --footing 3 --exposure 2 --distance 4288 --round 10
+
+    Raven Spur: 3590 m, in fair conditions
+
+    Turn back after 2140 m, at the route's 2140 m mark.
+    That's 140 m past Spring, at 46.01928, 8.00000.
+    …
+
+It's the nearest multiple, with a half going up, except in three cases:
+- **A turnaround is rounded toward the walker's trailhead,** so that it stays within their limits.
+  Its distance goes down, and so does how far it is past its landmark. Its mark goes down too, or up
+  with `--from-end`.
+- **A section's length is the gap between its rounded ends,** so that the lengths still add up to
+  the route's. One that's shorter than N can come to 0 m, and keeps its row and its grades.
+- **A listed stretch whose ends would meet is rounded outward.** With `--round 100`, a ledge from
+  2878 m to 2918 m is listed as 2800 m to 3000 m.
+
+Grades, heights, gradients, totals, coordinates, the landmark and the choice of advice don't change.
+Error messages, JSON and the library stay exact, and `--round` with `--json` is refused.
+
 ## The library
 
 Add it to a project with `stet add FOLDER club/trailgrade`, under any scope in place of `club`, and
@@ -229,6 +255,13 @@ These hold for every input on which the library returns an answer.
   exactly `past` meters after it, and walking to it and back is within the limits. Of the passes
   that were found, it's the last one reached, and the first waypoint's in a tie. There's none only
   if none is reached.
+- **Rounding to N gives a multiple of N that's less than N from the true distance.** The rounded
+  section lengths sum exactly to the rounded route's, and a listed stretch still shares ground with
+  the true one. That the report prints each figure in its place is only tested.
+- **A rounded turnaround is within the limits,** whether a walker goes by its distance, its mark or
+  its landmark. No round trip that turns N or more beyond its distance is.
+- **The report is given the exact grades and turnaround,** with or without `--round`. That it then
+  writes the same grades is only tested.
 
 ## What's only tested
 
@@ -250,6 +283,8 @@ These hold for every input on which the library returns an answer.
 - A track's distances, its passes and a turnaround's coordinates. Distances are compared with the
   haversine formula, and passes with a walk in short strides.
 - That a trail's own `noise` is the one that filters its bumps.
+- That `--round` changes no word of a report but its distances, and that a stretch's ends are the
+  nearest multiples unless those meet.
 - That a valid trail is accepted, reading files and options, and writing the grades as text or JSON.
 
 That the filtered points are in order, and that no arithmetic overflows, are checked at run time.
