@@ -6,8 +6,7 @@ import ./assessment { SectionGrades, assess }
 import ./course { Course, longer_trip_is_never_easier }
 import ./stretch { Direction, Stretch, is_tiled }
 import ./turnaround {
-  Limits, Turnaround, a_landmark_is_never_beyond_the_turnaround, farthest_turnaround, first_part,
-  is_within, nothing_farther_is_allowed,
+  Limits, Turnaround, farthest_turnaround, first_part, is_within, nothing_farther_is_allowed,
 }
 import ./units { Distance, Meters }
 
