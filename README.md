@@ -213,32 +213,43 @@ three seconds and 550 MB.
 
 ## What's proved
 
-These hold for every input on which the library returns an answer.
+These hold for every input on which the library returns an answer. They're about exact distances,
+unless they mention rounding. Three gaps are shared by several of them:
+- **A spot's slope is the one that's left after filtering.** Steep ground is proved to survive the
+  filter only if it's *surely steep*: still steeper than a threshold with `noise` taken off its
+  height. Other drops can be lost, and then a walker is sent over them. [REVIEWS.md](REVIEWS.md) has
+  two known cases.
+- **The proofs about points start from a list of distances and elevations,** in millimeters. Reading
+  the files, measuring a track and finding its passes are only tested.
+- **Taking the walker's limits from the options, and printing each answer in its place,** are only
+  tested.
+
+The rules:
 - **Walking farther along a route never lowers a grade.** A walk is at least as hard as any part of
-  it. Its footing and exposure are exactly those of its hardest millimeter, by the rule above.
+  it. That compares walks on one trail, and not a trail with a longer one, which is filtered afresh.
+- **A walk's footing and exposure are exactly those of its hardest millimeter.**
   - A walk that enters a section has at least the footing and exposure of each of its tags, and
     their `descending` grades if any of that ground is an awkward descent.
   - A millimeter of ice, or of any condition in the season, adds its grades to what that spot has in
     fair conditions, up to 5.
-  - If the ground between two points is still steeper than a threshold with `noise` taken off its
-    height, a walk over it has at least that footing, up or down. If no point lies between the two,
-    so does a walk on any part of it. This starts from the points that are left once pauses are
-    merged and rounding is dropped, and that step is only tested.
+  - If the ground between two points is surely steep, a walk over it has at least that threshold's
+    footing, up or down. If no point lies between the two, so does a walk on any part of it. This
+    goes by the points that are left once pauses are merged and rounding is dropped, and that step
+    is only tested.
   - A straight part of the filtered profile that's taller than `noise` has at least the footing of
     its own gradient.
-- **A point that's added exactly on a slope changes nothing.** The trail is still accepted, its
-  `Course` is the same, and so is every byte that either command prints. The proof starts from the
-  points as they've been read from the file, in millimeters.
+- **A point that's added to `points`, exactly on a slope, changes nothing.** The trail is still
+  accepted, and both commands print the same. This doesn't cover a point that's added to a track.
 - **Section lengths sum exactly to the last point's distance.** The sections are laid end to end
   with no gap, each with the length or the end that it was given. `assess` reports those lengths,
   with the footing and exposure of each section's hardest spot.
 - **Any other total is refused,** and so is a section that has two ends or doesn't end after it
-  begins, and an unknown tag, season or condition.
+  begins. So is an unknown tag or season, and an unknown condition in the season that's chosen.
+  Other seasons aren't checked.
 - **A track gets the grades and the turnaround distance of the same trail written out** as points,
-  lengths and distances. Working out the track's points is only tested, and so is that the
-  written trail is accepted.
+  lengths and distances. That the written trail is accepted is only tested.
 - **A name places a section or a condition only if just one pass was found for it,** and puts it at
-  that pass. Finding the passes is only tested.
+  that pass.
 - **The deciding stretches earn the grade.** For footing and exposure, they cover every spot that
   has the walk's grade and no other, and each names its section. For effort, each is as hard by
   itself as the whole walk. They include the total if it reaches the grade, and any climb that does
@@ -246,22 +257,22 @@ These hold for every input on which the library returns an answer.
 - **A sustained climb that's listed is never taller than its top is above its foot,** on the
   filtered profile.
 - **A turnaround accounts for the walk back.** The walk out, the walk back and the two together are
-  each graded within the walker's limits. They enter no spot that's beyond those limits in either
-  direction, whether for its tags, its slope or the season. They cross no such steep ground as
-  above, and don't set foot on it if it runs straight from one point to the next.
+  each graded within the walker's limits. They enter no spot that's graded beyond those limits in
+  either direction. They cross no surely steep ground that's beyond them, and don't set foot on it
+  if it runs straight from one point to the next.
 - **It's the farthest one.** No round trip from that trailhead that's even a millimeter longer is
   graded within the limits.
-- **A landmark is never beyond the turnaround.** It's a pass on the way out, the turnaround is
-  exactly `past` meters after it, and walking to it and back is within the limits. Of the passes
-  that were found, it's the last one reached, and the first waypoint's in a tie. There's none only
-  if none is reached.
+- **A landmark is passed no later than the turnaround.** The turnaround is exactly `past` meters
+  after that pass, and walking to the pass and back is within the limits. It's the last pass that's
+  reached, and the first waypoint's in a tie. There's none only if none is reached. The place itself
+  may be 25 m from the pass, so on a switchback it can stand beyond the turnaround.
 - **Rounding to N gives a multiple of N that's less than N from the true distance.** The rounded
-  section lengths sum exactly to the rounded route's, and a listed stretch still shares ground with
-  the true one. That the report prints each figure in its place is only tested.
-- **A rounded turnaround is within the limits,** whether a walker goes by its distance, its mark or
-  its landmark. No round trip that turns N or more beyond its distance is.
-- **The report is given the exact grades and turnaround,** with or without `--round`. That it then
-  writes the same grades is only tested.
+  section lengths sum exactly to the rounded route's. A listed stretch still shares ground with the
+  true one, but may not cover all of it.
+- **"Turn back after…" is still within the limits when it's rounded,** whether a walker goes by its
+  distance, its mark or its landmark. Going N or more beyond that distance is over them.
+- **The grades and the turnaround are worked out before anything is rounded,** and the report is
+  given those.
 
 ## What's only tested
 
