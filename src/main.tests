@@ -979,3 +979,84 @@ test "a mark near the trailhead is kept safe, even past the route's end" with sc
         """)
   })
 }
+
+// A trail that's all one section, and has its own noise.
+fn write_plain(name: Str, points: Str, noise: Int = 3) {
+  sections = `[{"name": "All", "tags": ["path"]}]`
+  write_file(
+    "path",
+    "\{\"name\": \"{name}\", \"noise\": {noise}, \"points\": [{points}], \"sections\": {sections}}",
+  )
+}
+
+test "an easy slope farther on doesn't hide a drop" with scenarios {
+  with_tool(() => {
+    write_plain("Slope beyond", "[0, 501], [1000, 500], [1008, 496], [1043, 496], [1143, 481]")
+    expect run_command("grade rubric path").stdout == """
+      Slope beyond: 1143 m, in fair conditions
+
+      Forward: 0 m of ascent, as tiring as 1183 m on the flat
+        effort 1, easy
+        footing 4, hard
+          1000 m to 1008 m (All): awkward descent
+        exposure 1, easy
+        awkward descents
+          1000 m to 1008 m: 4 m at 50%, grade 4
+
+      Backward: 20 m of ascent, as tiring as 1303 m on the flat
+        effort 1, easy
+        footing 3, demanding
+          1000 m to 1008 m (All): steep climb
+        exposure 1, easy
+
+      There and back: 20 m of ascent, as tiring as 2486 m on the flat
+        effort 1, easy
+        footing 4, hard
+        exposure 1, easy
+
+      Sections, forward / backward
+        name  from  length  footing  exposure
+        All    0 m  1143 m    4 / 3     1 / 1
+
+      """
+
+    write_plain(
+      "Phone slope",
+      "[0, 501], [1000, 500], [1032, 484], [1182, 484], [2182, 334]",
+      noise: 12,
+    )
+    expect run_command("turnaround rubric path --effort 5 --footing 1 --exposure 5").stdout == """
+      Phone slope: 2182 m, in fair conditions
+
+      Turn back after 1000 m, at the route's 1000 m mark.
+      Going on is over your limit for footing.
+
+      There and back: 1 m of ascent, as tiring as 2010 m on the flat
+        effort 1, easy
+        footing 1, easy
+        exposure 1, easy
+
+      """
+  })
+}
+
+test "the same drop is no step where errors on one slope could give all of its ground"
+    with scenarios {
+  with_tool(() => {
+    write_plain(
+      "Only errors",
+      "[0, 500], [1000, 349], [1016, 349], [1024, 345], [1040, 345], [2000, 200]",
+    )
+    expect run_command("turnaround rubric path --effort 5 --footing 1 --exposure 5").stdout == """
+      Only errors: 2000 m, in fair conditions
+
+      You can walk all 2000 m and come back.
+
+      There and back: 300 m of ascent, as tiring as 7000 m on the flat
+        effort 2, moderate
+        footing 1, easy
+        exposure 1, easy
+
+      """
+  })
+}
