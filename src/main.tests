@@ -1060,3 +1060,55 @@ test "the same drop is no step where errors on one slope could give all of its g
       """
   })
 }
+
+test "a pause at its edge doesn't hide a drop" with scenarios {
+  with_tool(() => {
+    write_plain("Pause", "[0, 501], [1000, 500], [1000, 498], [1005, 496], [2005, 495]")
+    expect run_command("grade rubric path").stdout == """
+      Pause: 2005 m, in fair conditions
+
+      Forward: 0 m of ascent, as tiring as 2017 m on the flat
+        effort 1, easy
+        footing 5, severe
+          1000 m to 1005 m (All): awkward descent
+        exposure 1, easy
+        awkward descents
+          1000 m to 1005 m: 4 m at 80%, grade 5
+
+      Backward: 6 m of ascent, as tiring as 2053 m on the flat
+        effort 1, easy
+        footing 4, hard
+          1000 m to 1005 m (All): steep climb
+        exposure 1, easy
+
+      There and back: 6 m of ascent, as tiring as 4070 m on the flat
+        effort 1, easy
+        footing 5, severe
+        exposure 1, easy
+
+      Sections, forward / backward
+        name  from  length  footing  exposure
+        All    0 m  2005 m    5 / 4     1 / 1
+
+      """
+
+    write_plain(
+      "Two pauses",
+      "[0, 501], [1000, 500], [1000, 498], [1010, 497], [1010, 495], [2010, 494]",
+    )
+    expect run_command(
+      "turnaround rubric path --effort 5 --footing 3 --exposure 5 --from-end"
+    ).stdout == """
+      Two pauses: 2010 m, in fair conditions
+
+      Turn back after 1000 m, at the route's 1010 m mark.
+      Going on is over your limit for footing.
+
+      There and back: 1 m of ascent, as tiring as 2010 m on the flat
+        effort 1, easy
+        footing 1, easy
+        exposure 1, easy
+
+      """
+  })
+}
