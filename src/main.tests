@@ -1112,3 +1112,21 @@ test "a pause at its edge doesn't hide a drop" with scenarios {
       """
   })
 }
+
+test "a drop near the route's end keeps its footing" with scenarios {
+  with_tool(() => {
+    write_plain("Last step", "[0, 501], [1000, 500], [1008, 496], [1028, 495.9]")
+    expect run_command("turnaround rubric path --effort 5 --footing 1 --exposure 5").stdout == """
+      Last step: 1028 m, in fair conditions
+
+      Turn back after 1000 m, at the route's 1000 m mark.
+      Going on is over your limit for footing.
+
+      There and back: 1 m of ascent, as tiring as 2010 m on the flat
+        effort 1, easy
+        footing 1, easy
+        exposure 1, easy
+
+      """
+  })
+}
