@@ -1,0 +1,139 @@
+// Holds the filter to README.md's rule for a drop that has straight ground on each side.
+import random
+import ./points { Point }
+import ./samples { course_over, mirrored, points_at }
+import ./stretch { Direction, Stretch }
+import ./units { Meters }
+
+// In this file, lengths are in millimeters unless they're Meters.
+fn between(edit rng: random.Rng, least: Int, most: Int) -> Int {
+  least + rng.below(most - least + 1)
+}
+
+fn add(edit points: List<Point>, run: Int, rise: Int) {
+  last = points[points.size - 1]
+  points.push(Point {
+    distance: last.distance + Meters.units(run),
+    elevation: last.elevation + Meters.units(rise),
+  })
+}
+
+// Paths, low steps and ledges in any order, with pauses on half of the trails. Most of it goes
+// down.
+fn drawn_trail(edit rng: random.Rng, noise: Int) -> List<Point> {
+  var points = points_at([(0, 5000)])
+  has_pauses = rng.below(2) == 0
+  for _ in 0..between(edit rng, 2, 10) {
+    longest = [2, 6, 25, 300][rng.below(4)]
+    run = between(edit rng, 1, longest * 3) * noise / 3
+    fall = match rng.below(4) {
+      0 => 0
+      1 => run * between(edit rng, -5, 19) / 100
+      else => noise * between(edit rng, 2, 17) / 10
+    }
+
+    add(edit points, run, -fall)
+    if has_pauses and rng.below(3) == 0 {
+      add(edit points, 0, noise * between(edit rng, -10, 10) / 10)
+    }
+  }
+
+  points
+}
+
+fn fall(from: Point, to: Point) -> Int { (from.elevation - to.elevation).units }
+
+fn run(from: Point, to: Point) -> Int { (to.distance - from.distance).units }
+
+// Each two readings give a least and a most that the slope could be, and none of those clash.
+fn could_be_errors(readings: [Point], noise: Int) -> Bool {
+  pairs = readings.flat_map(a => readings.filter(b => b.distance > a.distance).map(b => (a, b)))
+  pairs.all(
+    ((a, b)) => pairs.all(
+      ((c, d)) => (fall(a, b) - noise) * run(c, d) <= (fall(c, d) + noise) * run(a, b)
+    )
+  )
+}
+
+// The height of the drop from one stop to another, if the rule says that it's kept. A stop is the
+// readings at one distance.
+fn promised_height(stops: [[Point]], top: Int, foot: Int, noise: Int) -> Int? {
+  length = run(stops[top][0], stops[foot][0])
+  height = try stops[top].flat_map(a => stops[foot].map(b => fall(a, b))).max()
+  if height * 5 <= noise * 6 { return none }
+
+  for side in [top - 1, foot] {
+    if side < 0 or side == stops.size - 1 { continue }
+    (from, to) = (stops[side][stops[side].size - 1], stops[side + 1][0])
+    if run(from, to) < 2 * length and side != 0 and side != stops.size - 2 { return none }
+    if (height * 5 - noise * 6) * run(from, to) <= fall(from, to) * 5 * length { return none }
+  }
+
+  own = stops[top..=foot].flat_map(stop => copy stop)
+  has_hill = own.any(a => own.any(b => a.distance < b.distance and fall(b, a) > noise))
+  ground = stops[max(top - 1, 0)..min(foot + 2, stops.size)].flat_map(stop => copy stop)
+  if has_hill or could_be_errors(ground, noise) { none } else { height }
+}
+
+// Tries every two stops, and returns how many drops it had to find.
+fn expect_drops_to_be_kept(points: [Point], noise: Int) -> Int {
+  course = course_over(points, Meters.units(noise))
+  stops = points.chunks_by(point => point.distance)
+  var count = 0
+  for foot in 0..stops.size {
+    for top in 0..foot {
+      height = promised_height(stops, top, foot, noise) else continue
+      drop = Stretch { from: stops[top][0].distance, to: stops[foot][0].distance }
+      percent = height * 100 / drop.length().units
+      expect course.one_way(drop, :forward).grades.footing
+        > [20, 35, 50, 70].count(it => percent >= it)
+      expect course.one_way(drop, :backward).grades.footing
+        > [30, 45, 65, 90].count(it => percent >= it)
+      if percent >= 20 { count += 1 }
+    }
+  }
+
+  count
+}
+
+test "a drop with straight ground on each side keeps its footing, whatever is beyond that" {
+  var rng = random.new(1), count = 0
+  for _ in 0..10_000 {
+    noise = [1200, 3000, 12_000][rng.below(3)]
+    count += expect_drops_to_be_kept(drawn_trail(edit rng, noise), noise)
+  }
+
+  expect count > 5000
+}
+
+test "such trails are graded alike from the other end, where their drops are rises" {
+  var rng = random.new(2)
+  for _ in 0..10_000 {
+    points = drawn_trail(edit rng, 3000)
+    (usual, other) = (course_over(points, 3), course_over(mirrored(points), 3))
+    expect other.legs.reversed()
+        .map(leg => (leg.stretch.length(), -leg.rise, leg.backward, leg.forward))
+      == usual.legs.map(leg => (leg.stretch.length(), leg.rise, leg.forward, leg.backward))
+  }
+}
+
+type Steady = Int where -16 <= it <= 16
+
+test "errors make no step on a steady slope, with pauses and long gaps between its readings" (
+  percent: Steady,
+  seed: u8,
+) {
+  var rng = random.new(seed), points = List<Point>(), meters = 0
+  for _ in 0..200 {
+    error = [-1500, 1500, between(edit rng, -1500, 1500)][rng.below(3)]
+    points.push(Point {
+      distance: Meters(meters),
+      elevation: 4000 + Meters.units(meters * percent * 10 + error),
+    })
+
+    meters += [0, 1, 3, 8, 16, 25, 100][rng.below(7)]
+  }
+
+  course = course_over(points, 3)
+  expect course.round_trip(course.whole()).grades.footing == 1
+}
