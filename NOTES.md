@@ -13,7 +13,8 @@ editors.
   multiple down would hide the stretch, or take the walker over their limits.
 
 ## Rules that must always hold
-1. A short dangerous section is never averaged away by easy miles, with or without a ledge in it.
+1. A short dangerous section is never averaged away by easy miles, with or without a ledge in it,
+   and even at a pause or near an end of the route.
 2. Adding points along an unchanged slope never changes the grade.
 3. Section lengths sum exactly to the route's length. So do the rounded ones, to the rounded length.
 4. A suggested turnaround keeps me within my limits on the way back, as well as on the way out,
@@ -49,11 +50,15 @@ editors.
 - Of several readings at one distance, only the first and the last count. They become their mean,
   unless one is the top or the foot of a hill or of steep ground, and then that one is kept. If they
   differ by more than `noise`, the trail is refused, so a ladder has to be given a little length.
+- A drop has the footing of its taller readings, but is listed as less tall where those would lower
+  a hill or the steep ground beside it.
 - A measurement that's exactly on a threshold gets the harder grade. Effort and ascent are rounded
   up to the millimeter, and the text report shows them in whole meters, rounded down.
 - A slope that's no taller than `noise` doesn't affect footing by itself. A short bench within steep
   ground is graded with that ground. Gentler ground at either end of a drop is part of it only if
-  the drop wouldn't stand out without it, and never at an end of the route.
+  the drop wouldn't stand out without it. A rise of more than `noise` in a drop is no ledge.
+- If part of a drop is surely as steep as a threshold, only that part need have its footing, so a
+  long bench between two cliffs stays easy.
 - A climb doesn't carry on from the walk out to the walk back. Where a walk begins or ends partway
   up a slope, its share of that slope's height is rounded up to the millimeter.
 - Where tags overlap, the largest `extra_effort` counts. The same goes for conditions, and those two

@@ -163,14 +163,19 @@ slope by only a millimeter's rounding. Then it chooses which points to keep. It 
 ascent is never more than that of the points.
 - **A hill or a hollow that's taller than `noise` is kept,** with its highest and lowest points, and
   all of its height counts toward the ascent.
-- **A steep step is kept if it stands out from the ground beside it.** Away from the route's
-  ends, it does if it's over a fifth taller than `noise`, on top of what the slope on either side
-  would gain in its length.
-- **So is a drop or a rise that ledges break.** It's measured from its top to its foot, and all of
-  it has the footing of that gradient. The limit is where errors on one steady slope could give the
-  same readings: if the ground right beside it is, on average, as steep as the drop is with `noise`
-  taken off its height, the two can be graded as one slope. With `noise` at 3, a drop of 5 m in 10 m
-  is surely 20%. So another step of 2.5 m that ends within 12.5 m of it is averaged with it.
+- **A drop or a rise is kept if it has straight ground on each side,** for twice its length or as
+  far as the route's end, whatever lies beyond. It has to be over a fifth taller than `noise`, on
+  top of what the ground on either side would gain in its length. At a pause, the reading that makes
+  it taller counts. It may have ledges. It's measured from its top to its foot, and all of it has
+  the footing of that gradient.
+  - **The limit** is where errors within half of `noise`, on one steady slope, could give both the
+    drop and all of that straight ground. With `noise` at 3, a drop of 4 m in 8 m between level
+    paths is sure to be kept only if one of them is over 24 m long.
+  - Near a bend or an end of the route, errors can look like such a drop, and it's kept too.
+- **So is one that stands out from rougher ground,** which is measured over five times its length or
+  more. But if the ground right beside it is, on average, as steep as the drop is with `noise` taken
+  off its height, the two can be graded as one slope. With `noise` at 3, a drop of 5 m in 10 m is
+  surely 20%. So another step of 2.5 m that ends within 12.5 m of it is averaged with it.
 - **A bump of up to `noise` is filtered out** of level ground or a steady slope. One can survive
   near a bend in the ground or an end of the route. So errors of up to half of `noise`, either way,
   can change the ascent by about `noise` for each bend and end, however many points there are.
@@ -195,7 +200,10 @@ tag the sections that have such steps.
 
 ## Limits
 
-- **A step under about 1.2 times `noise` may be blended away** into the slope beside it.
+- **A step under about 1.2 times `noise` may be blended away** into the slope beside it. So may
+  one of up to twice `noise` that has too little straight ground beside it.
+- **Errors can make a step on a very short slope.** A hill that's taller than `noise` is always
+  kept, so if its lowest and highest readings are close together, it has the footing between them.
 - **Points are rounded to the millimeter,** and aren't refused for having more places. An added
   point that had to be rounded can't be told from a slight bend, and can tip a measurement that's on
   a threshold. Between level paths, a drop of 5 m in 10.001 m has footing 3, and 4 once a point is
@@ -217,8 +225,7 @@ These hold for every input on which the library returns an answer. They're about
 unless they mention rounding. Three gaps are shared by several of them:
 - **A spot's slope is the one that's left after filtering.** Steep ground is proved to survive the
   filter only if it's *surely steep*: still steeper than a threshold with `noise` taken off its
-  height. Other drops can be lost, and then a walker is sent over them. [REVIEWS.md](REVIEWS.md) has
-  two known cases.
+  height. That [other drops](#which-bumps-are-filtered-out) are kept is only tested.
 - **The proofs about points start from a list of distances and elevations,** in millimeters. Reading
   the files, measuring a track and finding its passes are only tested.
 - **Taking the walker's limits from the options, and printing each answer in its place,** are only
@@ -280,7 +287,8 @@ The rules:
   with the true ascent of ground that's measured with random errors.
 - That a low steep step keeps its footing between easy miles, with or without ledges in it, and that
   errors on a steady slope don't make one. Nor do they often on bending ground, with `noise` at
-  twice their spread.
+  twice their spread. The rule for a drop between straight ground is tried on every two points of
+  drawn trails, which have pauses, and drops at their ends.
 - That a slope with exact readings is graded no harder than it should be, where climbs begin and
   end, what their breaks take off, the climbs of a walk that covers part of the route, and the sums
   for effort and ascent. The grades and turnarounds are compared with a plain model that walks a

@@ -137,3 +137,52 @@ test "errors make no step on a steady slope, with pauses and long gaps between i
   course = course_over(points, 3)
   expect course.round_trip(course.whole()).grades.footing == 1
 }
+
+test "one slope is found to fit just where each two readings allow it" {
+  var rng = random.new(3), fits = 0
+  for _ in 0..5000 {
+    points = drawn_trail(edit rng, 3000)
+    expect fit_one_slope(points, 3) == could_be_errors(points, 3000)
+    if fit_one_slope(points, 3) { fits += 1 }
+  }
+
+  expect 500 < fits < 4500
+}
+
+fn footing_between(ground: [(Distance, Elevation)], walked: Stretch, direction: Direction) -> Int {
+  course_over(points_at(ground), 3).one_way(walked, direction).grades.footing
+}
+
+test "a drop doesn't take the footing from steep ground that's in it or beside it" {
+  // The first 7 m are steeper than the whole rise, which has pauses in it.
+  within: List<(Distance, Elevation)> = [
+    (0, 0),
+    (3, 2.4),
+    (5, 2.7),
+    (7, 3.9),
+    (13, 4.2),
+    (13, 3.6),
+    (17, 4.3),
+    (17, 6.1),
+    (21, 6.2),
+    (68, 7.6),
+    (68, 5.8),
+  ]
+
+  expect footing_between(within, Stretch { from: 0, to: 7 }, :backward) == 4
+
+  // From the pause's higher reading, the last slope would be no taller than the noise.
+  beside: List<(Distance, Elevation)> = [
+    (0, 38),
+    (423, 0),
+    (436, 0),
+    (436, 1.7),
+    (437, 3.7),
+    (437, 5.1),
+    (441, 5),
+    (441, 5.3),
+    (453, 8.3),
+  ]
+
+  expect footing_between(beside, Stretch { from: 441, to: 453 }, :backward) == 2
+}

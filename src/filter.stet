@@ -20,7 +20,7 @@ pub fn without_rounding(points: [Point]) -> List<Point> {
     }
   }
 
-  simplified(points, bends, 0)
+  simplified(points, bends, 0, _ => [])
 }
 
 // Simplifying alone could blend a low cliff into the flats around it, or draw a line through hills
@@ -37,13 +37,37 @@ pub fn without_noise(points: [Point], noise: Height, protected: [Stretch]) -> Li
     if ends.has(points[i].distance) { pinned.push(i) }
   }
 
-  simplified(points, pinned, noise)
+  simplified(points, pinned, noise, _ => [])
+}
+
+// Keeps the points at the distances of `kept`, and splits the lines between them further. A line
+// that's near enough to all of its points is still split at those that `hidden_by` picks.
+pub fn refined(
+  points: [Point],
+  kept: [Point],
+  noise: Height,
+  hidden_by: fn([Point]) -> List<Int>,
+) -> List<Point> {
+  require points.size >= 2
+  claim result.size > 0 and result[result.size - 1] == points[points.size - 1]
+
+  var pinned = List<Int>()
+  for i in 1..points.size - 1 {
+    if points[i].distance == kept[pinned.size + 1].distance { pinned.push(i) }
+  }
+
+  simplified(points, pinned, noise, hidden_by)
 }
 
 // The Douglas-Peucker method, with offsets measured vertically: join two kept points with a line,
 // and split it at the farthest point until every point is within `noise` of its line. `pinned` has
 // the positions of inner points to keep in any case, in order.
-fn simplified(points: [Point], pinned: [Int], noise: Height) -> List<Point> {
+fn simplified(
+  points: [Point],
+  pinned: [Int],
+  noise: Height,
+  hidden_by: fn([Point]) -> List<Int>,
+) -> List<Point> {
   require points.size >= 2
   claim result.size > 0 and result[result.size - 1] == points[points.size - 1]
 
@@ -53,7 +77,8 @@ fn simplified(points: [Point], pinned: [Int], noise: Height) -> List<Point> {
     invariant kept.size > 0 and kept[kept.size - 1] == points[first]
     invariant (pending.first() else first) == points.size - 1
 
-    splits = farthest_beyond(points[first..=last], noise)
+    var splits = farthest_beyond(points[first..=last], noise)
+    if splits.is_empty() and last - first > 1 { splits = hidden_by(points[first..=last]) }
     if splits.is_empty() {
       kept.push(points[last])
       first = last

@@ -1,7 +1,8 @@
 // Elevation points, and the corners that give them their shape.
 part proofs/points
 
-import ./units { Distance, Elevation }
+import ./stretch { Stretch }
+import ./units { Distance, Elevation, Height }
 
 // `distance` is measured along the trail, from its start.
 pub data Point { distance: Distance, elevation: Elevation }
@@ -15,6 +16,36 @@ pub fn scaled_offset(first: Point, last: Point, point: Point) -> Int {
   run = (last.distance - first.distance).units
   rise = (last.elevation - first.elevation).units
   (point.elevation - first.elevation).units * run - (point.distance - first.distance).units * rise
+}
+
+// Whether errors within half of `noise`, on one steady slope, could give these readings. They span
+// some distance, and two of them may share one.
+pub fn fit_one_slope(readings: [Point], noise: Height) -> Bool {
+  // No slope that fits is gentler than that from `low` to `high` with the noise taken off. So that
+  // one is tried, and the readings that are farthest below and above it give the next.
+  var low = readings[0], high = readings[readings.size - 1]
+  while low.distance < high.distance {
+    run = (high.distance - low.distance).units
+    rise = (high.elevation - low.elevation - noise).units
+    offsets = readings.map(point => point.elevation.units * run - point.distance.units * rise)
+    lowest = offsets.find_min_by(offset => offset) else panic("there are readings")
+    highest = offsets.find_max_by(offset => offset) else panic("there are readings")
+    if offsets[highest] - offsets[lowest] <= noise.units * run { return true }
+
+    low = readings[lowest]
+    high = readings[highest]
+  }
+
+  false  // These two would need a gentler slope.
+}
+
+// The points that are on a stretch, or at its ends, are those from the first position up to the
+// second.
+pub fn within(points: [Point], stretch: Stretch) -> (Int, Int) {
+  (
+    points.partition_point(point => point.distance < stretch.from),
+    points.partition_point(point => point.distance <= stretch.to),
+  )
 }
 
 // Keeps the two ends, and each point where the slope changes.

@@ -1,13 +1,19 @@
 // A route's elevation profile, with small errors filtered out.
-import ./filter { without_noise, without_rounding }
+import ./drops { drops_in }
+import ./filter { refined, without_noise, without_rounding }
+import ./hidden { by_ends, free_ends, hidden_step_ends }
 import ./points { Point, Shape, corners, is_on_slope, same_corners }
 import ./steep { Steep, ends_at_points, level, misses_nothing, steep_ends, steep_ground }
-import ./steps { broken_steps, steps }
+import ./steps { broken_steps, steps, steps_of }
 import ./stretch { Direction }
 import ./units { Distance, Height, Meters, Percent, meters_text }
 
 // The ground runs straight from each corner to the next.
-pub type Profile { pub readonly corners: List<Point>, pub readonly steep: List<Steep> }
+pub type Profile {
+  pub readonly corners: List<Point>,
+  pub readonly steep: List<Steep>,
+  pub readonly drops: List<Steep>,  // Those that have straight ground on each side.
+}
   where corners.size >= 2
     and corners[0].distance == 0
     and every i in 1..corners.size { corners[i - 1].distance < corners[i].distance }
@@ -44,7 +50,7 @@ pub fn Profile.new(points: [Point], noise: Height, gradients: [Percent] = []) ->
     points.size > 0 and result.length() == points[points.size - 1].distance
   }
 
-  Profile.from_shape(shape_of(points, noise, gradients), noise, gradients)
+  Profile.from_survey(survey_of(points, noise, gradients), noise, gradients)
 }
 
 // Adding a point along an unchanged slope gives the very same profile.
@@ -67,20 +73,33 @@ pub proof fn added_point_keeps_profile(
 
 // The measured points, with each pause merged, and without those that add nothing to a slope.
 pub fn shape_of(points: [Point], noise: Height, gradients: [Percent]) -> Shape fails ProfileError {
+  survey_of(points, noise, gradients).shape
+}
+
+// What the filter works from.
+data Survey {
+  readings: List<Point>,  // These still have the first and last readings of each pause.
+  sure_ends: Set<Point>,  // The readings at which a hill or surely steep ground ends.
+  shape: Shape,
+}
+
+fn survey_of(points: [Point], noise: Height, gradients: [Percent]) -> Survey fails ProfileError {
   for i in 1..points.size {
     if points[i].distance < points[i - 1].distance { fail :out_of_order(points[i].distance) }
   }
 
-  shape_of_corners(corners(points), noise, gradients)
+  survey_of_corners(corners(points), noise, gradients)
 }
 
 // The filter sees only corners, so more points along a slope can't sway it.
-fn shape_of_corners(measured: [Point], noise: Height, gradients: [Percent]) -> Shape
+fn survey_of_corners(measured: [Point], noise: Height, gradients: [Percent]) -> Survey
     fails ProfileError {
   claim if succeeds {
     measured.size > 0
-      and result.size > 0
-      and result[result.size - 1].distance == measured[measured.size - 1].distance
+      and result.readings.size > 0
+      and result.readings[result.readings.size - 1] == measured[measured.size - 1]
+      and result.shape.size > 0
+      and result.shape[result.shape.size - 1].distance == measured[measured.size - 1].distance
   }
 
   if measured.size < 2 { fail :no_length }
@@ -90,7 +109,17 @@ fn shape_of_corners(measured: [Point], noise: Height, gradients: [Percent]) -> S
 
   // Merging a pause moves the end of a slope, so that slope's rounded points have to go first.
   // What's merged may then be off its own slope only by rounding.
-  without_rounding(without_pauses(without_rounding(measured), noise, gradients))
+  readings = without_rounding(measured)
+  for i in 1..readings.size {
+    (first, last) = (readings[i - 1], readings[i])
+    if first.distance == last.distance and (last.elevation - first.elevation).abs() > noise {
+      fail :vertical(first.distance)
+    }
+  }
+
+  sure_ends = steep_ends(readings, noise, [level] + gradients)
+  shape = without_rounding(without_pauses(readings, sure_ends, Set()))
+  Survey { readings, sure_ends, shape }
 }
 
 fn rise_and_fall(points: [Point]) -> Meters {
@@ -99,34 +128,57 @@ fn rise_and_fall(points: [Point]) -> Meters {
   sum
 }
 
-fn Profile.from_shape(shape: Shape, noise: Height, gradients: [Percent]) -> Profile {
-  claim shape.size > 0 and result.length() == shape[shape.size - 1].distance
+fn Profile.from_survey(survey: Survey, noise: Height, gradients: [Percent]) -> Profile {
+  claim survey.readings.size > 0
+    and result.length() == survey.readings[survey.readings.size - 1].distance
   claim every gradient in gradients, uphill: Direction {
-    misses_nothing(result.steep, shape, noise, gradient, uphill)
+    misses_nothing(result.steep, survey.shape, noise, gradient, uphill)
   }
 
-  claim every steep in result.steep { ends_at_points(steep.stretch, shape) }
+  claim every steep in result.steep { ends_at_points(steep.stretch, survey.shape) }
 
+  shape = survey.shape
   steep = steep_ground(shape, noise, [level] + gradients) + broken_steps(shape, noise, gradients)
   protected = steep.map(ground => ground.stretch) + steps(shape, noise, gradients)
-  Profile { corners: corners(without_noise(shape, noise, protected)), steep }
+  Profile.refining(without_noise(shape, noise, protected), steep, survey, noise, gradients)
+}
+
+// Puts back the drops that the `rough` lines hide. Protecting them beforehand would
+// redraw the lines around them, and could lose another drop that those show.
+fn Profile.refining(
+  rough: [Point],
+  take steep: List<Steep>,
+  survey: Survey,
+  noise: Height,
+  gradients: [Percent],
+) -> Profile {
+  claim survey.readings.size > 0
+    and result.length() == survey.readings[survey.readings.size - 1].distance
+  claim identical(result.steep, old steep)
+
+  Survey { readings, sure_ends, shape } = survey
+  found = drops_in(readings, noise, gradients)
+  points = without_pauses(readings, sure_ends, free_ends(found, rough, noise, gradients))
+  drops = steps_of(found, points, shape, noise, gradients)
+  drop_ends = by_ends(drops)
+  kept = refined(points, rough, noise, line => hidden_step_ends(line, drop_ends, noise))
+  Profile { corners: corners(kept), steep, drops }
 }
 
 // A receiver that stands still gives several readings for one distance, and they become one point.
-// That's their mean, unless a hill or steep ground ends at one of them, which a mean would lower.
-fn without_pauses(points: [Point], noise: Height, gradients: [Percent]) -> List<Point>
-    fails ProfileError {
-  claim if succeeds and points.size > 0 {
+// That's their mean, unless a hill, steep ground or a drop ends at one of them, which a mean would
+// lower.
+fn without_pauses(points: [Point], sure_ends: Set<Point>, drop_ends: Set<Point>) -> List<Point> {
+  claim if points.size > 0 {
     result.size > 0 and result[result.size - 1].distance == points[points.size - 1].distance
   }
 
-  ends = steep_ends(points, noise, [level] + gradients)
   points.chunks_by(point => point.distance).map(readings => {
     (first, last) = (readings[0], readings[readings.size - 1])
-    if (last.elevation - first.elevation).abs() > noise {
-      fail ProfileError.vertical(first.distance)
-    }
+    if first == last { return first }
 
+    // A drop has its footing whichever reading is kept, so it gives way to the others.
+    ends = if sure_ends.has(first) or sure_ends.has(last) { sure_ends } else { drop_ends }
     if ends.has(first) != ends.has(last) {
       if ends.has(first) { first } else { last }
     } else {

@@ -9,6 +9,20 @@ pub data Steep { stretch: Stretch, gradient: Percent, uphill: Direction }
 // Ground that's surely steeper than this is the side of a hill that's taller than the noise.
 pub const level: Percent = 0
 
+// The ground between two points is taller than the noise, and goes uphill by at least `gradient`.
+pub fn is_steep(
+  first: Point,
+  last: Point,
+  noise: Height,
+  gradient: Percent,
+  uphill: Direction,
+) -> Bool {
+  rise = last.elevation - first.elevation
+  height = if uphill is :forward { rise } else { -rise }
+  least = i128(gradient.units) * (last.distance - first.distance).units
+  height > noise and i128(height.units * 100 * Percent(1).units) >= least
+}
+
 pub fn steep_ground(points: Shape, noise: Height, gradients: [Percent]) -> List<Steep> {
   claim every gradient in gradients, uphill: Direction {
     misses_nothing(result, points, noise, gradient, uphill)

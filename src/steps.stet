@@ -1,6 +1,7 @@
 // Finds steep steps that are too low to be surely steep, but stand out from the ground beside them.
-import ./points { Point, Shape }
-import ./steep { Steep, ends_at_points, level, steep_rises }
+import ./drops { Drop, is_clear_of_noise }
+import ./points { Point, Shape, within }
+import ./steep { Steep, ends_at_points, is_steep, level, steep_rises }
 import ./stretch { Direction, Stretch }
 import ./taut { steeper_parts }
 import ./units { Height, Meters, Percent }
@@ -90,6 +91,54 @@ fn steps_among(
   }
 
   found
+}
+
+// Gives each drop the footing of the gradients that it reaches. Its ends are among `points`, and
+// `shape` is what was searched for surely steep ground.
+pub fn steps_of(
+  drops: [Drop],
+  points: [Point],
+  shape: Shape,
+  noise: Height,
+  gradients: [Percent],
+) -> List<Steep> {
+  steepest_first = gradients.sorted().reversed()
+  var found = List<Steep>()
+  for drop in drops {
+    whole = drop.stretch()
+    (start, end) = within(points, whole)
+    (from, to) = within(shape, whole)
+    for gradient in steepest_first {
+      if not is_steep(drop.first, drop.last, noise, gradient, drop.uphill) { continue }
+
+      // Surely steep ground has its footing already, and the benches around it may be long.
+      if not steep_rises(gradient, drop.uphill, shape[from..to], noise).is_empty() { break }
+
+      stretch = steep_part(points, start, end, noise, gradient, drop.uphill) else whole
+      found.push(Steep { stretch, gradient, uphill: drop.uphill })
+      if stretch == whole { break }  // A gentler gradient could add nothing.
+    }
+  }
+
+  found
+}
+
+// The drop in `points[start..end]` without the gentler ground at its ends, if it's still a step
+// then.
+fn steep_part(
+  points: [Point],
+  start: Int,
+  end: Int,
+  noise: Height,
+  gradient: Percent,
+  uphill: Direction,
+) -> Stretch? {
+  steep = steep_starts(points[start..end], gradient, if uphill is :forward { 1 } else { -1 })
+  (first, last) = (start + (try steep.first()), start + (try steep.last()) + 1)
+  (from, to) = (points[first], points[last])
+  is_still_step = is_steep(from, to, noise, gradient, uphill)
+    and (is_clear_of_noise(from, to, noise) or stands_out(points, first, last, noise))
+  if is_still_step { Stretch { from: from.distance, to: to.distance } } else { none }
 }
 
 // The position of each point from which it's steep to the next.

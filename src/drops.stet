@@ -1,0 +1,105 @@
+// Finds the drops and rises that have straight ground on each side. That shows where one begins and
+// ends, so it's judged against that ground alone, whatever lies farther on.
+import ./points { Point, fit_one_slope }
+import ./steep { is_steep, level, steep_rises }
+import ./stretch { Direction, Stretch }
+import ./units { Distance, Elevation, Height, Percent }
+
+// A drop or a rise, with any ledges in it. At a pause, its end is the reading that makes it taller.
+pub data Drop { first: Point, last: Point, uphill: Direction }
+
+pub fn Drop.stretch(self) -> Stretch { Stretch { from: @first.distance, to: @last.distance } }
+
+// The first and last readings at one distance. They differ only at a pause.
+data Stop { distance: Distance, arrival: Elevation, departure: Elevation }
+
+fn Stop.low(self) -> Point {
+  Point { distance: @distance, elevation: min(@arrival, @departure) }
+}
+
+fn Stop.high(self) -> Point {
+  Point { distance: @distance, elevation: max(@arrival, @departure) }
+}
+
+// The ground has to be straight for this many times a drop's length, or as far as the route's end.
+const reach = 2
+
+// The drops that reach one of `gradients`. Two readings may share a distance.
+pub fn drops_in(readings: [Point], noise: Height, gradients: [Percent]) -> List<Drop> {
+  gentlest = gradients.min() else return []
+  stops = readings.chunks_by(point => point.distance).map(pause => Stop {
+    distance: pause[0].distance,
+    arrival: pause[0].elevation,
+    departure: pause[pause.size - 1].elevation,
+  })
+
+  drops_among(stops, noise, gentlest)
+}
+
+// The stops are corners, so each side of a drop runs from one stop to the next. Few sides are long
+// enough to reach any one stop, since each has to be three times as far from it as the last.
+fn drops_among(stops: [Stop], noise: Height, gradient: Percent) -> List<Drop> {
+  var found = List<Drop>()
+  for first in 0..stops.size {
+    for last in first + 1..stops.size {
+      needed = (stops[last].distance - stops[first].distance) * reach
+      if first > 1 and stops[first].distance - stops[first - 1].distance < needed { break }
+      if last < stops.size - 2 and stops[last + 1].distance - stops[last].distance < needed {
+        continue
+      }
+
+      if drop_between(stops, first, last, noise, gradient) is some(drop) { found.push(drop) }
+    }
+  }
+
+  found
+}
+
+fn drop_between(stops: [Stop], first: Int, last: Int, noise: Height, gradient: Percent) -> Drop? {
+  (start, end) = (stops[first], stops[last])
+  drop = if end.high().elevation - start.low().elevation
+      > start.high().elevation - end.low().elevation {
+    Drop { first: start.low(), last: end.high(), uphill: :forward }
+  } else {
+    Drop { first: start.high(), last: end.low(), uphill: :backward }
+  }
+
+  (behind, ahead) = (max(first - 1, 0), min(last + 1, stops.size - 1))
+  is_drop = is_steep(drop.first, drop.last, noise, gradient, drop.uphill)
+    and is_clear_of_noise(drop.first, drop.last, noise)
+    and (behind == first or drop.stands_out_from(stops[behind], start, noise))
+    and (ahead == last or drop.stands_out_from(end, stops[ahead], noise))
+    // A hill that goes the other way is no ledge.
+    and steep_rises(level, drop.uphill.opposite(), readings_at(stops[first..=last]), noise)
+      .is_empty()
+    and not fit_one_slope(readings_at(stops[behind..=ahead]), noise)
+  if is_drop { drop } else { none }
+}
+
+// The ground between two points is over a fifth taller than the noise.
+pub fn is_clear_of_noise(first: Point, last: Point, noise: Height) -> Bool {
+  spare_fifths(first, last, noise) > 0
+}
+
+// By how much it's taller than that, in fifths of a millimeter.
+fn spare_fifths(first: Point, last: Point, noise: Height) -> Int {
+  5 * (last.elevation - first.elevation).abs().units - 6 * noise.units
+}
+
+// The drop's spare height is more than the slope between two stops would gain in its length.
+fn Drop.stands_out_from(self, from: Stop, to: Stop, noise: Height) -> Bool {
+  rise = (to.arrival - from.departure).units
+  gain = if @uphill is :forward { rise } else { -rise }
+  spare_fifths(@first, @last, noise) * (to.distance - from.distance).units
+    > 5 * gain * (@last.distance - @first.distance).units
+}
+
+fn readings_at(stops: [Stop]) -> List<Point> {
+  var readings = List<Point>()
+  for stop in stops {
+    readings.push(Point { distance: stop.distance, elevation: stop.arrival })
+    readings.push(Point { distance: stop.distance, elevation: stop.departure })
+  }
+
+  readings
+}

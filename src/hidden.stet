@@ -1,0 +1,59 @@
+// Finds what a line of the filtered profile would hide, though it's near enough to all of its
+// points. Splitting only those lines leaves the rest of the profile as it is.
+import ./drops { Drop }
+import ./points { Point, within }
+import ./steep { Steep, is_steep }
+import ./stretch { Direction }
+import ./units { Height, Meters, Percent }
+
+// The readings at the drops' ends that may stand for their pauses. Making a drop taller makes the
+// line beside it lower, and that mustn't take one of the `rough` lines below one of `gradients`.
+pub fn free_ends(drops: [Drop], rough: [Point], noise: Height, gradients: [Percent]) -> Set<Point> {
+  var ends = Set<Point>()
+  for drop in drops {
+    (from, to) = within(rough, drop.stretch())
+    lowers_line_before = from > 0
+      and rough[from].distance == drop.first.distance
+      and steepness(rough[from - 1], drop.first, noise, gradients)
+        < steepness(rough[from - 1], rough[from], noise, gradients)
+    lowers_line_after = to < rough.size
+      and rough[to - 1].distance == drop.last.distance
+      and steepness(drop.last, rough[to], noise, gradients)
+        < steepness(rough[to - 1], rough[to], noise, gradients)
+
+    if not lowers_line_before { ends.add(drop.first) }
+    if not lowers_line_after { ends.add(drop.last) }
+  }
+
+  ends
+}
+
+// How many of `gradients` the ground between two points reaches, if it's taller than the noise.
+fn steepness(first: Point, last: Point, noise: Height, gradients: [Percent]) -> Int {
+  uphill: Direction = if last.elevation > first.elevation { :forward } else { :backward }
+  gradients.count(gradient => is_steep(first, last, noise, gradient, uphill))
+}
+
+// Lists each step under the distances of its two ends.
+pub fn by_ends(steps: [Steep]) -> Map<Meters, List<Steep>> {
+  var ends = Map<Meters, List<Steep>>()
+  for step in steps {
+    for end in [step.stretch.from, step.stretch.to] { ends.get_or_insert(end, []).push(step) }
+  }
+
+  ends
+}
+
+// The positions of the inner points at which a step ends, unless the line has its footing already.
+pub fn hidden_step_ends(line: [Point], ends: Map<Meters, List<Steep>>, noise: Height) -> List<Int> {
+  (first, last) = (line[0], line[line.size - 1])
+  var hidden = List<Int>()
+  for i in 1..line.size - 1 {
+    steps = ends.get(line[i].distance) else continue
+    if steps.any(step => not is_steep(first, last, noise, step.gradient, step.uphill)) {
+      hidden.push(i)
+    }
+  }
+
+  hidden
+}
