@@ -1,7 +1,7 @@
 // Holds the filter to README.md's rule for a drop that has straight ground on each side.
 import random
 import ./points { Point }
-import ./samples { course_over, mirrored, points_at }
+import ./samples { course_over, mirrored, points_at, subdivided }
 import ./stretch { Direction, Stretch }
 import ./units { Meters }
 
@@ -185,4 +185,40 @@ test "a drop doesn't take the footing from steep ground that's in it or beside i
   ]
 
   expect footing_between(beside, Stretch { from: 441, to: 453 }, :backward) == 2
+}
+
+// Reads each slope every `spacing`, and is off by up to `wobble` between the bends.
+fn uneven(ground: [Point], spacing: Int, wobble: Int, edit rng: random.Rng) -> List<Point> {
+  var points: List<Point> = [ground[0]]
+  for i in 1..ground.size {
+    along = subdivided(ground[i - 1..=i], run(ground[i - 1], ground[i]).ceil_div(spacing))
+    for point in along[1..along.size - 1] {
+      points.push(Point {
+        ..point,
+        elevation: point.elevation + Meters.units(between(edit rng, -wobble, wobble)),
+      })
+    }
+
+    points.push(ground[i])
+  }
+
+  points
+}
+
+test "ground that's a little uneven counts as straight" {
+  var rng = random.new(4)
+  for _ in 0..2000 {
+    (length, height) = (between(edit rng, 3000, 10_000), between(edit rng, 4000, 5000))
+    var ground = points_at([(0, 501), (500, 500)])
+    add(edit ground, length, -height)
+    add(edit ground, length * between(edit rng, 3, 5), 0)
+    if rng.below(2) == 0 {
+      add(edit ground, 200_000, -between(edit rng, 16_000, 36_000))
+    }
+
+    course = course_over(uneven(ground, between(edit rng, 2000, 10_000), 75, edit rng), 3)
+    drop = Stretch { from: 500, to: ground[2].distance }
+    expect course.one_way(drop, :forward).grades.footing
+      > [20, 35, 50, 70].count(it => height * 100 >= it * length)
+  }
 }
