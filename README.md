@@ -171,6 +171,8 @@ ascent is never more than that of the points.
   - **The limit** is where errors within half of `noise`, on one steady slope, could give both the
     drop and all of that straight ground. With `noise` at 3, a drop of 4 m in 8 m between level
     paths is sure to be kept only if one of them is over 24 m long.
+  - Ground that's uneven by up to a tenth of `noise` is taken as straight too. That blurs its bends,
+    so a drop that only just meets the rule can be missed there.
   - Near a bend or an end of the route, errors can look like such a drop, and it's kept too.
 - **So is one that stands out from rougher ground,** which is measured over five times its length or
   more. But if the ground right beside it is, on average, as steep as the drop is with `noise` taken

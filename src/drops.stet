@@ -3,7 +3,7 @@
 import ./points { Point, fit_one_slope }
 import ./steep { is_steep, level, steep_rises }
 import ./stretch { Direction, Stretch }
-import ./units { Distance, Elevation, Height, Percent }
+import ./units { Distance, Elevation, Height, Meters, Percent }
 
 // A drop or a rise, with any ledges in it. At a pause, its end is the reading that makes it taller.
 pub data Drop { first: Point, last: Point, uphill: Direction }
@@ -33,7 +33,11 @@ pub fn drops_in(readings: [Point], noise: Height, gradients: [Percent]) -> List<
     departure: pause[pause.size - 1].elevation,
   })
 
-  drops_among(stops, noise, gentlest)
+  // Real ground is never quite straight. But evening it out blurs its bends, so both are searched.
+  var drops = drops_among(stops, noise, gentlest)
+  fewer = evened(stops, noise.div(10, :floor))
+  if fewer.size < stops.size { drops.append(drops_among(fewer, noise, gentlest)) }
+  drops
 }
 
 // The stops are corners, so each side of a drop runs from one stop to the next. Few sides are long
@@ -102,4 +106,47 @@ fn readings_at(stops: [Stop]) -> List<Point> {
   }
 
   readings
+}
+
+// Leaves out the stops on ground that's straight to within `tolerance`. The bends are looked for
+// from both ends, so that the answer doesn't depend on the route's direction.
+fn evened(stops: [Stop], tolerance: Height) -> List<Stop> {
+  forward = bends(stops, tolerance)
+  backward = bends(
+    stops.reversed().map(stop => Stop { ..stop, arrival: stop.departure, departure: stop.arrival }),
+    tolerance,
+  )
+
+  var kept = List<Stop>()
+  for i, stop in stops {
+    if forward[i] or backward[stops.size - 1 - i] { kept.push(stop) }
+  }
+
+  kept
+}
+
+// Whether a line ends at each stop, if each goes on for as long as it's within `tolerance` of the
+// readings that it passes. Unlike the filter's way of drawing lines, this is never quadratic.
+fn bends(stops: [Stop], tolerance: Height) -> List<Bool> {
+  var is_bend = List.filled(stops.size, false), start = stops[0]
+  var least = -F64.infinity(), most = F64.infinity()  // The slopes that the line may still have.
+  for i in 1..stops.size {
+    stop = stops[i]
+    if not (least <= start.slope_to(stop.distance, stop.arrival) <= most) {
+      is_bend[i - 1] = true
+      start = stops[i - 1]
+      least = -F64.infinity()
+      most = F64.infinity()
+    }
+
+    least = max(least, start.slope_to(stop.distance, stop.high().elevation - tolerance))
+    most = min(most, start.slope_to(stop.distance, stop.low().elevation + tolerance))
+  }
+
+  is_bend[stops.size - 1] = true
+  is_bend
+}
+
+fn Stop.slope_to(self, distance: Distance, elevation: Meters) -> F64 {
+  F64((elevation - @departure).units) / F64((distance - @distance).abs().units)
 }
