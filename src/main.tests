@@ -1130,3 +1130,49 @@ test "a drop near the route's end keeps its footing" with scenarios {
       """
   })
 }
+
+test "gentle ground at its ends doesn't hide a climb" with scenarios {
+  with_tool(() => {
+    write_plain("Steady hill", "[0, 499], [140, 500], [2040, 670], [2180, 671]", noise: 12)
+    expect run_command("grade rubric path").stdout == """
+      Steady hill: 2180 m, in fair conditions
+
+      Forward: 172 m of ascent, as tiring as 3556 m on the flat
+        effort 2, moderate
+          140 m to 2040 m: sustained climb
+        footing 1, easy
+        exposure 1, easy
+        sustained climbs
+          140 m to 2040 m: 170 m at 8%, grade 2
+
+      Backward: 0 m of ascent, as tiring as 2524 m on the flat
+        effort 1, easy
+        footing 1, easy
+        exposure 1, easy
+
+      There and back: 172 m of ascent, as tiring as 6080 m on the flat
+        effort 2, moderate
+        footing 1, easy
+        exposure 1, easy
+
+      Sections, forward / backward
+        name  from  length  footing  exposure
+        All    0 m  2180 m    1 / 1     1 / 1
+
+      """
+
+    write_plain("Long hill", "[0, 499], [150, 500], [5150, 920], [5300, 921]", noise: 12)
+    expect run_command("turnaround rubric path --effort 2 --footing 5 --exposure 5").stdout == """
+      Long hill: 5300 m, in fair conditions
+
+      Turn back after 4911.892 m, at the route's 4911.892 m mark.
+      Going on is over your limit for effort.
+
+      There and back: 400 m of ascent, as tiring as 13833 m on the flat
+        effort 2, moderate
+        footing 1, easy
+        exposure 1, easy
+
+      """
+  })
+}
