@@ -1,4 +1,6 @@
-import ./samples { example_rubric, points_at }
+import random
+import ./points { Point }
+import ./samples { course_over, example_rubric, mirrored, points_at }
 import ./slopes { legs_of, profile_of }
 import ./units { Distance, Elevation }
 
@@ -52,4 +54,53 @@ test "of two climbs that overlap and tie, the shorter is listed" {
     == [(200, 1000, 200)]
   expect spans_on([(0, 0), (1000, 200), (1100, 0), (2000, 200)])
     == [(0, 1000, 200), (1100, 2000, 200)]
+}
+
+// Adds up to three slopes that are gentler than a climb.
+fn add_gentle(edit points: List<Point>, noise: Int, edit rng: random.Rng) {
+  for _ in 0..rng.below(4) {
+    run = 1 + rng.below(noise * [3, 15, 100][rng.below(3)])
+    add_slope(edit points, run, run * rng.below(80))
+  }
+}
+
+fn add_slope(edit points: List<Point>, meters: Int, millimeters: Int) {
+  last = points[points.size - 1]
+  points.push(Point {
+    distance: last.distance + Meters(meters),
+    elevation: last.elevation + Meters.units(millimeters),
+  })
+}
+
+test "a steady climb that reaches the gradient without the noise counts, whatever is beside it" {
+  var rng = random.new(1)
+  for _ in 0..10_000 {
+    noise = 1 + rng.below(12)
+    run = noise * 15 + rng.below(5000)
+    height =
+      run * 80 + noise * 1000 + [0, rng.below(noise * 1000 / 2), rng.below(run * 20)][rng.below(3)]
+
+    // Steep ground may lie beyond it. Each end may have a second reading that makes it look lower.
+    (is_steep_beyond, pause) =
+      (rng.below(3) == 0, [0, 2 * rng.below(noise * 500 + 1)][rng.below(2)])
+    var points = points_at([(0, 500)])
+    if is_steep_beyond { add_slope(edit points, 100, 30_000) }
+    add_gentle(edit points, noise, edit rng)
+    add_slope(edit points, 0, -pause)
+    foot = points[points.size - 1].distance
+    add_slope(edit points, run, height)
+    add_slope(edit points, 0, -pause)
+    add_gentle(edit points, noise, edit rng)
+    if is_steep_beyond { add_slope(edit points, 100, 30_000) }
+
+    (course, other) =
+      (course_over(points, Meters(noise)), course_over(mirrored(points), Meters(noise)))
+    largest = course.one_way(course.whole(), :forward).largest_climb
+    expect largest.units >= height - 2 * pause
+    expect other.one_way(other.whole(), :backward).largest_climb == largest
+
+    // Every meter of it is climbing ground.
+    meter = foot + Meters(rng.below(run))
+    expect course.one_way(Stretch { from: meter, to: meter + 1 }, :forward).largest_climb > 0
+  }
 }
