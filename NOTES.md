@@ -33,6 +33,8 @@ editors.
 15. A landmark is never beyond my turnaround, so I never walk past my limits to find it.
 16. Rounding never changes a grade.
 17. With `--round N`, no printed distance is N meters or more from the true one.
+18. A steady climb that still reaches `gradient` with `noise` taken off its height always counts as a
+    climb.
 
 ## Other rules
 - A lone spike that's larger than `noise` is taken as real, since calling a cliff an error is the
@@ -59,6 +61,8 @@ editors.
   the drop wouldn't stand out without it. A rise of more than `noise` in a drop is no ledge.
 - If part of a drop is surely as steep as a threshold, only that part need have its footing, so a
   long bench between two cliffs stays easy.
+- A climb can be listed with a gradient that's below the rubric's. One that rule 18 keeps may be
+  lowered by a pause, or be listed with the gentle ground beside it to keep rule 10.
 - A climb doesn't carry on from the walk out to the walk back. Where a walk begins or ends partway
   up a slope, its share of that slope's height is rounded up to the millimeter.
 - Where tags overlap, the largest `extra_effort` counts. The same goes for conditions, and those two

@@ -149,6 +149,10 @@ A climb begins and ends on climbing ground, and may have breaks that are shorter
 height is what the climbing ground gains, less what each break loses: how much lower the break ends
 than it begins, on the filtered profile. A break that gains height adds nothing.
 
+A steady climb that still reaches `gradient` with `noise` taken off its height is always climbing
+ground, whatever gentle ground lies beside it. One that's nearer to `gradient` than that can be
+averaged with that ground, and not count.
+
 A walk's largest climb is the tallest that can be made from the ground that it covers. So a walker
 who turns back in a dip is graded on all of the climb out of it.
 
@@ -296,6 +300,7 @@ The rules:
   for effort and ascent. The grades and turnarounds are compared with a plain model that walks a
   meter at a time, on any ground with `noise` at 0, and otherwise on hills that are taller than
   `noise`.
+- That gentle ground beside a steady climb doesn't hide it.
 - That added points change nothing when they're rounded to the millimeter. That can be false for a
   point that's very near a bend, as [Limits](#limits) says.
 - That a trail gets the same grades when it's measured from its other end.

@@ -30,7 +30,7 @@ pub fn hillsides(legs: [Leg], direction: Direction, rules: ClimbRules) -> List<H
   for at, leg in legs {
     invariant if are_in_order(legs) { are_on(pitches, legs[..at], direction) }
 
-    if gradient(leg.ascent(direction), leg.stretch.length()) < rules.gradient { continue }
+    if not is_climbing(leg, direction, rules) { continue }
 
     var base: Meters = 0
     if pitches.last() is some(previous) {
@@ -46,6 +46,11 @@ pub fn hillsides(legs: [Leg], direction: Direction, rules: ClimbRules) -> List<H
 
   if not pitches.is_empty() { found.push(Hillside { pitches }) }
   found
+}
+
+fn is_climbing(leg: Leg, direction: Direction, rules: ClimbRules) -> Bool {
+  ascent = leg.ascent(direction)
+  ascent > 0 and (leg.hides_climb or gradient(ascent, leg.stretch.length()) >= rules.gradient)
 }
 
 fn is_rest(gap: Meters, rules: ClimbRules) -> Bool { gap > 0 and gap >= rules.rest }

@@ -104,3 +104,36 @@ test "a steady climb that reaches the gradient without the noise counts, whateve
     expect course.one_way(Stretch { from: meter, to: meter + 1 }, :forward).largest_climb > 0
   }
 }
+
+test "a climb counts, but isn't made a step, if errors on one slope could give its readings" {
+  // These are within 1.5 m of a slope of 8%.
+  steady = course_over(points_at([(0, 0), (100, 5), (105, 8.4), (205, 13.4)]), 3)
+  walk = steady.round_trip(steady.whole())
+  expect (walk.largest_climb, walk.grades.footing) == (13.4, 1)
+
+  // With gentler ground beside it they aren't, so the pitch is real.
+  expect legs_through([(0, 0), (100, 4), (105, 7.4), (205, 11.4)]).size == 3
+}
+
+test "nor do two low pitches of errors make a step by being in line" {
+  errors = course_over(
+    points_at([
+      (0, 30),
+      (183, 13.86),
+      (183, 15.36),
+      (185, 15.2),
+      (186, 16.62),
+      (187, 13.54),
+      (187, 16.54),
+      (188, 13.46),
+      (190, 13.3),
+      (241, 12.22),
+    ]),
+    3,
+  )
+  expect errors.round_trip(errors.whole()).grades.footing == 1
+}
+
+test "a pause whose readings are as far apart as the noise is no climb" {
+  expect climbs_on([(0, 0), (3000, 100), (3000, 103), (6000, 203)], :forward) == []
+}

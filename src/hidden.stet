@@ -1,9 +1,9 @@
 // Finds what a line of the filtered profile would hide, though it's near enough to all of its
 // points. Splitting only those lines leaves the rest of the profile as it is.
 import ./drops { Drop }
-import ./points { Point, within }
-import ./steep { Steep, is_steep }
-import ./stretch { Direction }
+import ./points { Point, fit_one_slope, within }
+import ./steep { Steep, is_steep, rises_reaching }
+import ./stretch { Direction, Stretch }
 import ./units { Height, Meters, Percent }
 
 // The readings at the drops' ends that may stand for their pauses. Making a drop taller makes the
@@ -56,4 +56,58 @@ pub fn hidden_step_ends(line: [Point], ends: Map<Meters, List<Steep>>, noise: He
   }
 
   hidden
+}
+
+// The positions of the inner points at which a climb ends that the line hides.
+pub fn hidden_climb_ends(
+  line: [Point],
+  readings: [Point],
+  noise: Height,
+  climbing: Percent?,
+  gradients: [Percent],
+) -> List<Int> {
+  (first, last) = (line[0], line[line.size - 1])
+  climbs = hidden_climbs(first, last, readings, noise, climbing)
+  if climbs.is_empty() { return [] }
+
+  var ends: List<Int> = [0, line.size - 1]
+  for climb in climbs {
+    (from, to) = within(line, climb)
+    ends.extend([from, to - 1])
+  }
+
+  ends.sort()
+  ends.dedup()
+
+  // Errors on a steady slope must never make a step, even for the sake of a climb. Low pieces
+  // count too, since those that are in line are joined.
+  var steepest = 0
+  for i in 1..ends.size {
+    steepest = max(steepest, steepness(line[ends[i - 1]], line[ends[i]], 0, gradients))
+  }
+
+  makes_step = steepest > steepness(first, last, noise, gradients)
+  if makes_step and fit_one_slope(readings_under(first, last, readings), noise) { return [] }
+  copy ends[1..ends.size - 1]
+}
+
+// If the line between two points is gentler than `climbing`, this is the ground under it that still
+// reaches that gradient with the noise taken off.
+pub fn hidden_climbs(
+  first: Point,
+  last: Point,
+  readings: [Point],
+  noise: Height,
+  climbing: Percent?,
+) -> List<Stretch> {
+  gradient = climbing else return []
+  if steepness(first, last, 0, [gradient]) > 0 { return [] }
+
+  own = readings_under(first, last, readings)
+  Direction.all.flat_map(uphill => rises_reaching(gradient, uphill, own, noise))
+}
+
+fn readings_under(first: Point, last: Point, readings: [Point]) -> [Point] {
+  (from, to) = within(readings, Stretch { from: first.distance, to: last.distance })
+  readings[from..to]
 }

@@ -1,7 +1,7 @@
 // A route's elevation profile, with small errors filtered out.
 import ./drops { drops_in }
 import ./filter { refined, without_noise, without_rounding }
-import ./hidden { by_ends, free_ends, hidden_step_ends }
+import ./hidden { by_ends, free_ends, hidden_climb_ends, hidden_climbs, hidden_step_ends }
 import ./points { Point, Shape, corners, is_on_slope, same_corners }
 import ./steep { Steep, ends_at_points, level, misses_nothing, steep_ends, steep_ground }
 import ./steps { broken_steps, steps, steps_of }
@@ -12,7 +12,8 @@ import ./units { Distance, Height, Meters, Percent, meters_text }
 pub type Profile {
   pub readonly corners: List<Point>,
   pub readonly steep: List<Steep>,
-  pub readonly drops: List<Steep>,  // Those that have straight ground on each side.
+  pub readonly drops: List<Steep>,       // Those that have straight ground on each side.
+  pub readonly hides_climb: List<Bool>,  // For each line from one corner to the next.
 }
   where corners.size >= 2
     and corners[0].distance == 0
@@ -43,14 +44,18 @@ ProfileError is Shown {
 // Filters measured points. A bump or a dip of up to `noise` may be an error of measurement, and a
 // taller one is kept. Ground that's steeper than one of `gradients`, by more than noise could
 // explain, stays that steep, and so does a step that stands out from the ground beside it, even if
-// ledges break it.
-pub fn Profile.new(points: [Point], noise: Height, gradients: [Percent] = []) -> Profile
-    fails ProfileError {
+// ledges break it. So does a climb that still reaches `climbing` with the noise taken off.
+pub fn Profile.new(
+  points: [Point],
+  noise: Height,
+  gradients: [Percent] = [],
+  climbing: Percent? = none,
+) -> Profile fails ProfileError {
   claim if succeeds {
     points.size > 0 and result.length() == points[points.size - 1].distance
   }
 
-  Profile.from_survey(survey_of(points, noise, gradients), noise, gradients)
+  Profile.from_survey(survey_of(points, noise, gradients), noise, gradients, climbing)
 }
 
 // Adding a point along an unchanged slope gives the very same profile.
@@ -61,11 +66,12 @@ pub proof fn added_point_keeps_profile(
   denser: [Point],
   noise: Height,
   gradients: [Percent],
+  climbing: Percent?,
 ) {
   require 0 < at < points.size, is_on_slope(points[at - 1], added, points[at])
   require denser == points[..at] + [added] + points[at..]
-  claim if Profile.new(points, noise, gradients) returns profile {
-    Profile.new(denser, noise, gradients) == profile
+  claim if Profile.new(points, noise, gradients, climbing) returns profile {
+    Profile.new(denser, noise, gradients, climbing) == profile
   }
 
   same_corners(points, at, added)
@@ -128,7 +134,12 @@ fn rise_and_fall(points: [Point]) -> Meters {
   sum
 }
 
-fn Profile.from_survey(survey: Survey, noise: Height, gradients: [Percent]) -> Profile {
+fn Profile.from_survey(
+  survey: Survey,
+  noise: Height,
+  gradients: [Percent],
+  climbing: Percent?,
+) -> Profile {
   claim survey.readings.size > 0
     and result.length() == survey.readings[survey.readings.size - 1].distance
   claim every gradient in gradients, uphill: Direction {
@@ -140,10 +151,17 @@ fn Profile.from_survey(survey: Survey, noise: Height, gradients: [Percent]) -> P
   shape = survey.shape
   steep = steep_ground(shape, noise, [level] + gradients) + broken_steps(shape, noise, gradients)
   protected = steep.map(ground => ground.stretch) + steps(shape, noise, gradients)
-  Profile.refining(without_noise(shape, noise, protected), steep, survey, noise, gradients)
+  Profile.refining(
+    without_noise(shape, noise, protected),
+    steep,
+    survey,
+    noise,
+    gradients,
+    climbing,
+  )
 }
 
-// Puts back the drops that the `rough` lines hide. Protecting them beforehand would
+// Puts back the drops and the climbs that the `rough` lines hide. Protecting them beforehand would
 // redraw the lines around them, and could lose another drop that those show.
 fn Profile.refining(
   rough: [Point],
@@ -151,6 +169,7 @@ fn Profile.refining(
   survey: Survey,
   noise: Height,
   gradients: [Percent],
+  climbing: Percent?,
 ) -> Profile {
   claim survey.readings.size > 0
     and result.length() == survey.readings[survey.readings.size - 1].distance
@@ -161,8 +180,21 @@ fn Profile.refining(
   points = without_pauses(readings, sure_ends, free_ends(found, rough, noise, gradients))
   drops = steps_of(found, points, shape, noise, gradients)
   drop_ends = by_ends(drops)
-  kept = refined(points, rough, noise, line => hidden_step_ends(line, drop_ends, noise))
-  Profile { corners: corners(kept), steep, drops }
+  kept = corners(refined(points, rough, noise, line => {
+    ends = hidden_step_ends(line, drop_ends, noise)
+    if ends.is_empty() {
+      hidden_climb_ends(line, readings, noise, climbing, gradients)
+    } else {
+      ends
+    }
+  }))
+
+  // A climb can still be hidden, if a pause lowers it or if showing it would make a step of errors.
+  hides_climb = List.filled_by(
+    kept.size - 1,
+    i => not hidden_climbs(kept[i], kept[i + 1], readings, noise, climbing).is_empty(),
+  )
+  Profile { corners: kept, steep, drops, hides_climb }
 }
 
 // A receiver that stands still gives several readings for one distance, and they become one point.

@@ -12,6 +12,7 @@ pub data Leg {
   stretch: Stretch,
   elevation: Elevation,  // At the end that's nearer the route's start.
   rise: Meters,          // Going forward. It's negative downhill.
+  hides_climb: Bool,     // It's gentler than a climb, but its readings show that there's one on it.
   forward: Footing = Footing {},
   backward: Footing = Footing {},
 } where stretch.from < stretch.to
@@ -41,7 +42,7 @@ pub fn gradient(height: Meters, length: Distance) -> Percent {
 
 // Filters points as the rubric says, keeping whatever is steep enough to affect footing.
 pub fn profile_of(points: [Point], rubric: Rubric) -> Profile fails ProfileError {
-  Profile(points, rubric.noise, rubric.slopes.up + rubric.slopes.down)
+  Profile(points, rubric.noise, rubric.slopes.up + rubric.slopes.down, rubric.climbs.gradient)
 }
 
 // A leg is as hard as its own gradient, or as the steep ground that it's part of.
@@ -53,7 +54,9 @@ pub fn legs_of(profile: Profile, rubric: Rubric) -> List<Leg> {
 
   var legs = List<Leg>()
   for i in 1..profile.corners.size {
-    legs.push(leg_between(profile.corners[i - 1], profile.corners[i], rubric))
+    legs.push(
+      leg_between(profile.corners[i - 1], profile.corners[i], profile.hides_climb[i - 1], rubric)
+    )
   }
 
   proof tiles_are_in_order(legs.map(leg => leg.stretch), 0, profile.length())
@@ -73,12 +76,12 @@ pub fn legs_of(profile: Profile, rubric: Rubric) -> List<Leg> {
   legs
 }
 
-fn leg_between(first: Point, last: Point, rubric: Rubric) -> Leg {
+fn leg_between(first: Point, last: Point, hides_climb: Bool, rubric: Rubric) -> Leg {
   claim result.has_its_own_gradient(rubric)
 
   stretch = Stretch { from: first.distance, to: last.distance }
   rise = last.elevation - first.elevation
-  var leg = Leg { stretch, elevation: first.elevation, rise }
+  var leg = Leg { stretch, elevation: first.elevation, rise, hides_climb }
 
   // Anything lower could be two bad readings that are close together.
   if rise.abs() > rubric.noise {

@@ -20,7 +20,7 @@ pub fn is_steep(
   rise = last.elevation - first.elevation
   height = if uphill is :forward { rise } else { -rise }
   least = i128(gradient.units) * (last.distance - first.distance).units
-  height > noise and i128(height.units * 100 * Percent(1).units) >= least
+  height > noise and i128(height.units * scale) >= least
 }
 
 pub fn steep_ground(points: Shape, noise: Height, gradients: [Percent]) -> List<Steep> {
@@ -72,15 +72,30 @@ pub fn steep_rises(
   points: [Point],
   noise: Height,
 ) -> List<(Int, Int)> {
-  // Tilted by the gradient, the profile rises only where it's steeper than that.
-  scale = 100 * Percent(1).units
+  rises(tilted(points, gradient, uphill), noise.units * scale)
+}
+
+// Like `steep_rises`, but it's enough to be exactly at the gradient once the noise is taken off.
+pub fn rises_reaching(
+  gradient: Percent,
+  uphill: Direction,
+  points: [Point],
+  noise: Height,
+) -> List<Stretch> {
+  rises(tilted(points, gradient, uphill), max(noise.units * scale - 1, 0))
+    .map(((first, last)) => Stretch { from: points[first].distance, to: points[last].distance })
+    .filter(rise => rise.length() > 0)
+}
+
+const scale = 100 * Percent(1).units
+
+// Tilted by the gradient, the profile rises only where it's steeper than that.
+fn tilted(points: [Point], gradient: Percent, uphill: Direction) -> List<i128> {
   sign = if uphill is :forward { 1 } else { -1 }
-  tilted = points.map(
+  points.map(
     point => i128(sign * point.elevation.units * scale)
       - i128(gradient.units) * point.distance.units
   )
-
-  rises(tilted, noise.units * scale)
 }
 
 // Where each rise of more than `margin` begins and ends. A dip of up to `margin` doesn't end one. A

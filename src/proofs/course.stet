@@ -40,6 +40,7 @@ pub proof fn added_point_keeps_course(
     denser.points,
     trail.noise else rubric.noise,
     gradients,
+    rubric.climbs.gradient,
   )
 }
 
