@@ -1176,3 +1176,19 @@ test "gentle ground at its ends doesn't hide a climb" with scenarios {
       """
   })
 }
+
+test "a track has the same grades whichever end it was recorded from" with scenarios {
+  with_tool(() => {
+    fixes: List<Str> = [
+      "46 8 501", "46.01 8 500", "46.01005 8 499", "46.0101 8 496", "46.01025 8 495",
+      "46.0104 8 493", "46.0204 8 492",
+    ]
+
+    write_track([], fixes)
+    usual = json.parse(on_track("grade --json").stdout)
+    write_track([], fixes.reversed())
+    other = json.parse(on_track("grade --json").stdout)
+    expect other.at("backward").at("walk").json() == usual.at("forward").at("walk").json()
+    expect other.at("forward").at("walk").json() == usual.at("backward").at("walk").json()
+  })
+}
