@@ -1,4 +1,4 @@
-import ./samples { fixes_at }
+import ./samples { fixes_at, mirrored }
 
 fn distances(spots: [(F64, F64)]) -> List<Distance> {
   Track(fixes_at(spots)).points.map(point => point.distance)
@@ -182,5 +182,61 @@ test "a point's distance leads back to the point" (spots: [(Lat, Lon); 3]) {
 
     // Near a pole, a millimeter can be many degrees of longitude.
     if lat.abs() < 89_000 { expect (found.1.units - lon * 100) % 36_000_000 == 0 }
+  }
+}
+
+// One short step of a drawn track, in hundred-thousandths of a degree and in meters.
+data Stride { north: Offset, east: Offset, rise: Rise, is_pause: Bool }
+type Rise = Int where -3 <= it <= 3
+type Strides = List<Stride> where 1 <= it.size <= 12
+
+test "a track is measured as the mirror image of its reverse" (
+  steps: Strides,
+  start: (Offset, Offset),
+) {
+  var out = fixes_at([(F64(start.0), F64(start.1))])
+  for step in steps {
+    last = out[out.size - 1]
+    scale = if step.is_pause { 0.0 } else { 0.000_01 }
+    coordinates = Coordinates {
+      lat: last.coordinates.lat + F64(step.north) * scale,
+      lon: last.coordinates.lon + F64(step.east) * scale,
+    }
+
+    out.push(Fix { coordinates, elevation: last.elevation + Meters(step.rise) })
+  }
+
+  // It may close a loop, or come back the same way, at the same heights or at others.
+  back = out.reversed()
+  fixes =
+    out + each([], [out[0]], back, copy back[1..], back.map(fix => Fix { ..fix, elevation: 0 }))
+  (usual, other) = (Track(fixes), Track(fixes.reversed()))
+  expect other.points == mirrored(usual.points)
+
+  // A point moves by at most a millimeter from its own running total, once that is rounded.
+  var total = 0.0
+  for i in 1..fixes.size {
+    (from, to) = (fixes[i - 1].coordinates, fixes[i].coordinates)
+    total += haversine((from.lat, from.lon), (to.lat, to.lon))
+    expect (F64(usual.points[i].distance.units) - total * 1000.0).abs() < 1.501
+  }
+}
+
+test "so are its passes, and one that's at a point has that point's distance" (
+  a: Offset,
+  b: Offset,
+  c: Offset,
+) {
+  fixes = fixes_at([(46.0, 8.0), (46.001 + F64(a) * 1e-6, 8.0), (46.002 + F64(b) * 1e-6, 8.0)])
+  beside = Coordinates { lat: 46.0015 + F64(c) * 1e-6, lon: 8.0001 }
+  waypoints = (fixes.map(fix => fix.coordinates) + [beside]).map(coordinates => Waypoint {
+    name: "P",
+    coordinates,
+  })
+
+  (usual, other) = (Track(fixes, waypoints), Track(fixes.reversed(), waypoints))
+  for i, place in usual.places {
+    expect other.places[i].passes == [usual.points[2].distance - place.passes[0]]
+    if i < 3 { expect place.passes == [usual.points[i].distance] }
   }
 }
