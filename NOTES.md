@@ -20,7 +20,7 @@ editors.
 4. A suggested turnaround keeps me within my limits on the way back, as well as on the way out,
    whichever of its rounded figures I go by.
 5. A suggested turnaround is the farthest that I can go. A rounded one is the farthest multiple.
-6. A trail gets the same grades whichever end the editor measured it from.
+6. A trail gets the same grades whichever end it was measured or recorded from.
 7. A misspelled tag, condition or season is refused, and never makes a trail look easy.
 8. A hill that's taller than the rubric's `noise` is never filtered out of the ascent.
 9. The stretches that are said to decide a grade are the ones that earn it.

@@ -57,7 +57,8 @@ A walker is told where to find their turnaround:
 
 - **The points** are the `trkpt`s of the file's one `trk`, with its segments joined in order. Each
   needs `lat`, `lon` and `ele`. Distances are measured along great circles, on a sphere of radius
-  6,371 km.
+  6,371 km. They're rounded to the millimeter in such a way that a track and its reverse have the
+  same steps, and so the same grades. One can be a millimeter from the nearest.
 - **GPS drift during a stop counts as distance,** and so does any gap between segments. Cut long
   stops out of a recording before you grade it.
 - **Devices differ,** so give the trail its own `noise`. A simulated phone needed 12 where a
@@ -303,7 +304,7 @@ The rules:
 - That gentle ground beside a steady climb doesn't hide it.
 - That added points change nothing when they're rounded to the millimeter. That can be false for a
   point that's very near a bend, as [Limits](#limits) says.
-- That a trail gets the same grades when it's measured from its other end.
+- That a trail gets the same grades when it's measured or recorded from its other end.
 - The causes that a deciding stretch names, which sustained climbs and awkward descents are listed,
   and which limits are said to stop a walker.
 - A track's distances, its passes and a turnaround's coordinates. Distances are compared with the

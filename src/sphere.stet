@@ -41,6 +41,14 @@ fn Vector.unit(self) -> Vector? {
 // way over the ground.
 fn gap_between(a: Vector, b: Vector) -> F64 { earth_radius * a.minus(b).norm() }
 
+// The length of the shortest way over the ground.
+pub fn meters_between(from: Vector, to: Vector) -> F64 {
+  earth_radius * axis_of(from, to).norm().atan2(from.dot(to))
+}
+
+// Subtracting first keeps the digits of a short arc.
+fn axis_of(from: Vector, to: Vector) -> Vector { from.cross(to.minus(from)) }
+
 // The shortest way from one spot to another. Its length is in meters.
 pub type Arc {
   pub readonly length: F64,
@@ -52,17 +60,15 @@ pub type Arc {
 }
 
 pub fn Arc.new(from: Vector, to: Vector) -> Arc {
-  // Subtracting first keeps the digits of a short arc.
-  axis = from.cross(to.minus(from))
-
   // Between opposite spots, any way is as short as another, so the arc heads east.
-  departure = axis.cross(from).unit()
+  departure = axis_of(from, to).cross(from).unit()
     else Vector { x: -from.y, y: from.x, z: 0.0 }.unit()
     else panic("no float is exactly a right angle, so no spot is exactly on the axis")
   left = from.cross(departure)
-  length = earth_radius * axis.norm().atan2(from.dot(to))
-  Arc { length, from, to, departure, arrival: left.cross(to), left }
+  Arc { length: meters_between(from, to), from, to, departure, arrival: left.cross(to), left }
 }
+
+pub fn Arc.reversed(self) -> Arc { Arc(@to, @from) }
 
 pub type Part = start | middle | end
 

@@ -1,6 +1,6 @@
 // A recorded track, measured along its length, and the places that it passes.
 import ./points { Point }
-import ./sphere { Arc, Coordinates, Vector }
+import ./sphere { Arc, Coordinates, Vector, meters_between }
 import ./units { Degrees, Distance, Elevation, Meters }
 
 // One reading of a receiver.
@@ -19,8 +19,9 @@ pub type Track {
   hops: List<Hop>,
 }
 
-// The way from one point to the next, which begins `start` meters along the track, unrounded.
-data Hop { start: F64, arc: Arc }
+// The way from one point to the next. It begins `start` meters along the track and leaves `rest`
+// meters to go, both unrounded.
+data Hop { start: F64, arc: Arc, rest: F64 }
 
 // `point` counts from 1.
 pub data TrackTooLong { point: Int }
@@ -32,25 +33,80 @@ TrackTooLong is Shown {
 internal fn Track.new(fixes: [Fix], waypoints: [Waypoint] = []) -> Track fails TrackTooLong {
   spots = fixes.map(fix => fix.coordinates.vector())
 
-  // Only the running total is rounded, so that the roundings don't add up.
-  var points = List<Point>(), hops = List<Hop>(), total = 0.0
+  behind = running_totals(spots)
+  ahead = running_totals(spots.reversed()).reversed()
+  ruler = Ruler(fixes, behind, ahead)
+
+  var points = List<Point>(), hops = List<Hop>()
   for i, fix in fixes {
     if i > 0 and spots[i] != spots[i - 1] {
-      arc = Arc(spots[i - 1], spots[i])
-      hops.push(Hop { start: total, arc })
-      total += arc.length
+      hops.push(Hop { start: behind[i - 1], arc: Arc(spots[i - 1], spots[i]), rest: ahead[i] })
     }
 
-    distance = rounded(total) else fail TrackTooLong { point: i + 1 }
+    distance = ruler.distance(behind[i], () => ahead[i])
     points.push(Point { distance, elevation: fix.elevation })
   }
 
   places = waypoints.map(waypoint => Place {
     name: waypoint.name,
-    passes: passes_by(waypoint.coordinates.vector(), hops),
+    passes: passes_by(waypoint.coordinates.vector(), hops, ruler),
   })
 
   Track { points, places: Frozen.of(places), hops }
+}
+
+// The meters from the first spot to each. Only these are rounded, so the roundings don't add up.
+fn running_totals(spots: [Vector]) -> List<F64> {
+  var totals = List<F64>(), total = 0.0
+  for i, spot in spots {
+    if i > 0 { total += meters_between(spots[i - 1], spot) }
+    totals.push(total)
+  }
+
+  totals
+}
+
+// A millimeter can tip a grade, so a track and its reverse have to be rounded from the same end.
+// Distances are rounded from the start for the first `turn` meters, and then from the end.
+data Ruler { length: Distance, turn: F64 }
+
+// `behind` and `ahead` have the meters from each fix to the track's start, and to its end.
+fn Ruler.new(fixes: [Fix], behind: [F64], ahead: [F64]) -> Ruler fails TrackTooLong {
+  if behind.find_where(meters => rounded(meters) is none) is some(i) {
+    fail TrackTooLong { point: i + 1 }
+  }
+
+  // Either end will do, so long as the reverse gets the same one.
+  last = fixes.size - 1
+  for i in 0..fixes.size / 2 {
+    (near, far) = (rank(fixes[i], fixes[i + 1]), rank(fixes[last - i], fixes[last - i - 1]))
+    if near == far { continue }
+
+    (meters, turn) = if near > far { (behind[last], F64.infinity()) } else { (ahead[0], -1.0) }
+    length = rounded(meters) else fail TrackTooLong { point: fixes.size }
+    return Ruler { length, turn }
+  }
+
+  // This track is its own reverse, so each half is rounded from its own end.
+  turn = if fixes.is_empty() { 0.0 } else { behind[fixes.size / 2] }
+  half = rounded(turn) else panic("it's been checked")
+  length = Distance.of(half * 2) else fail TrackTooLong { point: fixes.size }
+  Ruler { length, turn }
+}
+
+// Puts the steps from a track's two ends in order. One that heads north wins, or else east.
+fn rank(from: Fix, to: Fix) -> (Bool, Bool, F64, F64, Elevation) {
+  (here, next) = (from.coordinates, to.coordinates)
+  (next.lat > here.lat, next.lon > here.lon, here.lat, here.lon, from.elevation)
+}
+
+// The distance of a spot that's so many meters from the track's start, and from its end.
+fn Ruler.distance(self, behind: F64, ahead: fn() -> F64) -> Distance {
+  if behind <= @turn {
+    rounded(behind) else panic("the spot is on the track")
+  } else {
+    @length - (rounded(ahead()) else panic("the spot is on the track"))
+  }
 }
 
 pub fn places_on(track: Track?) -> [Place] {
@@ -77,7 +133,7 @@ const tie = 0.000_001
 // The track passes a place while it's within this many meters.
 const reach = 25.0 + tie
 
-fn passes_by(place: Vector, hops: [Hop]) -> List<Distance> {
+fn passes_by(place: Vector, hops: [Hop], ruler: Ruler) -> List<Distance> {
   var passes = List<Distance>(), is_passing = false
   var nearest = 0, least_gap = F64.infinity()
   for i, hop in hops {
@@ -95,8 +151,13 @@ fn passes_by(place: Vector, hops: [Hop]) -> List<Distance> {
     }
 
     if not is_passing {
-      meters = hops[nearest].start + hops[nearest].arc.meters_to_nearest(place)
-      passes.push(rounded(meters) else panic("a pass is on the track"))
+      Hop { start, arc, rest } = hops[nearest]
+      passes.push(
+        ruler.distance(
+          start + arc.meters_to_nearest(place),
+          () => rest + arc.reversed().meters_to_nearest(place),
+        )
+      )
       least_gap = F64.infinity()
     }
   }
