@@ -116,14 +116,20 @@ fn survey_of_corners(measured: [Point], noise: Height, gradients: [Percent]) -> 
   // Merging a pause moves the end of a slope, so that slope's rounded points have to go first.
   // What's merged may then be off its own slope only by rounding.
   readings = without_rounding(measured)
+  var has_pause = false
   for i in 1..readings.size {
     (first, last) = (readings[i - 1], readings[i])
-    if first.distance == last.distance and (last.elevation - first.elevation).abs() > noise {
-      fail :vertical(first.distance)
-    }
+    if first.distance != last.distance { continue }
+    if (last.elevation - first.elevation).abs() > noise { fail :vertical(first.distance) }
+    has_pause = true
   }
 
-  sure_ends = steep_ends(readings, noise, [level] + gradients)
+  sure_ends = if has_pause {
+    steep_ends(readings, noise, [level] + gradients)
+  } else {
+    Set<Point>()
+  }
+
   shape = without_rounding(without_pauses(readings, sure_ends, Set()))
   Survey { readings, sure_ends, shape }
 }
