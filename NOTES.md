@@ -1,16 +1,11 @@
 # Notes
 
 ## Open questions
-The ticket for `--round` asks for "normally the nearest" multiple, so these were decided without the
-editors.
-- **Which distances aren't rounded to the nearest?** Those that would break a rule below. A
-  section's length is the gap between its rounded ends (rule 3). A turnaround's distance, its mark
-  and how far it is past its landmark are rounded toward the walker's trailhead (rule 4). A listed
-  stretch whose ends would meet is rounded outward (rules 1 and 9).
-- **May a rounded figure be 0, or lie past the route's end?** Yes. A short section can have a length
-  of 0 m, and a walker can be told to turn back after 0 m. Within N of the end, a stretch that's
-  rounded outward, or the mark of a walker who sets out from that end, can be past it. The next
-  multiple down would hide the stretch, or take the walker over their limits.
+- **Should a very short slope's errors be graded as a step?** They can be, which is an exception to
+  rule 10. If errors give a steady slope a lowest and a highest reading that are close together and
+  more than `noise` apart, that's a hill by rule 8, and it has the footing of its gradient. The
+  readings [0, 3.001], [1, 0] are such a case. These are kept, since drops that were kept have to
+  stay kept, and hiding a real one is the worse mistake.
 
 ## Rules that must always hold
 1. A short dangerous section is never averaged away by easy miles, with or without a ledge in it,
@@ -77,6 +72,8 @@ editors.
   hard, or at distance 0, and it isn't moved to a landmark.
 - The text gives a landmark and coordinates only after "Turn back after". The JSON and the library
   always locate a turnaround on a track.
+- With `--round N`, a walker can be told to turn back after 0 m. Within N of the route's end, a
+  stretch that's rounded outward, or the mark of a walker who sets out from that end, can be past it.
 - With `--round`, the landmark and the coordinates are those of the exact turnaround, so they can be
   a little farther on than its rounded distance. Stretches that round alike are each still listed.
 - A latitude is from -90 to 90, and a longitude from -180 to 180. Every waypoint needs both, even

@@ -194,12 +194,12 @@ allowed, since hiding a real drop is the worse mistake. To make it rare, **set `
 most that two readings of one spot differ by,** or three times on very uneven ground.
 
 In a trial, 5 km trails with no slope over 16% were read every 5 m, with errors of up to 1.5 m
-either way. All should have had footing 1, and of a thousand, this share got more:
+either way. All should have had footing 1, and of two thousand, this share got more:
 
 | The slope changes every | `noise` 3 | 4.5 | 6 | 9 |
 |-|-:|-:|-:|-:|
-| 50 to 400 m | 34% | 4% | 2% | 0.5% |
-| 20 to 100 m | 100% | 75% | 33% | 3% |
+| 50 to 400 m | 37% | 4% | 1.3% | 0.2% |
+| 20 to 100 m | 100% | 76% | 33% | 3% |
 
 A larger `noise` hides more real ground. Hills up to that height can be left out of the ascent and
 the effort, and steps a little taller can be left out of the footing. At 6, that's a drop of 7 m, so
@@ -211,6 +211,12 @@ tag the sections that have such steps.
   one of up to twice `noise` that has too little straight ground beside it.
 - **Errors can make a step on a very short slope.** A hill that's taller than `noise` is always
   kept, so if its lowest and highest readings are close together, it has the footing between them.
+- **Errors can split a long climb, and so lower its effort.** If they make `rest` meters of it look
+  gentler than `gradient`, it's graded as two climbs. Check that a long one is listed whole.
+- **The middle readings of a pause are ignored, however wild.** Of several readings at one distance,
+  only the first and the last count. If a receiver's position stuck during a scramble, tag it.
+- **Part of a track that's in another namespace is skipped,** with no message. A script that joins
+  files can cause that, by writing `<trkseg xmlns="">`. Check the route's length.
 - **Points are rounded to the millimeter,** and aren't refused for having more places. An added
   point that had to be rounded can't be told from a slight bend, and can tip a measurement that's on
   a threshold. Between level paths, a drop of 5 m in 10.001 m has footing 3, and 4 once a point is

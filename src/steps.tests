@@ -169,7 +169,7 @@ test "with the noise that README.md advises, errors on bending ground seldom mak
     if course.round_trip(course.whole()).grades.footing > 1 { too_hard += 1 }
   }
 
-  expect too_hard <= 15  // README.md says about 2%.
+  expect too_hard <= 15  // README.md says 1.3%.
 }
 
 // Each awkward descent's ends and grade, where some ground lies between paths that slope by 0.1%.
