@@ -28,8 +28,8 @@
 15. A landmark is never beyond my turnaround, so I never walk past my limits to find it.
 16. Rounding never changes a grade.
 17. With `--round N`, no printed distance is N meters or more from the true one.
-18. A steady climb that still reaches `gradient` with `noise` taken off its height always counts as a
-    climb.
+18. A steady climb that still reaches `gradient` with `noise` taken off its height always counts as
+    a climb.
 
 ## Other rules
 - A lone spike that's larger than `noise` is taken as real, since calling a cliff an error is the
@@ -73,7 +73,8 @@
 - The text gives a landmark and coordinates only after "Turn back after". The JSON and the library
   always locate a turnaround on a track.
 - With `--round N`, a walker can be told to turn back after 0 m. Within N of the route's end, a
-  stretch that's rounded outward, or the mark of a walker who sets out from that end, can be past it.
+  stretch that's rounded outward, or the mark of a walker who sets out from that end, can be past
+  it.
 - With `--round`, the landmark and the coordinates are those of the exact turnaround, so they can be
   a little farther on than its rounded distance. Stretches that round alike are each still listed.
 - A latitude is from -90 to 90, and a longitude from -180 to 180. Every waypoint needs both, even

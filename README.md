@@ -58,7 +58,7 @@ A walker is told where to find their turnaround:
 - **The points** are the `trkpt`s of the file's one `trk`, with its segments joined in order. Each
   needs `lat`, `lon` and `ele`. Distances are measured along great circles, on a sphere of radius
   6,371 km. They're rounded to the millimeter in such a way that a track and its reverse have the
-  same steps, and so the same grades. One can be a millimeter from the nearest.
+  same steps, and so the same grades. That can move a distance by a millimeter.
 - **GPS drift during a stop counts as distance,** and so does any gap between segments. Cut long
   stops out of a recording before you grade it.
 - **Devices differ,** so give the trail its own `noise`. A simulated phone needed 12 where a
