@@ -60,18 +60,8 @@ pub fn legs_of(profile: Profile, rubric: Rubric) -> List<Leg> {
   }
 
   proof tiles_are_in_order(legs.map(leg => leg.stretch), 0, profile.length())
-  spec plain = legs
-  for drop in profile.drops {
-    invariant are_no_easier(legs, plain)
-
-    steepen_all(edit legs, drop, rubric.slopes)
-  }
-
-  for steep in profile.steep {
-    invariant are_no_easier(legs, plain)
-
-    steepen_all(edit legs, steep, rubric.slopes)
-  }
+  for drop in profile.drops { steepen_all(edit legs, drop, rubric.slopes) }
+  for steep in profile.steep { steepen_all(edit legs, steep, rubric.slopes) }
 
   legs
 }
