@@ -229,8 +229,8 @@ A million noisy points along 5,000 km of hills take about half a second. If most
 that the filter keeps, they take several seconds.
 
 A track of 100,000 points with 500 places takes under a second, and the time grows with the two
-numbers multiplied. If every step passes every place, that's 50 million passes, which take nearly
-three seconds and 550 MB.
+numbers multiplied. If every step passes every place, that's 50 million passes, which take three
+to six seconds and 550 MB.
 
 ## What's proved
 
