@@ -1192,3 +1192,198 @@ test "a track has the same grades whichever end it was recorded from" with scena
     expect other.at("forward").at("walk").json() == usual.at("backward").at("walk").json()
   })
 }
+
+test "a walker turns back at a drop that has a rough shelf below it" with scenarios {
+  with_tool(() => {
+    write_plain(
+      "Rough shelf",
+      "[0, 501], [1000, 500], [1008, 496], [1016, 496.1], [1025, 495.9], [1034, 496.1], "
+        + "[1043, 496], [1143, 481]",
+    )
+    expect run_command("turnaround rubric path --effort 5 --footing 3 --exposure 5").stdout == """
+      Rough shelf: 1143 m, in fair conditions
+
+      Turn back after 1000 m, at the route's 1000 m mark.
+      Going on is over your limit for footing.
+
+      There and back: 1 m of ascent, as tiring as 2010 m on the flat
+        effort 1, easy
+        footing 1, easy
+        exposure 1, easy
+
+      """
+  })
+}
+
+test "a faint pitch is a climb with the gentle ground beside it, and no step" with scenarios {
+  with_tool(() => {
+    write_plain("Faint pitch", "[0, 0], [100, 5], [105, 8.4], [205, 13.4]")
+    easy = `"grades":{"effort":1,"footing":1,"exposure":1}`
+    lists = `"deciding":{"effort":[],"footing":[],"exposure":[]},`
+      + `"sustained_climbs":[],"awkward_descents":[],"sections":[{"name":"All",`
+      + `"stretch":{"from":0.000,"to":205.000},"length":205.000,"footing":1,"exposure":1}]`
+    expect run_command("grade rubric path --json").stdout
+      == `{"length":205.000,"forward":{"walk":{`
+        + easy
+        + `,"distance":205.000,"ascent":13.400,"flat_meters":312.200,"largest_climb":13.400},`
+        + lists
+        + `},"backward":{"walk":{`
+        + easy
+        + `,"distance":205.000,"ascent":0.000,"flat_meters":231.800,"largest_climb":0.000},`
+        + lists
+        + `},"round_trip":{`
+        + easy
+        + `,"distance":410.000,"ascent":13.400,"flat_meters":544.000,"largest_climb":13.400}}`
+        + "\n"
+  })
+}
+
+test "a hill on a very short slope keeps its footing, though errors could have made it"
+    with scenarios {
+  with_tool(() => {
+    write_plain("Short bank", "[0, 500], [20, 501.7], [25, 498.5], [40, 499.6]")
+    expect run_command("grade rubric path").stdout == """
+      Short bank: 40 m, in fair conditions
+
+      Forward: 2 m of ascent, as tiring as 68 m on the flat
+        effort 1, easy
+        footing 4, hard
+          20 m to 25 m (All): awkward descent
+        exposure 1, easy
+        awkward descents
+          20 m to 25 m: 3 m at 64%, grade 4
+
+      Backward: 3 m of ascent, as tiring as 71 m on the flat
+        effort 1, easy
+        footing 3, demanding
+          20 m to 25 m (All): steep climb
+        exposure 1, easy
+
+      There and back: 6 m of ascent, as tiring as 140 m on the flat
+        effort 1, easy
+        footing 4, hard
+        exposure 1, easy
+
+      Sections, forward / backward
+        name  from  length  footing  exposure
+        All    0 m    40 m    4 / 3     1 / 1
+
+      """
+  })
+}
+
+test "names place the sections of a track that's rounded from its end" with scenarios {
+  with_tool(() => {
+    write_track(
+      ["46.024 8.0001 Cairn", "46.013 8 Ford"],
+      ["46.031 8 900", "46.024 8 880", "46.013 8 700", "46.0 8 690"],
+    )
+    write_file(
+      "comb",
+      """
+        \{"name": "South Comb", "sections": [
+          \{"name": "Top", "to": "Cairn", "tags": ["path"]},
+          \{"name": "Comb", "to": "Ford", "tags": ["roots"]},
+          \{"name": "Lane", "tags": ["path"]}]}
+        """,
+    )
+    expect run_command("grade rubric comb --track walk.gpx").stdout == """
+      South Comb: 3447.043 m, in fair conditions
+
+      Forward: 0 m of ascent, as tiring as 3867 m on the flat
+        effort 1, easy
+        footing 2, moderate
+          778.365 m to 2001.509 m (Comb): roots
+        exposure 1, easy
+
+      Backward: 210 m of ascent, as tiring as 5127 m on the flat
+        effort 2, moderate
+          778.365 m to 2001.509 m: sustained climb
+        footing 2, moderate
+          778.365 m to 2001.509 m (Comb): roots
+        exposure 1, easy
+        sustained climbs
+          778.365 m to 2001.509 m: 180 m at 14%, grade 2
+
+      There and back: 210 m of ascent, as tiring as 8994 m on the flat
+        effort 2, moderate
+        footing 2, moderate
+        exposure 1, easy
+
+      Sections, forward / backward
+        name        from      length  footing  exposure
+        Top          0 m   778.365 m    1 / 1     1 / 1
+        Comb   778.365 m  1223.144 m    2 / 2     1 / 1
+        Lane  2001.509 m  1445.534 m    1 / 1     1 / 1
+
+      """
+  })
+}
+
+test "on a track that comes back the same way, the landmark is a place's latest pass"
+    with scenarios {
+  with_tool(() => {
+    write_track(
+      ["46.004 8 Stile", "46.011 8 Tarn"],
+      ["46 8 500", "46.004 8 520", "46.011 8 560", "46.004 8 520", "46 8 500"],
+    )
+    write_file("tarn", `{"name": "Tarn and back", "sections": [{"name": "All", "tags": ["path"]}]}`)
+    walker = "--effort 5 --footing 5 --exposure 5 --distance 4400"
+    expect run_command("turnaround rubric tarn --track walk.gpx {walker}").stdout == """
+      Tarn and back: 2446.288 m, in fair conditions
+
+      Turn back after 2200 m, at the route's 2200 m mark.
+      That's 198.492 m past Stile, at 46.00221, 8.00000.
+      Going on is over your limit for distance.
+
+      There and back: 107 m of ascent, as tiring as 5479 m on the flat
+        effort 1, easy
+        footing 1, easy
+        exposure 1, easy
+
+      """
+  })
+}
+
+test "a season's overlapping conditions count toward a turnaround" with scenarios {
+  with_tool(() => {
+    write_file(
+      "thaw",
+      """
+        \{"name": "Thaw Hill", "points": [[0, 300], [1000, 350], [2000, 300], [3000, 400]],
+          "sections": [
+            \{"name": "Field", "to": 1500, "tags": ["path"]}, \{"name": "Wood", "tags": ["roots"]}],
+          "seasons": \{"spring": [
+            \{"kind": "mud", "to": 1800}, \{"kind": "snow", "from": 800, "to": 1200}]}}
+        """,
+    )
+    in_spring = "turnaround rubric thaw --season spring"
+    expect run_command("{in_spring} --effort 2 --footing 3 --exposure 1 --ascent 80").stdout == """
+      Thaw Hill: 3000 m, in spring
+
+      Turn back after 1600 m, at the route's 1600 m mark.
+      Going on is over your limit for ascent.
+
+      There and back: 80 m of ascent, as tiring as 4700 m on the flat
+        effort 1, easy
+        footing 3, demanding
+        exposure 1, easy
+
+      """
+
+    expect run_command("{in_spring} --effort 5 --footing 1 --exposure 5").stdout == """
+      Thaw Hill: 3000 m, in spring
+
+      Don't set out: the first step is over your limit for footing.
+
+      """
+  })
+}
+
+test "a ladder that has no length is refused" with scenarios {
+  with_tool(() => {
+    write_plain("Ladder", "[0, 500], [400, 500], [400, 503.001], [900, 503]")
+    expect run_command("grade rubric path")
+      == refusal("in the trail: the points at 400 m differ in elevation by more than the noise")
+  })
+}
