@@ -1,7 +1,8 @@
 // Finds the drops and rises that have straight ground on each side. That shows where one begins and
 // ends, so it's judged against that ground alone, whatever lies farther on.
+import ./incline { is_steep }
 import ./points { Point, fit_one_slope }
-import ./steep { is_steep, level, steep_rises }
+import ./steep { level, steep_rises }
 import ./stretch { Direction, Stretch }
 import ./units { Distance, Elevation, Height, Meters, Percent }
 
@@ -92,8 +93,7 @@ fn spare_fifths(first: Point, last: Point, noise: Height) -> Int {
 
 // The drop's spare height is more than the slope between two stops would gain in its length.
 fn Drop.stands_out_from(self, from: Stop, to: Stop, noise: Height) -> Bool {
-  rise = (to.arrival - from.departure).units
-  gain = if @uphill is :forward { rise } else { -rise }
+  gain = @uphill.gain(to.arrival - from.departure).units
   spare_fifths(@first, @last, noise) * (to.distance - from.distance).units
     > 5 * gain * (@last.distance - @first.distance).units
 }

@@ -1,8 +1,9 @@
 // Finds what a line of the filtered profile would hide, though it's near enough to all of its
 // points. Splitting only those lines leaves the rest of the profile as it is.
 import ./drops { Drop }
+import ./incline { is_steep, reaches, uphill_between }
 import ./points { Point, fit_one_slope, within }
-import ./steep { Steep, is_steep, rises_reaching }
+import ./steep { Steep, rises_reaching }
 import ./stretch { Direction, Stretch }
 import ./units { Height, Meters, Percent }
 
@@ -30,7 +31,7 @@ pub fn free_ends(drops: [Drop], rough: [Point], noise: Height, gradients: [Perce
 
 // How many of `gradients` the ground between two points reaches, if it's taller than the noise.
 fn steepness(first: Point, last: Point, noise: Height, gradients: [Percent]) -> Int {
-  uphill: Direction = if last.elevation > first.elevation { :forward } else { :backward }
+  uphill = uphill_between(first, last)
   gradients.count(gradient => is_steep(first, last, noise, gradient, uphill))
 }
 
@@ -101,7 +102,7 @@ pub fn hidden_climbs(
   climbing: Percent?,
 ) -> List<Stretch> {
   gradient = climbing else return []
-  if steepness(first, last, 0, [gradient]) > 0 { return [] }
+  if reaches(first, last, gradient, uphill_between(first, last)) { return [] }
 
   own = readings_under(first, last, readings)
   Direction.all.flat_map(uphill => rises_reaching(gradient, uphill, own, noise))

@@ -1,4 +1,5 @@
 // Finds ground that's surely steep, even if the readings at both of its ends are off.
+import ./incline { scale, surplus }
 import ./points { Point, Shape, farther_along }
 import ./stretch { Direction, Stretch }
 import ./units { Height, Percent }
@@ -8,20 +9,6 @@ pub data Steep { stretch: Stretch, gradient: Percent, uphill: Direction }
 
 // Ground that's surely steeper than this is the side of a hill that's taller than the noise.
 pub const level: Percent = 0
-
-// The ground between two points is taller than the noise, and goes uphill by at least `gradient`.
-pub fn is_steep(
-  first: Point,
-  last: Point,
-  noise: Height,
-  gradient: Percent,
-  uphill: Direction,
-) -> Bool {
-  rise = last.elevation - first.elevation
-  height = if uphill is :forward { rise } else { -rise }
-  least = i128(gradient.units) * (last.distance - first.distance).units
-  height > noise and i128(height.units * scale) >= least
-}
 
 pub fn steep_ground(points: Shape, noise: Height, gradients: [Percent]) -> List<Steep> {
   claim every gradient in gradients, uphill: Direction {
@@ -87,15 +74,9 @@ pub fn rises_reaching(
     .filter(rise => rise.length() > 0)
 }
 
-const scale = 100 * Percent(1).units
-
 // Tilted by the gradient, the profile rises only where it's steeper than that.
 fn tilted(points: [Point], gradient: Percent, uphill: Direction) -> List<i128> {
-  sign = if uphill is :forward { 1 } else { -1 }
-  points.map(
-    point => i128(sign * point.elevation.units * scale)
-      - i128(gradient.units) * point.distance.units
-  )
+  points.map(point => surplus(uphill.gain(point.elevation), point.distance, gradient))
 }
 
 // Where each rise of more than `margin` begins and ends. A dip of up to `margin` doesn't end one. A

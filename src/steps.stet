@@ -1,7 +1,8 @@
 // Finds steep steps that are too low to be surely steep, but stand out from the ground beside them.
 import ./drops { Drop, is_clear_of_noise }
+import ./incline { is_steep, is_steep_without_noise, reaches, uphill_between }
 import ./points { Point, Shape, within }
-import ./steep { Steep, ends_at_points, is_steep, level, steep_rises }
+import ./steep { Steep, ends_at_points, level, steep_rises }
 import ./stretch { Direction, Stretch }
 import ./taut { steeper_parts }
 import ./units { Height, Meters, Percent }
@@ -16,13 +17,13 @@ pub fn steps(points: Shape, noise: Height, gradients: [Percent]) -> List<Stretch
   for gradient in gradients {
     var first = 0
     for last in 1..points.size {
-      sign = steep_sign(points[last - 1], points[last], gradient)
-      if points.get(last + 1) is some(next) and steep_sign(points[last], next, gradient) == sign {
-        continue
-      }
-
-      if sign != 0 and stands_out(points, first, last, noise) {
-        found.push(Stretch { from: points[first].distance, to: points[last].distance })
+      (from, to) = (points[last - 1], points[last])
+      uphill = uphill_between(from, to)
+      if reaches(from, to, gradient, uphill) {
+        if points.get(last + 1) is some(next) and reaches(to, next, gradient, uphill) { continue }
+        if stands_out(points, first, last, noise) {
+          found.push(Stretch { from: points[first].distance, to: to.distance })
+        }
       }
 
       first = last
@@ -40,15 +41,14 @@ pub fn broken_steps(points: Shape, noise: Height, gradients: [Percent]) -> List<
 
   var found = List<Steep>()
   for uphill in Direction.all {
-    sign = if uphill is :forward { 1 } else { -1 }
     parts = steep_rises(level, uphill, points, noise).flat_map(((start, end)) => {
-      steeper_parts(points[start..=end], sign, noise).map(((a, b)) => (start + a, start + b))
+      steeper_parts(points[start..=end], uphill, noise).map(((a, b)) => (start + a, start + b))
     })
 
     for gradient in gradients {
-      for (first, last) in steps_among(parts, points, noise, gradient, sign) {
+      for (first, last) in steps_among(parts, points, noise, gradient, uphill) {
         // One that's unbroken is left to `steps`.
-        if steep_starts(points[first..=last], gradient, sign).size == last - first { continue }
+        if steep_starts(points[first..=last], gradient, uphill).size == last - first { continue }
         stretch = Stretch { from: points[first].distance, to: points[last].distance }
         found.push(Steep { stretch, gradient, uphill })
       }
@@ -65,9 +65,9 @@ fn steps_among(
   points: [Point],
   noise: Height,
   gradient: Percent,
-  sign: Int,
+  uphill: Direction,
 ) -> List<(Int, Int)> {
-  starts = steep_starts(points, gradient, sign)
+  starts = steep_starts(points, gradient, uphill)
   var found = List<(Int, Int)>(), surely_steep_to = 0
   for (start, end) in parts {
     // Surely steep ground has its footing already, and the benches around it may be long.
@@ -133,7 +133,7 @@ fn steep_part(
   gradient: Percent,
   uphill: Direction,
 ) -> Stretch? {
-  steep = steep_starts(points[start..end], gradient, if uphill is :forward { 1 } else { -1 })
+  steep = steep_starts(points[start..end], gradient, uphill)
   (first, last) = (start + (try steep.first()), start + (try steep.last()) + 1)
   (from, to) = (points[first], points[last])
   is_still_step = is_steep(from, to, noise, gradient, uphill)
@@ -142,46 +142,36 @@ fn steep_part(
 }
 
 // The position of each point from which it's steep to the next.
-fn steep_starts(points: [Point], gradient: Percent, sign: Int) -> List<Int> {
+fn steep_starts(points: [Point], gradient: Percent, uphill: Direction) -> List<Int> {
   var starts = List<Int>()
   for i in 0..points.size - 1 {
-    if steep_sign(points[i], points[i + 1], gradient) == sign { starts.push(i) }
+    if reaches(points[i], points[i + 1], gradient, uphill) { starts.push(i) }
   }
 
   starts
 }
 
 fn is_step(points: [Point], first: Int, last: Int, noise: Height, gradient: Percent) -> Bool {
-  steep_sign(points[first], points[last], gradient) != 0 and stands_out(points, first, last, noise)
-}
-
-fn is_steep_without_noise(from: Point, to: Point, noise: Height, gradient: Percent) -> Bool {
-  height = ((to.elevation - from.elevation).abs() - noise).units
-  i128(height * 100 * Percent(1).units) > i128(gradient.units) * (to.distance - from.distance).units
-}
-
-// 1 if the ground rises by at least `gradient`, -1 if it falls by that much, and otherwise 0.
-fn steep_sign(from: Point, to: Point, gradient: Percent) -> Int {
-  rise = (to.elevation - from.elevation).units
-  least = i128(gradient.units) * (to.distance - from.distance).units
-  if i128(rise.abs() * 100 * Percent(1).units) >= least { rise.sign() } else { 0 }
+  (from, to) = (points[first], points[last])
+  reaches(from, to, gradient, uphill_between(from, to)) and stands_out(points, first, last, noise)
 }
 
 // Even with the noise taken off its height, and added to that of each side, the step is steeper
 // than both sides. Errors on a steady slope can never look like that.
 fn stands_out(points: [Point], first: Int, last: Int, noise: Height) -> Bool {
   (start, end) = (points[first], points[last])
-  (run, rise) = (end.distance - start.distance, end.elevation - start.elevation)
-  if rise.abs() <= noise { return false }
+  uphill = uphill_between(start, end)
+  (run, height) = (end.distance - start.distance, uphill.gain(end.elevation - start.elevation))
+  if height <= noise { return false }
 
   behind = points.partition_point(point => point.distance <= start.distance - run * reach) - 1
   ahead = points.partition_point(point => point.distance < end.distance + run * reach)
   sides = [(points[max(behind, 0)], start), (end, points[min(ahead, points.size - 1)])]
   sides.all(((from, to)) => {
     side_run = (to.distance - from.distance).units
-    side_rise = (to.elevation - from.elevation).units * rise.units.sign()
+    side_rise = uphill.gain(to.elevation - from.elevation).units
 
     // At an end of the route, there's no side to compare it with.
-    side_run == 0 or (rise.abs() - noise).units * side_run > (side_rise + noise.units) * run.units
+    side_run == 0 or (height - noise).units * side_run > (side_rise + noise.units) * run.units
   })
 }

@@ -72,11 +72,12 @@ type StairHeight = Int where 65 <= it <= 100
 type Ledge = Int where 1 <= it <= 12
 type Stairs = List<Stair> where 2 <= it.size <= 5
 
-// The stairs by themselves, without the last ledge. They go up if `sign` is 1, and down if it's -1.
-fn flight_of(stairs: [Stair], noise: Int, sign: Int) -> List<Point> {
+// The stairs by themselves, without the last ledge. They rise toward `uphill`.
+fn flight_of(stairs: [Stair], noise: Int, uphill: Direction) -> List<Point> {
   var points = points_at([(0, 500)])
   for stair in stairs {
-    add_slope(edit points, stair.run, sign * noise * stair.percent_of_noise * 10)
+    height = Meters.units(noise * stair.percent_of_noise * 10)
+    add_slope(edit points, stair.run, uphill.gain(height).units)
     add_slope(edit points, stair.ledge, stair.ledge * stair.tilt * 10)
   }
 
@@ -99,7 +100,7 @@ test "easy miles never hide a drop or a rise that ledges break" (
   after: Easy,
   seed: u8,
 ) {
-  alone = flight_of(stairs, noise, each(1, -1))
+  alone = flight_of(stairs, noise, each(Direction.all))
   end = alone[alone.size - 1]
 
   // To stand out, it has to be as tall as an unbroken step of its length.
@@ -217,7 +218,7 @@ test "a drop with ledges is graded alike from the route's other end" (
   after: Easy,
   seed: u8,
 ) {
-  points = between_easy(flight_of(stairs, noise, 1), before, after, each(0, 50, 1000), seed)
+  points = between_easy(flight_of(stairs, noise, :forward), before, after, each(0, 50, 1000), seed)
   usual = course_over(points, Meters(noise))
   other = course_over(mirrored(points), Meters(noise))
   expect other.legs.reversed().map(leg => (leg.stretch.length(), leg.backward, leg.forward))

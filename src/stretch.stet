@@ -7,6 +7,11 @@ pub fn Direction.opposite(self) -> Direction {
   if self is :forward { :backward } else { :forward }
 }
 
+// What someone who goes this way gains, on ground that gains `rise` going forward.
+pub fn Direction.gain(self, rise: Meters) -> Meters {
+  if self is :forward { rise } else { -rise }
+}
+
 pub data Stretch { from: Distance, to: Distance } where from <= to
 
 pub fn Stretch.length(self) -> Distance { @to - @from }

@@ -2,16 +2,17 @@
 // that's as tall as the noise, and a string that's pulled taut inside it. Errors leave the string
 // straight, so it bends only where the ground must.
 import ./points { Point }
+import ./stretch { Direction }
 import ./units { Height }
 
 // A place on the band's floor or ceiling, at reading `at`. Lengths are in millimeters.
 data Knot { at: Int, distance: Int, height: Int }
 
 // The first and last readings of each part where the string is steeper throughout than it is on
-// either side. A part comes after those that are before it or within it. The hillside runs from
-// foot to top if `sign` is 1, and from top to foot if it's -1.
-pub fn steeper_parts(hillside: [Point], sign: Int, noise: Height) -> List<(Int, Int)> {
-  var knots = taut_string(hillside, sign, noise)
+// either side. A part comes after those that are before it or within it. The hillside rises
+// toward `uphill`.
+pub fn steeper_parts(hillside: [Point], uphill: Direction, noise: Height) -> List<(Int, Int)> {
+  var knots = taut_string(hillside, uphill, noise)
   top = knots[knots.size - 1]
   knots.push(Knot { ..top, height: top.height - 1 })  // A sheer fall ends every part.
 
@@ -35,10 +36,10 @@ pub fn steeper_parts(hillside: [Point], sign: Int, noise: Height) -> List<(Int, 
 
 // Where the string bends, from the ceiling at the first reading to the floor at the last. This is
 // the funnel method: `floor` and `ceiling` have the bends on the way to each edge's latest place.
-fn taut_string(hillside: [Point], sign: Int, noise: Height) -> List<Knot> {
+fn taut_string(hillside: [Point], uphill: Direction, noise: Height) -> List<Knot> {
   var knots = List<Knot>(), floor = Deque<Knot>(), ceiling = Deque<Knot>()
   for at, point in hillside {
-    low = Knot { at, distance: point.distance.units, height: sign * point.elevation.units }
+    low = Knot { at, distance: point.distance.units, height: uphill.gain(point.elevation).units }
     high = Knot { ..low, height: low.height + noise.units }
     if at == 0 {
       knots.push(high)

@@ -27,7 +27,8 @@ fn sure_gradient(points: [Point], first: Int, last: Int) -> F64 {
 
 test "one of the parts is as surely steep as any two readings are" (pieces: List<Piece>) {
   points = hillside_of(pieces)
-  steepest = steeper_parts(points, 1, 3).map(((first, last)) => sure_gradient(points, first, last))
+  steepest =
+    steeper_parts(points, :forward, 3).map(((first, last)) => sure_gradient(points, first, last))
   for last in 1..points.size {
     for first in 0..last {
       expect steepest.any(gradient => gradient >= sure_gradient(points, first, last))
@@ -38,12 +39,12 @@ test "one of the parts is as surely steep as any two readings are" (pieces: List
 test "the parts are the same from the other end" (pieces: List<Piece>) {
   points = hillside_of(pieces)
   end = points.size - 1
-  expect steeper_parts(mirrored(points), -1, 3).map(((a, b)) => (end - b, end - a)).sorted()
-    == steeper_parts(points, 1, 3).sorted()
+  expect steeper_parts(mirrored(points), :backward, 3).map(((a, b)) => (end - b, end - a)).sorted()
+    == steeper_parts(points, :forward, 3).sorted()
 }
 
 test "errors make no part of their own, and a steep stretch does" {
   jittery = points_at([(0, 0), (10, 3), (20, 2), (30, 5), (40, 4), (50, 9)])
-  expect steeper_parts(jittery, 1, 3) == [(4, 5), (0, 5)]
-  expect steeper_parts(jittery, 1, 5) == [(0, 5)]
+  expect steeper_parts(jittery, :forward, 3) == [(4, 5), (0, 5)]
+  expect steeper_parts(jittery, :forward, 5) == [(0, 5)]
 }
