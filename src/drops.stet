@@ -1,15 +1,20 @@
 // Finds the drops and rises that have straight ground on each side. That shows where one begins and
-// ends, so it's judged against that ground alone, whatever lies farther on.
+// ends, so it's judged against that ground alone, whatever lies farther on. steep.stet says how
+// this search divides the work with the others.
+//
+// It has two halves, since a drop has a say in how the pauses at its ends are merged. `drops_in`
+// finds the drops among the readings, and `graded_drops` grades them on the merged points.
 import ./incline { is_steep }
-import ./points { Point, fit_one_slope }
-import ./steep { level, steep_rises }
+import ./points { Point, Shape, fit_one_slope, stretch_between, within }
+import ./steep { Steep, level, steep_rises }
+import ./steps { stands_out, steep_starts }
 import ./stretch { Direction, Stretch }
 import ./units { Distance, Elevation, Height, Meters, Percent }
 
 // A drop or a rise, with any ledges in it. At a pause, its end is the reading that makes it taller.
 pub data Drop { first: Point, last: Point, uphill: Direction }
 
-pub fn Drop.stretch(self) -> Stretch { Stretch { from: @first.distance, to: @last.distance } }
+pub fn Drop.stretch(self) -> Stretch { stretch_between(@first, @last) }
 
 // The first and last readings at one distance. They differ only at a pause.
 data Stop { distance: Distance, arrival: Elevation, departure: Elevation }
@@ -23,7 +28,7 @@ fn Stop.high(self) -> Point {
 }
 
 // The ground has to be straight for this many times a drop's length, or as far as the route's end.
-const reach = 2
+const straight_lengths = 2
 
 // The drops that reach one of `gradients`. Two readings may share a distance.
 pub fn drops_in(readings: [Point], noise: Height, gradients: [Percent]) -> List<Drop> {
@@ -41,13 +46,61 @@ pub fn drops_in(readings: [Point], noise: Height, gradients: [Percent]) -> List<
   drops
 }
 
+// Gives each drop the footing of the gradients that it reaches. Its ends are among `points`, and
+// `shape` is what was searched for surely steep ground.
+pub fn graded_drops(
+  drops: [Drop],
+  points: [Point],
+  shape: Shape,
+  noise: Height,
+  gradients: [Percent],
+) -> List<Steep> {
+  steepest_first = gradients.sorted().reversed()
+  var found = List<Steep>()
+  for drop in drops {
+    whole = drop.stretch()
+    (start, end) = within(points, whole)
+    (from, to) = within(shape, whole)
+    for gradient in steepest_first {
+      if not is_steep(drop.first, drop.last, noise, gradient, drop.uphill) { continue }
+
+      // Surely steep ground has its footing already, and the benches around it may be long.
+      if not steep_rises(gradient, drop.uphill, shape[from..to], noise).is_empty() { break }
+
+      stretch = steep_part(points, start, end, noise, gradient, drop.uphill) else whole
+      found.push(Steep { stretch, gradient, uphill: drop.uphill })
+      if stretch == whole { break }  // A gentler gradient could add nothing.
+    }
+  }
+
+  found
+}
+
+// The drop in `points[start..end]` without the gentler ground at its ends, if it's still a drop or
+// a step then.
+fn steep_part(
+  points: [Point],
+  start: Int,
+  end: Int,
+  noise: Height,
+  gradient: Percent,
+  uphill: Direction,
+) -> Stretch? {
+  steep = steep_starts(points[start..end], gradient, uphill)
+  (first, last) = (start + (try steep.first()), start + (try steep.last()) + 1)
+  (from, to) = (points[first], points[last])
+  still_counts = is_steep(from, to, noise, gradient, uphill)
+    and (is_clear_of_noise(from, to, noise) or stands_out(points, first, last, noise))
+  if still_counts { stretch_between(from, to) } else { none }
+}
+
 // The stops are corners, so each side of a drop runs from one stop to the next. Few sides are long
 // enough to reach any one stop, since each has to be three times as far from it as the last.
 fn drops_among(stops: [Stop], noise: Height, gradient: Percent) -> List<Drop> {
   var found = List<Drop>()
   for first in 0..stops.size {
     for last in first + 1..stops.size {
-      needed = (stops[last].distance - stops[first].distance) * reach
+      needed = (stops[last].distance - stops[first].distance) * straight_lengths
       if first > 1 and stops[first].distance - stops[first - 1].distance < needed { break }
       if last < stops.size - 2 and stops[last + 1].distance - stops[last].distance < needed {
         continue
@@ -72,8 +125,8 @@ fn drop_between(stops: [Stop], first: Int, last: Int, noise: Height, gradient: P
   (behind, ahead) = (max(first - 1, 0), min(last + 1, stops.size - 1))
   is_drop = is_steep(drop.first, drop.last, noise, gradient, drop.uphill)
     and is_clear_of_noise(drop.first, drop.last, noise)
-    and (behind == first or drop.stands_out_from(stops[behind], start, noise))
-    and (ahead == last or drop.stands_out_from(end, stops[ahead], noise))
+    and (behind == first or drop.has_height_to_spare(stops[behind], start, noise))
+    and (ahead == last or drop.has_height_to_spare(end, stops[ahead], noise))
     // A hill that goes the other way is no ledge.
     and steep_rises(level, drop.uphill.opposite(), readings_at(stops[first..=last]), noise)
       .is_empty()
@@ -82,7 +135,7 @@ fn drop_between(stops: [Stop], first: Int, last: Int, noise: Height, gradient: P
 }
 
 // The ground between two points is over a fifth taller than the noise.
-pub fn is_clear_of_noise(first: Point, last: Point, noise: Height) -> Bool {
+fn is_clear_of_noise(first: Point, last: Point, noise: Height) -> Bool {
   spare_fifths(first, last, noise) > 0
 }
 
@@ -92,7 +145,7 @@ fn spare_fifths(first: Point, last: Point, noise: Height) -> Int {
 }
 
 // The drop's spare height is more than the slope between two stops would gain in its length.
-fn Drop.stands_out_from(self, from: Stop, to: Stop, noise: Height) -> Bool {
+fn Drop.has_height_to_spare(self, from: Stop, to: Stop, noise: Height) -> Bool {
   gain = @uphill.gain(to.arrival - from.departure).units
   spare_fifths(@first, @last, noise) * (to.distance - from.distance).units
     > 5 * gain * (@last.distance - @first.distance).units

@@ -2,7 +2,7 @@
 // points. Splitting only those lines leaves the rest of the profile as it is.
 import ./drops { Drop }
 import ./incline { is_steep, reaches, uphill_between }
-import ./points { Point, fit_one_slope, within }
+import ./points { Point, fit_one_slope, stretch_between, within }
 import ./steep { Steep, rises_reaching }
 import ./stretch { Direction, Stretch }
 import ./units { Height, Meters, Percent }
@@ -35,23 +35,23 @@ fn steepness(first: Point, last: Point, noise: Height, gradients: [Percent]) -> 
   gradients.count(gradient => is_steep(first, last, noise, gradient, uphill))
 }
 
-// Lists each step under the distances of its two ends.
-pub fn by_ends(steps: [Steep]) -> Map<Meters, List<Steep>> {
+// Lists each drop under the distances of its two ends.
+pub fn drops_by_end(drops: [Steep]) -> Map<Meters, List<Steep>> {
   var ends = Map<Meters, List<Steep>>()
-  for step in steps {
-    for end in [step.stretch.from, step.stretch.to] { ends.get_or_insert(end, []).push(step) }
+  for drop in drops {
+    for end in [drop.stretch.from, drop.stretch.to] { ends.get_or_insert(end, []).push(drop) }
   }
 
   ends
 }
 
-// The positions of the inner points at which a step ends, unless the line has its footing already.
-pub fn hidden_step_ends(line: [Point], ends: Map<Meters, List<Steep>>, noise: Height) -> List<Int> {
+// The positions of the inner points at which a drop ends, unless the line has its footing already.
+pub fn hidden_drop_ends(line: [Point], ends: Map<Meters, List<Steep>>, noise: Height) -> List<Int> {
   (first, last) = (line[0], line[line.size - 1])
   var hidden = List<Int>()
   for i in 1..line.size - 1 {
-    steps = ends.get(line[i].distance) else continue
-    if steps.any(step => not is_steep(first, last, noise, step.gradient, step.uphill)) {
+    drops = ends.get(line[i].distance) else continue
+    if drops.any(drop => not is_steep(first, last, noise, drop.gradient, drop.uphill)) {
       hidden.push(i)
     }
   }
@@ -109,6 +109,6 @@ pub fn hidden_climbs(
 }
 
 fn readings_under(first: Point, last: Point, readings: [Point]) -> [Point] {
-  (from, to) = within(readings, Stretch { from: first.distance, to: last.distance })
+  (from, to) = within(readings, stretch_between(first, last))
   readings[from..to]
 }

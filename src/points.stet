@@ -10,6 +10,10 @@ pub data Point { distance: Distance, elevation: Elevation }
 // Points that are each farther along than the one before.
 pub type Shape = List<Point> where every i in 1..it.size { it[i - 1].distance < it[i].distance }
 
+pub fn stretch_between(first: Point, last: Point) -> Stretch {
+  Stretch { from: first.distance, to: last.distance }
+}
+
 // How far `point` is above the line through `first` and `last`, times the distance between those
 // two. Both factors are in millimeters, and leaving out the division keeps the answer exact.
 pub fn scaled_offset(first: Point, last: Point, point: Point) -> Int {

@@ -1,10 +1,10 @@
 // A route's elevation profile, with small errors filtered out.
-import ./drops { drops_in }
+import ./drops { drops_in, graded_drops }
 import ./filter { refined, without_noise, without_rounding }
-import ./hidden { by_ends, free_ends, hidden_climb_ends, hidden_climbs, hidden_step_ends }
+import ./hidden { drops_by_end, free_ends, hidden_climb_ends, hidden_climbs, hidden_drop_ends }
 import ./points { Point, Shape, corners, is_on_slope, same_corners }
-import ./steep { Steep, ends_at_points, level, misses_nothing, steep_ends, steep_ground }
-import ./steps { broken_steps, steps, steps_of }
+import ./steep { Steep, ends_at_points, level, misses_nothing, steep_ends, surely_steep_ground }
+import ./steps { broken_steps, unbroken_steps }
 import ./stretch { Direction }
 import ./units { Distance, Height, Meters, Percent, meters_text }
 
@@ -155,8 +155,11 @@ fn Profile.from_survey(
   claim every steep in result.steep { ends_at_points(steep.stretch, survey.shape) }
 
   shape = survey.shape
-  steep = steep_ground(shape, noise, [level] + gradients) + broken_steps(shape, noise, gradients)
-  protected = steep.map(ground => ground.stretch) + steps(shape, noise, gradients)
+  steep =
+    surely_steep_ground(shape, noise, [level] + gradients) + broken_steps(shape, noise, gradients)
+
+  // An unbroken step needs no footing of its own. Once its ends are kept, its lines are as steep.
+  protected = (steep + unbroken_steps(shape, noise, gradients)).map(ground => ground.stretch)
   Profile.refining(
     without_noise(shape, noise, protected),
     steep,
@@ -184,10 +187,10 @@ fn Profile.refining(
   Survey { readings, sure_ends, shape } = survey
   found = drops_in(readings, noise, gradients)
   points = without_pauses(readings, sure_ends, free_ends(found, rough, noise, gradients))
-  drops = steps_of(found, points, shape, noise, gradients)
-  drop_ends = by_ends(drops)
+  drops = graded_drops(found, points, shape, noise, gradients)
+  drop_ends = drops_by_end(drops)
   kept = corners(refined(points, rough, noise, line => {
-    ends = hidden_step_ends(line, drop_ends, noise)
+    ends = hidden_drop_ends(line, drop_ends, noise)
     if ends.is_empty() {
       hidden_climb_ends(line, readings, noise, climbing, gradients)
     } else {

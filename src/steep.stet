@@ -1,16 +1,24 @@
-// Finds ground that's surely steep, even if the readings at both of its ends are off.
+// Four searches find the ground that the filter mustn't flatten, and each gives a list of `Steep`.
+// They differ in what shows that the ground is real, and not errors in the readings:
+// - `surely_steep_ground`, here: it's still steep with the noise taken off its height. This alone
+//   is proved to miss nothing, and the others are for ground that's too low for it.
+// - `unbroken_steps`, in steps.stet: it's steep throughout, and stands out from the average slope
+//   on each side, however rough that is.
+// - `broken_steps`, in steps.stet: it stands out in the same way, but has ledges in it.
+// - `graded_drops`, in drops.stet: it has straight ground on each side, whatever lies beyond. Only
+//   this one sees both readings of a pause.
 import ./incline { scale, surplus }
-import ./points { Point, Shape, farther_along }
+import ./points { Point, Shape, farther_along, stretch_between }
 import ./stretch { Direction, Stretch }
 import ./units { Height, Percent }
 
-// All of this stretch has the footing of `gradient`, including any ledge or bench in it.
+// Ground that reaches `gradient` as a whole, including any ledge or bench in it.
 pub data Steep { stretch: Stretch, gradient: Percent, uphill: Direction }
 
 // Ground that's surely steeper than this is the side of a hill that's taller than the noise.
 pub const level: Percent = 0
 
-pub fn steep_ground(points: Shape, noise: Height, gradients: [Percent]) -> List<Steep> {
+pub fn surely_steep_ground(points: Shape, noise: Height, gradients: [Percent]) -> List<Steep> {
   claim every gradient in gradients, uphill: Direction {
     misses_nothing(result, points, noise, gradient, uphill)
   }
@@ -33,7 +41,7 @@ fn steeper_than(gradient: Percent, uphill: Direction, points: Shape, noise: Heig
   proof farther_along(points)
 
   steep_rises(gradient, uphill, points, noise).map(((first, last)) => Steep {
-    stretch: Stretch { from: points[first].distance, to: points[last].distance },
+    stretch: stretch_between(points[first], points[last]),
     gradient,
     uphill,
   })
@@ -53,6 +61,7 @@ pub fn steep_ends(readings: [Point], noise: Height, gradients: [Percent]) -> Set
   ends
 }
 
+// The positions of the first and last points of each rise that's surely steeper than `gradient`.
 pub fn steep_rises(
   gradient: Percent,
   uphill: Direction,
@@ -70,7 +79,7 @@ pub fn rises_reaching(
   noise: Height,
 ) -> List<Stretch> {
   rises(tilted(points, gradient, uphill), max(noise.units * scale - 1, 0))
-    .map(((first, last)) => Stretch { from: points[first].distance, to: points[last].distance })
+    .map(((first, last)) => stretch_between(points[first], points[last]))
     .filter(rise => rise.length() > 0)
 }
 

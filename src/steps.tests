@@ -3,7 +3,7 @@ import random
 import ./assessment { assess }
 import ./points { Point }
 import ./samples { course_over, mirrored, points_at, subdivided }
-import ./stretch { Direction }
+import ./stretch { Direction, Stretch }
 import ./units { Distance, Elevation, Height, Meters }
 
 type Noise = Int where 1 <= it <= 10
