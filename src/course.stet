@@ -1,6 +1,7 @@
 // Puts a trail and a rubric together, and grades walks along it.
 part proofs/course, proofs/hazards, proofs/tracks
 
+import ./filter { FilterRules }
 import ./grades { Grade, Grades, grade_on }
 import ./ground { Hazard, added_grades, earned_grade }
 import ./loads { Load, exact_total, total }
@@ -226,6 +227,16 @@ pub spec fn is_hardest_in(
     }
 }
 
+// How a trail has to be filtered. This doesn't call `Trail.rules` or `profile_of`, so that the
+// claims would catch a slip in either.
+pub spec fn filter_rules_of(trail: Trail, rubric: Rubric) -> FilterRules {
+  FilterRules {
+    noise: trail.noise else rubric.noise,
+    gradients: rubric.slopes.up + rubric.slopes.down,
+    climbing: rubric.climbs.gradient,
+  }
+}
+
 // Noise can't explain how steep it is between these two of the trail's points: going in
 // `direction`, the rubric gives that gradient a footing of at least `grade`.
 pub spec fn is_steep_between(
@@ -238,18 +249,17 @@ pub spec fn is_steep_between(
 ) -> Bool {
   if not (2 <= grade <= 5) { return false }
   (up, down) = (rubric.slopes.up[grade - 2], rubric.slopes.down[grade - 2])
-  noise = trail.noise else rubric.noise
-  shape_of(trail.measured(), noise, rubric.slopes.up + rubric.slopes.down) returns shape
+  rules = filter_rules_of(trail, rubric)
+  shape_of(trail.measured(), rules) returns shape
     and shape.has(first)
     and shape.has(last)
-    and (is_surely_steep(first, last, noise, up, direction)
-      or is_surely_steep(first, last, noise, down, direction.opposite()))
+    and (is_surely_steep(first, last, rules.noise, up, direction)
+      or is_surely_steep(first, last, rules.noise, down, direction.opposite()))
 }
 
 // None of the trail's points lies between these two.
 pub spec fn are_neighbors(trail: Trail, rubric: Rubric, first: Point, last: Point) -> Bool {
-  noise = trail.noise else rubric.noise
-  shape_of(trail.measured(), noise, rubric.slopes.up + rubric.slopes.down) returns shape
+  shape_of(trail.measured(), filter_rules_of(trail, rubric)) returns shape
     and every point in shape { not (first.distance < point.distance < last.distance) }
 }
 

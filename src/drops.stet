@@ -4,6 +4,7 @@
 //
 // It has two halves, since a drop has a say in how the pauses at its ends are merged. `drops_in`
 // finds the drops among the readings, and `graded_drops` grades them on the merged points.
+import ./filter { FilterRules }
 import ./incline { is_steep }
 import ./points { Point, Shape, fit_one_slope, stretch_between, within }
 import ./steep { Steep, level, steep_rises }
@@ -30,9 +31,9 @@ fn Stop.high(self) -> Point {
 // The ground has to be straight for this many times a drop's length, or as far as the route's end.
 const straight_lengths = 2
 
-// The drops that reach one of `gradients`. Two readings may share a distance.
-pub fn drops_in(readings: [Point], noise: Height, gradients: [Percent]) -> List<Drop> {
-  gentlest = gradients.min() else return []
+// The drops that reach one of the gradients. Two readings may share a distance.
+pub fn drops_in(readings: [Point], rules: FilterRules) -> List<Drop> {
+  gentlest = rules.gradients.min() else return []
   stops = readings.chunks_by(point => point.distance).map(pause => Stop {
     distance: pause[0].distance,
     arrival: pause[0].elevation,
@@ -40,9 +41,9 @@ pub fn drops_in(readings: [Point], noise: Height, gradients: [Percent]) -> List<
   })
 
   // Real ground is never quite straight. But evening it out blurs its bends, so both are searched.
-  var drops = drops_among(stops, noise, gentlest)
-  fewer = evened(stops, noise.div(10, :floor))
-  if fewer.size < stops.size { drops.append(drops_among(fewer, noise, gentlest)) }
+  var drops = drops_among(stops, rules.noise, gentlest)
+  fewer = evened(stops, rules.noise.div(10, :floor))
+  if fewer.size < stops.size { drops.append(drops_among(fewer, rules.noise, gentlest)) }
   drops
 }
 
@@ -52,10 +53,9 @@ pub fn graded_drops(
   drops: [Drop],
   points: [Point],
   shape: Shape,
-  noise: Height,
-  gradients: [Percent],
+  rules: FilterRules,
 ) -> List<Steep> {
-  steepest_first = gradients.sorted().reversed()
+  (noise, steepest_first) = (rules.noise, rules.gradients.sorted().reversed())
   var found = List<Steep>()
   for drop in drops {
     whole = drop.stretch()

@@ -2,7 +2,14 @@
 // leaves a cliff as tall and as steep as it was measured.
 import ./points { Point, scaled_offset }
 import ./stretch { Stretch }
-import ./units { Height, Meters }
+import ./units { Height, Meters, Percent }
+
+// What the filter has to know of the rubric.
+pub data FilterRules {
+  noise: Height,             // A bump or a dip up to this tall may be an error of measurement.
+  gradients: List<Percent>,  // Where each grade of footing begins, going up and going down.
+  climbing: Percent,         // Gentler ground isn't climbing.
+}
 
 // Drops the points that are off their slope only because they were rounded to the millimeter.
 // Otherwise they could break a tie in `without_noise`, and sway a grade. Readings that share a

@@ -1,6 +1,7 @@
 // Finds what a line of the filtered profile would hide, though it's near enough to all of its
 // points. Splitting only those lines leaves the rest of the profile as it is.
 import ./drops { Drop }
+import ./filter { FilterRules }
 import ./incline { is_steep, reaches, uphill_between }
 import ./points { Point, fit_one_slope, stretch_between, within }
 import ./steep { Steep, rises_reaching }
@@ -9,7 +10,8 @@ import ./units { Height, Meters, Percent }
 
 // The readings at the drops' ends that may stand for their pauses. Making a drop taller makes the
 // line beside it lower, and that mustn't take one of the `rough` lines below one of `gradients`.
-pub fn free_ends(drops: [Drop], rough: [Point], noise: Height, gradients: [Percent]) -> Set<Point> {
+pub fn free_ends(drops: [Drop], rough: [Point], rules: FilterRules) -> Set<Point> {
+  FilterRules { noise, gradients, .. } = rules
   var ends = Set<Point>()
   for drop in drops {
     (from, to) = within(rough, drop.stretch())
@@ -60,15 +62,10 @@ pub fn hidden_drop_ends(line: [Point], ends: Map<Meters, List<Steep>>, noise: He
 }
 
 // The positions of the inner points at which a climb ends that the line hides.
-pub fn hidden_climb_ends(
-  line: [Point],
-  readings: [Point],
-  noise: Height,
-  climbing: Percent?,
-  gradients: [Percent],
-) -> List<Int> {
+pub fn hidden_climb_ends(line: [Point], readings: [Point], rules: FilterRules) -> List<Int> {
+  FilterRules { noise, gradients, .. } = rules
   (first, last) = (line[0], line[line.size - 1])
-  climbs = hidden_climbs(first, last, readings, noise, climbing)
+  climbs = hidden_climbs(first, last, readings, rules)
   if climbs.is_empty() { return [] }
 
   var ends: List<Int> = [0, line.size - 1]
@@ -98,14 +95,12 @@ pub fn hidden_climbs(
   first: Point,
   last: Point,
   readings: [Point],
-  noise: Height,
-  climbing: Percent?,
+  rules: FilterRules,
 ) -> List<Stretch> {
-  gradient = climbing else return []
-  if reaches(first, last, gradient, uphill_between(first, last)) { return [] }
+  if reaches(first, last, rules.climbing, uphill_between(first, last)) { return [] }
 
   own = readings_under(first, last, readings)
-  Direction.all.flat_map(uphill => rises_reaching(gradient, uphill, own, noise))
+  Direction.all.flat_map(uphill => rises_reaching(rules.climbing, uphill, own, rules.noise))
 }
 
 fn readings_under(first: Point, last: Point, readings: [Point]) -> [Point] {

@@ -1,6 +1,6 @@
 // A route's elevation profile, with small errors filtered out.
 import ./drops { drops_in, graded_drops }
-import ./filter { refined, without_noise, without_rounding }
+import ./filter { FilterRules, refined, without_noise, without_rounding }
 import ./hidden { drops_by_end, free_ends, hidden_climb_ends, hidden_climbs, hidden_drop_ends }
 import ./points { Point, Shape, corners, is_on_slope, same_corners }
 import ./steep { Steep, ends_at_points, level, misses_nothing, steep_ends, surely_steep_ground }
@@ -45,17 +45,12 @@ ProfileError is Shown {
 // taller one is kept. Ground that's steeper than one of `gradients`, by more than noise could
 // explain, stays that steep, and so does a step that stands out from the ground beside it, even if
 // ledges break it. So does a climb that still reaches `climbing` with the noise taken off.
-pub fn Profile.new(
-  points: [Point],
-  noise: Height,
-  gradients: [Percent] = [],
-  climbing: Percent? = none,
-) -> Profile fails ProfileError {
+pub fn Profile.new(points: [Point], rules: FilterRules) -> Profile fails ProfileError {
   claim if succeeds {
     points.size > 0 and result.length() == points[points.size - 1].distance
   }
 
-  Profile.from_survey(survey_of(points, noise, gradients), noise, gradients, climbing)
+  Profile.from_survey(survey_of(points, rules), rules)
 }
 
 // Adding a point along an unchanged slope gives the very same profile.
@@ -64,22 +59,18 @@ pub proof fn added_point_keeps_profile(
   at: Int,
   added: Point,
   denser: [Point],
-  noise: Height,
-  gradients: [Percent],
-  climbing: Percent?,
+  rules: FilterRules,
 ) {
   require 0 < at < points.size, is_on_slope(points[at - 1], added, points[at])
   require denser == points[..at] + [added] + points[at..]
-  claim if Profile.new(points, noise, gradients, climbing) returns profile {
-    Profile.new(denser, noise, gradients, climbing) == profile
-  }
+  claim if Profile.new(points, rules) returns profile { Profile.new(denser, rules) == profile }
 
   same_corners(points, at, added)
 }
 
 // The measured points, with each pause merged, and without those that add nothing to a slope.
-pub fn shape_of(points: [Point], noise: Height, gradients: [Percent]) -> Shape fails ProfileError {
-  survey_of(points, noise, gradients).shape
+pub fn shape_of(points: [Point], rules: FilterRules) -> Shape fails ProfileError {
+  survey_of(points, rules).shape
 }
 
 // What the filter works from.
@@ -89,17 +80,16 @@ data Survey {
   shape: Shape,
 }
 
-fn survey_of(points: [Point], noise: Height, gradients: [Percent]) -> Survey fails ProfileError {
+fn survey_of(points: [Point], rules: FilterRules) -> Survey fails ProfileError {
   for i in 1..points.size {
     if points[i].distance < points[i - 1].distance { fail :out_of_order(points[i].distance) }
   }
 
-  survey_of_corners(corners(points), noise, gradients)
+  survey_of_corners(corners(points), rules)
 }
 
 // The filter sees only corners, so more points along a slope can't sway it.
-fn survey_of_corners(measured: [Point], noise: Height, gradients: [Percent]) -> Survey
-    fails ProfileError {
+fn survey_of_corners(measured: [Point], rules: FilterRules) -> Survey fails ProfileError {
   claim if succeeds {
     measured.size > 0
       and result.readings.size > 0
@@ -120,12 +110,12 @@ fn survey_of_corners(measured: [Point], noise: Height, gradients: [Percent]) -> 
   for i in 1..readings.size {
     (first, last) = (readings[i - 1], readings[i])
     if first.distance != last.distance { continue }
-    if (last.elevation - first.elevation).abs() > noise { fail :vertical(first.distance) }
+    if (last.elevation - first.elevation).abs() > rules.noise { fail :vertical(first.distance) }
     has_pause = true
   }
 
   sure_ends = if has_pause {
-    steep_ends(readings, noise, [level] + gradients)
+    steep_ends(readings, rules.noise, [level] + rules.gradients)
   } else {
     Set<Point>()
   }
@@ -140,34 +130,22 @@ fn rise_and_fall(points: [Point]) -> Meters {
   sum
 }
 
-fn Profile.from_survey(
-  survey: Survey,
-  noise: Height,
-  gradients: [Percent],
-  climbing: Percent?,
-) -> Profile {
+fn Profile.from_survey(survey: Survey, rules: FilterRules) -> Profile {
   claim survey.readings.size > 0
     and result.length() == survey.readings[survey.readings.size - 1].distance
-  claim every gradient in gradients, uphill: Direction {
-    misses_nothing(result.steep, survey.shape, noise, gradient, uphill)
+  claim every gradient in rules.gradients, uphill: Direction {
+    misses_nothing(result.steep, survey.shape, rules.noise, gradient, uphill)
   }
 
   claim every steep in result.steep { ends_at_points(steep.stretch, survey.shape) }
 
   shape = survey.shape
   steep =
-    surely_steep_ground(shape, noise, [level] + gradients) + broken_steps(shape, noise, gradients)
+    surely_steep_ground(shape, rules.noise, [level] + rules.gradients) + broken_steps(shape, rules)
 
   // An unbroken step needs no footing of its own. Once its ends are kept, its lines are as steep.
-  protected = (steep + unbroken_steps(shape, noise, gradients)).map(ground => ground.stretch)
-  Profile.refining(
-    without_noise(shape, noise, protected),
-    steep,
-    survey,
-    noise,
-    gradients,
-    climbing,
-  )
+  protected = (steep + unbroken_steps(shape, rules)).map(ground => ground.stretch)
+  Profile.refining(without_noise(shape, rules.noise, protected), steep, survey, rules)
 }
 
 // Puts back the drops and the climbs that the `rough` lines hide. Protecting them beforehand would
@@ -176,32 +154,26 @@ fn Profile.refining(
   rough: [Point],
   take steep: List<Steep>,
   survey: Survey,
-  noise: Height,
-  gradients: [Percent],
-  climbing: Percent?,
+  rules: FilterRules,
 ) -> Profile {
   claim survey.readings.size > 0
     and result.length() == survey.readings[survey.readings.size - 1].distance
   claim identical(result.steep, old steep)
 
   Survey { readings, sure_ends, shape } = survey
-  found = drops_in(readings, noise, gradients)
-  points = without_pauses(readings, sure_ends, free_ends(found, rough, noise, gradients))
-  drops = graded_drops(found, points, shape, noise, gradients)
+  found = drops_in(readings, rules)
+  points = without_pauses(readings, sure_ends, free_ends(found, rough, rules))
+  drops = graded_drops(found, points, shape, rules)
   drop_ends = drops_by_end(drops)
-  kept = corners(refined(points, rough, noise, line => {
-    ends = hidden_drop_ends(line, drop_ends, noise)
-    if ends.is_empty() {
-      hidden_climb_ends(line, readings, noise, climbing, gradients)
-    } else {
-      ends
-    }
+  kept = corners(refined(points, rough, rules.noise, line => {
+    ends = hidden_drop_ends(line, drop_ends, rules.noise)
+    if ends.is_empty() { hidden_climb_ends(line, readings, rules) } else { ends }
   }))
 
   // A climb can still be hidden, if a pause lowers it or if showing it would make a step of errors.
   hides_climb = List.filled_by(
     kept.size - 1,
-    i => not hidden_climbs(kept[i], kept[i + 1], readings, noise, climbing).is_empty(),
+    i => not hidden_climbs(kept[i], kept[i + 1], readings, rules).is_empty(),
   )
   Profile { corners: kept, steep, drops, hides_climb }
 }

@@ -1,4 +1,5 @@
 // Reads a profile as legs, and finds the awkward descents among them.
+import ./filter { FilterRules }
 import ./grades { Grade, easiest, grade_on }
 import ./points { Point }
 import ./profile { Profile, ProfileError }
@@ -42,7 +43,8 @@ pub fn gradient(height: Meters, length: Distance) -> Percent {
 
 // Filters points as the rubric says, keeping whatever is steep enough to affect footing.
 pub fn profile_of(points: [Point], rubric: Rubric) -> Profile fails ProfileError {
-  Profile(points, rubric.noise, rubric.slopes.up + rubric.slopes.down, rubric.climbs.gradient)
+  gradients = rubric.slopes.up + rubric.slopes.down
+  Profile(points, FilterRules { noise: rubric.noise, gradients, climbing: rubric.climbs.gradient })
 }
 
 // A leg is as hard as its own gradient, or as the steep ground that it's part of.

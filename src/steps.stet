@@ -1,5 +1,6 @@
 // Finds steep steps that are too low to be surely steep, but stand out from the ground beside them.
 // steep.stet says how these two searches divide the work with the others.
+import ./filter { FilterRules }
 import ./incline { is_steep_without_noise, reaches, uphill_between }
 import ./points { Point, Shape, stretch_between }
 import ./steep { Steep, ends_at_points, level, steep_rises }
@@ -11,17 +12,17 @@ import ./units { Height, Percent }
 // would pass off the errors on any short hillside as steps, and nearer ground says too little.
 const side_lengths = 5
 
-// A step is an unbroken rise or fall of more than `noise`, which reaches one of `gradients`.
-pub fn unbroken_steps(points: Shape, noise: Height, gradients: [Percent]) -> List<Steep> {
+// A step is an unbroken rise or fall of more than `noise`, which reaches one of the gradients.
+pub fn unbroken_steps(points: Shape, rules: FilterRules) -> List<Steep> {
   var found = List<Steep>()
-  for gradient in gradients {
+  for gradient in rules.gradients {
     var first = 0
     for last in 1..points.size {
       (from, to) = (points[last - 1], points[last])
       uphill = uphill_between(from, to)
       if reaches(from, to, gradient, uphill) {
         if points.get(last + 1) is some(next) and reaches(to, next, gradient, uphill) { continue }
-        if stands_out(points, first, last, noise) {
+        if stands_out(points, first, last, rules.noise) {
           found.push(Steep { stretch: stretch_between(points[first], to), gradient, uphill })
         }
       }
@@ -36,17 +37,18 @@ pub fn unbroken_steps(points: Shape, noise: Height, gradients: [Percent]) -> Lis
 // Finds the steps that ledges or gentler ground break.
 // Trying each pair of points would be quadratic, and would pick out the worst errors on any short
 // hillside. So the ones that are tried are those that a taut string finds.
-pub fn broken_steps(points: Shape, noise: Height, gradients: [Percent]) -> List<Steep> {
+pub fn broken_steps(points: Shape, rules: FilterRules) -> List<Steep> {
   claim every step in result { ends_at_points(step.stretch, points) }
 
   var found = List<Steep>()
   for uphill in Direction.all {
-    parts = steep_rises(level, uphill, points, noise).flat_map(((start, end)) => {
-      steeper_parts(points[start..=end], uphill, noise).map(((a, b)) => (start + a, start + b))
+    parts = steep_rises(level, uphill, points, rules.noise).flat_map(((start, end)) => {
+      steeper_parts(points[start..=end], uphill, rules.noise)
+        .map(((a, b)) => (start + a, start + b))
     })
 
-    for gradient in gradients {
-      for (first, last) in steps_among(parts, points, noise, gradient, uphill) {
+    for gradient in rules.gradients {
+      for (first, last) in steps_among(parts, points, rules.noise, gradient, uphill) {
         // One that's unbroken is left to `unbroken_steps`.
         if steep_starts(points[first..=last], gradient, uphill).size == last - first { continue }
         found.push(Steep {

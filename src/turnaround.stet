@@ -3,9 +3,9 @@ part proofs/turnaround
 
 import json { Json }
 import ./course {
-  Course, Trail, Walk, alike_courses_have_the_same_grades, are_neighbors, are_rated_alike, grade_of,
-  is_steep_between, steep_ground_is_never_averaged_away, is_no_harder, no_spot_is_averaged_away,
-  longer_trip_is_never_easier, tags_are_never_averaged_away,
+  Course, Trail, Walk, alike_courses_have_the_same_grades, are_neighbors, are_rated_alike,
+  filter_rules_of, grade_of, is_steep_between, steep_ground_is_never_averaged_away, is_no_harder,
+  no_spot_is_averaged_away, longer_trip_is_never_easier, tags_are_never_averaged_away,
 }
 import ./grades { Grades }
 import ./ground { Hazard }

@@ -32,16 +32,8 @@ pub proof fn added_point_keeps_course(
     not (Course.new(denser, rubric, season) fails)
   }
 
-  gradients = rubric.slopes.up + rubric.slopes.down
-  added_point_keeps_profile(
-    trail.points,
-    at,
-    denser.points[at],
-    denser.points,
-    trail.noise else rubric.noise,
-    gradients,
-    rubric.climbs.gradient,
-  )
+  rules = filter_rules_of(trail, rubric)
+  added_point_keeps_profile(trail.points, at, denser.points[at], denser.points, rules)
 }
 
 // Easy miles never lower a grade: a walk is at least as hard as any part of it.

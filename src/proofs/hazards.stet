@@ -74,16 +74,15 @@ pub proof fn steep_ground_is_never_averaged_away(
   }
 
   if Course.new(trail, rubric, season) returns course and walked.to <= course.length {
-    noise = trail.noise else rubric.noise
+    rules = filter_rules_of(trail, rubric)
     profile = profile_of(trail.measured(), trail.rules(rubric))
-    shape = shape_of(trail.measured(), noise, rubric.slopes.up + rubric.slopes.down)
+    shape = shape_of(trail.measured(), rules)
     (up, down) = (rubric.slopes.up[grade - 2], rubric.slopes.down[grade - 2])
-    is_climb = is_surely_steep(first, last, noise, up, direction)
+    is_climb = is_surely_steep(first, last, rules.noise, up, direction)
     gradient = if is_climb { up } else { down }
     uphill = if is_climb { direction } else { direction.opposite() }
-    prove (rubric.slopes.up + rubric.slopes.down)[if is_climb { grade - 2 } else { grade + 2 }]
-      == gradient
-    prove misses_nothing(profile.steep, shape, noise, gradient, uphill)
+    prove rules.gradients[if is_climb { grade - 2 } else { grade + 2 }] == gradient
+    prove misses_nothing(profile.steep, shape, rules.noise, gradient, uphill)
     farther_along(shape)
     prove last.distance <= course.length
     if profile.steep.first_where(

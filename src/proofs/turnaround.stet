@@ -114,8 +114,7 @@ pub proof fn steep_ground_is_never_crossed(
   if Course.new(trail, rubric, season) returns course
       and farthest_turnaround(course, limits, direction) returns found {
     walked = first_part(course, direction, found.distance)
-    noise = trail.noise else rubric.noise
-    farther_along(shape_of(trail.measured(), noise, rubric.slopes.up + rubric.slopes.down))
+    farther_along(shape_of(trail.measured(), filter_rules_of(trail, rubric)))
     if walked.from <= first.distance and last.distance <= walked.to {
       grade = limits.grades.footing + 1
       steep_ground_is_never_averaged_away(trail, rubric, season, first, last, either, grade, walked)
@@ -145,8 +144,7 @@ pub proof fn a_cliff_is_never_entered(
   if Course.new(trail, rubric, season) returns course
       and farthest_turnaround(course, limits, direction) returns found {
     walked = first_part(course, direction, found.distance)
-    noise = trail.noise else rubric.noise
-    farther_along(shape_of(trail.measured(), noise, rubric.slopes.up + rubric.slopes.down))
+    farther_along(shape_of(trail.measured(), filter_rules_of(trail, rubric)))
     if max(walked.from, first.distance) < min(walked.to, last.distance) {
       grade = limits.grades.footing + 1
       steep_ground_is_never_averaged_away(trail, rubric, season, first, last, either, grade, walked)
