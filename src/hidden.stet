@@ -1,44 +1,40 @@
 // Finds what a line of the filtered profile would hide, though it's near enough to all of its
 // points. Splitting only those lines leaves the rest of the profile as it is.
-import ./drops { Drop }
-import ./filter { FilterRules }
-import ./incline { is_steep, reaches, uphill_between }
+import ./filter { FilterRules, refined }
+import ./incline { is_steep, reaches, steepness, uphill_between }
 import ./points { Point, fit_one_slope, stretch_between, within }
 import ./steep { Steep, rises_reaching }
 import ./stretch { Direction, Stretch }
-import ./units { Height, Meters, Percent }
+import ./units { Height, Meters }
 
-// The readings at the drops' ends that may stand for their pauses. Making a drop taller makes the
-// line beside it lower, and that mustn't take one of the `rough` lines below one of `gradients`.
-pub fn free_ends(drops: [Drop], rough: [Point], rules: FilterRules) -> Set<Point> {
-  FilterRules { noise, gradients, .. } = rules
-  var ends = Set<Point>()
-  for drop in drops {
-    (from, to) = within(rough, drop.stretch())
-    lowers_line_before = from > 0
-      and rough[from].distance == drop.first.distance
-      and steepness(rough[from - 1], drop.first, noise, gradients)
-        < steepness(rough[from - 1], rough[from], noise, gradients)
-    lowers_line_after = to < rough.size
-      and rough[to - 1].distance == drop.last.distance
-      and steepness(drop.last, rough[to], noise, gradients)
-        < steepness(rough[to - 1], rough[to], noise, gradients)
+// Draws the lines of `rough` through `points`, and splits those that hide a drop or a climb.
+pub fn with_hidden_ground(
+  rough: [Point],
+  points: [Point],
+  drops: [Steep],
+  readings: [Point],
+  rules: FilterRules,
+) -> List<Point> {
+  claim result.size > 0 and result[result.size - 1] == points[points.size - 1]
 
-    if not lowers_line_before { ends.add(drop.first) }
-    if not lowers_line_after { ends.add(drop.last) }
-  }
-
-  ends
+  drop_ends = drops_by_end(drops)
+  refined(points, rough, rules.noise, line => {
+    ends = hidden_drop_ends(line, drop_ends, rules.noise)
+    if ends.is_empty() { hidden_climb_ends(line, readings, rules) } else { ends }
+  })
 }
 
-// How many of `gradients` the ground between two points reaches, if it's taller than the noise.
-fn steepness(first: Point, last: Point, noise: Height, gradients: [Percent]) -> Int {
-  uphill = uphill_between(first, last)
-  gradients.count(gradient => is_steep(first, last, noise, gradient, uphill))
+// Whether each line from one corner to the next still hides a climb. One can, if a pause lowers it
+// or if showing it would make a step of errors.
+pub fn lines_hiding_climbs(corners: [Point], readings: [Point], rules: FilterRules) -> List<Bool> {
+  List.filled_by(
+    corners.size - 1,
+    i => not hidden_climbs(corners[i], corners[i + 1], readings, rules).is_empty(),
+  )
 }
 
 // Lists each drop under the distances of its two ends.
-pub fn drops_by_end(drops: [Steep]) -> Map<Meters, List<Steep>> {
+fn drops_by_end(drops: [Steep]) -> Map<Meters, List<Steep>> {
   var ends = Map<Meters, List<Steep>>()
   for drop in drops {
     for end in [drop.stretch.from, drop.stretch.to] { ends.get_or_insert(end, []).push(drop) }
@@ -48,7 +44,7 @@ pub fn drops_by_end(drops: [Steep]) -> Map<Meters, List<Steep>> {
 }
 
 // The positions of the inner points at which a drop ends, unless the line has its footing already.
-pub fn hidden_drop_ends(line: [Point], ends: Map<Meters, List<Steep>>, noise: Height) -> List<Int> {
+fn hidden_drop_ends(line: [Point], ends: Map<Meters, List<Steep>>, noise: Height) -> List<Int> {
   (first, last) = (line[0], line[line.size - 1])
   var hidden = List<Int>()
   for i in 1..line.size - 1 {
@@ -62,7 +58,7 @@ pub fn hidden_drop_ends(line: [Point], ends: Map<Meters, List<Steep>>, noise: He
 }
 
 // The positions of the inner points at which a climb ends that the line hides.
-pub fn hidden_climb_ends(line: [Point], readings: [Point], rules: FilterRules) -> List<Int> {
+fn hidden_climb_ends(line: [Point], readings: [Point], rules: FilterRules) -> List<Int> {
   FilterRules { noise, gradients, .. } = rules
   (first, last) = (line[0], line[line.size - 1])
   climbs = hidden_climbs(first, last, readings, rules)
@@ -89,9 +85,9 @@ pub fn hidden_climb_ends(line: [Point], readings: [Point], rules: FilterRules) -
   copy ends[1..ends.size - 1]
 }
 
-// If the line between two points is gentler than `climbing`, this is the ground under it that still
+// If the line between two points is gentler than a climb, this is the ground under it that still
 // reaches that gradient with the noise taken off.
-pub fn hidden_climbs(
+fn hidden_climbs(
   first: Point,
   last: Point,
   readings: [Point],

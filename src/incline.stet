@@ -27,6 +27,12 @@ pub fn is_steep_without_noise(first: Point, last: Point, noise: Height, gradient
   surplus(height, last.distance - first.distance, gradient) > 0
 }
 
+// How many of `gradients` the ground between two points reaches, if it's taller than the noise.
+pub fn steepness(first: Point, last: Point, noise: Height, gradients: [Percent]) -> Int {
+  uphill = uphill_between(first, last)
+  gradients.count(gradient => is_steep(first, last, noise, gradient, uphill))
+}
+
 // The direction in which the ground between two points rises. Level ground rises in neither, so
 // either answer will do for it.
 pub fn uphill_between(first: Point, last: Point) -> Direction {

@@ -1,6 +1,6 @@
 import random
 import ./samples { Steps, mirrored, points_along, points_at, subdivided }
-import ./units { Elevation, Meters }
+import ./units { Elevation, Meters, Percent }
 
 type Noise = Int where 0 <= it <= 6
 

@@ -47,20 +47,6 @@ fn steeper_than(gradient: Percent, uphill: Direction, points: Shape, noise: Heig
   })
 }
 
-// The readings at which steep ground begins or ends. Two readings may share a distance.
-pub fn steep_ends(readings: [Point], noise: Height, gradients: [Percent]) -> Set<Point> {
-  var ends = Set<Point>()
-  for gradient in gradients {
-    for uphill in Direction.all {
-      for (first, last) in steep_rises(gradient, uphill, readings, noise) {
-        ends.extend([readings[first], readings[last]])
-      }
-    }
-  }
-
-  ends
-}
-
 // The positions of the first and last points of each rise that's surely steeper than `gradient`.
 pub fn steep_rises(
   gradient: Percent,
