@@ -1,8 +1,8 @@
 // Chooses which measured points to keep. No point is ever moved, so unlike a moving average, this
 // leaves a cliff as tall and as steep as it was measured.
 import ./points { Point, scaled_offset }
-import ./stretch { Stretch }
-import ./units { Height, Meters, Percent }
+import ./steep { Steep }
+import ./units { Height, Percent }
 
 // What the filter has to know of the rubric.
 pub data FilterRules {
@@ -30,28 +30,21 @@ pub fn without_rounding(points: [Point]) -> List<Point> {
   simplified(points, bends, 0, _ => [])
 }
 
-// Simplifying alone could blend a low cliff into the flats around it, or draw a line through hills
-// that are twice as tall as the noise. So the ends of each `protected` stretch are always kept.
-pub fn without_noise(points: [Point], noise: Height, protected: [Stretch]) -> List<Point> {
-  require points.size >= 2
-  claim result.size > 0 and result[result.size - 1] == points[points.size - 1]
-
-  var ends = Set<Meters>()
-  for stretch in protected { ends.extend([stretch.from, stretch.to]) }
-
-  var pinned = List<Int>()
-  for i in 1..points.size - 1 {
-    if ends.has(points[i].distance) { pinned.push(i) }
-  }
-
-  simplified(points, pinned, noise, _ => [])
+// The route's ends, and the points at which some steep ground ends. Simplifying without these could
+// blend a low cliff into the flats around it, or draw a line through hills that are twice as tall
+// as the noise.
+pub fn anchors_of(points: [Point], steep: [Steep]) -> List<Point> {
+  var ends = Set.of([points[0].distance, points[points.size - 1].distance])
+  for ground in steep { ends.extend([ground.stretch.from, ground.stretch.to]) }
+  points.filter(point => ends.has(point.distance))
 }
 
-// Keeps the points at the distances of `kept`, and splits the lines between them further. A line
-// that's near enough to all of its points is still split at those that `hidden_by` picks.
-pub fn refined(
+// Keeps the points at the distances of `anchors`, which run from end to end, and splits the lines
+// between them until each is within `noise` of its points. Such a line is still split at the points
+// that `hidden_by` picks.
+pub fn without_noise(
   points: [Point],
-  kept: [Point],
+  anchors: [Point],
   noise: Height,
   hidden_by: fn([Point]) -> List<Int>,
 ) -> List<Point> {
@@ -60,7 +53,7 @@ pub fn refined(
 
   var pinned = List<Int>()
   for i in 1..points.size - 1 {
-    if points[i].distance == kept[pinned.size + 1].distance { pinned.push(i) }
+    if points[i].distance == anchors[pinned.size + 1].distance { pinned.push(i) }
   }
 
   simplified(points, pinned, noise, hidden_by)

@@ -1,6 +1,6 @@
 // Finds what a line of the filtered profile would hide, though it's near enough to all of its
 // points. Splitting only those lines leaves the rest of the profile as it is.
-import ./filter { FilterRules, refined }
+import ./filter { FilterRules, without_noise }
 import ./incline { is_steep, reaches, steepness, uphill_between }
 import ./points { Point, fit_one_slope, stretch_between, within }
 import ./steep { Steep, rises_reaching }
@@ -18,7 +18,7 @@ pub fn with_hidden_ground(
   claim result.size > 0 and result[result.size - 1] == points[points.size - 1]
 
   drop_ends = drops_by_end(drops)
-  refined(points, rough, rules.noise, line => {
+  without_noise(points, rough, rules.noise, line => {
     ends = hidden_drop_ends(line, drop_ends, rules.noise)
     if ends.is_empty() { hidden_climb_ends(line, readings, rules) } else { ends }
   })

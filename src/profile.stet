@@ -1,6 +1,6 @@
 // A route's elevation profile, with small errors filtered out.
 import ./drops { drops_in, graded_drops }
-import ./filter { FilterRules, without_noise, without_rounding }
+import ./filter { FilterRules, anchors_of, without_noise, without_rounding }
 import ./hidden { lines_hiding_climbs, with_hidden_ground }
 import ./pauses { Survey, first_vertical }
 import ./points { Point, Shape, corners, is_on_slope, same_corners }
@@ -68,10 +68,10 @@ pub fn Profile.new(points: [Point], rules: FilterRules) -> Profile fails Profile
 
   // 3. Draw rough lines through the noise, keeping the ends of that ground. An unbroken step needs
   // no footing of its own, since its lines are then as steep as it is.
-  protected = (steep + unbroken_steps(survey.shape, rules)).map(ground => ground.stretch)
-  rough = without_noise(survey.shape, rules.noise, protected)
+  anchors = anchors_of(survey.shape, steep + unbroken_steps(survey.shape, rules))
+  rough = without_noise(survey.shape, anchors, rules.noise, _ => [])
 
-  // 4. Find the drops. Protecting them in stage 3 would redraw the lines around them, and could
+  // 4. Find the drops. Keeping their ends in stage 3 would redraw the lines around them, and could
   // lose another drop that those show.
   found = drops_in(survey.readings, rules)
   merged = survey.merged_for(found, rough, rules)
