@@ -161,17 +161,18 @@ test "a name can't send control codes to the terminal" with scenarios {
   })
 }
 
-// Writes a trail that's all plain path to the file "path".
-fn write_path(name: Str, length: Int, points: Str) {
-  section = "\{\"name\": \"Path\", \"length\": {length}, \"tags\": [\"path\"]}"
-  write_file("path", "\{\"name\": \"{name}\", \"points\": [{points}], \"sections\": [{section}]}")
+// Writes the file "path", a trail that's one section of plain path. It may have its own noise.
+fn write_path(name: Str, points: Str, noise: Int? = none) {
+  own_noise = if noise is some(meters) { ", \"noise\": {meters}" } else { "" }
+  write_file("path", "\{\"name\": \"{name}\", \"points\": [{points}], {one_path}{own_noise}}")
 }
+
+const one_path = `"sections": [{"name": "All", "tags": ["path"]}]`
 
 test "a drop with a ledge keeps its footing between gentle paths" with scenarios {
   with_tool(() => {
     write_path(
       "Ledge",
-      2010,
       "[0, 501], [1000, 500], [1004, 497.5], [1006, 497.5], [1010, 495], [2010, 494]",
     )
     expect run_command("grade rubric path").stdout == """
@@ -180,7 +181,7 @@ test "a drop with a ledge keeps its footing between gentle paths" with scenarios
       Forward: 0 m of ascent, as tiring as 2024 m on the flat
         effort 1, easy
         footing 4, hard
-          1000 m to 1010 m (Path): awkward descent
+          1000 m to 1010 m (All): awkward descent
         exposure 1, easy
         awkward descents
           1000 m to 1010 m: 5 m at 50%, grade 4
@@ -188,7 +189,7 @@ test "a drop with a ledge keeps its footing between gentle paths" with scenarios
       Backward: 7 m of ascent, as tiring as 2066 m on the flat
         effort 1, easy
         footing 3, demanding
-          1000 m to 1010 m (Path): steep climb
+          1000 m to 1010 m (All): steep climb
         exposure 1, easy
 
       There and back: 7 m of ascent, as tiring as 4090 m on the flat
@@ -198,7 +199,7 @@ test "a drop with a ledge keeps its footing between gentle paths" with scenarios
 
       Sections, forward / backward
         name  from  length  footing  exposure
-        Path   0 m  2010 m    4 / 3     1 / 1
+        All    0 m  2010 m    4 / 3     1 / 1
 
       """
   })
@@ -208,7 +209,6 @@ test "a walker turns back at the top of a drop with a ledge" with scenarios {
   with_tool(() => {
     write_path(
       "Ledge",
-      2010,
       "[0, 501], [1000, 500], [1004, 497.5], [1006, 497.5], [1010, 495], [2010, 494]",
     )
     expect run_command("turnaround rubric path --effort 1 --footing 1 --exposure 1").stdout == """
@@ -230,7 +230,6 @@ test "a walker turns back at the foot of a rise with a ledge" with scenarios {
   with_tool(() => {
     write_path(
       "Two steps",
-      2014,
       "[0, 505], [1000, 500], [1006, 497.2], [1008, 497.2], [1014, 494.4], [2014, 489.4]",
     )
     expect run_command(
@@ -257,7 +256,7 @@ test "hummocks on a trail that goes downhill are no sustained climb" with scenar
       points += ", [{i * 245 + 55}, {1510 - i * 25}], [{i * 245 + 245}, {1475 - i * 25}]"
     }
 
-    write_path("Hummocks", 4900, points)
+    write_path("Hummocks", points)
     expect run_command("grade rubric path").stdout == """
       Hummocks: 4900 m, in fair conditions
 
@@ -281,7 +280,7 @@ test "hummocks on a trail that goes downhill are no sustained climb" with scenar
 
       Sections, forward / backward
         name  from  length  footing  exposure
-        Path   0 m  4900 m    1 / 1     1 / 1
+        All    0 m  4900 m    1 / 1     1 / 1
 
       """
   })
@@ -289,7 +288,7 @@ test "hummocks on a trail that goes downhill are no sustained climb" with scenar
 
 test "what a dip loses comes off a climb's height" with scenarios {
   with_tool(() => {
-    write_path("Dip", 2950, "[0, 500], [2000, 800], [2150, 775], [2950, 895]")
+    write_path("Dip", "[0, 500], [2000, 800], [2150, 775], [2950, 895]")
     expect run_command("grade rubric path").stdout == """
       Dip: 2950 m, in fair conditions
 
@@ -313,7 +312,7 @@ test "what a dip loses comes off a climb's height" with scenarios {
 
       Sections, forward / backward
         name  from  length  footing  exposure
-        Path   0 m  2950 m    1 / 1     1 / 1
+        All    0 m  2950 m    1 / 1     1 / 1
 
       """
   })
@@ -323,7 +322,6 @@ test "the tallest climb is listed, and then those beside it" with scenarios {
   with_tool(() => {
     write_path(
       "Three tops",
-      3580,
       "[0, 500], [2000, 800], [2190, 630], [3190, 790], [3380, 760], [3580, 790]",
     )
     expect run_command("grade rubric path").stdout == """
@@ -334,7 +332,7 @@ test "the tallest climb is listed, and then those beside it" with scenarios {
           0 m to 2000 m: sustained climb
           2190 m to 3190 m: sustained climb
         footing 5, severe
-          2000 m to 2190 m (Path): awkward descent
+          2000 m to 2190 m (All): awkward descent
         exposure 1, easy
         sustained climbs
           0 m to 2000 m: 300 m at 15%, grade 2
@@ -346,7 +344,7 @@ test "the tallest climb is listed, and then those beside it" with scenarios {
         effort 2, moderate
           2000 m to 2190 m: sustained climb
         footing 4, hard
-          2000 m to 2190 m (Path): steep climb
+          2000 m to 2190 m (All): steep climb
         exposure 1, easy
         sustained climbs
           2000 m to 2190 m: 170 m at 89%, grade 2
@@ -358,7 +356,7 @@ test "the tallest climb is listed, and then those beside it" with scenarios {
 
       Sections, forward / backward
         name  from  length  footing  exposure
-        Path   0 m  3580 m    5 / 4     1 / 1
+        All    0 m  3580 m    5 / 4     1 / 1
 
       """
   })
@@ -366,7 +364,7 @@ test "the tallest climb is listed, and then those beside it" with scenarios {
 
 test "a turnaround allows for what a dip takes off the climb back" with scenarios {
   with_tool(() => {
-    write_path("Valley", 3150, "[0, 800], [1000, 700], [1150, 725], [3150, 525]")
+    write_path("Valley", "[0, 800], [1000, 700], [1150, 725], [3150, 525]")
     expect run_command("turnaround rubric path --effort 1 --footing 1 --exposure 1").stdout == """
       Valley: 3150 m, in fair conditions
 
@@ -384,7 +382,7 @@ test "a turnaround allows for what a dip takes off the climb back" with scenario
 
 test "a walker who turns back in a dip is graded on all of the climb out of it" with scenarios {
   with_tool(() => {
-    write_path("Gorge", 4750, "[0, 860], [1600, 700], [1750, 800], [4750, 500]")
+    write_path("Gorge", "[0, 860], [1600, 700], [1750, 800], [4750, 500]")
     expect run_command("turnaround rubric path --effort 1 --footing 5 --exposure 1").stdout == """
       Gorge: 4750 m, in fair conditions
 
@@ -477,8 +475,8 @@ fn element_of(name: Str, child: Str, values: Str) -> Text {
 }
 
 // Runs a command on the track in "walk.gpx", as one plain path.
-fn on_track(command: Str) -> CommandResult {
-  write_file("plain", `{"name": "Date line", "sections": [{"name": "Path", "tags": ["path"]}]}`)
+fn on_track(command: Str, name: Str = "Walk") -> CommandResult {
+  write_file("plain", "\{\"name\": \"{name}\", {one_path}}")
   run_command("{command} rubric plain --track walk.gpx")
 }
 
@@ -488,7 +486,7 @@ test "a track is graded as the same trail written out is" with scenarios {
     write_file(
       "written",
       """
-        \{"name": "Date line", "sections": [\{"name": "Path", "length": 3592.734, "tags": ["path"]}],
+        \{"name": "Walk", "sections": [\{"name": "All", "length": 3592.734, "tags": ["path"]}],
           "points": [[0, 820], [889.559, 850], [1667.924, 960], [2223.899, 1050], [2545.012, 1135],
             [3212.182, 1170], [3592.734, 1200]]}
         """,
@@ -542,9 +540,9 @@ test "mistakes in a track are explained" with scenarios {
   })
 }
 
-// Runs a command on the example that has a track, with one change to the trail's text.
-fn on_spur(command: Str, from: Str = "Spur", to: Str = "Spur") -> CommandResult {
-  write_file("spur", spur_json.replace(from, to))
+// Runs a command on the example that has a track, or on that track with another trail's text.
+fn on_spur(command: Str, trail: Str = spur_json) -> CommandResult {
+  write_file("spur", trail)
   write_file("walk.gpx", spur_gpx)
   run_command("{command} rubric spur --track walk.gpx")
 }
@@ -591,18 +589,18 @@ test "sections and conditions are placed by name" with scenarios {
 
       """
 
-    expect on_spur("grade --season winter", "1200", `"Spring"`).stdout
+    expect on_spur("grade --season winter", spur_json.replace("1200", `"Spring"`)).stdout
       .contains("1111.949 m to 2001.509 m (Larch wood): roots, ice")
   })
 }
 
 test "a name that's unknown or off the track is refused, but only where it's used" with scenarios {
   with_tool(() => {
-    expect on_spur("grade", "Fan top", "Fan tip")
+    expect on_spur("grade", spur_json.replace("Fan top", "Fan tip"))
       == refusal(`in the trail: the place "Fan tip" is unknown`)
-    expect on_spur("grade --season winter", "Spring", "Far Peak")
+    expect on_spur("grade --season winter", spur_json.replace("Spring", "Far Peak"))
       == refusal(`in the trail: the place "Far Peak" is off the track, by more than 25 m`)
-    expect on_spur("grade", "Spring", each("Far Peak", "Nowhere")).exit_code == 0
+    expect on_spur("grade", spur_json.replace("Spring", each("Far Peak", "Nowhere"))).exit_code == 0
     expect grade_edited("3500", `"Hut"`) == refusal(`in the trail: the place "Hut" is unknown`)
   })
 }
@@ -635,7 +633,7 @@ test "a condition's number in quotes is a name only on a track" with scenarios {
     usual = run_command("grade rubric trail --season spring")
     expect grade_edited("3500", `"3500"`) == usual
     expect grade_edited(`"to": 1800`, `"to": "1800"`) == usual
-    expect on_spur("grade --season winter", "1200", `"1200"`)
+    expect on_spur("grade --season winter", spur_json.replace("1200", `"1200"`))
       == refusal(`in the trail: the place "1200" is unknown`)
   })
 }
@@ -688,7 +686,7 @@ test "a turnaround with no landmark has just its coordinates, even over the date
       ["-16.8 179.99 100", "-16.8 179.998 120", "-16.804 -179.996 150", "-16.81 -179.99 180"],
     )
     walker = "turnaround --effort 1 --footing 1 --exposure 1 --distance 3000"
-    expect on_track(walker).stdout == """
+    expect on_track(walker, name: "Date line").stdout == """
       Date line: 2553.481 m, in fair conditions
 
       Turn back after 1500 m, at the route's 1500 m mark.
@@ -980,18 +978,9 @@ test "a mark near the trailhead is kept safe, even past the route's end" with sc
   })
 }
 
-// A trail that's all one section, and has its own noise.
-fn write_plain(name: Str, points: Str, noise: Int = 3) {
-  sections = `[{"name": "All", "tags": ["path"]}]`
-  write_file(
-    "path",
-    "\{\"name\": \"{name}\", \"noise\": {noise}, \"points\": [{points}], \"sections\": {sections}}",
-  )
-}
-
 test "an easy slope farther on doesn't hide a drop" with scenarios {
   with_tool(() => {
-    write_plain("Slope beyond", "[0, 501], [1000, 500], [1008, 496], [1043, 496], [1143, 481]")
+    write_path("Slope beyond", "[0, 501], [1000, 500], [1008, 496], [1043, 496], [1143, 481]")
     expect run_command("grade rubric path").stdout == """
       Slope beyond: 1143 m, in fair conditions
 
@@ -1020,7 +1009,7 @@ test "an easy slope farther on doesn't hide a drop" with scenarios {
 
       """
 
-    write_plain(
+    write_path(
       "Phone slope",
       "[0, 501], [1000, 500], [1032, 484], [1182, 484], [2182, 334]",
       noise: 12,
@@ -1043,7 +1032,7 @@ test "an easy slope farther on doesn't hide a drop" with scenarios {
 test "the same drop is no step where errors on one slope could give all of its ground"
     with scenarios {
   with_tool(() => {
-    write_plain(
+    write_path(
       "Only errors",
       "[0, 500], [1000, 349], [1016, 349], [1024, 345], [1040, 345], [2000, 200]",
     )
@@ -1063,7 +1052,7 @@ test "the same drop is no step where errors on one slope could give all of its g
 
 test "a pause at its edge doesn't hide a drop" with scenarios {
   with_tool(() => {
-    write_plain("Pause", "[0, 501], [1000, 500], [1000, 498], [1005, 496], [2005, 495]")
+    write_path("Pause", "[0, 501], [1000, 500], [1000, 498], [1005, 496], [2005, 495]")
     expect run_command("grade rubric path").stdout == """
       Pause: 2005 m, in fair conditions
 
@@ -1092,7 +1081,7 @@ test "a pause at its edge doesn't hide a drop" with scenarios {
 
       """
 
-    write_plain(
+    write_path(
       "Two pauses",
       "[0, 501], [1000, 500], [1000, 498], [1010, 497], [1010, 495], [2010, 494]",
     )
@@ -1115,7 +1104,7 @@ test "a pause at its edge doesn't hide a drop" with scenarios {
 
 test "a drop near the route's end keeps its footing" with scenarios {
   with_tool(() => {
-    write_plain("Last step", "[0, 501], [1000, 500], [1008, 496], [1028, 495.9]")
+    write_path("Last step", "[0, 501], [1000, 500], [1008, 496], [1028, 495.9]")
     expect run_command("turnaround rubric path --effort 5 --footing 1 --exposure 5").stdout == """
       Last step: 1028 m, in fair conditions
 
@@ -1133,7 +1122,7 @@ test "a drop near the route's end keeps its footing" with scenarios {
 
 test "gentle ground at its ends doesn't hide a climb" with scenarios {
   with_tool(() => {
-    write_plain("Steady hill", "[0, 499], [140, 500], [2040, 670], [2180, 671]", noise: 12)
+    write_path("Steady hill", "[0, 499], [140, 500], [2040, 670], [2180, 671]", noise: 12)
     expect run_command("grade rubric path").stdout == """
       Steady hill: 2180 m, in fair conditions
 
@@ -1161,7 +1150,7 @@ test "gentle ground at its ends doesn't hide a climb" with scenarios {
 
       """
 
-    write_plain("Long hill", "[0, 499], [150, 500], [5150, 920], [5300, 921]", noise: 12)
+    write_path("Long hill", "[0, 499], [150, 500], [5150, 920], [5300, 921]", noise: 12)
     expect run_command("turnaround rubric path --effort 2 --footing 5 --exposure 5").stdout == """
       Long hill: 5300 m, in fair conditions
 
@@ -1195,7 +1184,7 @@ test "a track has the same grades whichever end it was recorded from" with scena
 
 test "a walker turns back at a drop that has a rough shelf below it" with scenarios {
   with_tool(() => {
-    write_plain(
+    write_path(
       "Rough shelf",
       "[0, 501], [1000, 500], [1008, 496], [1016, 496.1], [1025, 495.9], [1034, 496.1], "
         + "[1043, 496], [1143, 481]",
@@ -1217,7 +1206,7 @@ test "a walker turns back at a drop that has a rough shelf below it" with scenar
 
 test "a faint pitch is a climb with the gentle ground beside it, and no step" with scenarios {
   with_tool(() => {
-    write_plain("Faint pitch", "[0, 0], [100, 5], [105, 8.4], [205, 13.4]")
+    write_path("Faint pitch", "[0, 0], [100, 5], [105, 8.4], [205, 13.4]")
     easy = `"grades":{"effort":1,"footing":1,"exposure":1}`
     lists = `"deciding":{"effort":[],"footing":[],"exposure":[]},`
       + `"sustained_climbs":[],"awkward_descents":[],"sections":[{"name":"All",`
@@ -1241,7 +1230,7 @@ test "a faint pitch is a climb with the gentle ground beside it, and no step" wi
 test "a hill on a very short slope keeps its footing, though errors could have made it"
     with scenarios {
   with_tool(() => {
-    write_plain("Short bank", "[0, 500], [20, 501.7], [25, 498.5], [40, 499.6]")
+    write_path("Short bank", "[0, 500], [20, 501.7], [25, 498.5], [40, 499.6]")
     expect run_command("grade rubric path").stdout == """
       Short bank: 40 m, in fair conditions
 
@@ -1327,9 +1316,8 @@ test "on a track that comes back the same way, the landmark is a place's latest 
       ["46.004 8 Stile", "46.011 8 Tarn"],
       ["46 8 500", "46.004 8 520", "46.011 8 560", "46.004 8 520", "46 8 500"],
     )
-    write_file("tarn", `{"name": "Tarn and back", "sections": [{"name": "All", "tags": ["path"]}]}`)
     walker = "--effort 5 --footing 5 --exposure 5 --distance 4400"
-    expect run_command("turnaround rubric tarn --track walk.gpx {walker}").stdout == """
+    expect on_track("turnaround {walker}", name: "Tarn and back").stdout == """
       Tarn and back: 2446.288 m, in fair conditions
 
       Turn back after 2200 m, at the route's 2200 m mark.
@@ -1382,7 +1370,7 @@ test "a season's overlapping conditions count toward a turnaround" with scenario
 
 test "a ladder that has no length is refused" with scenarios {
   with_tool(() => {
-    write_plain("Ladder", "[0, 500], [400, 500], [400, 503.001], [900, 503]")
+    write_path("Ladder", "[0, 500], [400, 500], [400, 503.001], [900, 503]")
     expect run_command("grade rubric path")
       == refusal("in the trail: the points at 400 m differ in elevation by more than the noise")
   })
