@@ -1,17 +1,11 @@
 import random
 import ./points { Point }
-import ./samples { course_over, example_rubric, mirrored, points_at }
-import ./slopes { legs_of, profile_of }
+import ./samples { add_slope, course_over, example_rubric, legs_through, mirrored, points_at }
 import ./units { Distance, Elevation }
-
-fn legs_through(pairs: [(Distance, Elevation)]) -> List<Leg> {
-  rubric = example_rubric()
-  legs_of(profile_of(points_at(pairs), rubric), rubric)
-}
 
 fn climbs_on(pairs: [(Distance, Elevation)], direction: Direction) -> List<Slope> {
   rules = example_rubric().climbs
-  sustained_climbs(hillsides(legs_through(pairs), direction, rules), rules)
+  sustained_climbs(hillsides(legs_through(points_at(pairs)), direction, rules), rules)
 }
 
 test "a short break doesn't end a climb, and a rest does" {
@@ -35,7 +29,7 @@ test "ground that's exactly at the rubric's gradient is a climb" {
 }
 
 test "a bend doesn't end a climb, even if the shortest rest does" {
-  legs = legs_through([(0, 0), (1000, 100), (1500, 300)])
+  legs = legs_through(points_at([(0, 0), (1000, 100), (1500, 300)]))
   expect hillsides(legs, :forward, ClimbRules { ..example_rubric().climbs, rest: 0 }).size == 1
 }
 
@@ -60,16 +54,8 @@ test "of two climbs that overlap and tie, the shorter is listed" {
 fn add_gentle(edit points: List<Point>, noise: Int, edit rng: random.Rng) {
   for _ in 0..rng.below(4) {
     run = 1 + rng.below(noise * [3, 15, 100][rng.below(3)])
-    add_slope(edit points, run, run * rng.below(80))
+    add_slope(edit points, Meters(run), Meters.units(run * rng.below(80)))
   }
-}
-
-fn add_slope(edit points: List<Point>, meters: Int, millimeters: Int) {
-  last = points[points.size - 1]
-  points.push(Point {
-    distance: last.distance + Meters(meters),
-    elevation: last.elevation + Meters.units(millimeters),
-  })
 }
 
 test "a steady climb that reaches the gradient without the noise counts, whatever is beside it" {
@@ -84,14 +70,14 @@ test "a steady climb that reaches the gradient without the noise counts, whateve
     (is_steep_beyond, pause) =
       (rng.below(3) == 0, [0, 2 * rng.below(noise * 500 + 1)][rng.below(2)])
     var points = points_at([(0, 500)])
-    if is_steep_beyond { add_slope(edit points, 100, 30_000) }
+    if is_steep_beyond { add_slope(edit points, 100, 30) }
     add_gentle(edit points, noise, edit rng)
-    add_slope(edit points, 0, -pause)
+    add_slope(edit points, 0, Meters.units(-pause))
     foot = points[points.size - 1].distance
-    add_slope(edit points, run, height)
-    add_slope(edit points, 0, -pause)
+    add_slope(edit points, Meters(run), Meters.units(height))
+    add_slope(edit points, 0, Meters.units(-pause))
     add_gentle(edit points, noise, edit rng)
-    if is_steep_beyond { add_slope(edit points, 100, 30_000) }
+    if is_steep_beyond { add_slope(edit points, 100, 30) }
 
     (course, other) =
       (course_over(points, Meters(noise)), course_over(mirrored(points), Meters(noise)))
@@ -112,7 +98,7 @@ test "a climb counts, but isn't made a step, if errors on one slope could give i
   expect (walk.largest_climb, walk.grades.footing) == (13.4, 1)
 
   // With gentler ground beside it they aren't, so the pitch is real.
-  expect legs_through([(0, 0), (100, 4), (105, 7.4), (205, 11.4)]).size == 3
+  expect legs_through(points_at([(0, 0), (100, 4), (105, 7.4), (205, 11.4)])).size == 3
 }
 
 test "nor do two low pitches of errors make a step by being in line" {

@@ -1,21 +1,13 @@
 // Holds the filter to README.md's rule for a drop that has straight ground on each side.
 import random
 import ./points { Point }
-import ./samples { course_over, mirrored, points_at, subdivided }
+import ./samples { add_slope, course_over, mirrored, points_at, subdivided }
 import ./stretch { Direction, Stretch }
 import ./units { Meters }
 
 // In this file, lengths are in millimeters unless they're Meters.
 fn between(edit rng: random.Rng, least: Int, most: Int) -> Int {
   least + rng.below(most - least + 1)
-}
-
-fn add(edit points: List<Point>, run: Int, rise: Int) {
-  last = points[points.size - 1]
-  points.push(Point {
-    distance: last.distance + Meters.units(run),
-    elevation: last.elevation + Meters.units(rise),
-  })
 }
 
 // Paths, low steps and ledges in any order, with pauses on half of the trails. Most of it goes
@@ -32,9 +24,9 @@ fn drawn_trail(edit rng: random.Rng, noise: Int) -> List<Point> {
       else => noise * between(edit rng, 2, 17) / 10
     }
 
-    add(edit points, run, -fall)
+    add_slope(edit points, Meters.units(run), Meters.units(-fall))
     if has_pauses and rng.below(3) == 0 {
-      add(edit points, 0, noise * between(edit rng, -10, 10) / 10)
+      add_slope(edit points, 0, Meters.units(noise * between(edit rng, -10, 10) / 10))
     }
   }
 
@@ -210,10 +202,10 @@ test "ground that's a little uneven counts as straight" {
   for _ in 0..2000 {
     (length, height) = (between(edit rng, 3000, 10_000), between(edit rng, 4000, 5000))
     var ground = points_at([(0, 501), (500, 500)])
-    add(edit ground, length, -height)
-    add(edit ground, length * between(edit rng, 3, 5), 0)
+    add_slope(edit ground, Meters.units(length), Meters.units(-height))
+    add_slope(edit ground, Meters.units(length * between(edit rng, 3, 5)), 0)
     if rng.below(2) == 0 {
-      add(edit ground, 200_000, -between(edit rng, 16_000, 36_000))
+      add_slope(edit ground, 200, Meters.units(-between(edit rng, 16_000, 36_000)))
     }
 
     course = course_over(uneven(ground, between(edit rng, 2000, 10_000), 75, edit rng), 3)

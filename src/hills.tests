@@ -2,7 +2,7 @@
 import random
 import ./points { Point }
 import ./samples {
-  Jitter, Steps, course_over, points_along, points_at, subdivided, with_second_readings,
+  Jitter, Steps, course_over, points_along, points_at, second_readings, subdivided, with_pauses,
 }
 import ./stretch { Direction }
 import ./units { Height, Meters }
@@ -86,7 +86,7 @@ test "the ascent has every hill that's taller than the noise, and no more than w
 }
 
 test "a pause on a hill takes nothing off its height" (steps: Steps, jitters: List<Jitter>) {
-  expect_hills_to_count(with_second_readings(points_along(steps), jitters), 3)
+  expect_hills_to_count(with_pauses(points_along(steps), second_readings(jitters)), 3)
 }
 
 test "every route of six points and five heights has its hills counted" {

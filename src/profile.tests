@@ -1,5 +1,5 @@
 import random
-import ./samples { Steps, mirrored, points_along, points_at, subdivided }
+import ./samples { Steps, mirrored, points_along, points_at, subdivided, with_pauses }
 import ./units { Elevation, Meters, Percent }
 
 type Noise = Int where 0 <= it <= 6
@@ -44,25 +44,16 @@ test "a cliff that's barely taller than the noise isn't blended into the flats" 
 
 type Jitter = Int where -1500 <= it <= 1500
 
-// Takes two more readings at each of the first few points.
-fn with_pauses(steps: Steps, jitters: [(Jitter, Jitter)]) -> List<Point> {
-  var points = List<Point>()
-  for i, point in points_along(steps) {
-    points.push(point)
-    (first, second) = jitters.get(i) else continue
-    for jitter in [first, second] {
-      points.push(Point { ..point, elevation: point.elevation + Meters.units(jitter) })
-    }
-  }
-
-  points
+// A pause for each pair, with two more readings that are off by so many millimeters.
+fn two_readings(jitters: [(Jitter, Jitter)]) -> List<List<Meters>> {
+  jitters.map(((first, second)) => [Meters.units(first), Meters.units(second)])
 }
 
 test "jitter while standing still is never taken for a cliff" (
   steps: Steps,
   jitters: List<(Jitter, Jitter)>,
 ) {
-  points = with_pauses(steps, jitters)
+  points = with_pauses(points_along(steps), two_readings(jitters))
   expect filtered(points, 3).length() == points[points.size - 1].distance
 }
 
@@ -86,7 +77,8 @@ test "more points along the slopes change nothing on a route with pauses" (
   steps: Steps,
   jitters: List<(Jitter, Jitter)>,
 ) {
-  points = with_pauses(steps, jitters.map(((a, b)) => (a.sign() * 1000, b.sign() * 1000)))
+  whole: List<(Jitter, Jitter)> = jitters.map(((a, b)) => (a.sign() * 1000, b.sign() * 1000))
+  points = with_pauses(points_along(steps), two_readings(whole))
   expect filtered(subdivided(points, each(3, 7)), 3) == filtered(points, 3)
 }
 
@@ -94,7 +86,7 @@ test "a route with pauses is filtered alike from the other end" (
   steps: Steps,
   jitters: List<(Jitter, Jitter)>,
 ) {
-  points = with_pauses(steps, jitters)
+  points = with_pauses(points_along(steps), two_readings(jitters))
   expect filtered(mirrored(points), 3).corners == mirrored(filtered(points, 3).corners)
 }
 

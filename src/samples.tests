@@ -3,6 +3,7 @@ import ./course { Course, Trail }
 import ./points { Point }
 import ./rubric { Rubric }
 import ./sections { Length, Section }
+import ./slopes { Leg, legs_of, profile_of }
 import ./sphere { Coordinates }
 import ./track { Fix }
 import ./units { Distance, Elevation, Height, Meters }
@@ -15,6 +16,12 @@ pub fn example_rubric() -> Rubric {
 
 pub fn points_at(pairs: [(Distance, Elevation)]) -> List<Point> {
   pairs.map(((distance, elevation)) => Point { distance, elevation })
+}
+
+// Carries a route on by one straight slope.
+pub fn add_slope(edit points: List<Point>, run: Meters, rise: Meters) {
+  last = points[points.size - 1]
+  points.push(Point { distance: last.distance + run, elevation: last.elevation + rise })
 }
 
 // Each section is a length and its tags, as in `(20, "scree ledge")`, and is named by its number.
@@ -37,6 +44,12 @@ pub fn course_over(points: [Point], noise: Height) -> Course {
   Course(Trail { name: "Test", points, sections: [section] }, Rubric { ..example_rubric(), noise })
 }
 
+// The filtered ground, under the example rubric.
+pub fn legs_through(points: [Point]) -> List<Leg> {
+  rubric = example_rubric()
+  legs_of(profile_of(points, rubric), rubric)
+}
+
 // One straight part of a generated route, in whole meters.
 pub data Step { run: Run, rise: Rise }
 pub type Run = Int where 1 <= it <= 40
@@ -44,25 +57,27 @@ pub type Rise = Int where -12 <= it <= 12
 pub type Steps = List<Step> where 1 <= it.size <= 12
 
 pub fn points_along(steps: [Step]) -> List<Point> {
-  var points = points_at([(0, 500)]), distance = 0, elevation = 500
-  for step in steps {
-    distance += step.run
-    elevation += step.rise
-    points.push(Point { distance: Meters(distance), elevation: Meters(elevation) })
-  }
-
+  var points = points_at([(0, 500)])
+  for step in steps { add_slope(edit points, Meters(step.run), Meters(step.rise)) }
   points
 }
 
 pub type Jitter = Int where -30 <= it <= 30  // In tenths of a meter.
 
-// Takes a second reading at each of the first few points, which is off by up to 3 m.
-pub fn with_second_readings(points: [Point], jitters: [Jitter]) -> List<Point> {
+// A pause for each jitter, with one more reading that's off by up to 3 m.
+pub fn second_readings(jitters: [Jitter]) -> List<List<Meters>> {
+  jitters.map(jitter => [Meters.units(jitter * 100)])
+}
+
+// Pauses at each of the first few points. A pause lists how far off each further reading is.
+pub fn with_pauses(points: [Point], pauses: [List<Meters>]) -> List<Point> {
   var readings = List<Point>()
   for i, point in points {
     readings.push(point)
-    jitter = jitters.get(i) else continue
-    readings.push(Point { ..point, elevation: point.elevation + Meters.units(jitter * 100) })
+    errors = pauses.get(i) else continue
+    for error in errors {
+      readings.push(Point { ..point, elevation: point.elevation + error })
+    }
   }
 
   readings

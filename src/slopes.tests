@@ -1,11 +1,6 @@
 import random
-import ./samples { Steps, example_rubric, points_along, points_at, subdivided }
+import ./samples { Steps, legs_through, points_along, points_at, subdivided }
 import ./units { Elevation }
-
-fn legs_through(points: [Point]) -> List<Leg> {
-  rubric = example_rubric()
-  legs_of(profile_of(points, rubric), rubric)
-}
 
 fn descents_on(pairs: [(Distance, Elevation)], direction: Direction) -> List<Slope> {
   awkward_descents(legs_through(points_at(pairs)), direction)

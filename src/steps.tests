@@ -2,7 +2,7 @@
 import random
 import ./assessment { assess }
 import ./points { Point }
-import ./samples { course_over, mirrored, points_at, subdivided }
+import ./samples { add_slope, course_over, mirrored, points_at, subdivided }
 import ./stretch { Direction, Stretch }
 import ./units { Distance, Elevation, Height, Meters }
 
@@ -77,20 +77,12 @@ fn flight_of(stairs: [Stair], noise: Int, uphill: Direction) -> List<Point> {
   var points = points_at([(0, 500)])
   for stair in stairs {
     height = Meters.units(noise * stair.percent_of_noise * 10)
-    add_slope(edit points, stair.run, uphill.gain(height).units)
-    add_slope(edit points, stair.ledge, stair.ledge * stair.tilt * 10)
+    add_slope(edit points, Meters(stair.run), uphill.gain(height))
+    add_slope(edit points, Meters(stair.ledge), Meters.units(stair.ledge * stair.tilt * 10))
   }
 
   _ = points.pop()
   points
-}
-
-fn add_slope(edit points: List<Point>, run: Int, millimeters: Int) {
-  start = points[points.size - 1]
-  points.push(Point {
-    distance: start.distance + Meters(run),
-    elevation: start.elevation + Meters.units(millimeters),
-  })
 }
 
 test "easy miles never hide a drop or a rise that ledges break" (
@@ -153,7 +145,7 @@ test "nor do the largest errors, in any pattern that repeats" (
 fn bending_trail(edit rng: random.Rng) -> List<Point> {
   var ground = points_at([(0, 1000)])
   while ground.size <= 1000 {
-    rise = rng.below(1601) - 800
+    rise = Meters.units(rng.below(1601) - 800)
     for _ in 0..10 + rng.below(71) { add_slope(edit ground, 5, rise) }
   }
 

@@ -1,4 +1,4 @@
-import ./samples { mirrored, points_at }
+import ./samples { add_slope, mirrored, points_at }
 import ./units { Meters }
 
 data Piece { run: Run, rise: Rise }
@@ -9,11 +9,7 @@ type Rise = Int where -2 <= it <= 4
 fn hillside_of(pieces: [Piece]) -> List<Point> {
   var points = points_at([(0, 0), (500, 100)])
   for piece in pieces.first_items(20) {
-    last = points[points.size - 1]
-    points.push(Point {
-      distance: last.distance + Meters(piece.run),
-      elevation: last.elevation + Meters(piece.rise),
-    })
+    add_slope(edit points, Meters(piece.run), Meters(piece.rise))
   }
 
   points + points_at([(1500, 200)])

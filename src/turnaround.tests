@@ -2,8 +2,8 @@ import ./assessment { assess }
 import ./course { Trail }
 import ./grades { Grade }
 import ./samples {
-  Jitter, Steps, course_over, example_rubric, points_along, subdivided, trail_of,
-  with_second_readings,
+  Jitter, Steps, course_over, example_rubric, points_along, second_readings, subdivided, trail_of,
+  with_pauses,
 }
 import ./seasons { Condition }
 import ./sections { Section }
@@ -70,7 +70,7 @@ test "nobody is sent across a drop that's beyond them, however it was measured" 
   footing: Grade,
   direction: Direction,
 ) {
-  points = with_second_readings(points_along(steps), jitters)
+  points = with_pauses(points_along(steps), second_readings(jitters))
   course = course_over(subdivided(points, each(1, 7)), 3)
   walked = first_part(
     course,
