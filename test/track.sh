@@ -2,6 +2,7 @@
 # Grades tracks of 100,000 points with 500 places. Each run takes under a second, and the limit on
 # CPU time stops one that takes ten times as long.
 set -eu
+. "$(dirname "$0")/expect.sh"
 rubric=$(dirname "$0")/../examples/rubric.json
 ulimit -t 10
 
@@ -39,9 +40,7 @@ grep -qF "That's at Post 499, at 49.99200, 8.00000." out
 # On 2,000 lengths of one path, each place is passed again and again, and every pass is listed.
 write_track 50
 sed 's/"Post 1"/"Post 250"/' named.json > middle.json
-code=0
-"$PROGRAM" grade "$rubric" middle.json --track walk.gpx 2> err || code=$?
-test "$code" = 1
+expect_exit 1 "$PROGRAM" grade "$rubric" middle.json --track walk.gpx
 test "$(tr ',' '\n' < err | grep -c ' m$')" = 2000
 
 echo '{"name": "Laps", "sections": [{"name": "Path", "tags": []}]}' > plain.json
