@@ -101,7 +101,7 @@ test "a climb counts, but isn't made a step, if errors on one slope could give i
   expect legs_through(points_at([(0, 0), (100, 4), (105, 7.4), (205, 11.4)])).size == 3
 }
 
-test "nor do two low pitches of errors make a step by being in line" {
+test "two low pitches of errors don't make a step by being in line" {
   errors = course_over(
     points_at([
       (0, 30),

@@ -98,7 +98,7 @@ test "a drop with straight ground on each side keeps its footing, whatever is be
   expect count > 5000
 }
 
-test "such trails are graded alike from the other end, where their drops are rises" {
+test "a trail with drops is graded alike from the other end, where they are rises" {
   var rng = random.new(2)
   for _ in 0..10_000 {
     points = drawn_trail(edit rng, 3000)

@@ -126,7 +126,7 @@ type Spacing = Int where 1 <= it <= 10
 type Signs = List<Sign> where 1 <= it.size <= 12
 type Sign = Int where -1 <= it <= 1
 
-test "nor do the largest errors, in any pattern that repeats" (
+test "the largest errors make no step on a steady slope, in any pattern that repeats" (
   spacing: Spacing,
   percent: Steady,
   signs: Signs,

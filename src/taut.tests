@@ -21,7 +21,9 @@ fn sure_gradient(points: [Point], first: Int, last: Int) -> F64 {
     / F64(points[last].distance - points[first].distance)
 }
 
-test "one of the parts is as surely steep as any two readings are" (pieces: List<Piece>) {
+test "one of a hillside's steeper parts is as surely steep as any two readings are" (
+  pieces: List<Piece>,
+) {
   points = hillside_of(pieces)
   steepest =
     steeper_parts(points, :forward, 3).map(((first, last)) => sure_gradient(points, first, last))
@@ -32,7 +34,7 @@ test "one of the parts is as surely steep as any two readings are" (pieces: List
   }
 }
 
-test "the parts are the same from the other end" (pieces: List<Piece>) {
+test "a hillside's steeper parts are the same from the other end" (pieces: List<Piece>) {
   points = hillside_of(pieces)
   end = points.size - 1
   expect steeper_parts(mirrored(points), :backward, 3).map(((a, b)) => (end - b, end - a)).sorted()

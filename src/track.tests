@@ -222,7 +222,7 @@ test "a track is measured as the mirror image of its reverse" (
   }
 }
 
-test "so are its passes, and one that's at a point has that point's distance" (
+test "a reversed track's passes are mirrored, and one at a point has that point's distance" (
   a: Offset,
   b: Offset,
   c: Offset,

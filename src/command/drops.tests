@@ -225,8 +225,7 @@ test "a drop near the route's end keeps its footing" with scenarios {
   })
 }
 
-test "the same drop is no step where errors on one slope could give all of its ground"
-    with scenarios {
+test "a drop is no step where errors on one slope could give all of its ground" with scenarios {
   with_tool(() => {
     write_path(
       "Only errors",
