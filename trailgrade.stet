@@ -13,6 +13,7 @@ import ./src/marks
 import ./src/points
 import ./src/profile
 import ./src/rubric
+import ./src/ruler
 import ./src/seasons
 import ./src/sections
 import ./src/slopes
@@ -74,7 +75,7 @@ pub type Course = courses.Course
 pub type PointOutOfRange = trail_file.PointOutOfRange
 pub type GpxError = gpx.GpxError
 pub type GpxValue = gpx.Value
-pub type TrackTooLong = tracks.TrackTooLong
+pub type TrackTooLong = ruler.TrackTooLong
 pub type SourceError = courses.SourceError
 pub type ProfileError = profile.ProfileError
 pub type SectionError = sections.SectionError

@@ -1,7 +1,8 @@
 // Reads a track from a GPX file.
 import scan
+import ./ruler { Fix, TrackTooLong }
 import ./sphere { Coordinates, Latitude, Longitude }
-import ./track { Fix, Track, TrackTooLong, Waypoint }
+import ./track { Track, Waypoint }
 import ./units { Elevation, Meters }
 import ./xml_reader { Reader, decoded }
 

@@ -2,10 +2,10 @@
 import ./course { Course, Trail }
 import ./points { Point }
 import ./rubric { Rubric }
+import ./ruler { Fix }
 import ./sections { Length, Section }
 import ./slopes { Leg, legs_of, profile_of }
 import ./sphere { Coordinates }
-import ./track { Fix }
 import ./units { Distance, Elevation, Height, Meters }
 
 const rubric_json: [u8] = embed "../examples/rubric.json"

@@ -1,10 +1,8 @@
 // A recorded track, measured along its length, and the places that it passes.
 import ./points { Point }
+import ./ruler { Fix, Ruler, TrackTooLong }
 import ./sphere { Arc, Coordinates, Vector, meters_between }
-import ./units { Degrees, Distance, Elevation, Meters }
-
-// One reading of a receiver.
-pub data Fix { coordinates: Coordinates, elevation: Elevation }
+import ./units { Degrees, Distance }
 
 pub data Waypoint { name: Text, coordinates: Coordinates }
 
@@ -22,13 +20,6 @@ pub type Track {
 // The way from one point to the next. It begins `start` meters along the track and leaves `rest`
 // meters to go, both unrounded.
 data Hop { start: F64, arc: Arc, rest: F64 }
-
-// `point` counts from 1.
-pub data TrackTooLong { point: Int }
-
-TrackTooLong is Shown {
-  fn text(self) -> Text { "point {@point} is more than 50,000,000 m from the start" }
-}
 
 internal fn Track.new(fixes: [Fix], waypoints: [Waypoint] = []) -> Track fails TrackTooLong {
   spots = fixes.map(fix => fix.coordinates.vector())
@@ -64,49 +55,6 @@ fn running_totals(spots: [Vector]) -> List<F64> {
   }
 
   totals
-}
-
-// A millimeter can tip a grade, so a track and its reverse have to be rounded from the same end.
-// Distances are rounded from the start for the first `turn` meters, and then from the end.
-data Ruler { length: Distance, turn: F64 }
-
-// `behind` and `ahead` have the meters from each fix to the track's start, and to its end.
-fn Ruler.new(fixes: [Fix], behind: [F64], ahead: [F64]) -> Ruler fails TrackTooLong {
-  if behind.find_where(meters => rounded(meters) is none) is some(i) {
-    fail TrackTooLong { point: i + 1 }
-  }
-
-  // Either end will do, so long as the reverse gets the same one.
-  last = fixes.size - 1
-  for i in 0..fixes.size / 2 {
-    (near, far) = (rank(fixes[i], fixes[i + 1]), rank(fixes[last - i], fixes[last - i - 1]))
-    if near == far { continue }
-
-    (meters, turn) = if near > far { (behind[last], F64.infinity()) } else { (ahead[0], -1.0) }
-    length = rounded(meters) else fail TrackTooLong { point: fixes.size }
-    return Ruler { length, turn }
-  }
-
-  // This track is its own reverse, so each half is rounded from its own end.
-  turn = if fixes.is_empty() { 0.0 } else { behind[fixes.size / 2] }
-  half = rounded(turn) else panic("it's been checked")
-  length = Distance.of(half * 2) else fail TrackTooLong { point: fixes.size }
-  Ruler { length, turn }
-}
-
-// Puts the steps from a track's two ends in order. One that heads north wins, or else east.
-fn rank(from: Fix, to: Fix) -> (Bool, Bool, F64, F64, Elevation) {
-  (here, next) = (from.coordinates, to.coordinates)
-  (next.lat > here.lat, next.lon > here.lon, here.lat, here.lon, from.elevation)
-}
-
-// The distance of a spot that's so many meters from the track's start, and from its end.
-fn Ruler.distance(self, behind: F64, ahead: fn() -> F64) -> Distance {
-  if behind <= @turn {
-    rounded(behind) else panic("the spot is on the track")
-  } else {
-    @length - (rounded(ahead()) else panic("the spot is on the track"))
-  }
 }
 
 pub fn places_on(track: Track?) -> [Place] {
@@ -163,8 +111,4 @@ fn passes_by(place: Vector, hops: [Hop], ruler: Ruler) -> List<Distance> {
   }
 
   passes
-}
-
-fn rounded(meters: F64) -> Distance? {
-  Distance.of(Meters.units(try (meters * 1000.0).round_half_even().to_int()))
 }

@@ -1,4 +1,5 @@
 import ./samples { fixes_at, mirrored }
+import ./units { Meters }
 
 fn distances(spots: [(F64, F64)]) -> List<Distance> {
   Track(fixes_at(spots)).points.map(point => point.distance)

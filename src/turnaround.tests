@@ -1,6 +1,7 @@
 import ./assessment { assess }
 import ./course { Trail }
 import ./grades { Grade }
+import ./ruler { Fix }
 import ./samples {
   Jitter, Steps, course_over, example_rubric, points_along, second_readings, subdivided, trail_of,
   with_pauses,
@@ -8,7 +9,7 @@ import ./samples {
 import ./seasons { Condition }
 import ./sections { Section }
 import ./sphere { Coordinates }
-import ./track { Fix, Track, Waypoint }
+import ./track { Track, Waypoint }
 
 fn up_to(effort: Grade, footing: Grade, exposure: Grade) -> Limits {
   Limits { grades: Grades { effort, footing, exposure } }
