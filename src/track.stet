@@ -1,4 +1,5 @@
 // A recorded track, measured along its length, and the places that it passes.
+import ./passes { Hop, passes_by }
 import ./points { Point }
 import ./ruler { Fix, Ruler, TrackTooLong }
 import ./sphere { Arc, Coordinates, Vector, meters_between }
@@ -16,10 +17,6 @@ pub type Track {
   pub readonly places: Frozen<List<Place>>,
   hops: List<Hop>,
 }
-
-// The way from one point to the next. It begins `start` meters along the track and leaves `rest`
-// meters to go, both unrounded.
-data Hop { start: F64, arc: Arc, rest: F64 }
 
 internal fn Track.new(fixes: [Fix], waypoints: [Waypoint] = []) -> Track fails TrackTooLong {
   spots = fixes.map(fix => fix.coordinates.vector())
@@ -73,42 +70,4 @@ internal fn Track.degrees_at(self, distance: Distance) -> (Degrees, Degrees) {
 
 fn to_degrees(angle: F64) -> Degrees {
   Degrees.from_float(angle, :half_even) else panic("an angle is at most 180 degrees")
-}
-
-// The meters are worked out to a few nanometers, so those that are this close count as equal.
-const tie = 0.000_001
-
-// The track passes a place while it's within this many meters.
-const reach = 25.0 + tie
-
-fn passes_by(place: Vector, hops: [Hop], ruler: Ruler) -> List<Distance> {
-  var passes = List<Distance>(), is_passing = false
-  var nearest = 0, least_gap = F64.infinity()
-  for i, hop in hops {
-    (part, gap) = hop.arc.nearest(place)
-    if gap > reach and not is_passing { continue }
-
-    is_passing = i < hops.size - 1 and hop.arc.ends_within(reach, place)
-
-    // The next hop begins at that spot. If it goes on closing in, however little, that's no tie.
-    if is_passing and part is :end { continue }
-
-    if gap < least_gap - tie {
-      nearest = i
-      least_gap = gap
-    }
-
-    if not is_passing {
-      Hop { start, arc, rest } = hops[nearest]
-      passes.push(
-        ruler.distance(
-          start + arc.meters_to_nearest(place),
-          () => rest + arc.reversed().meters_to_nearest(place),
-        )
-      )
-      least_gap = F64.infinity()
-    }
-  }
-
-  passes
 }
