@@ -26,7 +26,6 @@ pub data Rating { grade: Grade, causes: List<Cause> }
 
 // The hardest of the tags and the slope sets the grade, and the worst condition adds to it.
 pub fn Ground.rate(self, hazard: Hazard, direction: Direction) -> Rating {
-  claim every tag in @tags { result.grade >= usual_grade(tag.rules, hazard) }
   claim result.grade == earned_grade(@tags, @leg, @patches, hazard, direction)
 
   is_descending = @leg.is_awkward_descent(direction)
@@ -34,6 +33,9 @@ pub fn Ground.rate(self, hazard: Hazard, direction: Direction) -> Rating {
   for tag in @tags {
     rating.consider(tag_grade(tag.rules, hazard, is_descending), :tag(tag.name))
   }
+
+  // This step keeps the search short.
+  prove rating.grade == hardest_tag(@tags, hazard, is_descending)
 
   if hazard is :footing {
     rating.consider(@leg.footing(direction).up, :steep_climb)
@@ -84,14 +86,6 @@ pub fn Ground.flat_meters(self, direction: Direction, rules: EffortRules) -> Amo
   (on_good_path * (100 + for_tags + for_season)).div(100, :ceiling)
 }
 
-// The least that a tag makes any ground, whatever its slope and the season.
-pub spec fn usual_grade(tag: Tag, hazard: Hazard) -> Int {
-  match hazard {
-    :footing => tag.footing
-    :exposure => tag.exposure
-  }
-}
-
 // The rule for footing and exposure, as README.md gives it.
 pub spec fn earned_grade(
   tags: [NamedTag],
@@ -117,8 +111,9 @@ pub spec fn hardest_tag(tags: [NamedTag], hazard: Hazard, is_descending: Bool) -
 }
 
 pub spec fn tagged_grade(tag: Tag, hazard: Hazard, is_descending: Bool) -> Int {
+  usual = if hazard is :footing { tag.footing } else { tag.exposure }
   going_down = if hazard is :footing { tag.descending.footing } else { tag.descending.exposure }
-  max(usual_grade(tag, hazard), if is_descending { going_down } else { 1 })
+  max(usual, if is_descending { going_down } else { 1 })
 }
 
 pub spec fn worst_condition(patches: [Patch], hazard: Hazard) -> Int {

@@ -22,10 +22,9 @@ pub type Way {
 
 // A section, cut into pieces wherever its ground changes.
 pub type RatedSection { pub readonly placed: Placed, pub readonly pieces: List<Piece> }
-  // The pieces cover the section exactly, and none is easier than the section's tags.
+  // The pieces cover the section exactly.
   claim @pieces.size > 0
     and is_tiled(@pieces.map(piece => piece.stretch), @placed.stretch.from, @placed.stretch.to)
-  claim every piece in @pieces { respects_tags(piece, @placed) }
 
 pub data Piece { stretch: Stretch, footing: Rating, exposure: Rating, flat_meters: Amount }
   where stretch.from < stretch.to
@@ -174,11 +173,5 @@ pub spec fn Piece.is_rated(
       @rating(hazard).grade
         == earned_grade(section.tags, leg, patches_at(patches, spot), hazard, direction)
     }
-  }
-}
-
-pub spec fn respects_tags(piece: Piece, section: Placed) -> Bool {
-  every tag in section.tags {
-    piece.footing.grade >= tag.rules.footing and piece.exposure.grade >= tag.rules.exposure
   }
 }

@@ -62,33 +62,6 @@ pub proof fn longer_trip_is_never_easier(course: Course, part: Stretch, whole: S
   longer_is_never_easier(course, part, whole, :backward)
 }
 
-// Setting foot in a section, even for a millimeter, makes a walk as hard as each of its tags.
-pub proof fn tags_are_never_averaged_away(
-  course: Course,
-  direction: Direction,
-  at: Int,
-  walked: Stretch,
-) {
-  require 0 <= at < course.way(direction).sections.size
-
-  spec section = course.way(direction).sections[at]
-
-  require walked.to <= course.length, section.placed.stretch.overlaps(walked)
-
-  claim every tag in section.placed.tags {
-    course.one_way(walked, direction).grades.footing >= tag.rules.footing
-      and course.one_way(walked, direction).grades.exposure >= tag.rules.exposure
-  }
-
-  stretch = section.placed.stretch
-  some_tile_covers(
-    section.pieces.map(piece => piece.stretch),
-    stretch.from,
-    stretch.to,
-    max(stretch.from, walked.from),
-  )
-}
-
 proof fn total_grows(loads: [Load], part: Stretch, whole: Stretch) {
   require whole.from <= part.from and part.to <= whole.to
   claim exact_total(loads, part) <= exact_total(loads, whole)

@@ -161,6 +161,31 @@ proof fn straight_spot_is_graded(
   some_tile_covers(course.sections.map(each => each.stretch), 0, course.length, spot)
 }
 
+// Setting foot in a section, even for a millimeter, makes a walk as hard as each of its tags.
+pub proof fn tags_are_never_averaged_away(
+  course: Course,
+  direction: Direction,
+  at: Int,
+  walked: Stretch,
+) {
+  require 0 <= at < course.way(direction).sections.size
+
+  spec section = course.way(direction).sections[at]
+
+  require walked.to <= course.length, section.placed.stretch.overlaps(walked)
+
+  claim every tag in section.placed.tags {
+    course.one_way(walked, direction).grades.footing >= tag.rules.footing
+      and course.one_way(walked, direction).grades.exposure >= tag.rules.exposure
+  }
+
+  spot = max(section.placed.stretch.from, walked.from)
+  tiles_are_in_order(course.sections.map(each => each.stretch), 0, course.length)
+  some_tile_covers(course.legs.map(each => each.stretch), 0, course.length, spot)
+  no_spot_is_averaged_away(course, walked, direction, :footing, spot)
+  no_spot_is_averaged_away(course, walked, direction, :exposure, spot)
+}
+
 // A millimeter of awkward descent gives a walk the `descending` grades of each tag there.
 pub proof fn descending_tags_are_never_averaged_away(
   course: Course,

@@ -41,7 +41,8 @@ proof fn round_trip_is_no_easier(course: Course, walked: Stretch) {
   claim is_no_harder(course.one_way(walked, :backward), course.round_trip(walked))
 }
 
-// Nobody is sent even a millimeter into a section that's tagged as beyond them.
+// Nobody is sent even a millimeter into a section that's tagged as beyond them. The next claim
+// goes by `grade_at`, and would share a mistake in that rule. This one goes by the tags alone.
 pub proof fn dangerous_sections_are_never_entered(
   course: Course,
   limits: Limits,
