@@ -23,7 +23,7 @@
 14. A track gets exactly the grades and the turnaround distance of the same trail written out as
     points and lengths.
 15. A name never places a section or a condition unless the track passes that place exactly once.
-16. `--round N` never changes a grade, and leaves each distance less than N meters from the true one.
+16. `--round N` never changes a grade, and moves each distance by less than N meters.
 
 ## Other rules
 
@@ -38,13 +38,24 @@
   on. Without one, a condition's number may be in quotes, and any other name is unknown.
 
 ### The filter
+- The filter only chooses which points to keep, once pauses are merged. It moves none, so the ascent
+  is never more than that of the points. A hill or a hollow keeps its highest and lowest points.
+- A drop or a rise is kept if it has straight ground on each side, for twice its length or as far as
+  the route's end, whatever lies beyond. It has to be over a fifth taller than `noise`, on top of
+  what the ground on either side would gain in its length. It may have ledges, and all of it has the
+  footing of the gradient from its top to its foot.
+- That isn't promised where errors within half of `noise`, on one steady slope, could give both the
+  drop and all of that straight ground. Ground that's uneven by up to a tenth of `noise` counts as
+  straight.
+- A drop is also kept if it stands out from rougher ground, which is measured over five times its
+  length or more.
 - An added point that's off its slope by more than a millimeter's rounding is a new measurement.
   It's filtered as noise, but can tip a grade that's close to a threshold.
 - A pause's first and last readings become their mean, unless one is the top or the foot of a hill
   or of steep ground, and then that one is kept. If they differ by more than `noise`, the trail is
   refused, so a ladder has to be given a little length.
-- A drop has the footing of a pause's taller reading, but is listed as less tall where that reading
-  would lower a hill or the steep ground beside it.
+- At a pause, a drop is found and graded by the reading that makes it taller. It's listed as less
+  tall where that reading would lower a hill or the steep ground beside it.
 - A slope that's no taller than `noise` doesn't affect footing by itself. A short bench within steep
   ground is graded with that ground. Gentler ground at either end of a drop is part of it only if
   the drop wouldn't stand out without it. A rise of more than `noise` in a drop is no ledge.
@@ -55,6 +66,13 @@
   makes it 7.5 m in 18 m.
 
 ### Climbs
+- A climb begins and ends on climbing ground. A break in it loses only how much lower it ends than
+  it begins, on the filtered profile, and one that gains height adds nothing.
+- A walk's largest climb is the tallest that can be made from the ground that it covers. So a walker
+  who turns back in a dip is graded on all of the climb out of it.
+- The list of sustained climbs has the tallest, or the shorter stretch if two overlap and tie, and
+  then those that are found in the same way in the ground on either side. It keeps those that reach
+  grade 2, in the route's order.
 - A climb can be listed with a gradient that's below the rubric's. One that rule 11 keeps may be
   lowered by a pause, or be listed with the gentle ground beside it to keep rule 10.
 - A climb doesn't carry on from the walk out to the walk back. Where a walk begins or ends partway
@@ -72,12 +90,23 @@
 - A walker has to state all three grades. A turnaround may be right at the edge of ground that's too
   hard, or at distance 0.
 - The text gives a landmark and coordinates only after "Turn back after". The JSON and the library
-  always locate a turnaround on a track.
+  always locate a turnaround on a track. The JSON ends with `lat` and `lon`, and then
+  `"landmark":{"name":…,"past":…}` if there is one.
+
+### Rounding
+- A distance goes to the nearest multiple, and a half goes up. A section's length is the gap between
+  its rounded ends. A listed stretch whose ends would meet is rounded outward.
+- A turnaround's distance goes down, and so does how far it is past its landmark. Its mark goes down
+  too, or up with `--from-end`.
 - With `--round N`, a walker can be told to turn back after 0 m. Within N of the route's end, a
   stretch that's rounded outward, or the mark of a walker who sets out from that end, can be past
   it.
 
 ### Tracks
+- A track's segments are joined in order. Distances are measured along great circles, on a sphere of
+  radius 6,371 km.
+- A pass is an unbroken stretch of the track within 25 m of a place, and lies at its nearest spot.
+  Two spots tie if they're equally near to within a micrometer.
 - A latitude is from -90 to 90, and a longitude from -180 to 180. Every waypoint needs both, even
   one that has no name or isn't used. A waypoint's `ele` isn't read. A point with two `ele`s is
   refused, and so is a waypoint with two `name`s. Messages count points and waypoints from 1.
@@ -87,6 +116,4 @@
   whose prefix isn't declared is broken XML, and so is a use of an entity from a DOCTYPE. What's
   inside a declaration, an instruction or a DOCTYPE isn't checked, and nor is an attribute's prefix.
 - A waypoint's name loses the white space around it, and a blank one names no place. Names are then
-  compared exactly. A waypoint that's listed twice is passed twice, even at one distance.
-- Two spots of a pass tie if they're equally near the place to within a micrometer. The one nearer
-  the route's start wins, whichever end a walker sets out from.
+  compared exactly. Waypoints that share a name pool their passes, even at one distance.

@@ -1,4 +1,4 @@
-// Holds the filter to README.md's rule for a drop that has straight ground on each side.
+// Holds the filter to NOTES.md's rule for a drop that has straight ground on each side.
 import random
 import ./points { Point }
 import ./samples { add_slope, course_over, mirrored, points_at, subdivided }

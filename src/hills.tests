@@ -1,4 +1,4 @@
-// Holds the filter to what README.md says about bumps, by the ascent that a walker is told of.
+// Holds the filter to what NOTES.md says about bumps, by the ascent that a walker is told of.
 import random
 import ./points { Point }
 import ./samples {
