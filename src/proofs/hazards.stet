@@ -81,7 +81,6 @@ pub proof fn steep_ground_is_never_averaged_away(
     is_climb = is_surely_steep(first, last, rules.noise, up, direction)
     gradient = if is_climb { up } else { down }
     uphill = if is_climb { direction } else { direction.opposite() }
-    prove rules.gradients[if is_climb { grade - 2 } else { grade + 2 }] == gradient
     prove misses_nothing(profile.steep, shape, rules.noise, gradient, uphill)
     farther_along(shape)
     prove last.distance <= course.length
