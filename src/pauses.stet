@@ -30,6 +30,9 @@ pub type Survey {
 
 pub fn Survey.new(take readings: List<Point>, rules: FilterRules) -> Survey {
   claim result.readings == old readings
+  claim if result.readings.last() is some(end) {
+    result.shape.size > 0 and result.shape[result.shape.size - 1].distance == end.distance
+  }
 
   // The search for these takes time, and only a pause needs them.
   sure_ends = if has_pause(readings) { sure_ends_of(readings, rules) } else { Set<Point>() }
